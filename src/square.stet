@@ -1,0 +1,98 @@
+// The four places in which two couples dance, seen from above:
+//
+//     middle of the room
+//          1     0
+//                      --> counterclockwise round the ring
+//          2     3
+//           wall
+
+pub type Corner = Int where 0 <= it < 4
+
+// Eighths of a turn, counterclockwise from the arrow above.
+pub type Heading = Int where 0 <= it < 8
+
+// Along the ring, or across it.
+pub type Axis = along | across
+
+pub const corners: [Corner; 4] = [0, 1, 2, 3]
+
+// The corner that's `places` further counterclockwise.
+pub fn further(corner: Corner, places: Int) -> Corner { (corner + places.floor_mod(4)) % 4 }
+
+pub fn turned(heading: Heading, eighths: Int) -> Heading { (heading + eighths.floor_mod(8)) % 8 }
+
+// How many eighths of a turn are between two headings, the short way round.
+pub fn turn_between(a: Heading, b: Heading) -> Int {
+  min((a - b).floor_mod(8), (b - a).floor_mod(8))
+}
+
+pub fn toward_center(corner: Corner) -> Heading { (2 * corner + 5) % 8 }
+
+pub fn toward(from: Corner, to: Corner) -> Heading {
+  require from != to
+
+  // Facing the center, the next corner counterclockwise is an eighth to the right.
+  turned(toward_center(from), (to - from).floor_mod(4) - 2)
+}
+
+// The corner that's straight ahead of someone who faces into the square on this axis.
+pub fn ahead(corner: Corner, axis: Axis) -> Corner {
+  match axis {
+    :along => corner ^ 1
+    :across => 3 - corner
+  }
+}
+
+// The corner that's side by side with that person.
+pub fn beside(corner: Corner, axis: Axis) -> Corner { further(ahead(corner, axis), 2) }
+
+// Who dances with whom. Someone who's left out is their own mate.
+pub type Pairs { pub readonly mates: [Corner; 4] }
+  claim every corner in 0..4 { @mates[@mates[corner]] == corner }
+
+// Returns none unless every choice is mutual.
+pub fn Pairs.of(mates: [Corner; 4]) -> Pairs? {
+  if corners.all(corner => mates[mates[corner]] == corner) { Pairs { mates } } else { none }
+}
+
+pub fn Pairs.facing(axis: Axis) -> Pairs {
+  Pairs { mates: [ahead(0, axis), ahead(1, axis), ahead(2, axis), ahead(3, axis)] }
+}
+
+pub fn Pairs.side_by_side(axis: Axis) -> Pairs {
+  Pairs { mates: [beside(0, axis), beside(1, axis), beside(2, axis), beside(3, axis)] }
+}
+
+pub fn Pairs.diagonal() -> Pairs { Pairs { mates: [2, 3, 0, 1] } }
+
+pub fn Pairs.mate(self, corner: Corner) -> Corner? {
+  if @mates[corner] == corner { none } else { @mates[corner] }
+}
+
+// Where the dancer in each corner goes.
+pub type Shuffle { pub readonly to: [Corner; 4] }
+  // No two dancers go to the same corner.
+  claim every a in 0..4 {
+    every b in 0..4 { a == b or @to[a] != @to[b] }
+  }
+
+pub fn Shuffle.stay() -> Shuffle { Shuffle { to: [0, 1, 2, 3] } }
+
+// Everyone moves counterclockwise, or clockwise if `places` is negative.
+pub fn Shuffle.rotate(places: Int) -> Shuffle {
+  Shuffle { to: [further(0, places), further(1, places), further(2, places), further(3, places)] }
+}
+
+pub fn Shuffle.trade(pairs: Pairs) -> Shuffle { Shuffle { to: pairs.mates } }
+
+// Moves what belongs to each corner's dancer along with them.
+pub fn Shuffle.carry<T: Copy>(self, before: [T; 4]) -> [T; 4] {
+  claim every corner in 0..4 { identical(result[@to[corner]], before[corner]) }
+
+  var after = before
+  after[@to[0]] = before[0]
+  after[@to[1]] = before[1]
+  after[@to[2]] = before[2]
+  after[@to[3]] = before[3]
+  after
+}
