@@ -2,7 +2,7 @@
 import arrays
 import ./dancers { Dancer }
 import ./hands { Grip, Side }
-import ./square { Corner, Heading, Pairs }
+import ./square { Axis, Corner, Heading, Pairs }
 import ./steps { Step }
 
 pub type Who = partners | neighbors | larks | robins | ones | twos
@@ -10,6 +10,7 @@ pub type Who = partners | neighbors | larks | robins | ones | twos
 // A number of quarter turns or half turns.
 pub type Count = u32 where it >= 1
 
+// Where a figure has no axis, it goes by how the dancers stand.
 pub type Figure =
   | circle(Side, places: Count)
   | star(Side, places: Count)
@@ -18,6 +19,15 @@ pub type Figure =
   | swap(Who)
   | swing(Who)
   | balance(Who)
+  | california_twirl(Who)
+  | balance_ring
+  | petronella
+  | turn_alone
+  | forward_and_back(Axis?)
+  | pass_through(Axis?)
+  | right_and_left_through(Axis?)
+  | chain(Axis?)
+  | hey(Axis?, halves: Count)
 
 // Two couples as they stand, by corner.
 pub data Foursome { dancers: [Dancer; 4], facings: [Heading; 4] }
@@ -26,14 +36,19 @@ pub data Foursome { dancers: [Dancer; 4], facings: [Heading; 4] }
 pub type Misfit =
   | diagonal(Dancer, Dancer)   // These two would have to be next to each other.
   | same_role(Dancer, Dancer)  // These two would have to be a lark and a robin.
+  | robin_on_left(Dancer)      // This robin would have to be on their lark's right.
 
 // The fewest beats in which people can dance the figure.
 pub fn Figure.least_beats(self) -> Int {
   match self {
     :circle(_, places) | :star(_, places) => (3 * Int(places)).ceil_div(2)
     :allemande(_, _, halves) | :do_si_do(_, halves) => 2 * Int(halves)
-    :swap(_) | :balance(_) => 2
-    :swing(_) => 4
+    :hey(_, halves) => 6 * Int(halves)
+    :turn_alone => 1
+    :swap(_) | :balance(_) | :california_twirl(_) | :balance_ring | :pass_through(_) => 2
+    :petronella => 3
+    :swing(_) | :forward_and_back(_) => 4
+    :right_and_left_through(_) | :chain(_) => 6
   }
 }
 
@@ -87,6 +102,32 @@ fn Foursome.couples(self, who: Who) -> Pairs {
   @adjacent_pairs(who)
 }
 
+// The axis that most of the dancers face on, whether inward or outward. A tie goes along the ring.
+fn Foursome.faced_axis(self) -> Axis {
+  across = @facings.count(facing => facing % 4 == 2)
+  if across > @facings.count(facing => facing % 4 == 0) { :across } else { :along }
+}
+
+// What stops the four from being two couples face to face, each with its robin on the right.
+fn Foursome.couples_misfit(self, axis: Axis) -> Misfit? {
+  for corner, dancer in @dancers {
+    mate = square.beside(corner, axis)
+    if mate != square.further(corner, 1) { continue }  // Look at each couple from its left.
+    if @dancers[mate].role == dancer.role { return :same_role(dancer, @dancers[mate]) }
+    if dancer.role is :robin { return :robin_on_left(dancer) }
+  }
+
+  none
+}
+
+// The axis on which they are such couples. There's never more than one.
+fn Foursome.couples_axis(self, called: Axis?) -> Axis {
+  fitting = Axis.all.first_where(axis => @couples_misfit(axis) is none)
+  axis = called else fitting else @faced_axis()
+  if @couples_misfit(axis) is some(misfit) { fail misfit }
+  axis
+}
+
 fn by_corner(heading: fn(Corner) -> Heading?) -> [Heading?; 4] {
   arrays.map(square.corners, corner => heading(corner))
 }
@@ -101,6 +142,20 @@ fn facing_mates(pairs: Pairs, eighths: Int = 0) -> [Heading?; 4] {
 // Mates stand side by side, and face the other two.
 fn facing_in(pairs: Pairs) -> [Heading?; 4] {
   by_corner(corner => square.toward(corner, square.further(try pairs.mate(corner), 2)))
+}
+
+fn facing_ahead(axis: Axis) -> [Heading?; 4] { facing_mates(Pairs.facing(axis)) }
+
+fn reversed(facings: [Heading?; 4]) -> [Heading?; 4] {
+  by_corner(corner => square.turned(try facings[corner], 4))
+}
+
+// Mates who stand side by side with these facings join their nearer hands.
+fn inside_hands(pairs: Pairs, facings: [Heading?; 4]) -> Grip {
+  mate_on_right = facing_mates(pairs, 2)
+  :one_hand(pairs, arrays.map(square.corners, corner => {
+    if facings[corner] == mate_on_right[corner] { Side.right } else { Side.left }
+  }))
 }
 
 // Turning by the right hand or shoulder goes clockwise.
@@ -122,6 +177,23 @@ fn Foursome.swing(self, who: Who, beats: u32) -> Step {
     opening: facing_mates(pairs),
     closing: facing_in(pairs),
   }
+}
+
+// Mates start side by side with the robin on the right, and trade places to face the other way.
+fn Foursome.california_twirl(self, who: Who) -> Step {
+  pairs = @couples(who)
+  opening = by_corner(corner => {
+    facing_mates(pairs, if @dancers[corner].role is :lark { 2 } else { -2 })[corner]
+  })
+
+  for corner, dancer in @dancers {
+    if dancer.role is :robin and opening[corner] is some(heading) {
+      if square.turn_between(@facings[corner], heading) > 2 { fail Misfit.robin_on_left(dancer) }
+    }
+  }
+
+  grip = inside_hands(pairs, opening)
+  Step { path: :turn(:twirl, pairs, -1), grip, opening, closing: reversed(opening) }
 }
 
 // The steps share the figure's beats equally.
@@ -170,6 +242,32 @@ pub fn Figure.steps(self, four: Foursome, beats: u32) -> List<Step> {
       pairs = four.turning_pairs(who)
       [rock(:both_hands(pairs), facing_mates(pairs))]
     }
+    :california_twirl(who) => [four.california_twirl(who)]
+    :balance_ring => [rock(:ring, facing_center())]
+    :petronella => [
+      Step { path: :orbit(:spin, 1), opening: facing_center(), closing: facing_center() },
+    ]
+    :turn_alone => {
+      closing = reversed(by_corner(corner => four.facings[corner]))
+      [Step { path: :stand, opening: [none; 4], closing }]
+    }
+    :forward_and_back(called) => {
+      axis = called else four.faced_axis()
+      [rock(inside_hands(Pairs.side_by_side(axis), facing_ahead(axis)), facing_ahead(axis))]
+    }
+    :pass_through(called) => [pass(Pairs.facing(called else four.faced_axis()), 1)]
+    :right_and_left_through(called) => {
+      axis = four.couples_axis(called)
+      [pass(Pairs.facing(axis), 1), courtesy_turn(axis)]
+    }
+    :chain(called) => {
+      axis = four.couples_axis(called)
+      [pull_by(four.pairs(:robins), axis), courtesy_turn(axis)]
+    }
+    :hey(called, halves) => {
+      axis = four.couples_axis(called)
+      [Step { path: :hey(axis, halves), opening: facing_ahead(axis), closing: facing_ahead(axis) }]
+    }
   }
 }
 
@@ -185,4 +283,21 @@ fn pass(pairs: Pairs, halves: Count) -> Step {
 
 fn rock(grip: Grip, facings: [Heading?; 4]) -> Step {
   Step { path: :rock, grip, opening: facings, closing: facings }
+}
+
+fn pull_by(pairs: Pairs, axis: Axis) -> Step {
+  Step {
+    path: :pull_by(pairs),
+    grip: Grip.same_hand(pairs, :right),
+    opening: facing_ahead(axis),
+    closing: reversed(facing_ahead(axis)),
+  }
+}
+
+// Each couple starts facing out, and wheels round to face in.
+fn courtesy_turn(axis: Axis) -> Step {
+  pairs = Pairs.side_by_side(axis)
+  opening = reversed(facing_ahead(axis))
+  grip = inside_hands(pairs, opening)
+  Step { path: :turn(:wheel, pairs, 1), grip, opening, closing: facing_ahead(axis) }
 }

@@ -64,3 +64,36 @@ test "an allemande joins the hands that it names" {
   expect step.pull(1) == steps.Pull { side: :left, mate: 0 }
   expect step.brings_together(1, 0) and not step.brings_together(1, 2)
 }
+
+test "passing through goes the way that the dancers face, unless the call says" {
+  expect after([:pass_through(none)]).sketch() == "R2← L1→ / L2← R1→"
+  expect after([:pass_through(:across)]).sketch() == "R1↑ L2↑ / L1↓ R2↓"
+  expect after([:swing(:neighbors), :pass_through(none)]).sketch() == "L2↑ R1↑ / R2↓ L1↓"
+  expect after([:circle(:left, 3), :pass_through(none)]).sketch() == "L2← R2→ / R1← L1→"
+}
+
+test "a chain trades the robins, and a right and left through or half a hey trades everyone" {
+  expect after([:chain(none)]).sketch() == "L1→ R1← / R2→ L2←"
+  expect after([:swing(:neighbors), :chain(none)]).sketch() == "R1↓ L1↓ / L2↑ R2↑"
+  expect after([:right_and_left_through(none)]).sketch() == "L2→ R1← / R2→ L1←"
+  expect after([:hey(none, 1)]) == after([:right_and_left_through(none)])
+  expect after([:hey(none, 2)]) == home()
+}
+
+test "couples' figures need a robin on each lark's right" {
+  expect after([:chain(:across)]) fails Misfit.robin_on_left(..)
+  expect after([:swap(:ones), :hey(none, 1)]) fails Misfit.robin_on_left(..)
+  expect after([:swap(:ones), :chain(:across)]) fails Misfit.same_role(..)
+  expect after([:turn_alone, :california_twirl(:partners)]) fails Misfit.robin_on_left(..)
+}
+
+test "twirls and turns on the spot" {
+  expect after([:california_twirl(:partners)]).sketch() == "R1← L2→ / L1← R2→"
+  expect after([:turn_alone]).sketch() == "L1← R2→ / R1← L2→"
+  expect after([:balance_ring, :petronella]) == after([:circle(:right, 1)])
+}
+
+test "couples go forward and back holding their nearer hands" {
+  [step] = Figure.forward_and_back(none).steps(home(), 8) else panic("one step")
+  expect step.grip.held_by(Hand { corner: 1, side: :right }) == Hand { corner: 2, side: :left }
+}

@@ -1,10 +1,10 @@
 // Every figure is made of a few kinds of step, each of which starts and ends on the corners.
 import arrays
 import ./hands { Grip, Hand, Side }
-import ./square { Corner, Heading, Pairs, Shuffle }
+import ./square { Axis, Corner, Heading, Pairs, Shuffle }
 
 // How all four go round the center.
-pub type Orbit = circle | star
+pub type Orbit = circle | star | spin
 
 // How two mates go round each other.
 pub type Turn =
@@ -12,12 +12,17 @@ pub type Turn =
   | swing      // Close and face to face.
   | swap       // Face to face, without hands.
   | pass       // Facing the same way throughout, as in a do-si-do.
+  | wheel      // Side by side, with one of them backing up.
+  | twirl      // Side by side, each turning toward the other.
 
 // Amounts are counterclockwise, or clockwise if they're negative.
 pub type Path =
+  | stand
   | rock  // Forward and back again.
   | orbit(Orbit, places: Int)
   | turn(Turn, Pairs, halves: Int)
+  | pull_by(Pairs)  // One diagonal crosses the center, while the others slide to their right.
+  | hey(Axis, halves: Int)
 
 pub data Step {
   path: Path,
@@ -30,9 +35,11 @@ pub data Step {
 
 pub fn Path.shuffle(self) -> Shuffle {
   match self {
-    :rock => Shuffle.stay()
+    :stand | :rock => Shuffle.stay()
     :orbit(_, places) => Shuffle.rotate(places)
     :turn(_, pairs, halves) => if halves % 2 == 0 { Shuffle.stay() } else { Shuffle.trade(pairs) }
+    :pull_by(_) => Shuffle.rotate(1)
+    :hey(_, halves) => Shuffle.rotate(2 * (halves % 2))
   }
 }
 
@@ -45,8 +52,9 @@ pub fn Step.facings_after(self, before: [Heading; 4]) -> [Heading; 4] {
 // Two dancers meet if they join hands, or pass or go round each other.
 pub fn Step.brings_together(self, a: Corner, b: Corner) -> Bool {
   is_passing = match @path {
-    :rock | :orbit(..) => false
-    :turn(_, pairs, _) => pairs.mate(a) == b
+    :stand | :rock | :orbit(..) => false
+    :turn(_, pairs, _) | :pull_by(pairs) => pairs.mate(a) == b
+    :hey(..) => a != b
   }
 
   is_passing or Side.all.any(side => @grip.held_by(Hand { corner: a, side })?.corner == b)
@@ -57,7 +65,7 @@ pub data Pull { side: Side, mate: Corner }
 
 // Other grips are light, and can be dropped at any time.
 pub fn Step.pull(self, corner: Corner) -> Pull? {
-  if @path is not (:orbit(:star, _) | :turn(:allemande, ..)) { return none }
+  if @path is not (:orbit(:star, _) | :turn(:allemande, ..) | :pull_by(_)) { return none }
   :one_hand(pairs, sides) = @grip else return none
   Pull { side: sides[corner], mate: try pairs.mate(corner) }
 }
