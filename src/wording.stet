@@ -1,0 +1,185 @@
+// Reads a figure from a caller's words, such as "neighbors allemande right 1 1/2". The words around
+// the figure's name can come in any order.
+import ./figures { Count, Figure, Who }
+import ./hands { Side }
+import ./square { Axis }
+
+pub type Error =
+  | unknown_figure
+  | unknown_word(Text)
+  | repeated(Text)  // This word says something that an earlier one has settled.
+  | missing(Detail)
+  | unwanted(Detail)
+  | between_places
+
+pub table Detail | meaning: Str {
+  who            | "who dances it (partners, neighbors, larks, robins, ones or twos)"
+  side           | "left or right"
+  axis           | "along or across"
+  amount         | "how far it goes"
+}
+
+pub fn Error.message(self) -> Text {
+  match self {
+    :unknown_figure =>
+      "no figure is named here. The figures are: {Name.all.map(name => name.words).join(", ")}"
+    :unknown_word(word) => "\"{word}\" has no meaning in this figure"
+    :repeated(word) => "\"{word}\" repeats or contradicts an earlier word"
+    :missing(detail) => "this figure has to say {detail.meaning}"
+    :unwanted(detail) => "this figure can't say {detail.meaning}"
+    :between_places => "that amount doesn't take the dancers to a place"
+  }
+}
+
+// A name that contains another has to come before it.
+table Name               | words: Str {
+  allemande              | "allemande"
+  balance_ring           | "balance ring"
+  balance                | "balance"
+  california_twirl       | "california twirl"
+  chain                  | "chain"
+  circle                 | "circle"
+  do_si_do               | "do si do"
+  forward_and_back       | "forward and back"
+  hey                    | "hey"
+  pass_through           | "pass through"
+  petronella             | "petronella"
+  right_and_left_through | "right and left through"
+  star                   | "star"
+  swap                   | "swap"
+  swing                  | "swing"
+  turn_alone             | "turn alone"
+}
+
+const fillers = ["the", "your", "with", "by", "a", "hand", "times", "around"]
+
+// A figure takes the details that it uses, so any that are left over were a mistake.
+type Details { who: Who? = none, side: Side? = none, axis: Axis? = none, quarters: Int? = none }
+
+fn who_named(word: Str) -> Who? { Who.from_name(word) else Who.from_name("{word}s") }
+
+fn fraction_in_quarters(word: Str) -> Int? {
+  match word {
+    "1/4" => 1
+    "1/2" | "half" => 2
+    "3/4" => 3
+    else => none
+  }
+}
+
+fn whole_number(word: Str) -> u32? {
+  match word {
+    "once" | "full" => 1
+    "twice" => 2
+    else => u32.of(try word.parse_digits(10))
+  }
+}
+
+fn settle<T>(edit detail: T?, take value: T, word: Str) {
+  if detail is not none { fail Error.repeated(word) }
+  detail = value
+}
+
+// Only a figure that goes round the square can count its amount in places.
+fn Details.of(words: [Str], has_places: Bool) -> Details {
+  var details = Details {}, at = 0
+  while at < words.size {
+    word = words[at]
+    at += 1
+    next = words.get(at) else ""
+    if who_named(word) is some(who) {
+      settle(edit details.who, who, word)
+    } else if Side.from_name(word) is some(side) {
+      settle(edit details.side, side, word)
+    } else if Axis.from_name(word) is some(axis) {
+      settle(edit details.axis, axis, word)
+    } else if fraction_in_quarters(word) is some(quarters) {
+      settle(edit details.quarters, quarters, word)
+    } else if whole_number(word) is some(number) {
+      var quarters = 4 * Int(number)
+      if has_places and next is "place" | "places" {
+        quarters = number
+        at += 1
+      } else if fraction_in_quarters(next) is some(fraction) {
+        quarters += fraction
+        at += 1
+      }
+
+      settle(edit details.quarters, quarters, word)
+    } else {
+      fail Error.unknown_word(word)
+    }
+  }
+
+  details
+}
+
+fn Details.take_who(edit self) -> Who { @who.take() else fail Error.missing(:who) }
+
+fn Details.take_side(edit self) -> Side { @side.take() else fail Error.missing(:side) }
+
+// Counts the amount in units of `quarters_each`. With no amount, a figure goes once round.
+fn Details.take_count(edit self, quarters_each: Int) -> Count {
+  require quarters_each > 0
+
+  quarters = @quarters.take() else 4
+  if quarters % quarters_each != 0 { fail Error.between_places }
+  Count.of(quarters / quarters_each) else fail Error.between_places
+}
+
+fn Details.take_figure(edit self, name: Name) -> Figure {
+  match name {
+    :allemande => :allemande(@take_who(), @take_side(), @take_count(2))
+    :balance_ring => :balance_ring
+    :balance => :balance(@take_who())
+    :california_twirl => :california_twirl(@who.take() else :partners)
+    :chain => {
+      if @who is :robins { @who = none }  // It's always the robins who chain.
+      :chain(@axis.take())
+    }
+    :circle => :circle(@take_side(), @take_count(1))
+    :do_si_do => :do_si_do(@take_who(), @take_count(2))
+    :forward_and_back => :forward_and_back(@axis.take())
+    :hey => :hey(@axis.take(), @take_count(2))
+    :pass_through => :pass_through(@axis.take())
+    :petronella => :petronella
+    :right_and_left_through => :right_and_left_through(@axis.take())
+    :star => :star(@take_side(), @take_count(1))
+    :swap => :swap(@take_who())
+    :swing => :swing(@take_who())
+    :turn_alone => :turn_alone
+  }
+}
+
+fn Details.leftover(self) -> Detail? {
+  if @who is not none { return :who }
+  if @side is not none { return :side }
+  if @axis is not none { return :axis }
+  if @quarters is not none { :amount } else { none }
+}
+
+// The words that matter, with one space before and after each.
+fn normalized(call: Str) -> Text {
+  spaced = call
+    .replace("-si-", " si ")
+    .replace(",", " ")
+    .replace("¼", " 1/4")
+    .replace("½", " 1/2")
+    .replace("¾", " 3/4")
+  words = spaced.words().filter(word => not fillers.has(word))
+  " {words.join(" ")} ".replace(" swap places ", " swap ")
+}
+
+// `call` is in lower case.
+pub fn figure(call: Str) -> Figure {
+  text = normalized(call)
+  for name in Name.all {
+    (before, some(after)) = text.cut_text(" {name.words} ") else continue
+    var details = Details.of(before.words().list() + after.words().list(), name is :circle | :star)
+    named = details.take_figure(name)
+    if details.leftover() is some(detail) { fail Error.unwanted(detail) }
+    return named
+  }
+
+  fail Error.unknown_figure
+}

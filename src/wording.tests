@@ -1,0 +1,40 @@
+test "the details can come in any order" {
+  expected = Figure.allemande(:neighbors, :right, 3)
+  expect figure("neighbors allemande right 1 1/2") == expected
+  expect figure("allemande your neighbor by the right hand, 1½") == expected
+}
+
+test "amounts are in turns or in places" {
+  expect figure("circle left") == :circle(:left, 4)
+  expect figure("circle left 3/4") == :circle(:left, 3)
+  expect figure("circle left 3 places") == :circle(:left, 3)
+  expect figure("right hand star 1 1/4") == :star(:right, 5)
+  expect figure("robins do-si-do twice") == :do_si_do(:robins, 4)
+  expect figure("half a hey across") == :hey(:across, 1)
+}
+
+test "names of several words" {
+  expect figure("balance the ring") == :balance_ring
+  expect figure("right and left through") == :right_and_left_through(none)
+  expect figure("swap places with your partner") == :swap(:partners)
+  expect figure("california twirl") == :california_twirl(:partners)
+  expect figure("robins chain across") == :chain(:across)
+}
+
+test "no word is silently ignored" {
+  expect figure("moonwalk") fails Error.unknown_figure
+  expect figure("swing your shadow") fails Error.unknown_word("shadow")
+  expect figure("circle left right") fails Error.repeated("right")
+  expect figure("swing") fails Error.missing(:who)
+  expect figure("star") fails Error.missing(:side)
+  expect figure("larks chain") fails Error.unwanted(:who)
+  expect figure("swing partner twice") fails Error.unwanted(:amount)
+  expect figure("circle left across") fails Error.unwanted(:axis)
+}
+
+test "an amount has to end on a place" {
+  expect figure("larks allemande left 3/4") fails Error.between_places
+  expect figure("circle left 0") fails Error.between_places
+  expect figure("circle left 2/3") fails Error.unknown_word("2/3")
+  expect figure("larks allemande left 2 places") fails Error.unknown_word("places")
+}
