@@ -1,0 +1,52 @@
+test "a card has a title, a tune and calls" {
+  card = read_card("""
+    # Written on the train.
+    Title: Reel #2
+    beats: 12  # a short tune
+
+    8   Circle  Left
+    4 pass through to new neighbors  # at last
+    """)
+
+  expect card.title == "Reel #2" and card.tune == 12
+  expect card.calls == [
+    Call { line: 5, beats: 8, words: "circle left", figure: :circle(:left, 4) },
+    Call {
+      line: 6,
+      beats: 4,
+      words: "pass through to new neighbors",
+      figure: :pass_through(none),
+      moves_on: true,
+    },
+  ]
+}
+
+test "the headings are optional, and a file from Windows is fine" {
+  card = read_card("\u{feff}8 star left\r\n8 star right\r\n")
+  expect card.title == "Untitled dance" and card.tune == 64 and card.calls.size == 2
+}
+
+test "a balance and swing is two calls" {
+  calls = read_card("16 neighbors balance and swing to new neighbors").calls
+  expect calls.map(call => (call.beats, call.figure, call.moves_on))
+    == [(4, :balance(:neighbors), false), (12, :swing(:neighbors), true)]
+  expect read_card("4 balance and swing partner") fails Error.bad_line(1, :no_time_to_swing)
+}
+
+test "a mistake names its line" {
+  expect read_card("# nothing\n") fails Error.no_calls
+  expect read_card("\n8") fails Error.bad_line(2, :words(:unknown_figure))
+  expect read_card("beats: lots") fails Error.bad_line(1, :bad_tune)
+  expect read_card("beats: 8\nbeats: 8") fails Error.bad_line(2, :twice("beats"))
+  expect read_card("{each("", "0", "-8", "1.5", "99999999999")} circle left") fails Error.bad_line(
+    1,
+    :no_beats,
+  )
+}
+
+test "a damaged card is read or refused, and never panics" (position: u8, insert: Text) {
+  var text = "title: A\nbeats: 16\n8 larks allemande left 1 1/2\n8 balance and swing partner\n"
+  text.insert(Int(position) % text.size, insert)
+  card = read_card(text) catch _ { return }
+  expect not card.calls.is_empty()
+}
