@@ -1,10 +1,9 @@
-fn lark(number: u32) -> Dancer { Dancer { couple: number - 1, role: :lark } }
-fn robin(number: u32) -> Dancer { Dancer { couple: number - 1, role: :robin } }
+import ./samples { lark, robin }
 
 // Dances the calls, which are separated by semicolons, and returns the first square's last snag.
 fn last_snag(calls: Str) -> Snag? {
   var floor = Floor(5), snag: Snag? = none
-  for call in cards.read_card(calls.replace(";", "\n")).calls {
+  for call in samples.card(calls).calls {
     snag = floor.dance(call)[0].snag
     if call.moves_on { floor.regroup() }
   }
@@ -46,8 +45,6 @@ test "a figure needs enough beats" {
 
 test "a figure that can't be danced moves nobody" {
   var floor = Floor(4)
-  expect floor.dance(cards.read_card("8 chain across").calls[0]) fails figures.Misfit.robin_on_left(
-    ..
-  )
+  expect floor.dance(samples.card("8 chain across").calls[0]) fails figures.Misfit.robin_on_left(..)
   expect floor.ring.places == Ring(4).places
 }

@@ -1,7 +1,5 @@
 import ./square { Pairs }
-
-fn lark(number: u32) -> Dancer { Dancer { couple: number - 1, role: :lark } }
-fn robin(number: u32) -> Dancer { Dancer { couple: number - 1, role: :robin } }
+import ./samples { lark, robin }
 
 fn Ring.shuffled(self, shuffle: Shuffle) -> Ring {
   var after = self

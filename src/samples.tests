@@ -1,0 +1,56 @@
+// Dances for the tests to share.
+import ./cards { Call, Card }
+import ./dancers { Dancer }
+import ./figures { Figure, Who }
+import ./hands { Side }
+import ./square { Axis }
+
+pub const first_night: Str = embed "../dances/first-night.txt"
+pub const millrace: Str = embed "../dances/millrace.txt"
+pub const first_draft: Str = embed "../dances/first-draft.txt"
+
+pub fn lark(number: u32) -> Dancer { Dancer { couple: number - 1, role: :lark } }
+
+pub fn robin(number: u32) -> Dancer { Dancer { couple: number - 1, role: :robin } }
+
+// The lines are separated by semicolons.
+pub fn card(lines: Str) -> Card { cards.read_card(lines.replace(";", "\n")) }
+
+// Every form of every figure, going up to twice round.
+pub fn all_figures() -> List<Figure> {
+  var all: List<Figure> = [:balance_ring, :petronella, :turn_alone]
+  for side in Side.all {
+    for places in 1..=8 {
+      all.extend([:circle(side, u32(places)), :star(side, u32(places))])
+    }
+  }
+
+  for who in Who.all {
+    all.extend([:swap(who), :swing(who), :balance(who), :california_twirl(who)])
+    for count in 1..=4 {
+      halves = u32(count)
+      all.extend([
+        :do_si_do(who, halves),
+        :allemande(who, :left, halves),
+        :allemande(who, :right, halves),
+      ])
+    }
+  }
+
+  for axis in [none, some(Axis.along), some(Axis.across)] {
+    all.extend([:forward_and_back(axis), :pass_through(axis), :right_and_left_through(axis)])
+    all.extend([:chain(axis), :hey(axis, 1), :hey(axis, 2), :hey(axis, 3)])
+  }
+
+  all
+}
+
+// Makes a card from generated numbers, with eight beats for each figure.
+pub fn generated_card(first: u8, rest: [u8]) -> Card {
+  all = all_figures()
+  calls = ([first] + rest).map(choice => {
+    Call { line: 1, beats: 8, words: "a figure", figure: all[Int(choice) % all.size] }
+  })
+
+  Card { title: "Generated", tune: u32(8 * calls.size), calls }
+}

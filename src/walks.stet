@@ -1,0 +1,99 @@
+// Walks the whole ring through a dance, several times over, and keeps what happened.
+import ./cards { Card }
+import ./figures { Misfit }
+import ./floor { Floor, Performance, Snag }
+import ./ring { Couples, Meeting, Muddle, Ring }
+
+pub type Times = u32 where it >= 1, "must be at least 1"
+
+// One call, as the whole ring danced it.
+pub data Scene {
+  time: u32,  // Which time through the dance, from 0.
+  call: Size,
+  performances: List<Performance>,
+  after: Ring,
+  regroups: Bool,  // It ends with everyone forming new squares.
+}
+
+// Why the walk can't go on.
+pub type Fault = misfit(Misfit) | muddle(Muddle) | stuck(Meeting)
+
+pub data Halt { time: u32, call: Size, fault: Fault }
+
+pub data Walk {
+  scenes: List<Scene>,
+  // Who faced whom at the start, and after each time through that progressed.
+  lineups: List<List<Meeting>>,
+  miscount: Int?,  // The beats that the calls add up to, if that isn't the tune's length.
+  halt: Halt?,
+}
+
+// The first snag in each call that has one, in the order of the card.
+pub fn Walk.snags(self) -> List<(Size, Snag)> {
+  var first = Map<Size, Snag>()
+  for scene in @scenes {
+    for performance in scene.performances {
+      if performance.snag is some(snag) and not first.has(scene.call) { first[scene.call] = snag }
+    }
+  }
+
+  first.map((call, snag) => (call, snag)).sorted_by(found => found.0)
+}
+
+pub fn Walk.is_sound(self) -> Bool { @miscount is none and @halt is none and @snags().is_empty() }
+
+// Dances the card once, and leaves everyone facing whoever stands in front of them.
+fn dance_through(edit dancing: Floor, card: Card, time: u32, edit scenes: List<Scene>) {
+  var last_met = dancing.ring.meetings()
+  for index, call in card.calls {
+    performances = dancing.dance(call) catch misfit {
+      fail Halt { time, call: index, fault: :misfit(misfit) }
+    }
+
+    scenes.push(Scene { time, call: index, performances, after: dancing.ring, regroups: false })
+    if not call.moves_on and index + 1 < card.calls.size { continue }
+
+    dancing.regroup() catch muddle { fail Halt { time, call: index, fault: :muddle(muddle) } }
+    scenes[scenes.size - 1].regroups = true
+    met = dancing.ring.meetings()
+    if call.moves_on and ring.repeated(last_met, met) is some(meeting) {
+      fail Halt { time, call: index, fault: :stuck(meeting) }
+    }
+
+    last_met = met
+  }
+}
+
+// Nobody faces the same dancer in both lineups, and nobody waits out both.
+spec fn has_progressed(earlier: [Meeting], later: [Meeting]) -> Bool {
+  every meeting in later { not earlier.has(meeting) }
+}
+
+pub fn walk(card: Card, couples: Couples, times: Times) -> Walk {
+  require not card.calls.is_empty()
+  claim (result.miscount is none) == (card.calls.sum(call => Int(call.beats)) == card.tune)
+  claim if result.halt is none { result.lineups.size == times + 1 }
+  claim every time in 1..result.lineups.size {
+    has_progressed(result.lineups[time - 1], result.lineups[time])
+  }
+
+  beats = card.calls.sum(call => Int(call.beats))
+  var dancing = Floor(couples), scenes = List<Scene>(), halt: Halt? = none
+  var lineups: List<List<Meeting>> = [dancing.ring.meetings()]
+  for time in 0..times {
+    dance_through(edit dancing, card, time, edit scenes) catch e {
+      halt = e
+      break
+    }
+
+    lineup = dancing.ring.meetings()
+    if ring.repeated(lineups[time], lineup) is some(meeting) {
+      halt = Halt { time, call: card.calls.size - 1, fault: :stuck(meeting) }
+      break
+    }
+
+    lineups.push(lineup)
+  }
+
+  Walk { scenes, lineups, miscount: if beats == card.tune { none } else { beats }, halt }
+}
