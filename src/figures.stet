@@ -32,11 +32,36 @@ pub type Figure =
 // Two couples as they stand, by corner.
 pub data Foursome { dancers: [Dancer; 4], facings: [Heading; 4] }
 
+pub fn Foursome.after(self, step: Step) -> Foursome {
+  Foursome { dancers: step.path.shuffle().carry(@dancers), facings: step.facings_after(@facings) }
+}
+
 // Why a figure can't be danced from where the dancers stand.
 pub type Misfit =
   | diagonal(Dancer, Dancer)   // These two would have to be next to each other.
   | same_role(Dancer, Dancer)  // These two would have to be a lark and a robin.
   | robin_on_left(Dancer)      // This robin would have to be on their lark's right.
+
+// What the record of encounters calls the figure.
+pub fn Figure.short_name(self) -> Str {
+  match self {
+    :circle(..) => "circle"
+    :star(..) => "star"
+    :allemande(..) => "allemande"
+    :do_si_do(..) => "do-si-do"
+    :swap(_) => "swap"
+    :swing(_) => "swing"
+    :balance(_) | :balance_ring => "balance"
+    :california_twirl(_) => "twirl"
+    :petronella => "petronella"
+    :turn_alone => "turn alone"
+    :forward_and_back(_) => "forward and back"
+    :pass_through(_) => "pass through"
+    :right_and_left_through(_) => "right and left"
+    :chain(_) => "chain"
+    :hey(..) => "hey"
+  }
+}
 
 // The fewest beats in which people can dance the figure.
 pub fn Figure.least_beats(self) -> Int {

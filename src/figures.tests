@@ -8,12 +8,7 @@ fn home() -> Foursome {
 fn after(figures: [Figure]) -> Foursome {
   var four = home()
   for figure in figures {
-    for step in figure.steps(four, 8) {
-      four = Foursome {
-        dancers: step.path.shuffle().carry(four.dancers),
-        facings: step.facings_after(four.facings),
-      }
-    }
+    for step in figure.steps(four, 8) { four = four.after(step) }
   }
 
   four

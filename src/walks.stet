@@ -21,6 +21,7 @@ pub type Fault = misfit(Misfit) | muddle(Muddle) | stuck(Meeting)
 pub data Halt { time: u32, call: Size, fault: Fault }
 
 pub data Walk {
+  start: Ring,
   scenes: List<Scene>,
   // Who faced whom at the start, and after each time through that progressed.
   lineups: List<List<Meeting>>,
@@ -95,5 +96,11 @@ pub fn walk(card: Card, couples: Couples, times: Times) -> Walk {
     lineups.push(lineup)
   }
 
-  Walk { scenes, lineups, miscount: if beats == card.tune { none } else { beats }, halt }
+  Walk {
+    start: Ring(couples),
+    scenes,
+    lineups,
+    miscount: if beats == card.tune { none } else { beats },
+    halt,
+  }
 }
