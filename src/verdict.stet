@@ -1,0 +1,60 @@
+// Puts what's wrong with a dance into a caller's words.
+import ./cards { Card }
+import ./floor { Snag }
+import ./ring { Meeting }
+import ./walks { Fault, Halt, Walk }
+
+// `call` is the call to blame, if there's one.
+pub data Flag { call: Size?, message: Text }
+
+fn describe_snag(snag: Snag) -> Text {
+  match snag {
+    :rushed(least) => "is rushed: it needs at least {least} beats"
+    :back_turned(dancer) => "doesn't connect: {dancer.name()} is facing away from it"
+    :busy_hand(dancer, side, holding, wanted_by) => "doesn't connect: {dancer.name()}'s {side.name} hand is still turning {holding.name()} when {wanted_by.name()} needs it"
+  }
+}
+
+fn describe_fault(fault: Fault) -> Text {
+  match fault {
+    :misfit(:diagonal(a, b)) => "can't be danced: {a.name()} and {b.name()} are on a diagonal"
+    :misfit(:same_role(a, b)) =>
+      "can't be danced: it needs a lark and a robin together, and has {a.name()} and {b.name()}"
+    :misfit(:robin_on_left(robin)) => "can't be danced: {robin.name()} isn't on a lark's right"
+    :muddle(:apart(a, b)) =>
+      "fails to progress: it leaves {a.name()} beside {b.name()}, and not beside their partner"
+    :muddle(:wrong_sides(robin)) =>
+      "fails to progress: it leaves {robin.name()} on the left of their partner"
+    :stuck(Meeting { dancer, neighbor: some(neighbor) }) =>
+      "fails to progress: {dancer.name()} still has {neighbor.name()} as a neighbor"
+    :stuck(Meeting { dancer, neighbor: none }) =>
+      "fails to progress: {dancer.name()} still has nobody to dance with"
+  }
+}
+
+fn describe_miscount(beats: Int, tune: Int) -> Text {
+  gap = if beats < tune { "{tune - beats} too few" } else { "{beats - tune} too many" }
+  "The calls take {beats.with_noun("beat", "beats")} and the tune has {tune}, which is {gap}."
+}
+
+fn blame(card: Card, index: Size, trouble: Str) -> Flag {
+  call = card.calls[index]
+  Flag { call: index, message: "Line {call.line}, \"{call.words}\", {trouble}." }
+}
+
+pub fn flags(card: Card, walk: Walk) -> List<Flag> {
+  claim result.is_empty() == walk.is_sound()
+
+  var found = walk.snags().map(((call, snag)) => blame(card, call, describe_snag(snag)))
+  if walk.halt is some(halt) {
+    found.push(blame(card, halt.call, describe_fault(halt.fault)))
+  }
+
+  if walk.miscount is some(beats) {
+    found.push(Flag { call: none, message: describe_miscount(beats, card.tune) })
+  }
+
+  found
+}
+
+pub const all_clear = "The figures connect, the beats add up, and everyone progresses."
