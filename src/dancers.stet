@@ -14,6 +14,8 @@ pub fn Dancer.is_one(self) -> Bool { @couple % 2 == 0 }
 
 pub fn Dancer.name(self) -> Text { "{@role.title} {Int(@couple) + 1}" }
 
+pub fn Dancer.initials(self) -> Text { "{@role.title[..1]}{Int(@couple) + 1}" }
+
 // The dancer's position in a list of everyone: Lark 1, Robin 1, Lark 2 and so on.
 pub fn Dancer.index(self) -> Size {
   2 * Int(@couple) + if @role is :lark { 0 } else { 1 }

@@ -43,6 +43,22 @@ pub fn Walk.snags(self) -> List<(Size, Snag)> {
 
 pub fn Walk.is_sound(self) -> Bool { @miscount is none and @halt is none and @snags().is_empty() }
 
+// This includes a time through that was cut short.
+pub fn Walk.times_begun(self) -> Size {
+  if @scenes.last() is some(last) { Int(last.time) + 1 } else { 0 }
+}
+
+// Such as "15 couples, 64 beats, 8 times through".
+pub fn Walk.outline(self, card: Card) -> Text {
+  progress = if @halt is some(halt) {
+    "stopped in time {Int(halt.time) + 1}"
+  } else {
+    "{@times_begun().with_noun("time", "times")} through"
+  }
+
+  "{@start.couples} couples, {Int(card.tune).with_noun("beat", "beats")}, {progress}"
+}
+
 // Dances the card once, and leaves everyone facing whoever stands in front of them.
 fn dance_through(edit dancing: Floor, card: Card, time: u32, edit scenes: List<Scene>) {
   var last_met = dancing.ring.meetings()
