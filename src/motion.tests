@@ -1,0 +1,116 @@
+import ./figures { Figure, Foursome }
+import ./ring { Ring }
+import ./samples
+
+// A dancer is drawn this wide, across the shoulders.
+const body_width = 0.36
+
+// In squares a beat. The fastest thing is to cross a diagonal in two beats, which peaks at 1.85.
+const top_speed = 1.86
+
+// All 24 ways to stand, with a mix of facings.
+fn all_foursomes() -> List<Foursome> {
+  home = Ring(4).foursome(0)
+  var all = List<Foursome>()
+  for code in 0..256 {
+    order = [code % 4, code / 4 % 4, code / 16 % 4, code / 64]
+    if Set.of(order).size < 4 { continue }
+    facings = arrays.map(order, index => square.turned(0, index + all.size))
+    all.push(Foursome { dancers: arrays.map(order, index => home[index]), facings })
+  }
+
+  all
+}
+
+// Tries each step of every figure, wherever it can be danced, both hurried and at leisure.
+fn for_each_step(try_step: fn(Step, [Heading; 4], F64)) {
+  for start in all_foursomes() {
+    for figure in samples.all_figures() {
+      for beats in [figure.least_beats(), 3 * figure.least_beats()] {
+        planned = figure.steps(start, u32(beats)) catch _ { continue }
+        var four = start
+        for step in planned {
+          try_step(step, four.facings, F64(beats) / F64(planned.size))
+          four = four.after(step)
+        }
+      }
+    }
+  }
+}
+
+fn is_standing(pose: Pose, corner: Corner, facing: Heading) -> Bool {
+  (pose.position - corner_position(corner)).length() < 1e-6
+    and shortest(pose.facing - angle_of(facing)).abs() < 1e-6
+    and (pose.left - resting_hand(:left)).length() < 1e-6
+    and (pose.right - resting_hand(:right)).length() < 1e-6
+}
+
+test "every curve starts where the dancer stood, and ends where the check puts them" {
+  for_each_step((step, before, beats) => {
+    (first, last) = (poses(step, before, 0, beats), poses(step, before, beats, beats))
+    for corner, to in step.path.shuffle().to {
+      expect is_standing(first[corner], corner, before[corner])
+      expect is_standing(last[corner], to, step.facings_after(before)[to])
+    }
+  })
+}
+
+test "nobody walks through anybody, or jumps" {
+  set_time_limit(120s)
+  moments = 60
+  for_each_step((step, before, beats) => {
+    var last = poses(step, before, 0, beats)
+    for moment in 1..=moments {
+      now = poses(step, before, beats * F64(moment) / F64(moments), beats)
+      for a in 0..4 {
+        speed = (now[a].position - last[a].position).length() * F64(moments) / beats
+        expect speed < top_speed
+        for b in 0..a {
+          expect (now[a].position - now[b].position).length() >= body_width
+        }
+      }
+
+      last = now
+    }
+  })
+}
+
+fn home() -> Foursome {
+  Foursome { dancers: Ring(4).foursome(0), facings: [4, 0, 0, 4] }
+}
+
+fn partway(figure: Figure, part: F64) -> [Pose; 4] {
+  poses(figure.steps(home(), 8)[0], home().facings, 8 * part, 8)
+}
+
+fn Pose.place(self, point: Point) -> Point { @position + point.rotate(direction(@facing)) }
+
+test "dancers pass by the right shoulder" {
+  for (figure, part) in [
+    (Figure.pass_through(none), 0.5),
+    (:chain(none), 0.5),
+    (:hey(none, 1), 0.28),
+  ] {
+    now = partway(figure, part)
+    other = if figure is :pass_through(_) { 3 } else { 0 }
+    expect direction(now[2].facing).cross(now[other].position - now[2].position) < -0.2
+  }
+}
+
+test "held hands touch" {
+  for figure in [
+    Figure.circle(:left, 4),
+    :star(:left, 4),
+    :swing(:partners),
+    :allemande(:larks, :right, 2),
+    :forward_and_back(none),
+  ] {
+    (now, grip) = (partway(figure, 0.4), figure.steps(home(), 8)[0].grip)
+    for corner in square.corners {
+      other = grip.held_by(Hand { corner, side: :right }) else continue
+      held = now[other.corner]
+      theirs = held.place(if other.side is :left { held.left } else { held.right })
+      expect (now[corner].place(now[corner].right) - theirs).length() < 1e-6
+    }
+  }
+}
