@@ -1,10 +1,12 @@
-// walkthrough DANCE [--couples N] [--times N]
+// walkthrough DANCE [--couples N] [--times N] [--out FILE] [--tempo N]
 import cli
 import io
 import system
 import ./cards { Card }
+import ./picture
 import ./report
 import ./ring { Couples }
+import ./timeline { Tempo }
 import ./walks { Times }
 
 // Walks a ring of couples through a dance, and checks that it connects and progresses.
@@ -12,10 +14,16 @@ data Options {
   dance: cli.FileOrDash,  // the caller's card, with a call such as "8 circle left" on each line
   couples: Couples = 15,  // how many couples are in the ring
   times: Times?,  // how many times through (default: enough to meet everyone coming the other way)
+  out: cli.File?,  // where to save the animation, as an SVG
+  tempo: Tempo = 116,  // the animation's beats a minute
 }
 
 Options is cli.Cli {
-  dance as "DANCE", couples as "-c --couples N", times as "-t --times N"
+  dance as "DANCE",
+  couples as "-c --couples N",
+  times as "-t --times N",
+  out as "-o --out FILE",
+  tempo as "--tempo N"
 }
 
 const flagged: u8 = 1
@@ -34,10 +42,33 @@ fn read_dance(path: Path?) -> Card {
   cards.read_card(text) catch e { fail Failure { exit_code: bad_input, message: e.message() } }
 }
 
+fn refuse_to_overwrite(dance: Path, out: Path) {
+  is_same = io.is_same_file(dance, out) catch e {
+    fail Failure { exit_code: bad_input, message: "{e}" }
+  }
+
+  if is_same {
+    fail Failure { exit_code: bad_input, message: "--out would overwrite the dance" }
+  }
+}
+
 // Returns whether the dance is sound.
 fn run(options: Options) -> Bool {
   card = read_dance(options.dance.path())
+  if options.dance.path() is some(dance) and options.out is some(out) {
+    refuse_to_overwrite(dance, out.path())
+  }
+
   walk = walks.walk(card, options.couples, options.times else options.couples.ceil_div(2))
+
+  // The picture is saved first, so that it doesn't depend on anyone reading the whole report.
+  if options.out is some(out) {
+    svg = picture.draw(card, walk, options.tempo)
+    io.save_or_print(out.path(), add => add(svg)) catch e {
+      fail Failure { exit_code: output_lost, message: "the animation wasn't saved: {e}" }
+    }
+  }
+
   io.write_stdout(report.report(card, walk)) catch e {
     fail Failure { exit_code: output_lost, message: "the report is incomplete: {e}" }
   }

@@ -1,5 +1,5 @@
 // These tests run the real main on a simulated machine.
-import server/scenarios { CommandResult, run_command, write_file }
+import server/scenarios { CommandResult, read_file, run_command, write_file }
 import ./samples
 
 fn with_tool(scene: fn()) {
@@ -43,5 +43,15 @@ test "input that can't be read exits with 2" with scenarios {
       == refusal("line 2: this figure has to say left or right")
     expect run_command("good --couples 3").exit_code == 2
     expect run_command("good --times 0").exit_code == 2
+  })
+}
+
+test "--out saves the animation, even of a flagged dance" with scenarios {
+  with_tool(() => {
+    expect run_command("draft -c 4 -o draft.svg").exit_code == 1
+    expect read_file("draft.svg") is some(svg) and svg.starts_with("<svg ")
+    expect run_command("good -c 4 -o nowhere/good.svg").exit_code == 3
+    expect run_command("good -o good") == refusal("--out would overwrite the dance")
+    expect read_file("good") == samples.millrace
   })
 }

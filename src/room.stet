@@ -1,0 +1,132 @@
+// Draws the room from above, with the dancers moving in it. Lengths are in hundredths of a square,
+// and y points down, as SVG has it.
+import ./dancers { Dancer }
+import ./motion { Point, Pose }
+import ./stage
+import ./timeline { Span, Timeline }
+import ./walks { Walk }
+
+// The viewer draws straight lines between frames. At this rate a swing still looks round.
+const frames_per_beat = 4
+
+fn hundredths(length: F64) -> Int {
+  (length * 100).round().to_int() else panic("a length is finite")
+}
+
+fn coordinates(point: Point) -> Text { "{hundredths(point.x)} {hundredths(-point.y)}" }
+
+// The ones wear warm colors and the twos cool ones, and couples who follow each other differ.
+pub fn color(dancer: Dancer) -> Str {
+  warm = ["#d1342f", "#e8820c", "#b83b7e", "#9c5a1e", "#e85d6f"]
+  cool = ["#1f6fc4", "#12917e", "#6a51c9", "#4c8f2b", "#1497bf"]
+  (if dancer.is_one() { warm } else { cool })[dancer.couple / 2 % 5]
+}
+
+// One dancer's frames so far, as lists of animation values.
+type Reel { positions: Text = "", turns: Text = "", arms: Text = "", facing: F64 = 0 }
+
+fn arm_points(pose: Pose) -> Text {
+  shoulder = hundredths(motion.half_shoulders) - 3
+  "{coordinates(pose.left)} 0 {-shoulder} 0 {shoulder} {coordinates(pose.right)}"
+}
+
+fn degrees(facing: F64) -> Text { "{(-facing).to_degrees().round() + 0}" }
+
+fn Reel.add(edit self, pose: Pose) {
+  // The angle keeps counting past a full turn, or the viewer would spin the dancer back.
+  @facing += motion.shortest(pose.facing - @facing)
+  separator = if @positions.is_empty() { "" } else { ";" }
+  @positions.add("{separator}{coordinates(pose.position)}")
+  @turns.add("{separator}{degrees(@facing)}")
+  @arms.add("{separator}{arm_points(pose)}")
+}
+
+// The frames are evenly spaced, and there's one at each end of the loop.
+fn film(walk: Walk, times: Timeline) -> List<Reel> {
+  var reels = List.filled(walk.start.places.size, Reel {}), poses = stage.lined_up(walk.start)
+  for _ in 0..=timeline.lead_in * frames_per_beat { add_frame(edit reels, poses) }
+  for index, span in times.scenes {
+    beats = span.end - span.start
+    for frame in 1..=beats * frames_per_beat {
+      poses = stage.poses(walk.scenes[index], F64(frame) / frames_per_beat, F64(beats))
+      add_frame(edit reels, poses)
+    }
+  }
+
+  ending = times.ending()
+  for _ in 0..(ending.end - ending.start) * frames_per_beat { add_frame(edit reels, poses) }
+  reels
+}
+
+fn add_frame(edit reels: List<Reel>, poses: [Pose]) {
+  for index, pose in poses { reels[index].add(pose) }
+}
+
+// A lark has square shoulders and a pale head, and a robin has a round skirt and a dark one.
+pub fn torso(dancer: Dancer) -> Text {
+  fill = color(dancer)
+  body = match dancer.role {
+    :lark => """
+      <rect x="-10" y="-18" width="20" height="36" rx="7" fill="{fill}"/>
+      """
+    :robin => """
+      <circle r="18" fill="{fill}" fill-opacity=".45"/><ellipse rx="9" ry="17" fill="{fill}"/>
+      """
+  }
+
+  "{body}<path d=\"M8-6L19 0L8 6z\" fill=\"#2e2622\"/>"
+}
+
+pub fn head(dancer: Dancer) -> Text {
+  (fill, ink) = if dancer.role is :lark { ("#fffaf0", "#2e2622") } else { ("#2e2622", "#fffaf0") }
+  """
+    <circle r="10.5" fill="{fill}"/><text y="4.5" font-size="13" font-weight="bold" text-anchor="middle" fill="{ink}">{Int(dancer.couple) + 1}</text>
+    """
+}
+
+// The attributes hold the first pose, for a viewer that can't animate.
+fn figurine(dancer: Dancer, first: Pose, reel: Reel, duration: Str) -> Text {
+  """
+    <g transform="translate({coordinates(first.position)})"><title>{dancer.name()}</title>
+    <animateTransform attributeName="transform" type="translate" dur="{duration}" repeatCount="indefinite" values="{reel.positions}"/>
+    <g transform="rotate({degrees(first.facing)})">
+    <animateTransform attributeName="transform" type="rotate" dur="{duration}" repeatCount="indefinite" values="{reel.turns}"/>
+    <polyline class="arms" stroke="{color(dancer)}" points="{arm_points(first)}">
+    <animate attributeName="points" dur="{duration}" repeatCount="indefinite" values="{reel.arms}"/>
+    </polyline>{torso(dancer)}</g>{head(dancer)}</g>
+
+    """
+}
+
+// The paths that couple 1 takes in one scene.
+fn trails(walk: Walk, index: Size, span: Span) -> Text {
+  beats = span.end - span.start
+  var lark = "", robin = ""
+  for frame in 0..=beats * 2 * frames_per_beat {
+    poses = stage.poses(walk.scenes[index], F64(frame) / (2 * frames_per_beat), F64(beats))
+    lark.add("{coordinates(poses[0].position)} ")
+    robin.add("{coordinates(poses[1].position)} ")
+  }
+
+  """
+    <polyline class="trail" points="{lark}"/><polyline class="trail" stroke-dasharray="1 7" points="{robin}"/>
+    """
+}
+
+// The room is centered on the origin.
+pub fn draw(walk: Walk, times: Timeline) -> Text {
+  radius = hundredths(stage.radius(walk.start.couples))
+  (first, reels) = (stage.lined_up(walk.start), film(walk, times))
+  var parts = List<Text>()
+  for index, span in times.scenes { parts.push(times.show([span], trails(walk, index, span))) }
+  for index, dancer in dancers.everyone(walk.start.couples) {
+    parts.push(figurine(dancer, first[index], reels[index], times.duration()))
+  }
+
+  """
+    <defs><marker id="hand" overflow="visible" markerUnits="userSpaceOnUse"><circle r="4" fill="#2e2622"/></marker></defs>
+    <circle r="{radius}" fill="none" stroke="#e2c79b" stroke-width="{hundredths(2 * stage.half_band) + 6}"/>
+    <circle r="{radius}" fill="none" stroke="#f2e0bf" stroke-width="{hundredths(2 * stage.half_band)}"/>
+    {parts.join("")}
+    """
+}

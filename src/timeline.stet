@@ -1,0 +1,47 @@
+// When things happen in the picture, which plays in a loop. Times are in beats from its start.
+import ./cards { Card }
+import ./walks { Walk }
+
+// Beats a minute.
+pub type Tempo = u32 where it >= 1, "must be at least 1"
+
+// Everyone stands still for a moment at each end, so that the loop's seam is plain.
+pub const lead_in = 2
+const lead_out = 6
+
+pub data Span { start: Int, end: Int }
+
+pub data Timeline { scenes: List<Span>, length: Int, tempo: Tempo }
+
+pub fn Timeline.new(card: Card, walk: Walk, tempo: Tempo) -> Timeline {
+  var scenes = List<Span>(), start = lead_in
+  for scene in walk.scenes {
+    end = start + card.calls[scene.call].beats
+    scenes.push(Span { start, end })
+    start = end
+  }
+
+  Timeline { scenes, length: start + lead_out, tempo }
+}
+
+// The loop's length, as an animation's `dur`.
+pub fn Timeline.duration(self) -> Text { "{(F64(@length) * 60 / F64(@tempo)).to_fixed(3)}s" }
+
+// An animation's `keyTimes`.
+pub fn Timeline.key_times(self, beats: [Int]) -> Text {
+  beats.map(beat => (F64(beat) / F64(@length)).round_to(7).without_exponent()).join(";")
+}
+
+// From the end of the last scene to the end of the loop.
+pub fn Timeline.ending(self) -> Span { Span { start: @length - lead_out, end: @length } }
+
+// Shows `content` only during the spans, which are in order. A viewer that can't animate shows it
+// only if `in_still` is true.
+pub fn Timeline.show(self, spans: [Span], content: Str, in_still: Bool = false) -> Text {
+  times = @key_times([0] + spans.flat_map(span => [span.start, span.end]))
+  values = "none{";inline;none".repeat(spans.size)}"
+  """
+    <g display="{if in_still { "inline" } else { "none" }}"><animate attributeName="display" calcMode="discrete" keyTimes="{times}" values="{values}" dur="{@duration()}" repeatCount="indefinite"/>{content}</g>
+
+    """
+}
