@@ -1,5 +1,7 @@
 // Lays out the animated SVG.
+import ./callboard
 import ./cards { Card }
+import ./chart
 import ./lettering
 import ./room
 import ./stage
@@ -7,18 +9,35 @@ import ./timeline { Tempo, Timeline }
 import ./walks { Walk }
 
 // The room is drawn in a square of this size.
-const room_size = 840
+const room_size = 840.0
+const margin = 20.0
 
 // Pixels to a square. A small ring isn't blown up to fill the space.
 fn room_scale(couples: u32) -> F64 {
-  min(100.0, (room_size / 2 - 20) / (stage.radius(couples) + stage.half_band))
+  min(100.0, (room_size / 2 - margin) / (stage.radius(couples) + stage.half_band))
+}
+
+fn placed(x: F64, y: F64, content: Str) -> Text {
+  "<g transform=\"translate({x} {y})\">\n{content}</g>"
+}
+
+// The call goes in the middle of the ring if there's space, and otherwise below it.
+fn caption(card: Card, walk: Walk, times: Timeline) -> Text {
+  couples = walk.start.couples
+  space = 2 * (stage.radius(couples) - stage.half_band) * room_scale(couples) - 2 * margin
+  (y, width) = if space >= 220 { (room_size / 2, space) } else { (room_size - 44, room_size / 2) }
+  placed(room_size / 2, y, callboard.caption(card, walk, times, width))
 }
 
 pub fn draw(card: Card, walk: Walk, tempo: Tempo) -> Text {
   times = Timeline(card, walk, tempo)
   scale = room_scale(walk.start.couples) / 100
+  calls = callboard.card_panel(card, walk, times)
+  record = chart.panel(walk, times)
+  width = room_size + callboard.width + 3 * margin
+  height = max(room_size, calls.height + record.height + 3 * margin)
   """
-    <svg xmlns="http://www.w3.org/2000/svg" viewBox="0 0 {room_size} {room_size}" font-family="Helvetica, Arial, sans-serif" fill="#2e2622">
+    <svg xmlns="http://www.w3.org/2000/svg" viewBox="0 0 {width} {height}" font-family="Helvetica, Arial, sans-serif" fill="#2e2622">
     <title>{lettering.escaped(card.title)}</title>
     <style>
     .arms \{ fill: none; stroke-width: 7; stroke-linecap: round; stroke-linejoin: round; marker-start: url(#hand); marker-end: url(#hand) }
@@ -28,6 +47,9 @@ pub fn draw(card: Card, walk: Walk, tempo: Tempo) -> Text {
     <g transform="translate({room_size / 2} {room_size / 2}) scale({scale.to_fixed(6)})">
     {room.draw(walk, times)}
     </g>
+    {caption(card, walk, times)}
+    {placed(room_size + margin, margin, calls.svg)}
+    {placed(room_size + margin, height - margin - record.height, record.svg)}
     </svg>
 
     """

@@ -39,3 +39,25 @@ test "nobody spins the long way round between frames" {
 test "a title can't add markup" {
   expect not drawn("title: <script>&; 64 pass through").contains("<script")
 }
+
+test "each call is shown while it's danced" {
+  // The loop is 2 + 2 * 16 + 6 = 40 beats, and the pass through starts at beats 14 and 30.
+  svg = drawn("beats: 16; 12 circle left; 4 pass through")
+  expect svg.lines().any(line => {
+    line.contains("keyTimes=\"0;0.35;0.45;0.75;0.85\"") and line.contains(">pass through</text>")
+  })
+}
+
+test "the verdict is in the picture" {
+  expect drawn(samples.millrace).contains("✓") and not drawn(samples.millrace).contains("✗")
+  expect drawn(samples.first_draft).count("✗") == 3
+  expect drawn("64 larks swing").contains("the next figure can")
+}
+
+test "the chart has a cell for each two who met, from when they first did" {
+  svg = drawn("4 pass through", 6)
+  expect svg.count(" meets ") == 2 * 12
+  expect svg.contains("Lark 1 meets Robin 2 in time 1")
+    and svg.contains("Robin 4 meets Lark 1 in time 2")
+  expect not svg.contains("Lark 1 meets Robin 6")
+}

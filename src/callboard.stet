@@ -1,0 +1,91 @@
+// Draws the calls: the card with its verdict, and the caption that follows the dancing.
+import ./cards { Card }
+import ./lettering { Style, alarm, faint, label }
+import ./timeline { Span, Timeline }
+import ./verdict
+import ./walks { Walk }
+
+pub const width = 420.0
+const row_height = 21.0
+const first_row = 62.0
+
+// Part of the picture, drawn down from the origin.
+pub data Panel { svg: Text, height: F64 }
+
+// When each call is being danced, by its position on the card.
+fn spans_by_call(card: Card, walk: Walk, times: Timeline) -> List<List<Span>> {
+  var spans = List.filled(card.calls.size, List<Span>())
+  for index, scene in walk.scenes { spans[scene.call].push(times.scenes[index]) }
+  spans
+}
+
+// A bar behind the call that's being danced, which fills up as its beats go by.
+fn highlight(top: F64, spans: [Span], times: Timeline) -> Text {
+  key_times = times.key_times([0] + spans.flat_map(span => [span.start, span.end]) + [times.length])
+  widths = "0{";0;{width}".repeat(spans.size)};0"
+  times.show(spans, """
+    <rect y="{top}" width="{width}" height="{row_height}" rx="4" fill="#f6e9cf"/>
+    <rect y="{top}" width="0" height="{row_height}" rx="4" fill="#efcf8d"><animate attributeName="width" keyTimes="{key_times}" values="{widths}" dur="{times.duration()}" repeatCount="indefinite"/></rect>
+    """)
+}
+
+pub fn card_panel(card: Card, walk: Walk, times: Timeline) -> Panel {
+  flags = verdict.flags(card, walk)
+  var svg = label(0, 24, card.title, Style { size: 27, is_bold: true, max_width: width })
+  svg.add(label(0, 47, walk.outline(card), Style { color: faint }))
+
+  var y = first_row
+  for index, spans in spans_by_call(card, walk, times) {
+    call = card.calls[index]
+    is_flagged = flags.any(flag => flag.call == index)
+    color = if is_flagged { alarm } else { lettering.ink }
+    svg.add(highlight(y, spans, times))
+    svg.add(label(28, y + 15, "{call.beats}", Style { color: faint, anchor: :end }))
+    svg.add(label(40, y + 15, call.words, Style {
+      color,
+      is_bold: is_flagged,
+      max_width: width - 46,
+    }))
+
+    y += row_height
+  }
+
+  var messages = flags.map(flag => "✗ {flag.message}")
+  if walk.is_sound() { messages.push("✓ {verdict.all_clear}") }
+  color = if walk.is_sound() { "#2a7a3b" } else { alarm }
+  for message in messages {
+    y += 7
+    for line in lettering.wrapped(message, 68) {
+      y += 17
+      svg.add(label(0, y, line, Style { size: 13, color }))
+    }
+  }
+
+  Panel { svg, height: y }
+}
+
+// The current call and the time through, centered on the origin.
+pub fn caption(card: Card, walk: Walk, times: Timeline, max_width: F64) -> Text {
+  large = Style { size: 26, anchor: :middle, is_bold: true, max_width }
+  var svg =
+    times.show([Span { start: 0, end: timeline.lead_in }], label(0, 8, "hands four", large), true)
+  for index, spans in spans_by_call(card, walk, times) {
+    svg.add(times.show(spans, label(0, 8, card.calls[index].words, large)))
+  }
+
+  var by_time = List.filled(walk.times_begun(), List<Span>())
+  for index, scene in walk.scenes { by_time[scene.time].push(times.scenes[index]) }
+  for time, spans in by_time {
+    count =
+      label(0, 34, "time {time + 1} of {by_time.size}", Style { color: faint, anchor: :middle })
+    svg.add(times.show([Span { start: spans[0].start, end: spans[spans.size - 1].end }], count))
+  }
+
+  last_word = match walk.halt?.fault {
+    none => label(0, 8, "thank your partner", large)
+    :misfit(_) => label(0, 8, "the next figure can't be danced", Style { ..large, color: alarm })
+    :muddle(_) | :stuck(_) => label(0, 8, "no progression", Style { ..large, color: alarm })
+  }
+
+  svg + times.show([times.ending()], last_word)
+}
