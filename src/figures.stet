@@ -274,7 +274,7 @@ pub fn Figure.steps(self, four: Foursome, beats: u32) -> List<Step> {
     ]
     :turn_alone => {
       closing = reversed(by_corner(corner => four.facings[corner]))
-      [Step { path: :stand, opening: [none; 4], closing }]
+      [Step { path: :about_face, opening: [none; 4], closing }]
     }
     :forward_and_back(called) => {
       axis = called else four.faced_axis()

@@ -150,7 +150,7 @@ fn track(step: Step, corner: Corner, before: Heading, phase: Phase) -> Track {
   opening = angle_of(step.opening[corner] else before)
   still = Track { position: corner_position(corner), facing: opening }
   match step.path {
-    :stand => still
+    :about_face => Track { ..still, facing: opening - pi * phase.travel }
     :rock => if step.opening[corner] is none {
       still
     } else {

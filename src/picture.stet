@@ -14,7 +14,7 @@ const margin = 20.0
 
 // Pixels to a square. A small ring isn't blown up to fill the space.
 fn room_scale(couples: u32) -> F64 {
-  min(100.0, (room_size / 2 - margin) / (stage.radius(couples) + stage.half_band))
+  min(92.0, (room_size / 2 - margin) / (stage.radius(couples) + stage.half_band))
 }
 
 fn placed(x: F64, y: F64, content: Str) -> Text {

@@ -17,7 +17,7 @@ pub type Turn =
 
 // Amounts are counterclockwise, or clockwise if they're negative.
 pub type Path =
-  | stand
+  | about_face
   | rock  // Forward and back again.
   | orbit(Orbit, places: Int)
   | turn(Turn, Pairs, halves: Int)
@@ -35,7 +35,7 @@ pub data Step {
 
 pub fn Path.shuffle(self) -> Shuffle {
   match self {
-    :stand | :rock => Shuffle.stay()
+    :about_face | :rock => Shuffle.stay()
     :orbit(_, places) => Shuffle.rotate(places)
     :turn(_, pairs, halves) => if halves % 2 == 0 { Shuffle.stay() } else { Shuffle.trade(pairs) }
     :pull_by(_) => Shuffle.rotate(1)
@@ -52,7 +52,7 @@ pub fn Step.facings_after(self, before: [Heading; 4]) -> [Heading; 4] {
 // Two dancers meet if they join hands, or pass or go round each other.
 pub fn Step.brings_together(self, a: Corner, b: Corner) -> Bool {
   is_passing = match @path {
-    :stand | :rock | :orbit(..) => false
+    :about_face | :rock | :orbit(..) => false
     :turn(_, pairs, _) | :pull_by(pairs) => pairs.mate(a) == b
     :hey(..) => a != b
   }
