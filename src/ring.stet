@@ -61,6 +61,10 @@ pub fn Ring.shuffle(edit self, station: Size, shuffle: Shuffle) {
     @foursome(station)[shuffle.to[corner]] == (old self).foursome(station)[corner]
   }
 
+  claim every place, dancer in @places {
+    place / 2 == station or place / 2 == (station + 1) % @couples or dancer == (old @places)[place]
+  }
+
   after = shuffle.carry(@foursome(station))
   places = @square_places(station)
   @places[places[0]] = after[0]
@@ -128,6 +132,15 @@ pub proof fn neighbors_stand_face_to_face(ring: Ring, place: Size) {
 
 // The first station of each square in which two couples face each other.
 pub fn Ring.squares(self) -> List<Size> {
+  claim every station in 0..@couples {
+    result.has(station) == (@places[2 * station].is_one() and @neighbor(2 * station) is not none)
+  }
+
+  // No couple is wanted in two squares at once.
+  claim every station in result {
+    station < @couples and not result.has(@next_station(station))
+  }
+
   var stations = List<Size>()
   for station in 0..@couples {
     if @places[2 * station].is_one() and @neighbor(2 * station) is not none {

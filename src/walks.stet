@@ -89,7 +89,12 @@ spec fn has_progressed(earlier: [Meeting], later: [Meeting]) -> Bool {
 pub fn walk(card: Card, couples: Couples, times: Times) -> Walk {
   require not card.calls.is_empty()
   claim (result.miscount is none) == (card.calls.sum(call => Int(call.beats)) == card.tune)
-  claim if result.halt is none { result.lineups.size == times + 1 }
+
+  // A dance isn't passed unless it fits the tune, and has progressed every time through.
+  claim if result.is_sound() {
+    card.calls.sum(call => Int(call.beats)) == card.tune and result.lineups.size == times + 1
+  }
+
   claim every time in 1..result.lineups.size {
     has_progressed(result.lineups[time - 1], result.lineups[time])
   }
