@@ -19,7 +19,7 @@ expect_text() {
 }
 
 printf '16 partners balance and swing\n16 hey\n16 chain\n16 chain\n' > stuck
-printf '32 circle left\n32 pass through\n' > sound
+printf '32 hey\n32 pass through\n' > sound
 
 expect_exit 0 "$PROGRAM" sound
 expect_text out 'everyone progresses'
@@ -29,3 +29,22 @@ expect_text out 'fails to progress'
 
 expect_exit 2 "$PROGRAM" missing
 expect_text err 'no such file or folder'
+
+# A hall of 101 couples dances until everyone has met, and the picture is well-formed XML.
+printf 'title: Tom & Jerry <3\n' | cat - sound > titled
+expect_exit 0 "$PROGRAM" titled --couples 101
+expect_text out 'Robin 101 met 101 dancers'
+expect_exit 0 "$PROGRAM" titled --out dance.svg
+python3 - <<'PYTHON'
+import xml.etree.ElementTree as xml
+
+svg = xml.parse("dance.svg").getroot()
+assert svg.find("{*}title").text == "Tom & Jerry <3"
+assert len(svg.findall(".//{*}animateTransform[@type='translate']")) == 30
+
+# A browser ignores an animation whose times are out of order, or don't match its values.
+for animation in svg.findall(".//{*}animate[@keyTimes]"):
+    times = [float(time) for time in animation.get("keyTimes").split(";")]
+    assert times == sorted(times) and times[0] == 0 and times[-1] <= 1
+    assert len(times) == len(animation.get("values").split(";"))
+PYTHON
