@@ -21,3 +21,22 @@
 5. A sequence that leaves anybody with the same neighbor is flagged.
 6. A figure that can't be danced from where the last one ended is flagged.
 7. In the picture, nobody jumps or walks through anybody, and all end where the check says they do.
+
+## Other rules
+- To progress, partners have to end side by side, past the other couple, with the lark on the left.
+- A rushed figure, a turned back or a busy hand is flagged once for its call, and the walk goes on.
+  A figure that can't be danced, or a failure to progress, stops it. What was danced is still drawn.
+- A back is turned if the figure starts with a half turn, or for a figure that takes all four round
+  or into a ring, with more than a quarter turn.
+- Only an allemande, a star or the start of a chain ties up a hand. The next figure may use that hand
+  for the same dancer, or for a light hold such as a circle's.
+- The last figure has to connect to the first, which is seen only with two or more times through.
+- With no WAY, a pass through or a forward and back goes the way that most dancers face, and along
+  the ring on a tie. A chain, a hey or a right and left through goes the way in which each robin is
+  on a lark's right.
+- A swing ends facing the other two, with the robin on the right. It can't be danced on a diagonal,
+  or by two larks or two robins. Two pairs can't both use the diagonals at once.
+- Everyone passes by the right shoulder, and the robins lead a hey.
+- Two dancers have met if they join hands, or pass or go round each other.
+- In the picture, walking on to new neighbors takes up to the last beat and a half of the figure.
+- `--out` may not name the dance's own file.
