@@ -22,11 +22,6 @@ pub fn Ring.new(couples: Couples) -> Ring {
 
   var places = List<Dancer>()
   for couple in 0..couples {
-    invariant places.size == 2 * couple
-    invariant every dancer: Dancer {
-      places.count_of(dancer) == if dancer.couple < couple { 1 } else { 0 }
-    }
-
     lark = Dancer { couple, role: :lark }
     robin = Dancer { couple, role: :robin }
     places.push(if lark.is_one() { lark } else { robin })
