@@ -1,8 +1,7 @@
 // The figures that a caller can call, and the steps that each takes from where the dancers stand.
-import arrays
 import ./dancers { Dancer }
 import ./hands { Grip, Side }
-import ./square { Axis, Corner, Heading, Pairs }
+import ./square { Axis, Corner, Heading, Pairs, by_corner }
 import ./steps { Step }
 
 pub type Who = partners | neighbors | larks | robins | ones | twos
@@ -92,7 +91,7 @@ fn Who.pairs_up(self, a: Dancer, b: Dancer) -> Bool {
 }
 
 fn Foursome.pairs(self, who: Who) -> Pairs {
-  mates = arrays.map(square.corners, corner => {
+  mates = by_corner(corner => {
     square.corners.first_where(other => who.pairs_up(@dancers[corner], @dancers[other])) else corner
   })
 
@@ -153,10 +152,6 @@ fn Foursome.couples_axis(self, called: Axis?) -> Axis {
   axis
 }
 
-fn by_corner(heading: fn(Corner) -> Heading?) -> [Heading?; 4] {
-  arrays.map(square.corners, corner => heading(corner))
-}
-
 fn facing_center() -> [Heading?; 4] { by_corner(corner => square.toward_center(corner)) }
 
 // Each dancer faces their mate, and then turns `eighths` to the left.
@@ -178,7 +173,7 @@ fn reversed(facings: [Heading?; 4]) -> [Heading?; 4] {
 // Mates who stand side by side with these facings join their nearer hands.
 fn inside_hands(pairs: Pairs, facings: [Heading?; 4]) -> Grip {
   mate_on_right = facing_mates(pairs, 2)
-  :one_hand(pairs, arrays.map(square.corners, corner => {
+  :one_hand(pairs, by_corner(corner => {
     if facings[corner] == mate_on_right[corner] { Side.right } else { Side.left }
   }))
 }

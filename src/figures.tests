@@ -17,7 +17,7 @@ fn after(figures: [Figure]) -> Foursome {
 // The square as square.stet draws it, with the inner lane first.
 fn Foursome.sketch(self) -> Text {
   arrows = ["→", "↗", "↑", "↖", "←", "↙", "↓", "↘"]
-  marks = arrays.map(square.corners, corner => {
+  marks = square.by_corner(corner => {
     dancer = @dancers[corner]
     "{dancer.role.title[..1]}{dancer.couple + 1}{arrows[@facings[corner]]}"
   })

@@ -1,5 +1,4 @@
 // The dancers on the floor, who dance one call at a time and notice when it doesn't connect.
-import arrays
 import ./cards { Call }
 import ./dancers { Dancer }
 import ./figures { Foursome }
@@ -41,7 +40,10 @@ pub fn Floor.new(couples: Couples) -> Floor {
 
 fn Floor.foursome(self, station: Size) -> Foursome {
   four = @ring.foursome(station)
-  Foursome { dancers: four, facings: arrays.map(four, dancer => @stances[dancer.index()].facing) }
+  Foursome {
+    dancers: four,
+    facings: square.by_corner(corner => @stances[four[corner].index()].facing),
+  }
 }
 
 // Nobody can start a figure by turning right round. To join all four, they can't face out at all.

@@ -1,6 +1,5 @@
 // The curves that four dancers follow during one step. The square is one unit wide and centered on
 // the origin, with x running along the ring. Angles are in radians, counterclockwise.
-import arrays
 import math { pi, tau }
 import vectors { Vec2, vec2 }
 import ./hands { Grip, Hand, Side }
@@ -197,8 +196,8 @@ fn hand_position(bodies: [Track; 4], grip: Grip, hand: Hand, phase: Phase) -> Po
 // the corners where they began it.
 pub fn poses(step: Step, before: [Heading; 4], beat: F64, beats: F64) -> [Pose; 4] {
   phase = Phase.at(beat, beats)
-  bodies = arrays.map(square.corners, corner => body(step, corner, before, phase))
-  arrays.map(square.corners, corner => {
+  bodies = square.by_corner(corner => body(step, corner, before, phase))
+  square.by_corner(corner => {
     Pose {
       position: bodies[corner].position,
       facing: bodies[corner].facing,

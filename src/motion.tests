@@ -15,8 +15,8 @@ fn all_foursomes() -> List<Foursome> {
   for code in 0..256 {
     order = [code % 4, code / 4 % 4, code / 16 % 4, code / 64]
     if Set.of(order).size < 4 { continue }
-    facings = arrays.map(order, index => square.turned(0, index + all.size))
-    all.push(Foursome { dancers: arrays.map(order, index => home[index]), facings })
+    facings = square.by_corner(corner => square.turned(0, order[corner] + all.size))
+    all.push(Foursome { dancers: square.by_corner(corner => home[order[corner]]), facings })
   }
 
   all

@@ -1,6 +1,5 @@
 // Where everyone stands. The ring is a row of stations, counterclockwise round the room, and each
 // station has an inner and an outer place. Two stations in a row make a square.
-import arrays
 import ./dancers { Dancer }
 import ./square { Corner, Shuffle }
 
@@ -45,7 +44,8 @@ fn Ring.square_places(self, station: Size) -> [Size; 4] {
 pub fn Ring.foursome(self, station: Size) -> [Dancer; 4] {
   require station < @couples
 
-  arrays.map(@square_places(station), place => @places[place])
+  places = @square_places(station)
+  square.by_corner(corner => @places[places[corner]])
 }
 
 // This is the only way that anyone changes places.

@@ -16,6 +16,8 @@ pub type Axis = along | across
 
 pub const corners: [Corner; 4] = [0, 1, 2, 3]
 
+pub fn by_corner<T>(value: fn(Corner) -> T) -> [T; 4] { [value(0), value(1), value(2), value(3)] }
+
 // The corner that's `places` further counterclockwise.
 pub fn further(corner: Corner, places: Int) -> Corner { (corner + places.floor_mod(4)) % 4 }
 
@@ -56,11 +58,11 @@ pub fn Pairs.of(mates: [Corner; 4]) -> Pairs? {
 }
 
 pub fn Pairs.facing(axis: Axis) -> Pairs {
-  Pairs { mates: [ahead(0, axis), ahead(1, axis), ahead(2, axis), ahead(3, axis)] }
+  Pairs { mates: by_corner(corner => ahead(corner, axis)) }
 }
 
 pub fn Pairs.side_by_side(axis: Axis) -> Pairs {
-  Pairs { mates: [beside(0, axis), beside(1, axis), beside(2, axis), beside(3, axis)] }
+  Pairs { mates: by_corner(corner => beside(corner, axis)) }
 }
 
 pub fn Pairs.diagonal() -> Pairs { Pairs { mates: [2, 3, 0, 1] } }
@@ -80,7 +82,7 @@ pub fn Shuffle.stay() -> Shuffle { Shuffle { to: [0, 1, 2, 3] } }
 
 // Everyone moves counterclockwise, or clockwise if `places` is negative.
 pub fn Shuffle.rotate(places: Int) -> Shuffle {
-  Shuffle { to: [further(0, places), further(1, places), further(2, places), further(3, places)] }
+  Shuffle { to: by_corner(corner => further(corner, places)) }
 }
 
 pub fn Shuffle.trade(pairs: Pairs) -> Shuffle { Shuffle { to: pairs.mates } }

@@ -1,5 +1,4 @@
 // Every figure is made of a few kinds of step, each of which starts and ends on the corners.
-import arrays
 import ./hands { Grip, Hand, Side }
 import ./square { Axis, Corner, Heading, Pairs, Shuffle }
 
@@ -46,7 +45,7 @@ pub fn Path.shuffle(self) -> Shuffle {
 // The way that each corner faces after the step, given how they faced before it.
 pub fn Step.facings_after(self, before: [Heading; 4]) -> [Heading; 4] {
   kept = @path.shuffle().carry(before)
-  arrays.map(square.corners, corner => @closing[corner] else kept[corner])
+  square.by_corner(corner => @closing[corner] else kept[corner])
 }
 
 // Two dancers meet if they join hands, or pass or go round each other.
