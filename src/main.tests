@@ -55,3 +55,308 @@ test "--out saves the animation, even of a flagged dance" with scenarios {
     expect read_file("good") == samples.millrace
   })
 }
+
+// The card's lines are separated by semicolons.
+fn expect_report(card: Str, options: Str, exit_code: u8, stdout: Str) {
+  with_tool(() => {
+    write_file("dance.txt", card.replace("; ", "\n"))
+    expect run_command("dance.txt {options}") == CommandResult { exit_code, stdout }
+  })
+}
+
+test "a swing opens out both couples when only one has swapped" with scenarios {
+  card = "beats: 16; 4 ones swap places; 8 partners swing; 4 pass through"
+  expect_report(card, "--couples 4 --times 2", 0, """
+    Untitled dance
+    4 couples, 16 beats, 2 times through
+
+    Couple 1's square after each call, the first time through (→ is counterclockwise)
+    Beat  Call              Inside   Outside  L1's left  L1's right
+       1  ones swap places  R1↓ R2←  L1↑ L2←  -          -
+       5  partners swing    L1→ R2←  R1→ L2←  R1         R1
+      13  pass through      R2← L1→  L2← R1→  -          -
+
+    Encounters
+    Lark 1 met 3 dancers
+      time 1: Robin 1 (swap, swing), Robin 2 (pass through)
+      time 2: Robin 1 (swap, swing), Robin 4 (pass through)
+    Robin 1 met 3 dancers
+      time 1: Lark 1 (swap, swing), Lark 2 (pass through)
+      time 2: Lark 1 (swap, swing), Lark 4 (pass through)
+    Lark 2 met 3 dancers
+      time 1: Robin 2 (swing), Robin 1 (pass through)
+      time 2: Robin 2 (swing), Robin 3 (pass through)
+    Robin 2 met 3 dancers
+      time 1: Lark 2 (swing), Lark 1 (pass through)
+      time 2: Lark 2 (swing), Lark 3 (pass through)
+    Lark 3 met 3 dancers
+      time 1: Robin 3 (swap, swing), Robin 4 (pass through)
+      time 2: Robin 3 (swap, swing), Robin 2 (pass through)
+    Robin 3 met 3 dancers
+      time 1: Lark 3 (swap, swing), Lark 4 (pass through)
+      time 2: Lark 3 (swap, swing), Lark 2 (pass through)
+    Lark 4 met 3 dancers
+      time 1: Robin 4 (swing), Robin 3 (pass through)
+      time 2: Robin 4 (swing), Robin 1 (pass through)
+    Robin 4 met 3 dancers
+      time 1: Lark 4 (swing), Lark 3 (pass through)
+      time 2: Lark 4 (swing), Lark 1 (pass through)
+
+    The figures connect, the beats add up, and everyone progresses.
+
+    """)
+}
+
+test "a robin who's swapped to the left after a swing is flagged" with scenarios {
+  card = "beats: 20; 4 ones swap places; 8 partners swing; 4 twos swap places; 4 pass through"
+  expect_report(card, "--couples 4 --times 2", 1, """
+    Untitled dance
+    4 couples, 20 beats, stopped in time 1
+
+    Couple 1's square after each call, the first time through (→ is counterclockwise)
+    Beat  Call              Inside   Outside  L1's left  L1's right
+       1  ones swap places  R1↓ R2←  L1↑ L2←  -          -
+       5  partners swing    L1→ R2←  R1→ L2←  R1         R1
+      13  twos swap places  L1→ L2↓  R1→ R2↑  -          -
+      17  pass through      L2← L1→  R2← R1→  -          -
+
+    Encounters
+    Lark 1 met 2 dancers
+      time 1: Robin 1 (swap, swing), Lark 2 (pass through)
+    Robin 1 met 2 dancers
+      time 1: Lark 1 (swap, swing), Robin 2 (pass through)
+    Lark 2 met 2 dancers
+      time 1: Robin 2 (swing, swap), Lark 1 (pass through)
+    Robin 2 met 2 dancers
+      time 1: Lark 2 (swing, swap), Robin 1 (pass through)
+    Lark 3 met 2 dancers
+      time 1: Robin 3 (swap, swing), Lark 4 (pass through)
+    Robin 3 met 2 dancers
+      time 1: Lark 3 (swap, swing), Robin 4 (pass through)
+    Lark 4 met 2 dancers
+      time 1: Robin 4 (swing, swap), Lark 3 (pass through)
+    Robin 4 met 2 dancers
+      time 1: Lark 4 (swing, swap), Robin 3 (pass through)
+
+    FLAGGED: Line 5, "pass through", fails to progress: it leaves Robin 2 on the left of their partner.
+
+    """)
+}
+
+test "a balance and swing opens out both couples after one has turned 1 1/2" with scenarios {
+  card = "beats: 28; 8 twos allemande right 1 1/2; 16 partners balance and swing; 4 pass through"
+  expect_report(card, "--couples 5 --times 2", 0, """
+    Untitled dance
+    5 couples, 28 beats, 2 times through
+
+    Couple 1's square after each call, the first time through (→ is counterclockwise)
+    Beat  Call                        Inside   Outside  L1's left  L1's right
+       1  twos allemande right 1 1/2  L1→ L2↓  R1→ R2↑  -          -
+       9  partners balance            L1↓ L2↓  R1↑ R2↑  R1         R1
+      13  partners swing              L1→ R2←  R1→ L2←  R1         R1
+      25  pass through                R2← L1→  L2← R1→  -          -
+
+    Encounters
+    Lark 1 met 3 dancers
+      time 1: Robin 1 (balance, swing), Robin 2 (pass through)
+      time 2: Robin 1 (balance, swing), Robin 4 (pass through)
+    Robin 1 met 3 dancers
+      time 1: Lark 1 (balance, swing), Lark 2 (pass through)
+      time 2: Lark 1 (balance, swing), Lark 4 (pass through)
+    Lark 2 met 3 dancers
+      time 1: Robin 2 (allemande, balance, swing), Robin 1 (pass through)
+      time 2: Robin 2 (allemande, balance, swing), Robin 5 (pass through)
+    Robin 2 met 3 dancers
+      time 1: Lark 2 (allemande, balance, swing), Lark 1 (pass through)
+      time 2: Lark 2 (allemande, balance, swing), Lark 5 (pass through)
+    Lark 3 met 2 dancers
+      time 1: Robin 3 (balance, swing), Robin 4 (pass through)
+      time 2: nobody
+    Robin 3 met 2 dancers
+      time 1: Lark 3 (balance, swing), Lark 4 (pass through)
+      time 2: nobody
+    Lark 4 met 3 dancers
+      time 1: Robin 4 (allemande, balance, swing), Robin 3 (pass through)
+      time 2: Robin 4 (allemande, balance, swing), Robin 1 (pass through)
+    Robin 4 met 3 dancers
+      time 1: Lark 4 (allemande, balance, swing), Lark 3 (pass through)
+      time 2: Lark 4 (allemande, balance, swing), Lark 1 (pass through)
+    Lark 5 met 2 dancers
+      time 1: nobody
+      time 2: Robin 5 (balance, swing), Robin 2 (pass through)
+    Robin 5 met 2 dancers
+      time 1: nobody
+      time 2: Lark 5 (balance, swing), Lark 2 (pass through)
+
+    The figures connect, the beats add up, and everyone progresses.
+
+    """)
+}
+
+test "a neighbors swing opens out both pairs when only one is reversed" with scenarios {
+  card = "beats: 24; 4 ones swap places; 4 larks swap places; 8 neighbors swing; 4 larks swap places; 4 pass through"
+  expect_report(card, "--couples 4 --times 1", 0, """
+    Untitled dance
+    4 couples, 24 beats, 1 time through
+
+    Couple 1's square after each call, the first time through (→ is counterclockwise)
+    Beat  Call               Inside   Outside  L1's left  L1's right
+       1  ones swap places   R1↓ R2←  L1↑ L2←  -          -
+       5  larks swap places  R1↓ R2←  L2→ L1←  -          -
+       9  neighbors swing    L2→ R2←  R1→ L1←  R2         R2
+      17  larks swap places  L1↘ R2←  R1→ L2↖  -          -
+      21  pass through       R2← L1→  L2← R1→  -          -
+
+    Encounters
+    Lark 1 met 3 dancers
+      time 1: Robin 1 (swap), Lark 2 (swap), Robin 2 (swing, pass through)
+    Robin 1 met 2 dancers
+      time 1: Lark 1 (swap), Lark 2 (swing, pass through)
+    Lark 2 met 2 dancers
+      time 1: Lark 1 (swap), Robin 1 (swing, pass through)
+    Robin 2 met 1 dancer
+      time 1: Lark 1 (swing, pass through)
+    Lark 3 met 3 dancers
+      time 1: Robin 3 (swap), Lark 4 (swap), Robin 4 (swing, pass through)
+    Robin 3 met 2 dancers
+      time 1: Lark 3 (swap), Lark 4 (swing, pass through)
+    Lark 4 met 2 dancers
+      time 1: Lark 3 (swap), Robin 3 (swing, pass through)
+    Robin 4 met 1 dancer
+      time 1: Lark 3 (swing, pass through)
+
+    The figures connect, the beats add up, and everyone progresses.
+
+    """)
+}
+
+test "a swing across the ring opens out both couples when only one is reversed" with scenarios {
+  card = "beats: 28; 8 neighbors swing; 8 robins allemande right 1 1/2; 4 ones swap places; 4 partners swing; 4 robins swap places"
+  expect_report(card, "--couples 4 --times 1", 0, """
+    Untitled dance
+    4 couples, 28 beats, 1 time through
+
+    Couple 1's square after each call, the first time through (→ is counterclockwise)
+    Beat  Call                          Inside   Outside  L1's left  L1's right
+       1  neighbors swing               R2↓ L1↓  L2↑ R1↑  R2         R2
+       9  robins allemande right 1 1/2  R1↘ L1↓  L2↑ R2↖  -          -
+      17  ones swap places              L1→ R1←  L2↑ R2↖  -          -
+      21  partners swing                R1↓ L1↓  L2↑ R2↑  R1         R1
+      25  robins swap places            R2↘ L1↓  L2↑ R1↖  -          -
+
+    Encounters
+    Lark 1 met 2 dancers
+      time 1: Robin 2 (swing), Robin 1 (swap, swing)
+    Robin 1 met 3 dancers
+      time 1: Lark 2 (swing), Robin 2 (allemande, swap), Lark 1 (swap, swing)
+    Lark 2 met 2 dancers
+      time 1: Robin 1 (swing), Robin 2 (swing)
+    Robin 2 met 3 dancers
+      time 1: Lark 1 (swing), Robin 1 (allemande, swap), Lark 2 (swing)
+    Lark 3 met 2 dancers
+      time 1: Robin 4 (swing), Robin 3 (swap, swing)
+    Robin 3 met 3 dancers
+      time 1: Lark 4 (swing), Robin 4 (allemande, swap), Lark 3 (swap, swing)
+    Lark 4 met 2 dancers
+      time 1: Robin 3 (swing), Robin 4 (swing)
+    Robin 4 met 3 dancers
+      time 1: Lark 3 (swing), Robin 3 (allemande, swap), Lark 4 (swing)
+
+    The figures connect, the beats add up, and everyone progresses.
+
+    """)
+}
+
+test "a swing opens out both couples when both have swapped" with scenarios {
+  card = "beats: 16; 4 partners swap places; 8 partners swing; 4 pass through"
+  expect_report(card, "--couples 5 --times 3", 0, """
+    Untitled dance
+    5 couples, 16 beats, 3 times through
+
+    Couple 1's square after each call, the first time through (→ is counterclockwise)
+    Beat  Call                  Inside   Outside  L1's left  L1's right
+       1  partners swap places  R1↓ L2↓  L1↑ R2↑  -          -
+       5  partners swing        L1→ R2←  R1→ L2←  R1         R1
+      13  pass through          R2← L1→  L2← R1→  -          -
+
+    Encounters
+    Lark 1 met 3 dancers
+      time 1: Robin 1 (swap, swing), Robin 2 (pass through)
+      time 2: Robin 1 (swap, swing), Robin 4 (pass through)
+      time 3: nobody
+    Robin 1 met 3 dancers
+      time 1: Lark 1 (swap, swing), Lark 2 (pass through)
+      time 2: Lark 1 (swap, swing), Lark 4 (pass through)
+      time 3: nobody
+    Lark 2 met 4 dancers
+      time 1: Robin 2 (swap, swing), Robin 1 (pass through)
+      time 2: Robin 2 (swap, swing), Robin 5 (pass through)
+      time 3: Robin 2 (swap, swing), Robin 3 (pass through)
+    Robin 2 met 4 dancers
+      time 1: Lark 2 (swap, swing), Lark 1 (pass through)
+      time 2: Lark 2 (swap, swing), Lark 5 (pass through)
+      time 3: Lark 2 (swap, swing), Lark 3 (pass through)
+    Lark 3 met 3 dancers
+      time 1: Robin 3 (swap, swing), Robin 4 (pass through)
+      time 2: nobody
+      time 3: Robin 3 (swap, swing), Robin 2 (pass through)
+    Robin 3 met 3 dancers
+      time 1: Lark 3 (swap, swing), Lark 4 (pass through)
+      time 2: nobody
+      time 3: Lark 3 (swap, swing), Lark 2 (pass through)
+    Lark 4 met 4 dancers
+      time 1: Robin 4 (swap, swing), Robin 3 (pass through)
+      time 2: Robin 4 (swap, swing), Robin 1 (pass through)
+      time 3: Robin 4 (swap, swing), Robin 5 (pass through)
+    Robin 4 met 4 dancers
+      time 1: Lark 4 (swap, swing), Lark 3 (pass through)
+      time 2: Lark 4 (swap, swing), Lark 1 (pass through)
+      time 3: Lark 4 (swap, swing), Lark 5 (pass through)
+    Lark 5 met 3 dancers
+      time 1: nobody
+      time 2: Robin 5 (swap, swing), Robin 2 (pass through)
+      time 3: Robin 5 (swap, swing), Robin 4 (pass through)
+    Robin 5 met 3 dancers
+      time 1: nobody
+      time 2: Lark 5 (swap, swing), Lark 2 (pass through)
+      time 3: Lark 5 (swap, swing), Lark 4 (pass through)
+
+    The figures connect, the beats add up, and everyone progresses.
+
+    """)
+}
+
+test "a swing for the ones leaves the twos alone" with scenarios {
+  card = "beats: 16; 4 ones swap places; 8 ones swing; 4 pass through"
+  expect_report(card, "--couples 4 --times 1", 0, """
+    Untitled dance
+    4 couples, 16 beats, 1 time through
+
+    Couple 1's square after each call, the first time through (→ is counterclockwise)
+    Beat  Call              Inside   Outside  L1's left  L1's right
+       1  ones swap places  R1↓ R2←  L1↑ L2←  -          -
+       5  ones swing        L1→ R2←  R1→ L2←  R1         R1
+      13  pass through      R2← L1→  L2← R1→  -          -
+
+    Encounters
+    Lark 1 met 2 dancers
+      time 1: Robin 1 (swap, swing), Robin 2 (pass through)
+    Robin 1 met 2 dancers
+      time 1: Lark 1 (swap, swing), Lark 2 (pass through)
+    Lark 2 met 1 dancer
+      time 1: Robin 1 (pass through)
+    Robin 2 met 1 dancer
+      time 1: Lark 1 (pass through)
+    Lark 3 met 2 dancers
+      time 1: Robin 3 (swap, swing), Robin 4 (pass through)
+    Robin 3 met 2 dancers
+      time 1: Lark 3 (swap, swing), Lark 4 (pass through)
+    Lark 4 met 1 dancer
+      time 1: Robin 3 (pass through)
+    Robin 4 met 1 dancer
+      time 1: Lark 3 (pass through)
+
+    The figures connect, the beats add up, and everyone progresses.
+
+    """)
+}
