@@ -216,8 +216,37 @@ fn Foursome.california_twirl(self, who: Who) -> Step {
   Step { path: :turn(:twirl, pairs, -1), grip, opening, closing: reversed(opening) }
 }
 
+// Everyone's partner is here too, as in any square on the floor.
+spec fn Foursome.has_whole_couples(self) -> Bool {
+  every dancer in @dancers { any other in @dancers { Who.partners.pairs_up(dancer, other) } }
+}
+
+// The dancer in `corner` looks straight at one of the two who aren't their mate.
+spec fn Foursome.faces_other_two(self, corner: Corner, mate: Corner) -> Bool {
+  any other in square.corners {
+    other != corner and other != mate and square.toward(corner, other) == @facings[corner]
+  }
+}
+
+// Each of these pairs faces the other two, with its robin on its lark's right.
+spec fn Foursome.is_opened_out(self, who: Who) -> Bool {
+  every lark in square.corners {
+    every robin in square.corners {
+      if who.pairs_up(@dancers[lark], @dancers[robin]) and @dancers[lark].role is :lark {
+        @faces_other_two(lark, robin)
+          and @facings[robin] == @facings[lark]
+          and square.toward(lark, robin) == square.turned(@facings[lark], -2)
+      }
+    }
+  }
+}
+
 // The steps share the figure's beats equally.
 pub fn Figure.steps(self, four: Foursome, beats: u32) -> List<Step> {
+  claim if succeeds and self is :swing(who) and four.has_whole_couples() {
+    result.size == 1 and four.after(result[0]).is_opened_out(who)
+  }
+
   match self {
     :circle(side, places) => [
       Step {

@@ -58,3 +58,73 @@ test "neighbors are drawn a step apart, facing each other" {
   expect (lark.position + motion.direction(lark.facing) - robin.position).length() < 1e-6
   expect (robin.position + motion.direction(robin.facing) - lark.position).length() < 1e-6
 }
+
+// Calls that lead to each of the 24 ways to stand: six orders round the square, each turned four
+// ways.
+fn lead_ins() -> List<Text> {
+  orders = [
+    "",
+    "2 ones swap;",
+    "2 twos swap;",
+    "2 larks swap;",
+    "2 ones swap; 2 larks swap;",
+    "2 ones swap; 2 robins swap;",
+  ]
+
+  orders.flat_map(swaps => [1, 2, 3, 4].map(places => "{swaps} 6 circle left {places} places"))
+}
+
+test "the lead-ins reach every way to stand" {
+  ends = lead_ins().map(calls => {
+    scenes = walks.walk(samples.card(calls), 4, 1).scenes
+    scenes[scenes.size - 1].after.foursome(0)
+  })
+
+  expect Set.of(ends).size == 24
+}
+
+// Where `other` is to someone in `pose`, with x straight ahead and y to their left.
+fn seen_from(pose: Pose, other: Pose) -> motion.Point {
+  (other.position - pose.position).rotate(motion.direction(-pose.facing))
+}
+
+fn is_near(a: motion.Point, b: motion.Point) -> Bool { (a - b).length() < 1e-6 }
+
+test "however the four stood, a swing is drawn ending with each robin on the right, facing in" {
+  (who, pairs) = each(
+    ("partners", [(1, 1), (2, 2)]),
+    ("neighbors", [(1, 2), (2, 1)]),
+    ("ones", [(1, 1), (3, 3)]),
+    ("twos", [(2, 2), (4, 4)]),
+  )
+
+  beats = each(4, 7, 12)
+  var danced = 0
+  for calls in lead_ins() {
+    card = samples.card("{calls}; {beats} {who} swing; 4 turn alone")
+    swing = walks.walk(card, 4, 1).scenes.get(card.calls.size - 2) else continue
+    danced += 1
+    check_walk(card, 4)
+
+    last = poses(swing, F64(beats), F64(beats))
+    for place, dancer in swing.after.places {
+      lean = if place / 2 % 2 == 0 { 0.5 } else { -0.5 }
+      expect is_near(
+        last[dancer.index()].position,
+        standing_at(swing.after, place, lean, 0).position,
+      )
+    }
+
+    for (lark_couple, robin_couple) in pairs {
+      lark = last[samples.lark(u32(lark_couple)).index()]
+      robin = last[samples.robin(u32(robin_couple)).index()]
+      expect is_near(seen_from(lark, robin), vec2(0.0, -1.0))
+      for swinger in [lark, robin] {
+        expect last.any(other => is_near(seen_from(swinger, other), vec2(1.0, 0.0)))
+      }
+    }
+  }
+
+  // From the other eight, they'd be on a diagonal.
+  expect danced == 16
+}
