@@ -183,16 +183,18 @@ fn by_hand(side: Side, count: Count) -> Int {
   if side is :right { -Int(count) } else { Int(count) }
 }
 
-// A swing goes round about once in four beats, and opens out with the robin on the right.
+// A swing goes round about once in four beats, and opens out with the robin on the right. So a pair
+// that starts with the robin on the left stops half a turn short, and trades places.
 fn Foursome.swing(self, who: Who, beats: u32) -> Step {
   pairs = @couples(who)
-  is_already_open = square.corners.all(corner => {
-    @dancers[corner].role is :robin or pairs.mate(corner) != square.further(corner, -1)
+  whole_turns = max(Int(beats) / 4, 1)
+  halves = by_corner(corner => {
+    mates_place = square.further(corner, if @dancers[corner].role is :lark { 1 } else { -1 })
+    if pairs.mate(corner) == mates_place { -2 * whole_turns } else { 1 - 2 * whole_turns }
   })
 
-  halves = 2 * max(Int(beats) / 4, 1) - if is_already_open { 0 } else { 1 }
   Step {
-    path: :turn(:swing, pairs, -halves),
+    path: :turn(:swing, pairs, halves),
     grip: :both_hands(pairs),
     opening: facing_mates(pairs),
     closing: facing_in(pairs),
@@ -213,12 +215,14 @@ fn Foursome.california_twirl(self, who: Who) -> Step {
   }
 
   grip = inside_hands(pairs, opening)
-  Step { path: :turn(:twirl, pairs, -1), grip, opening, closing: reversed(opening) }
+  Step { path: :turn(:twirl, pairs, [-1; 4]), grip, opening, closing: reversed(opening) }
 }
 
 // Everyone's partner is here too, as in any square on the floor.
 spec fn Foursome.has_whole_couples(self) -> Bool {
-  every dancer in @dancers { any other in @dancers { Who.partners.pairs_up(dancer, other) } }
+  every dancer in @dancers {
+    any other in @dancers { Who.partners.pairs_up(dancer, other) }
+  }
 }
 
 // The dancer in `corner` looks straight at one of the two who aren't their mate.
@@ -268,7 +272,7 @@ pub fn Figure.steps(self, four: Foursome, beats: u32) -> List<Step> {
       pairs = four.turning_pairs(who)
       [
         Step {
-          path: :turn(:allemande, pairs, by_hand(side, halves)),
+          path: :turn(:allemande, pairs, [by_hand(side, halves); 4]),
           grip: Grip.same_hand(pairs, side),
           opening: facing_mates(pairs),
           closing: facing_mates(pairs),
@@ -280,7 +284,7 @@ pub fn Figure.steps(self, four: Foursome, beats: u32) -> List<Step> {
       pairs = four.turning_pairs(who)
       [
         Step {
-          path: :turn(:swap, pairs, -1),
+          path: :turn(:swap, pairs, [-1; 4]),
           opening: facing_mates(pairs),
           closing: facing_mates(pairs),
         },
@@ -324,7 +328,7 @@ pub fn Figure.steps(self, four: Foursome, beats: u32) -> List<Step> {
 // back.
 fn pass(pairs: Pairs, halves: Count) -> Step {
   Step {
-    path: :turn(:pass, pairs, by_hand(:right, halves)),
+    path: :turn(:pass, pairs, [by_hand(:right, halves); 4]),
     opening: facing_mates(pairs),
     closing: facing_mates(pairs, if halves % 2 == 0 { 0 } else { 4 }),
   }
@@ -348,5 +352,5 @@ fn courtesy_turn(axis: Axis) -> Step {
   pairs = Pairs.side_by_side(axis)
   opening = reversed(facing_ahead(axis))
   grip = inside_hands(pairs, opening)
-  Step { path: :turn(:wheel, pairs, 1), grip, opening, closing: facing_ahead(axis) }
+  Step { path: :turn(:wheel, pairs, [1; 4]), grip, opening, closing: facing_ahead(axis) }
 }

@@ -158,7 +158,7 @@ fn track(step: Step, corner: Corner, before: Heading, phase: Phase) -> Track {
     :orbit(orbit, places) => orbiting(corner, orbit, F64(places), phase)
     :turn(turn, pairs, halves) => {
       mate = pairs.mate(corner) else return still
-      turning(corner, mate, turn, F64(halves), opening, phase)
+      turning(corner, mate, turn, F64(halves[corner]), opening, phase)
     }
     :pull_by(pairs) => pulling_by(corner, pairs.mate(corner) is not none, opening, phase)
     :hey(axis, halves) => weaving(corner, axis, F64(halves), phase)

@@ -71,6 +71,15 @@ pub fn Pairs.mate(self, corner: Corner) -> Corner? {
   if @mates[corner] == corner { none } else { @mates[corner] }
 }
 
+// Leaves out each pair unless both of its corners are kept.
+pub fn Pairs.only(self, is_kept: [Bool; 4]) -> Pairs {
+  mates = by_corner(corner => {
+    if is_kept[corner] and is_kept[@mates[corner]] { @mates[corner] } else { corner }
+  })
+
+  Pairs { mates }
+}
+
 // Where the dancer in each corner goes.
 pub type Shuffle { pub readonly to: [Corner; 4] }
   // No two dancers go to the same corner.

@@ -18,6 +18,10 @@ test "pairs have to be mutual" {
   expect Pairs.of([2, 1, 0, 3]) is some(pairs) and pairs.mate(0) == 2 and pairs.mate(1) is none
 }
 
+test "a pair is kept or left out whole" {
+  expect Pairs.facing(:along).only([true, true, true, false]).mates == [1, 0, 2, 3]
+}
+
 test "a shuffle carries each dancer to their new corner" {
   names = ['a', 'b', 'c', 'd']
   expect Shuffle.rotate(1).carry(names) == ['d', 'a', 'b', 'c']

@@ -19,7 +19,7 @@ pub type Path =
   | about_face
   | rock  // Forward and back again.
   | orbit(Orbit, places: Int)
-  | turn(Turn, Pairs, halves: Int)
+  | turn(Turn, Pairs, halves: [Int; 4])  // By corner. Mates go equally far, but pairs may not.
   | pull_by(Pairs)  // One diagonal crosses the center, while the others slide to their right.
   | hey(Axis, halves: Int)
 
@@ -36,7 +36,8 @@ pub fn Path.shuffle(self) -> Shuffle {
   match self {
     :about_face | :rock => Shuffle.stay()
     :orbit(_, places) => Shuffle.rotate(places)
-    :turn(_, pairs, halves) => if halves % 2 == 0 { Shuffle.stay() } else { Shuffle.trade(pairs) }
+    :turn(_, pairs, halves) =>
+      Shuffle.trade(pairs.only(square.by_corner(corner => halves[corner] % 2 != 0)))
     :pull_by(_) => Shuffle.rotate(1)
     :hey(_, halves) => Shuffle.rotate(2 * (halves % 2))
   }
