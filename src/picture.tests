@@ -1,3 +1,4 @@
+import vectors { vec2 }
 import ./samples
 import ./ring
 
@@ -60,4 +61,32 @@ test "the chart has a cell for each two who met, from when they first did" {
   expect svg.contains("Lark 1 meets Robin 2 in time 1")
     and svg.contains("Robin 4 meets Lark 1 in time 2")
   expect not svg.contains("Lark 1 meets Robin 6")
+}
+
+// How close any two dancers come in the first `beats` of the dance. A viewer moves each of them in
+// a straight line between frames.
+fn least_gap(svg: Str, beats: Int) -> F64 {
+  paths = animations(svg, "type=\"translate\"").map(values => values.map(value => {
+    [x, y] = value.words().filter_map(word => word.to_float()) else panic("two coordinates")
+    vec2(x, y)
+  }))
+
+  var least = F64.infinity()
+  for index, a in paths {
+    for b in paths[..index] {
+      for frame in 0..4 * (timeline.lead_in + beats) {
+        (from, to) = (a[frame] - b[frame], a[frame + 1] - b[frame + 1])
+        for tenth in 0..=10 { least = min(least, from.mix(to, F64(tenth) / 10).length()) }
+      }
+    }
+  }
+
+  least
+}
+
+// Face to face, a lark's chest touches a robin's skirt at this distance.
+const touching = 28.0
+
+test "a couple who swing for one beat aren't drawn through each other" {
+  expect least_gap(drawn("4 ones swap; 1 partners swing; 4 pass through"), 5) >= touching
 }
