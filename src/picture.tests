@@ -63,9 +63,8 @@ test "the chart has a cell for each two who met, from when they first did" {
   expect not svg.contains("Lark 1 meets Robin 6")
 }
 
-// How close any two dancers come in the first `beats` of the dance. A viewer moves each of them in
-// a straight line between frames.
-fn least_gap(svg: Str, beats: Int) -> F64 {
+// How close any two dancers come. A viewer moves each of them in a straight line between frames.
+fn least_gap(svg: Str) -> F64 {
   paths = animations(svg, "type=\"translate\"").map(values => values.map(value => {
     [x, y] = value.words().filter_map(word => word.to_float()) else panic("two coordinates")
     vec2(x, y)
@@ -74,7 +73,7 @@ fn least_gap(svg: Str, beats: Int) -> F64 {
   var least = F64.infinity()
   for index, a in paths {
     for b in paths[..index] {
-      for frame in 0..4 * (timeline.lead_in + beats) {
+      for frame in 0..a.size - 1 {
         (from, to) = (a[frame] - b[frame], a[frame + 1] - b[frame + 1])
         for tenth in 0..=10 { least = min(least, from.mix(to, F64(tenth) / 10).length()) }
       }
@@ -88,5 +87,19 @@ fn least_gap(svg: Str, beats: Int) -> F64 {
 const touching = 28.0
 
 test "a couple who swing for one beat aren't drawn through each other" {
-  expect least_gap(drawn("4 ones swap; 1 partners swing; 4 pass through"), 5) >= touching
+  expect least_gap(drawn("4 ones swap; 1 partners swing; 4 pass through")) >= touching
+}
+
+test "no swing is drawn with its dancers going through each other, however short it is" {
+  before = each("balance the ring", "ones swap", "larks swap", "partners swap", "pass through")
+  (who, beats) = (each("partners", "neighbors", "ones"), each(1..10))
+
+  // A swing that ends the dance gives up some of its time to walking on.
+  after = each("", "4 turn alone")
+  svg = drawn("4 {before}; {beats} {who} swing; {after}")
+
+  // Trading places in less than a beat, a lark may brush the skirt, but not the robin.
+  heads_touching = 21.0
+  is_under_a_beat = beats == 1 and after == ""
+  expect least_gap(svg) >= if is_under_a_beat { heads_touching } else { touching }
 }
