@@ -91,6 +91,14 @@ fn Who.pairs_up(self, a: Dancer, b: Dancer) -> Bool {
 }
 
 fn Foursome.pairs(self, who: Who) -> Pairs {
+  claim if @has_whole_couples() {
+    every a in 0..4 {
+      every b in 0..4 {
+        (result.mate(a) == b) == who.pairs_up(@dancers[a], @dancers[b])
+      }
+    }
+  }
+
   mates = by_corner(corner => {
     square.corners.first_where(other => who.pairs_up(@dancers[corner], @dancers[other])) else corner
   })
@@ -184,13 +192,16 @@ fn by_hand(side: Side, count: Count) -> Int {
 }
 
 // A swing goes round about once in four beats, and opens out with the robin on the right. So a pair
-// that starts with the robin on the left stops half a turn short, and trades places.
+// that starts with the robin on the left goes an odd number of halves, and trades places.
 fn Foursome.swing(self, who: Who, beats: u32) -> Step {
+  claim if succeeds and @has_whole_couples() { @after(result).is_opened_out(who) }
+
   pairs = @couples(who)
-  whole_turns = max(Int(beats) / 4, 1)
+  to_stay = -2 * (Int(beats) / 4)
+  to_trade = min(to_stay + 1, -1)
   halves = by_corner(corner => {
     mates_place = square.further(corner, if @dancers[corner].role is :lark { 1 } else { -1 })
-    if pairs.mate(corner) == mates_place { -2 * whole_turns } else { 1 - 2 * whole_turns }
+    if pairs.mate(corner) == mates_place { to_stay } else { to_trade }
   })
 
   Step {
