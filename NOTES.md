@@ -1,17 +1,10 @@
 # Notes
 
 ## Open questions about the spec
-- **Which ring?** The spec doesn't name a formation. This is a Sicilian circle: couple faces couple
-  all round the room, partners stay together, and each couple travels one way. Mixers, in which
-  partners change, aren't covered.
-- **Thirty people are fifteen couples,** which don't divide into foursomes. The couple that has
-  nobody facing it waits, and comes back in at the next progression. One wait isn't a failure to
-  progress, but two in a row would be.
-- **What does "connect" mean?** It's taken to mean that the dancers stand where the figure needs
-  them, that nobody it needs is directly behind them, that the hand it needs isn't still turning
-  somebody else, and that there are enough beats to get there.
-- **Is the record of encounters in the SVG, or beside it?** Both: the SVG has a chart of who has met
-  whom, and the printed report says when and in which figures.
+- **Does rule 7 cover a figure that's given far too few beats?** It's flagged as rushed and still
+  drawn, at four frames a beat, so its dancers can overlap between frames, as in `2 hey`. And a last
+  figure of one beat leaves a third of a beat to walk on, which looks like a leap. Mending these would
+  change how the other figures are drawn, so for now only a swing is kept clear at every length.
 
 ## Rules that must always hold
 1. Each figure ends with exactly one dancer in every place.
@@ -21,8 +14,21 @@
 5. A sequence that leaves anybody with the same neighbor is flagged.
 6. A figure that can't be danced from where the last one ended is flagged.
 7. In the picture, nobody jumps or walks through anybody, and all end where the check says they do.
+8. However the four stood before it, a swing leaves each pair that swung facing the other two, with
+   its robin on its lark's right.
 
 ## Other rules
+The owner has settled these four:
+- The ring is a Sicilian circle: couple faces couple all round the room, partners stay together, and
+  each couple travels one way. Mixers, in which partners change, aren't covered.
+- An odd couple waits out, and comes back in at the next progression. One wait isn't a failure to
+  progress, but two in a row would be.
+- Figures connect if the dancers stand where the figure needs them, nobody it needs is directly
+  behind them, the hand it needs isn't still turning somebody else, and there are enough beats.
+- The encounters are in both places: the SVG has a chart of who has met whom, and the printed report
+  says when and in which figures.
+
+The rest:
 - To progress, partners have to end side by side, past the other couple, with the lark on the left.
 - A rushed figure, a turned back or a busy hand is flagged once for its call, and the walk goes on.
   A figure that can't be danced, or a failure to progress, stops it. What was danced is still drawn.
@@ -34,8 +40,10 @@
 - With no WAY, a pass through or a forward and back goes the way that most dancers face, and along
   the ring on a tie. A chain, a hey or a right and left through goes the way in which each robin is
   on a lark's right.
-- A swing ends facing the other two, with the robin on the right. It can't be danced on a diagonal,
-  or by two larks or two robins. Two pairs can't both use the diagonals at once.
+- A swing can't be danced on a diagonal, or by two larks or two robins. Two pairs can't both use the
+  diagonals at once.
+- In the picture, a swing goes round once for each four whole beats, so a rushed one may not go round
+  at all. A pair that starts with its robin on the left goes half a turn less, but at least a half.
 - Everyone passes by the right shoulder, and the robins lead a hey.
 - Two dancers have met if they join hands, or pass or go round each other.
 - In the picture, walking on to new neighbors takes up to the last beat and a half of the figure.

@@ -57,14 +57,18 @@ there. To move on earlier, end a call with `to new neighbors`.
 - No hand holds two others, and a hand that's held holds back.
 - Your neighbor is whoever stands in the next place in your direction of travel, if they're coming
   the other way, and you're theirs.
+- However two couples stand in a square, a swing that isn't refused leaves each pair that swung
+  facing the other two, with its robin on its lark's right. Who's called on to swing, and that the
+  floor, the report and the picture follow the swing, are only tested.
 - The beat count is found wrong if, and only if, the calls don't add up to the tune.
 - A dance passes only if a lineup was recorded after every time through, and nobody has the same
   neighbor in two lineups in a row. A dance that doesn't pass gets at least one flag.
 
 ## What's only tested
-- That each figure picks out the right dancers in its square, moves them to the right places and
-  joins the right hands, and which figures connect.
+- That each figure picks out the right dancers in its square and joins the right hands, that those
+  other than the swing move them to the right places, and which figures connect or are refused.
 - That the lineups are taken from the floor at the right moments, and that a good dance passes.
 - Reading the card, the record of encounters, the report and the exit codes.
 - The picture. Every figure is sampled from all 24 ways to stand, to see that nobody jumps or
-  collides, and that each path ends where the check says.
+  collides, and that each path ends where the check says. Swings are also checked between the saved
+  frames, even when they're rushed. Other figures that are rushed can overlap there.
