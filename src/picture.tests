@@ -1,6 +1,9 @@
 import vectors { vec2 }
+import ./figures { Figure }
+import ./motion { Point }
 import ./samples
 import ./ring
+import ./steps { Step }
 
 fn drawn(lines: Str, couples: ring.Couples = 4) -> Text {
   card = samples.card(lines)
@@ -63,19 +66,32 @@ test "the chart has a cell for each two who met, from when they first did" {
   expect not svg.contains("Lark 1 meets Robin 6")
 }
 
-// How close any two dancers come. A viewer moves each of them in a straight line between frames.
-fn least_gap(svg: Str) -> F64 {
-  paths = animations(svg, "type=\"translate\"").map(values => values.map(value => {
+// Where each dancer is in each saved frame.
+fn saved_paths(svg: Str) -> List<List<Point>> {
+  animations(svg, "type=\"translate\"").map(values => values.map(value => {
     [x, y] = value.words().filter_map(word => word.to_float()) else panic("two coordinates")
     vec2(x, y)
   }))
+}
 
+// How close the straight line between two points comes to the origin.
+fn closest_approach(from: Point, to: Point) -> F64 {
+  stride = to - from
+  if stride.length() == 0 { return from.length() }
+  from.mix(to, (-from.dot(stride) / stride.dot(stride)).clamp(0, 1)).length()
+}
+
+expect closest_approach(vec2(-4.0, 3.0), vec2(4.0, 3.0)) == 3
+expect closest_approach(vec2(8.0, 3.0), vec2(4.0, 3.0)) == 5
+
+// How close any two dancers come. A viewer moves each of them in a straight line between frames.
+fn least_gap(svg: Str) -> F64 {
+  paths = saved_paths(svg)
   var least = F64.infinity()
   for index, a in paths {
     for b in paths[..index] {
       for frame in 0..a.size - 1 {
-        (from, to) = (a[frame] - b[frame], a[frame + 1] - b[frame + 1])
-        for tenth in 0..=10 { least = min(least, from.mix(to, F64(tenth) / 10).length()) }
+        least = min(least, closest_approach(a[frame] - b[frame], a[frame + 1] - b[frame + 1]))
       }
     }
   }
@@ -102,4 +118,43 @@ test "no swing is drawn with its dancers going through each other, however short
   heads_touching = 21.0
   is_under_a_beat = beats == 1 and after == ""
   expect least_gap(svg) >= if is_under_a_beat { heads_touching } else { touching }
+}
+
+// Two skirts touch at this distance, and so do two dancers' shoulders.
+const body_width = 36.0
+
+// Draws each figure from all 24 ways to stand, with `spare` more beats than the fewest that it
+// needs. Ways to stand that lead to the same steps and the same new squares are drawn only once.
+fn for_each_drawing(couples: ring.Couples, spare: Int, after: Str, look: fn(Figure, Str)) {
+  var seen = List<(Int, List<Step>, List<Size>?)>()
+  for lead_in in samples.lead_ins() {
+    position = samples.card(lead_in).calls.size
+    for figure in samples.all_figures() {
+      beats = figure.least_beats() + spare
+      card = samples.card_with(lead_in, figure, beats, after)
+      walk = walks.walk(card, couples, 1)
+      scene = walk.scenes.get(position) else continue
+      new_squares = if scene.regroups { some(scene.after.squares()) } else { none }
+      kind = (beats, scene.performances[0].steps, new_squares)
+      if seen.has(kind) { continue }
+      seen.push(kind)
+      look(figure, room.draw(walk, Timeline(card, walk, 120)))
+    }
+  }
+
+  expect seen.size > 100
+}
+
+test "given enough beats, no figure is drawn with its dancers overlapping between frames" {
+  set_time_limit(120s)
+
+  // A figure that ends the dance gives up some of its time to walking on.
+  for_each_drawing(each(4, 5), each(0, 1, 4), each("", "4 turn alone"), (figure, svg) => {
+    expect least_gap(svg) >= if figure is :swing(_) { touching } else { body_width }
+  })
+}
+
+test "the sample dances are drawn without overlapping between frames, in rings of any size" {
+  svg = drawn(each(samples.first_night, samples.millrace), each(4, 5, 6, 7, 15))
+  expect least_gap(svg) >= touching
 }

@@ -45,6 +45,29 @@ pub fn all_figures() -> List<Figure> {
   all
 }
 
+// Calls that lead to each of the 24 ways to stand: six orders round the square, each turned four
+// ways.
+pub fn lead_ins() -> List<Text> {
+  orders = [
+    "",
+    "2 ones swap;",
+    "2 twos swap;",
+    "2 larks swap;",
+    "2 ones swap; 2 larks swap;",
+    "2 ones swap; 2 robins swap;",
+  ]
+
+  orders.flat_map(swaps => [1, 2, 3, 4].map(places => "{swaps} 6 circle left {places} places"))
+}
+
+// A card that dances the lead-in, then the figure, and then any calls in `after`.
+pub fn card_with(lead_in: Str, figure: Figure, beats: Int, after: Str = "") -> Card {
+  var whole = card(lead_in)
+  whole.calls.push(Call { line: 1, beats: u32(beats), words: "a figure", figure })
+  if not after.is_empty() { whole.calls.append(card(after).calls) }
+  whole
+}
+
 // Makes a card from generated numbers, with eight beats for each figure.
 pub fn generated_card(first: u8, rest: [u8]) -> Card {
   all = all_figures()

@@ -59,23 +59,8 @@ test "neighbors are drawn a step apart, facing each other" {
   expect (robin.position + motion.direction(robin.facing) - lark.position).length() < 1e-6
 }
 
-// Calls that lead to each of the 24 ways to stand: six orders round the square, each turned four
-// ways.
-fn lead_ins() -> List<Text> {
-  orders = [
-    "",
-    "2 ones swap;",
-    "2 twos swap;",
-    "2 larks swap;",
-    "2 ones swap; 2 larks swap;",
-    "2 ones swap; 2 robins swap;",
-  ]
-
-  orders.flat_map(swaps => [1, 2, 3, 4].map(places => "{swaps} 6 circle left {places} places"))
-}
-
 test "the lead-ins reach every way to stand" {
-  ends = lead_ins().map(calls => {
+  ends = samples.lead_ins().map(calls => {
     scenes = walks.walk(samples.card(calls), 4, 1).scenes
     scenes[scenes.size - 1].after.foursome(0)
   })
@@ -100,7 +85,7 @@ test "however the four stood, a swing is drawn ending with each robin on the rig
 
   beats = each(4, 7, 12)
   var danced = 0
-  for calls in lead_ins() {
+  for calls in samples.lead_ins() {
     card = samples.card("{calls}; {beats} {who} swing; 4 turn alone")
     swing = walks.walk(card, 4, 1).scenes.get(card.calls.size - 2) else continue
     danced += 1
