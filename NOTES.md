@@ -2,9 +2,8 @@
 
 ## Open questions about the spec
 - **Does rule 7 cover a figure that's given far too few beats?** It's flagged as rushed and still
-  drawn, at four frames a beat, so its dancers can overlap between frames, as in `2 hey`. And a last
-  figure of one beat leaves a third of a beat to walk on, which looks like a leap. Mending these would
-  change how the other figures are drawn, so for now only a swing is kept clear at every length.
+  drawn, at four frames a beat, so its dancers can overlap between frames, as in `2 hey`. Mending
+  that would change how those figures are drawn, so for now only a swing is kept clear at every length.
 
 ## Rules that must always hold
 1. Each figure ends with exactly one dancer in every place.
@@ -46,5 +45,6 @@ The rest:
   at all. A pair that starts with its robin on the left goes half a turn less, but at least a half.
 - Everyone passes by the right shoulder, and the robins lead a hey.
 - Two dancers have met if they join hands, or pass or go round each other.
-- In the picture, walking on to new neighbors takes up to the last beat and a half of the figure.
+- In the picture, walking on to new neighbors takes the last beat to beat and a half of the figure.
+  If that has only one or two beats, the dancers set off while they're still finishing it.
 - `--out` may not name the dance's own file.

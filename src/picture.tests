@@ -102,6 +102,9 @@ fn least_gap(svg: Str) -> F64 {
 // Face to face, a lark's chest touches a robin's skirt at this distance.
 const touching = 28.0
 
+// Trading places in less than a beat, a lark may brush the skirt, but not the robin.
+const heads_touching = 21.0
+
 test "a couple who swing for one beat aren't drawn through each other" {
   expect least_gap(drawn("4 ones swap; 1 partners swing; 4 pass through")) >= touching
 }
@@ -114,10 +117,16 @@ test "no swing is drawn with its dancers going through each other, however short
   after = each("", "4 turn alone")
   svg = drawn("4 {before}; {beats} {who} swing; {after}")
 
-  // Trading places in less than a beat, a lark may brush the skirt, but not the robin.
-  heads_touching = 21.0
   is_under_a_beat = beats == 1 and after == ""
   expect least_gap(svg) >= if is_under_a_beat { heads_touching } else { touching }
+}
+
+test "a rushed swing that ends the dance is kept clear from every way to stand" {
+  (who, beats) = (each("partners", "neighbors", "ones", "twos"), each(1, 2, 3))
+  for lead_in in samples.lead_ins() {
+    svg = drawn("{lead_in}; {beats} {who} swing")
+    expect least_gap(svg) >= if beats == 1 { heads_touching } else { touching }
+  }
 }
 
 // Two skirts touch at this distance, and so do two dancers' shoulders.
@@ -157,4 +166,33 @@ test "given enough beats, no figure is drawn with its dancers overlapping betwee
 test "the sample dances are drawn without overlapping between frames, in rings of any size" {
   svg = drawn(each(samples.first_night, samples.millrace), each(4, 5, 6, 7, 15))
   expect least_gap(svg) >= touching
+}
+
+// The furthest that anyone goes from one frame to the next.
+fn longest_stride(svg: Str) -> F64 {
+  var longest = 0.0
+  for path in saved_paths(svg) {
+    for frame in 1..path.size {
+      longest = max(longest, (path[frame] - path[frame - 1]).length())
+    }
+  }
+
+  longest
+}
+
+// A whole square in one frame. It's the same pace as the limit in stage.tests.
+const leap = 100.0
+
+test "given enough beats, nobody leaps from one frame to the next" {
+  set_time_limit(120s)
+
+  // The smallest ring has the longest way to walk on, round its outside.
+  for_each_drawing(each(4, 5), each(0, 1), each("", "4 turn alone"), (_, svg) => {
+    expect longest_stride(svg) < leap
+  })
+}
+
+test "a short last figure leaves time to walk on" {
+  svg = drawn(each("2 pass through", "4 pass through; 1 turn alone"))
+  expect longest_stride(svg) < leap
 }

@@ -98,14 +98,8 @@ fn perform(performance: Performance, couples: u32, beat: F64, beats: F64, edit p
   }
 }
 
-// Everyone's pose `beat` beats into a scene that lasts for `beats`.
-pub fn poses(scene: Scene, beat: F64, beats: F64) -> List<Pose> {
-  // Walking on to new neighbors takes the end of the figure's time.
-  figure_beats = if scene.regroups { beats - min(1.5, beats / 3) } else { beats }
-  if beat > figure_beats {
-    return regrouping(scene, motion.smooth((beat - figure_beats) / (beats - figure_beats)))
-  }
-
+// Everyone's pose `beat` beats into a figure that lasts for `beats`.
+fn dancing(scene: Scene, beat: F64, beats: F64) -> List<Pose> {
   // Only a waiting couple keeps these first poses.
   ring = scene.after
   var all = blank_poses(ring)
@@ -114,7 +108,29 @@ pub fn poses(scene: Scene, beat: F64, beats: F64) -> List<Pose> {
   }
 
   for performance in scene.performances {
-    perform(performance, ring.couples, beat, figure_beats, edit all)
+    perform(performance, ring.couples, beat, beats, edit all)
+  }
+
+  all
+}
+
+// Everyone's pose `beat` beats into a scene that lasts for `beats`.
+pub fn poses(scene: Scene, beat: F64, beats: F64) -> List<Pose> {
+  if not scene.regroups { return dancing(scene, beat, beats) }
+
+  // Walking on to new neighbors takes the end of the figure's time. In less than a beat it would be
+  // a leap, so in a short scene they set off before the figure is over.
+  figure_beats = beats - min(1.5, beats / 3)
+  set_off = min(figure_beats, beats - 1)
+  if beat <= set_off { return dancing(scene, beat, figure_beats) }
+
+  walking = regrouping(scene, motion.smooth((beat - set_off) / (beats - set_off)))
+  if beat > figure_beats { return walking }
+
+  var all = dancing(scene, beat, figure_beats)
+  for index, start in regrouping(scene, 0) {
+    all[index].position += walking[index].position - start.position
+    all[index].facing += walking[index].facing - start.facing
   }
 
   all

@@ -48,6 +48,11 @@ test "a dance can move on in the middle" {
   )
 }
 
+test "a short last figure flows into the walk to new neighbors" {
+  ending = each("2 pass through", "2 california twirl", "4 pass through; 1 turn alone")
+  check_walk(samples.card(ending), each(4, 5, 15))
+}
+
 test "any dance flows" (first: u8, rest: List<u8>, is_odd: Bool) {
   check_walk(samples.generated_card(first, rest.first_items(3)), if is_odd { 5 } else { 4 })
 }
