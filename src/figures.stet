@@ -1,4 +1,6 @@
 // The figures that a caller can call, and the steps that each takes from where the dancers stand.
+part figure_rules
+
 import ./dancers { Dancer }
 import ./hands { Grip, Side }
 import ./square { Axis, Corner, Heading, Pairs, by_corner }
@@ -99,6 +101,8 @@ fn Foursome.pairs(self, who: Who) -> Pairs {
     }
   }
 
+  claim if @is_two_couples() { @are_the_pairs(who, result) }
+
   mates = by_corner(corner => {
     square.corners.first_where(other => who.pairs_up(@dancers[corner], @dancers[other])) else corner
   })
@@ -119,11 +123,23 @@ fn Foursome.adjacent_pairs(self, who: Who) -> Pairs {
 
 // One pair can use a diagonal, but two would run into each other in the middle.
 fn Foursome.turning_pairs(self, who: Who) -> Pairs {
+  claim if @is_two_couples() {
+    if @is_pair(who, 0, 2) and @is_pair(who, 1, 3) {
+      fails
+    } else {
+      succeeds and @are_the_pairs(who, result)
+    }
+  }
+
   if who is :partners | :neighbors { @adjacent_pairs(who) } else { @pairs(who) }
 }
 
 // The pairs for a figure that has a part for the lark and a part for the robin.
 fn Foursome.couples(self, who: Who) -> Pairs {
+  claim if @is_two_couples() {
+    if @has_couples(who) { succeeds and @are_the_pairs(who, result) } else { fails }
+  }
+
   pairs = @pairs(who)
   for corner, dancer in @dancers {
     if pairs.mate(corner) is some(mate) and @dancers[mate].role == dancer.role {
@@ -136,12 +152,16 @@ fn Foursome.couples(self, who: Who) -> Pairs {
 
 // The axis that most of the dancers face on, whether inward or outward. A tie goes along the ring.
 fn Foursome.faced_axis(self) -> Axis {
+  claim result == Figure.pass_through(none).axis(self)
+
   across = @facings.count(facing => facing % 4 == 2)
   if across > @facings.count(facing => facing % 4 == 0) { :across } else { :along }
 }
 
 // What stops the four from being two couples face to face, each with its robin on the right.
 fn Foursome.couples_misfit(self, axis: Axis) -> Misfit? {
+  claim (result is none) == @stands_as_couples(axis)
+
   for corner, dancer in @dancers {
     mate = square.beside(corner, axis)
     if mate != square.further(corner, 1) { continue }  // Look at each couple from its left.
@@ -154,6 +174,9 @@ fn Foursome.couples_misfit(self, axis: Axis) -> Misfit? {
 
 // The axis on which they are such couples. There's never more than one.
 fn Foursome.couples_axis(self, called: Axis?) -> Axis {
+  spec needed = Figure.chain(called).axis(self)
+  claim if @stands_as_couples(needed) { succeeds and result == needed } else { fails }
+
   fitting = Axis.all.first_where(axis => @couples_misfit(axis) is none)
   axis = called else fitting else @faced_axis()
   if @couples_misfit(axis) is some(misfit) { fail misfit }
@@ -195,6 +218,9 @@ fn by_hand(side: Side, count: Count) -> Int {
 // that starts with the robin on the left goes an odd number of halves, and trades places.
 fn Foursome.swing(self, who: Who, beats: u32) -> Step {
   claim if succeeds and @has_whole_couples() { @after(result).is_opened_out(who) }
+  claim if succeeds and @is_two_couples() {
+    Figure.swing(who).leaves_pairs(who, self, @after(result))
+  }
 
   pairs = @couples(who)
   to_stay = -2 * (Int(beats) / 4)
@@ -214,6 +240,10 @@ fn Foursome.swing(self, who: Who, beats: u32) -> Step {
 
 // Mates start side by side with the robin on the right, and trade places to face the other way.
 fn Foursome.california_twirl(self, who: Who) -> Step {
+  spec figure = Figure.california_twirl(who)
+  claim if @is_two_couples() { succeeds == figure.fits(self) }
+  claim if succeeds and @is_two_couples() { figure.leaves_pairs(who, self, @after(result)) }
+
   pairs = @couples(who)
   opening = by_corner(corner => {
     facing_mates(pairs, if @dancers[corner].role is :lark { 2 } else { -2 })[corner]
@@ -229,38 +259,14 @@ fn Foursome.california_twirl(self, who: Who) -> Step {
   Step { path: :turn(:twirl, pairs, [-1; 4]), grip, opening, closing: reversed(opening) }
 }
 
-// Everyone's partner is here too, as in any square on the floor.
-spec fn Foursome.has_whole_couples(self) -> Bool {
-  every dancer in @dancers {
-    any other in @dancers { Who.partners.pairs_up(dancer, other) }
-  }
-}
-
-// The dancer in `corner` looks straight at one of the two who aren't their mate.
-spec fn Foursome.faces_other_two(self, corner: Corner, mate: Corner) -> Bool {
-  any other in square.corners {
-    other != corner and other != mate and square.toward(corner, other) == @facings[corner]
-  }
-}
-
-// Each of these pairs faces the other two, with its robin on its lark's right.
-spec fn Foursome.is_opened_out(self, who: Who) -> Bool {
-  every lark in square.corners {
-    every robin in square.corners {
-      if who.pairs_up(@dancers[lark], @dancers[robin]) and @dancers[lark].role is :lark {
-        @faces_other_two(lark, robin)
-          and @facings[robin] == @facings[lark]
-          and square.toward(lark, robin) == square.turned(@facings[lark], -2)
-      }
-    }
-  }
-}
-
 // The steps share the figure's beats equally.
 pub fn Figure.steps(self, four: Foursome, beats: u32) -> List<Step> {
   claim if succeeds and self is :swing(who) and four.has_whole_couples() {
     result.size == 1 and four.after(result[0]).is_opened_out(who)
   }
+
+  claim if four.is_two_couples() { succeeds == @fits(four) }
+  claim if succeeds and four.is_two_couples() { @leaves(four, four.after_all(result)) }
 
   match self {
     :circle(side, places) => [

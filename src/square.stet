@@ -18,20 +18,46 @@ pub const corners: [Corner; 4] = [0, 1, 2, 3]
 
 pub fn by_corner<T>(value: fn(Corner) -> T) -> [T; 4] { [value(0), value(1), value(2), value(3)] }
 
-// The corner that's `places` further counterclockwise.
-pub fn further(corner: Corner, places: Int) -> Corner { (corner + places.floor_mod(4)) % 4 }
+// The drawing above in coordinates, with x to the right and y up. The figures and the claims about
+// them share the functions below, so those are checked against this.
+spec fn x_of(corner: Corner) -> Int { [1, 0, 0, 1][corner] }
+spec fn y_of(corner: Corner) -> Int { [1, 1, 0, 0][corner] }
 
-pub fn turned(heading: Heading, eighths: Int) -> Heading { (heading + eighths.floor_mod(8)) % 8 }
+// One pace on this heading leads from one corner to the other.
+spec fn leads(heading: Heading, from: Corner, to: Corner) -> Bool {
+  x_of(to) - x_of(from) == [1, 1, 0, -1, -1, -1, 0, 1][heading]
+    and y_of(to) - y_of(from) == [0, 1, 1, 1, 0, -1, -1, -1][heading]
+}
+
+// The corner that's `places` further counterclockwise.
+pub fn further(corner: Corner, places: Int) -> Corner {
+  claim result == (corner + places).floor_mod(4)
+
+  (corner + places.floor_mod(4)) % 4
+}
+
+pub fn turned(heading: Heading, eighths: Int) -> Heading {
+  claim result == (heading + eighths).floor_mod(8)
+
+  (heading + eighths.floor_mod(8)) % 8
+}
 
 // How many eighths of a turn are between two headings, the short way round.
 pub fn turn_between(a: Heading, b: Heading) -> Int {
+  claim 0 <= result <= 4 and (turned(a, result) == b or turned(b, result) == a)
+
   min((a - b).floor_mod(8), (b - a).floor_mod(8))
 }
 
-pub fn toward_center(corner: Corner) -> Heading { (2 * corner + 5) % 8 }
+pub fn toward_center(corner: Corner) -> Heading {
+  claim leads(result, corner, further(corner, 2))
+
+  (2 * corner + 5) % 8
+}
 
 pub fn toward(from: Corner, to: Corner) -> Heading {
   require from != to
+  claim leads(result, from, to)
 
   // Facing the center, the next corner counterclockwise is an eighth to the right.
   turned(toward_center(from), (to - from).floor_mod(4) - 2)
@@ -39,6 +65,9 @@ pub fn toward(from: Corner, to: Corner) -> Heading {
 
 // The corner that's straight ahead of someone who faces into the square on this axis.
 pub fn ahead(corner: Corner, axis: Axis) -> Corner {
+  claim (x_of(result) != x_of(corner)) == (axis is :along)
+  claim (y_of(result) != y_of(corner)) == (axis is :across)
+
   match axis {
     :along => corner ^ 1
     :across => 3 - corner
@@ -46,7 +75,12 @@ pub fn ahead(corner: Corner, axis: Axis) -> Corner {
 }
 
 // The corner that's side by side with that person.
-pub fn beside(corner: Corner, axis: Axis) -> Corner { further(ahead(corner, axis), 2) }
+pub fn beside(corner: Corner, axis: Axis) -> Corner {
+  claim (x_of(result) == x_of(corner)) == (axis is :along)
+  claim (y_of(result) == y_of(corner)) == (axis is :across)
+
+  further(ahead(corner, axis), 2)
+}
 
 // Who dances with whom. Someone who's left out is their own mate.
 pub type Pairs { pub readonly mates: [Corner; 4] }

@@ -1,0 +1,202 @@
+// What each figure has to do, in a caller's terms. None of this runs. It's what figures.stet is
+// proved to do, so it's written without the steps, pairs and shuffles that the code uses.
+part of figures
+
+// Everyone's partner is here too, as in any square on the floor.
+spec fn Foursome.has_whole_couples(self) -> Bool {
+  every dancer in @dancers {
+    any other in @dancers { Who.partners.pairs_up(dancer, other) }
+  }
+}
+
+// The dancer in `corner` looks straight at one of the two who aren't their mate.
+spec fn Foursome.faces_other_two(self, corner: Corner, mate: Corner) -> Bool {
+  any other in square.corners {
+    other != corner and other != mate and square.toward(corner, other) == @facings[corner]
+  }
+}
+
+// Each of these pairs faces the other two, with its robin on its lark's right.
+spec fn Foursome.is_opened_out(self, who: Who) -> Bool {
+  every lark in square.corners {
+    every robin in square.corners {
+      if who.pairs_up(@dancers[lark], @dancers[robin]) and @dancers[lark].role is :lark {
+        @faces_other_two(lark, robin)
+          and @facings[robin] == @facings[lark]
+          and square.toward(lark, robin) == square.turned(@facings[lark], -2)
+      }
+    }
+  }
+}
+
+// A couple of ones and a couple of twos.
+pub spec fn Foursome.is_two_couples(self) -> Bool {
+  @has_whole_couples()
+    and (any dancer in @dancers { dancer.couple % 2 == 0 })
+    and (any dancer in @dancers { dancer.couple % 2 == 1 })
+}
+
+pub spec fn Foursome.after_all(self, steps: [Step]) -> Foursome {
+  last = steps.last() else return self
+  @after_all(steps[..steps.size - 1]).after(last)
+}
+
+// A call for `who` has the dancers in these two corners dance together.
+spec fn Foursome.is_pair(self, who: Who, a: Corner, b: Corner) -> Bool {
+  (me, you) = (@dancers[a], @dancers[b])
+  a != b and match who {
+    :partners => me.couple == you.couple
+    :neighbors => me.couple != you.couple and me.role != you.role
+    :larks => me.role is :lark and you.role is :lark
+    :robins => me.role is :robin and you.role is :robin
+    :ones => me.couple % 2 == 0 and you.couple % 2 == 0
+    :twos => me.couple % 2 == 1 and you.couple % 2 == 1
+  }
+}
+
+spec fn Foursome.are_the_pairs(self, who: Who, pairs: Pairs) -> Bool {
+  every a in 0..4 {
+    every b in 0..4 { (a != b and pairs.mates[a] == b) == @is_pair(who, a, b) }
+  }
+}
+
+spec fn opposite(corner: Corner) -> Corner { square.further(corner, 2) }
+
+spec fn inward(corner: Corner, axis: Axis) -> Heading {
+  square.toward(corner, square.ahead(corner, axis))
+}
+
+// The way to face in `corner` so as to have `other` on this side.
+spec fn with_on(side: Side, corner: Corner, other: Corner) -> Heading {
+  if corner == other { return 0 }
+  square.turned(square.toward(corner, other), if side is :right { 2 } else { -2 })
+}
+
+// Side by side, a lark has their robin on the right, and a robin has their lark on the left.
+spec fn inside(dancer: Dancer) -> Side {
+  if dancer.role is :lark { :right } else { :left }
+}
+
+// Facing in on this axis, they'd be two larks each with a robin on the right.
+spec fn Foursome.stands_as_couples(self, axis: Axis) -> Bool {
+  every a in 0..4 {
+    with_on(inside(@dancers[a]), a, square.beside(a, axis)) == inward(a, axis)
+  }
+}
+
+// The way that a figure goes, if it's one that goes along or across.
+spec fn Figure.axis(self, four: Foursome) -> Axis {
+  match self {
+    :forward_and_back(called) | :pass_through(called) => {
+      across = four.facings.count(facing => facing == 2 or facing == 6)
+      along = four.facings.count(facing => facing == 0 or facing == 4)
+      called else if across > along { :across } else { :along }
+    }
+    :right_and_left_through(called) | :chain(called) | :hey(called, _) => called
+      else if four.stands_as_couples(:across) { :across } else { :along }
+    else => :along
+  }
+}
+
+// Each pair is a lark and a robin who are next to each other.
+spec fn Foursome.has_couples(self, who: Who) -> Bool {
+  every a in 0..4 {
+    every b in 0..4 {
+      if @is_pair(who, a, b) { @dancers[a].role != @dancers[b].role and b != opposite(a) }
+    }
+  }
+}
+
+// The dancers stand where the figure needs them.
+pub spec fn Figure.fits(self, four: Foursome) -> Bool {
+  match self {
+    :circle(..) | :star(..) | :balance_ring | :petronella | :turn_alone => true
+    :forward_and_back(_) | :pass_through(_) => true
+    :allemande(who, ..) | :do_si_do(who, _) | :swap(who) | :balance(who) =>
+      not (four.is_pair(who, 0, 2) and four.is_pair(who, 1, 3))
+    :swing(who) => four.has_couples(who)
+    :california_twirl(who) => four.has_couples(who) and every a in 0..4 {
+      every b in 0..4 {
+        if four.is_pair(who, a, b) and four.dancers[a].role is :robin {
+          square.turn_between(four.facings[a], with_on(:left, a, b)) <= 2
+        }
+      }
+    }
+    :right_and_left_through(_) | :chain(_) | :hey(..) => four.stands_as_couples(@axis(four))
+  }
+}
+
+// Whoever began in `from` ends in `to`, facing this way.
+spec fn goes(before: Foursome, after: Foursome, from: Corner, to: Corner, facing: Heading) -> Bool {
+  after.dancers[to] == before.dancers[from] and after.facings[to] == facing
+}
+
+// Everyone goes this many places counterclockwise, and faces the center.
+spec fn all_go_round(before: Foursome, after: Foursome, places: Int) -> Bool {
+  every a in 0..4 {
+    to = (a + places).floor_mod(4)
+    goes(before, after, a, to, square.toward_center(to))
+  }
+}
+
+// Where the dancer in `a` ends a figure for two, which they dance with the one in `b`.
+spec fn Figure.leaves_pair(self, before: Foursome, after: Foursome, a: Corner, b: Corner) -> Bool {
+  if a == b { return false }
+  (onward, back) = (square.toward(a, b), square.toward(b, a))
+  match self {
+    :allemande(_, _, halves) => if halves % 2 == 0 {
+      goes(before, after, a, a, onward)
+    } else {
+      goes(before, after, a, b, back)
+    }
+    :do_si_do(_, halves) => goes(before, after, a, if halves % 2 == 0 { a } else { b }, onward)
+    :swap(_) => goes(before, after, a, b, back)
+    :balance(_) => goes(before, after, a, a, onward)
+    :california_twirl(_) => goes(before, after, a, b, with_on(inside(before.dancers[a]), b, a))
+    :swing(_) => after.dancers[a] == before.dancers[a] or after.dancers[b] == before.dancers[a]
+    else => false
+  }
+}
+
+// Each pair ends as it should, and anyone who wasn't called on hasn't moved or turned.
+spec fn Figure.leaves_pairs(self, who: Who, before: Foursome, after: Foursome) -> Bool {
+  every a in 0..4 {
+    (every b in 0..4 {
+      if before.is_pair(who, a, b) { @leaves_pair(before, after, a, b) }
+    })
+      and ((any b in 0..4 { before.is_pair(who, a, b) })
+        or goes(before, after, a, a, before.facings[a]))
+  }
+}
+
+// Where the figure leaves all four, and which way they face.
+pub spec fn Figure.leaves(self, before: Foursome, after: Foursome) -> Bool {
+  axis = @axis(before)
+  match self {
+    :circle(:left, places) | :star(:right, places) => all_go_round(before, after, -Int(places))
+    :circle(:right, places) | :star(:left, places) => all_go_round(before, after, places)
+    :petronella => all_go_round(before, after, 1)
+    :balance_ring => all_go_round(before, after, 0)
+    :allemande(who, ..) | :do_si_do(who, _) | :swap(who) | :balance(who) | :california_twirl(who) =>
+      @leaves_pairs(who, before, after)
+    :swing(who) => @leaves_pairs(who, before, after) and after.is_opened_out(who)
+    :turn_alone => every a in 0..4 {
+      goes(before, after, a, a, square.turned(before.facings[a], 4))
+    }
+    :forward_and_back(_) => every a in 0..4 { goes(before, after, a, a, inward(a, axis)) }
+    :pass_through(_) => every a in 0..4 {
+      goes(before, after, a, square.ahead(a, axis), inward(a, axis))
+    }
+    :right_and_left_through(_) => every a in 0..4 {
+      goes(before, after, a, opposite(a), inward(opposite(a), axis))
+    }
+    :chain(_) => every a in 0..4 {
+      to = if before.dancers[a].role is :robin { opposite(a) } else { a }
+      goes(before, after, a, to, inward(to, axis))
+    }
+    :hey(_, halves) => every a in 0..4 {
+      to = if halves % 2 == 0 { a } else { opposite(a) }
+      goes(before, after, a, to, inward(to, axis))
+    }
+  }
+}
