@@ -200,3 +200,65 @@ pub spec fn Figure.leaves(self, before: Foursome, after: Foursome) -> Bool {
     }
   }
 }
+
+// As the figure begins, the dancer in `a` gives this hand to the one in `b`.
+spec fn Figure.gives_hand(self, four: Foursome, a: Corner, side: Side, b: Corner) -> Bool {
+  match self {
+    :circle(..) | :balance_ring => b == square.further(a, if side is :right { 1 } else { -1 })
+    :star(called, _) => side == called and b == opposite(a)
+    :allemande(who, called, _) => side == called and four.is_pair(who, a, b)
+    :swing(who) | :balance(who) => four.is_pair(who, a, b)
+    :california_twirl(who) => side == inside(four.dancers[a]) and four.is_pair(who, a, b)
+    :forward_and_back(_) =>
+      b == square.beside(a, @axis(four)) and with_on(side, a, b) == inward(a, @axis(four))
+    :chain(_) => side is :right and four.is_pair(:robins, a, b)
+    :do_si_do(..) | :swap(_) | :petronella | :turn_alone | :pass_through(_) => false
+    :right_and_left_through(_) | :hey(..) => false
+  }
+}
+
+spec fn gives(step: Step, a: Corner, side: Side, b: Corner) -> Bool {
+  step.grip.held_by(Hand { corner: a, side }) is some(other) and other.corner == b
+}
+
+// The step joins those hands, and no others.
+spec fn Figure.joins_its_hands(self, four: Foursome, first: Step) -> Bool {
+  every a in 0..4 {
+    every b in 0..4 {
+      gives(first, a, :left, b) == @gives_hand(four, a, :left, b)
+        and gives(first, a, :right, b) == @gives_hand(four, a, :right, b)
+    }
+  }
+}
+
+// Everyone already faces the way that the step needs, and joins inside hands with a dancer of the
+// other role.
+spec fn Foursome.flows_into_courtesy_turn(self, step: Step) -> Bool {
+  every a in 0..4 {
+    side = inside(@dancers[a])
+    step.opening[a] == @facings[a]
+      and step.grip.held_by(Hand { corner: a, side: side.opposite() }) is none
+      and step.grip.held_by(Hand { corner: a, side }) is some(other)
+      and @dancers[other.corner].role != @dancers[a].role
+  }
+}
+
+pub proof fn figures_join_the_right_hands(figure: Figure, four: Foursome, beats: u32) {
+  require four.is_two_couples()
+  claim if figure.steps(four, beats) returns planned { figure.joins_its_hands(four, planned[0]) }
+}
+
+pub proof fn figures_flow_into_courtesy_turns(figure: Figure, four: Foursome, beats: u32) {
+  require four.is_two_couples()
+  claim if figure.steps(four, beats) returns [first, second] {
+    four.after(first).flows_into_courtesy_turn(second)
+  }
+}
+
+// No figure joins a hand to someone whom it can't reach.
+pub proof fn joined_hands_are_in_reach(figure: Figure, four: Foursome, beats: u32) {
+  require four.is_two_couples()
+  claim if figure.steps(four, beats) returns planned {
+    every step in planned { step.has_hands_in_reach() }
+  }
+}

@@ -2,7 +2,7 @@
 part figure_rules
 
 import ./dancers { Dancer }
-import ./hands { Grip, Side }
+import ./hands { Grip, Hand, Side }
 import ./square { Axis, Corner, Heading, Pairs, by_corner }
 import ./steps { Step }
 
@@ -243,6 +243,9 @@ fn Foursome.california_twirl(self, who: Who) -> Step {
   spec figure = Figure.california_twirl(who)
   claim if @is_two_couples() { succeeds == figure.fits(self) }
   claim if succeeds and @is_two_couples() { figure.leaves_pairs(who, self, @after(result)) }
+  claim if succeeds and @is_two_couples() {
+    figure.joins_its_hands(self, result) and result.has_hands_in_reach()
+  }
 
   pairs = @couples(who)
   opening = by_corner(corner => {
@@ -267,6 +270,9 @@ pub fn Figure.steps(self, four: Foursome, beats: u32) -> List<Step> {
 
   claim if four.is_two_couples() { succeeds == @fits(four) }
   claim if succeeds and four.is_two_couples() { @leaves(four, four.after_all(result)) }
+  claim if succeeds {
+    result.size == if self is :right_and_left_through(_) | :chain(_) { 2 } else { 1 }
+  }
 
   match self {
     :circle(side, places) => [

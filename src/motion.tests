@@ -5,6 +5,9 @@ import ./samples
 // A dancer is drawn this wide, across the shoulders.
 const body_width = 0.36
 
+// No hand is drawn further than this from its shoulder.
+const arm_length = 0.45
+
 // In squares a beat. The fastest thing is to cross a diagonal in two beats, which peaks at 1.85.
 const top_speed = 1.86
 
@@ -113,4 +116,33 @@ test "held hands touch" {
       expect (now[corner].place(now[corner].right) - theirs).length() < 1e-6
     }
   }
+}
+
+fn Pose.hand(self, side: Side) -> Point {
+  if side is :left { @left } else { @right }
+}
+
+test "in every figure, hands that are joined come to touch, and no arm is overstretched" {
+  set_time_limit(120s)
+  moments = 12
+  for_each_step((step, before, beats) => {
+    if step.grip is :free { return }
+    var has_touched = false
+    for moment in 1..moments {
+      now = poses(step, before, beats * F64(moment) / F64(moments), beats)
+      var are_all_touching = true
+      for corner, pose in now {
+        for side in Side.all {
+          other = step.grip.held_by(Hand { corner, side }) else continue
+          theirs = now[other.corner].place(now[other.corner].hand(other.side))
+          if (pose.place(pose.hand(side)) - theirs).length() > 1e-6 { are_all_touching = false }
+          expect (pose.hand(side) - shoulder(side)).length() < arm_length
+        }
+      }
+
+      has_touched = has_touched or are_all_touching
+    }
+
+    expect has_touched
+  })
 }

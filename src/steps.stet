@@ -49,6 +49,35 @@ pub fn Step.facings_after(self, before: [Heading; 4]) -> [Heading; 4] {
   square.by_corner(corner => @closing[corner] else kept[corner])
 }
 
+// The hand holds nobody who's behind its dancer, and only a handshake reaches across the body.
+spec fn Step.can_reach(self, hand: Hand, other: Hand) -> Bool {
+  facing = @opening[hand.corner] else return false
+  if other.corner == hand.corner { return false }
+
+  // Eighths of a turn from straight ahead, toward this hand's side.
+  to_left = square.toward(hand.corner, other.corner) - facing
+  outward = (if hand.side is :left { to_left } else { -to_left }).floor_mod(8)
+  outward <= 2 or (outward == 7 and other.side == hand.side)
+}
+
+// Someone in this corner holds a hand across the center of the square.
+spec fn Step.holds_across(self, corner: Corner) -> Bool {
+  any side in [Side.left, Side.right] {
+    @grip.held_by(Hand { corner, side })?.corner == square.further(corner, 2)
+  }
+}
+
+// Every joined hand can be reached as the step begins, and only a star crosses two pairs' arms.
+pub spec fn Step.has_hands_in_reach(self) -> Bool {
+  (@path is :orbit(:star, _) or not (@holds_across(0) and @holds_across(1)))
+    and every corner in 0..4 {
+      every side in [Side.left, Side.right] {
+        hand = Hand { corner, side }
+        if @grip.held_by(hand) is some(other) { @can_reach(hand, other) }
+      }
+    }
+}
+
 // Two dancers meet if they join hands, or pass or go round each other.
 pub fn Step.brings_together(self, a: Corner, b: Corner) -> Bool {
   is_passing = match @path {
