@@ -30,11 +30,15 @@ spec fn Foursome.is_opened_out(self, who: Who) -> Bool {
 }
 
 // A couple of ones and a couple of twos.
-pub spec fn Foursome.is_two_couples(self) -> Bool {
-  @has_whole_couples()
-    and (any dancer in @dancers { dancer.couple % 2 == 0 })
-    and (any dancer in @dancers { dancer.couple % 2 == 1 })
+pub spec fn are_two_couples(four: [Dancer; 4]) -> Bool {
+  (every dancer in four {
+    any other in four { other.couple == dancer.couple and other.role != dancer.role }
+  })
+    and (any dancer in four { dancer.couple % 2 == 0 })
+    and (any dancer in four { dancer.couple % 2 == 1 })
 }
+
+pub spec fn Foursome.is_two_couples(self) -> Bool { are_two_couples(@dancers) }
 
 pub spec fn Foursome.after_all(self, steps: [Step]) -> Foursome {
   last = steps.last() else return self

@@ -22,23 +22,53 @@ pub type Snag =
 // What one square did for a call. The foursome is as it stood beforehand.
 pub data Performance { station: Size, four: Foursome, steps: List<Step>, snag: Snag? }
 
+// How the square stood afterward.
+pub spec fn Performance.ending(self) -> Foursome { @four.after_all(@steps) }
+
 pub type Floor {
   pub readonly ring: Ring,
-  squares: List<Size>,
+  pub readonly squares: List<Size>,
   stances: List<Stance>,  // By the dancer's index.
+}
+  claim @stances.size == @ring.places.size
+
+  // There's always a square, and no couple is in two of them.
+  claim not @squares.is_empty() and are_apart(@ring.couples, @squares)
+
+  // Whatever they've danced, each square has a couple of ones and a couple of twos.
+  claim every station in @squares { figures.are_two_couples(@ring.foursome(station)) }
+
+spec fn are_apart(couples: Int, squares: [Size]) -> Bool {
+  every i, a in squares {
+    a < couples and every j, b in squares {
+      (i == j or a != b) and b != a + 1 and (b != 0 or a + 1 != couples)
+    }
+  }
 }
 
 pub fn travel_heading(dancer: Dancer) -> Heading {
   if dancer.is_one() { 0 } else { 4 }
 }
 
+// Everyone is beside their partner and faces the way that they travel. Each couple that faces
+// another makes a square with it.
+pub spec fn Floor.is_lined_up(self) -> Bool {
+  @ring.is_lined_up()
+    and (every station in 0..@ring.couples {
+      @squares.has(station) == @ring.has_square_at(station)
+    })
+    and every station in @squares { @foursome(station).facings == [4, 0, 0, 4] }
+}
+
 pub fn Floor.new(couples: Couples) -> Floor {
+  claim result.ring == Ring(couples) and result.is_lined_up()
+
   start = Ring(couples)
   stances = dancers.everyone(couples).map(dancer => Stance { facing: travel_heading(dancer) })
   Floor { squares: start.squares(), ring: start, stances }
 }
 
-fn Floor.foursome(self, station: Size) -> Foursome {
+pub fn Floor.foursome(self, station: Size) -> Foursome {
   four = @ring.foursome(station)
   Foursome {
     dancers: four,
@@ -73,6 +103,14 @@ fn Floor.snag(self, call: Call, four: Foursome, first: Step) -> Snag? {
 }
 
 fn Floor.take_step(edit self, station: Size, step: Step) {
+  proved require @squares.has(station)
+  claim @squares == old @squares and @ring.couples == old @ring.couples
+  claim @foursome(station) == (old self).foursome(station).after(step)
+  claim every other in @squares {
+    other == station or @foursome(other) == (old self).foursome(other)
+  }
+
+  proof ring.places_hold_different_dancers(@ring)
   four = @foursome(station)
   shuffle = step.path.shuffle()
   facings = step.facings_after(four.facings)
@@ -86,22 +124,65 @@ fn Floor.take_step(edit self, station: Size, step: Step) {
   @ring.shuffle(station, shuffle)
 }
 
-// Fails with a Misfit, before anyone has moved, if the figure can't be danced.
-pub fn Floor.dance(edit self, call: Call) -> List<Performance> {
-  var performances = List<Performance>()
-  for station in @squares {
-    four = @foursome(station)
-    planned = call.figure.steps(four, call.beats)
-    performances.push(Performance {
-      station,
-      four,
-      snag: @snag(call, four, planned[0]),
-      steps: planned,
-    })
+fn Floor.perform(edit self, performance: Performance) {
+  spec station = performance.station
+  proved require @squares.has(station) and performance.four == @foursome(station)
+  claim @squares == old @squares and @ring.couples == old @ring.couples
+  claim @foursome(station) == performance.ending()
+  claim every other in @squares {
+    other == station or @foursome(other) == (old self).foursome(other)
   }
 
-  for performance in performances {
-    for step in performance.steps { @take_step(performance.station, step) }
+  for done, step in performance.steps {
+    invariant @squares == old @squares and @ring.couples == old @ring.couples
+    invariant @foursome(station) == performance.four.after_all(performance.steps[..done])
+    invariant every other in @squares {
+      other == station or @foursome(other) == (old self).foursome(other)
+    }
+
+    @take_step(performance.station, step)
+  }
+}
+
+// What the square at `station` will do for the call.
+fn Floor.plan(self, call: Call, station: Size) -> Performance {
+  proved require @squares.has(station)
+  claim succeeds == call.figure.fits(@foursome(station))
+  claim if succeeds {
+    result.station == station and result.four == @foursome(station)
+  }
+
+  claim if succeeds { call.figure.leaves(result.four, result.ending()) }
+
+  four = @foursome(station)
+  planned = call.figure.steps(four, call.beats)
+  Performance { station, four, snag: @snag(call, four, planned[0]), steps: planned }
+}
+
+// Fails with a Misfit, before anyone has moved, if the figure can't be danced.
+pub fn Floor.dance(edit self, call: Call) -> List<Performance> {
+  claim @squares == old @squares and @ring.couples == old @ring.couples
+  claim fails == any station in @squares { not call.figure.fits((old self).foursome(station)) }
+  claim if fails { identical(self, old self) }
+
+  // Every square dances, from where it stood to where the figure should leave it.
+  claim if succeeds {
+    result.size == @squares.size and every i, each in result {
+      each.station == @squares[i]
+        and each.four == (old self).foursome(each.station)
+        and each.ending() == @foursome(each.station)
+        and call.figure.leaves(each.four, each.ending())
+    }
+  }
+
+  performances = @squares.map(station => @plan(call, station))
+  for done, performance in performances {
+    invariant @squares == old @squares and @ring.couples == old @ring.couples
+    invariant every i, each in performances {
+      @foursome(each.station) == if i < done { each.ending() } else { each.four }
+    }
+
+    @perform(performance)
   }
 
   performances
@@ -111,10 +192,17 @@ pub fn Floor.dance(edit self, call: Call) -> List<Performance> {
 // with a Muddle if they aren't standing as couples.
 pub fn Floor.regroup(edit self) {
   claim if succeeds { @ring.muddle() is none }
+  claim @ring == old @ring and succeeds == @ring.is_lined_up()
+  claim if succeeds { @is_lined_up() }
 
   if @ring.muddle() is some(muddle) { fail muddle }
   @squares = @ring.squares()
   for place, dancer in @ring.places {
+    invariant @stances.size == @ring.places.size
+    invariant every earlier in @ring.places[..place] {
+      @stances[earlier.index()].facing == travel_heading(earlier)
+    }
+
     edit stance = @stances[dancer.index()]
     stance.facing = travel_heading(dancer)
     if @ring.neighbor(place) is none { stance.hold = none }  // They'll have time to let go.

@@ -15,12 +15,42 @@ pub type Ring { pub readonly couples: Couples, pub readonly places: List<Dancer>
     @places.count_of(dancer) == if dancer.couple < @couples { 1 } else { 0 }
   }
 
+// Nobody stands in two places, and everyone who's in a place is one of the ring's dancers.
+pub proof fn places_hold_different_dancers(ring: Ring) {
+  claim every dancer in ring.places { dancer.couple < ring.couples }
+  claim every a, dancer in ring.places {
+    every b in 0..a { ring.places[b] != dancer }
+  }
+
+  prove every a, dancer in ring.places {
+    every b in 0..a { ring.places[b] != dancer }
+  } by {
+    if ring.places[b] == dancer { count_of_repeated(ring.places, b, a) }
+  }
+}
+
+// These two are partners, and the lark is on the left as they travel. For the ones, that's the
+// inner place.
+spec fn is_in_line(inner: Dancer, outer: Dancer) -> Bool {
+  (left, right) = if inner.couple % 2 == 0 { (inner, outer) } else { (outer, inner) }
+  left.couple == right.couple and left.role is :lark and right.role is :robin
+}
+
+pub spec fn Ring.is_lined_up(self) -> Bool {
+  every station in 0..@couples { is_in_line(@places[2 * station], @places[2 * station + 1]) }
+}
+
 // Couples face each other in turn, each with its lark on the left.
 pub fn Ring.new(couples: Couples) -> Ring {
-  claim result.couples == couples
+  claim result.couples == couples and result.is_lined_up()
 
   var places = List<Dancer>()
   for couple in 0..couples {
+    invariant places.size == 2 * couple
+    invariant every station in 0..couple {
+      is_in_line(places[2 * station], places[2 * station + 1])
+    }
+
     lark = Dancer { couple, role: :lark }
     robin = Dancer { couple, role: :robin }
     places.push(if lark.is_one() { lark } else { robin })
@@ -85,6 +115,9 @@ fn Ring.muddle_at(self, station: Size) -> Muddle? {
 
 // Returns none if everyone's beside their partner, with the lark on the left as they travel.
 pub fn Ring.muddle(self) -> Muddle? {
+  claim (result is none) == @is_lined_up()
+
+  proof places_hold_different_dancers(self)
   for station in 0..@couples {
     if @muddle_at(station) is some(muddle) { return muddle }
   }
@@ -125,6 +158,44 @@ pub proof fn neighbors_stand_face_to_face(ring: Ring, place: Size) {
   }
 }
 
+// The ones at this station face twos at the next.
+pub spec fn Ring.has_square_at(self, station: Size) -> Bool {
+  station < @couples
+    and @places[2 * station].couple % 2 == 0
+    and @places[2 * @next_station(station)].couple % 2 == 1
+}
+
+// With no square to stop them, a couple of ones has only ones ahead of it.
+proof fn ones_run_on(ring: Ring, from: Size, to: Size) {
+  require from <= to < ring.couples, ring.places[2 * from].couple % 2 == 0
+  require every station in 0..ring.couples { not ring.has_square_at(station) }
+  claim ring.places[2 * to].couple % 2 == 0
+
+  if from < to {
+    ones_run_on(ring, from, to - 1)
+    prove not ring.has_square_at(to - 1)
+  }
+}
+
+// Somewhere round the ring, the ones give way to the twos.
+proof fn somebody_dances(ring: Ring) {
+  require ring.is_lined_up()
+  claim any station in 0..ring.couples { ring.has_square_at(station) }
+
+  (a_one, a_two) = (Dancer { couple: 0, role: :lark }, Dancer { couple: 1, role: :lark })
+  prove ring.places.count_of(a_one) == 1 and ring.places.count_of(a_two) == 1
+  prove ring.places.has(a_one) and ring.places.has(a_two)
+  if ring.places.find(a_one) is some(one) and ring.places.find(a_two) is some(two) {
+    prove is_in_line(ring.places[2 * (one / 2)], ring.places[2 * (one / 2) + 1])
+    prove is_in_line(ring.places[2 * (two / 2)], ring.places[2 * (two / 2) + 1])
+    if every station in 0..ring.couples { not ring.has_square_at(station) } {
+      ones_run_on(ring, one / 2, ring.couples - 1)
+      prove not ring.has_square_at(ring.couples - 1)
+      ones_run_on(ring, 0, two / 2)
+    }
+  }
+}
+
 // The first station of each square in which two couples face each other.
 pub fn Ring.squares(self) -> List<Size> {
   claim every station in 0..@couples {
@@ -134,6 +205,19 @@ pub fn Ring.squares(self) -> List<Size> {
   // No couple is wanted in two squares at once.
   claim every station in result {
     station < @couples and not result.has(@next_station(station))
+  }
+
+  claim every station in 0..@couples { result.has(station) == @has_square_at(station) }
+  claim every i, station in result {
+    every j in 0..i { result[j] < station }
+  }
+
+  claim if @is_lined_up() { not result.is_empty() }
+
+  prove if @is_lined_up() {
+    any station in 0..@couples { @has_square_at(station) }
+  } by {
+    somebody_dances(self)
   }
 
   var stations = List<Size>()
