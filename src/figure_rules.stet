@@ -60,7 +60,8 @@ spec fn Foursome.is_pair(self, who: Who, a: Corner, b: Corner) -> Bool {
 
 spec fn Foursome.are_the_pairs(self, who: Who, pairs: Pairs) -> Bool {
   every a in 0..4 {
-    every b in 0..4 { (a != b and pairs.mates[a] == b) == @is_pair(who, a, b) }
+    pairs.mate(a) == @mate_of(who, a)
+      and every b in 0..4 { (a != b and pairs.mates[a] == b) == @is_pair(who, a, b) }
   }
 }
 
@@ -264,5 +265,91 @@ pub proof fn joined_hands_are_in_reach(figure: Figure, four: Foursome, beats: u3
   require four.is_two_couples()
   claim if figure.steps(four, beats) returns planned {
     every step in planned { step.has_hands_in_reach() }
+  }
+}
+
+// The way that the dancer in `a` has to face to begin the figure, if it needs them to face any way.
+pub spec fn Figure.opening_facing(self, four: Foursome, a: Corner) -> Heading? {
+  match self {
+    :circle(..) | :star(..) | :balance_ring | :petronella => square.toward_center(a)
+    :allemande(who, ..) | :do_si_do(who, _) | :swap(who) | :balance(who) | :swing(who) =>
+      square.toward(a, try four.mate_of(who, a))
+    :california_twirl(who) => with_on(inside(four.dancers[a]), a, try four.mate_of(who, a))
+    :forward_and_back(_) | :pass_through(_) | :right_and_left_through(_) | :chain(_) | :hey(..) =>
+      inward(a, @axis(four))
+    :turn_alone => none
+  }
+}
+
+// They'd have to begin by turning right round, or for a figure that takes all four round or into a
+// ring, by more than a quarter turn.
+pub spec fn Figure.finds_back_turned(self, four: Foursome, a: Corner) -> Bool {
+  needed = @opening_facing(four, a) else return false
+  if self is :circle(..) | :star(..) | :balance_ring | :petronella {
+    square.turn_between(four.facings[a], needed) > 2
+  } else {
+    needed == square.turned(four.facings[a], 4)
+  }
+}
+
+pub proof fn figures_begin_facing_their_way(figure: Figure, four: Foursome, beats: u32) {
+  require four.is_two_couples()
+  claim if figure.steps(four, beats) returns planned {
+    every a in 0..4 { planned[0].opening[a] == figure.opening_facing(four, a) }
+  }
+}
+
+pub proof fn only_some_figures_join_all_four(figure: Figure, four: Foursome, beats: u32) {
+  claim if figure.steps(four, beats) returns planned {
+    (planned[0].path is :orbit(..) or planned[0].grip is :ring)
+      == (figure is :circle(..) | :star(..) | :balance_ring | :petronella)
+  }
+}
+
+// The hand by which the dancer in `a` turns somebody as the figure begins.
+pub spec fn Figure.opening_pull(self, four: Foursome, a: Corner) -> Pull? {
+  match self {
+    :star(side, _) => Pull { side, mate: opposite(a) }
+    :allemande(who, side, _) => Pull { side, mate: try four.mate_of(who, a) }
+    :chain(_) => Pull { side: :right, mate: try four.mate_of(:robins, a) }
+    else => none
+  }
+}
+
+// The hand that's still turning somebody as it ends. A chain's courtesy turn has freed the robins'.
+pub spec fn Figure.closing_pull(self, four: Foursome, a: Corner) -> Pull? {
+  if self is :chain(_) { none } else { @opening_pull(four, a) }
+}
+
+spec fn Foursome.mate_of(self, who: Who, a: Corner) -> Corner? {
+  claim result != a
+
+  if @is_pair(who, a, 0) { return 0 }
+  if @is_pair(who, a, 1) { return 1 }
+  if @is_pair(who, a, 2) { return 2 }
+  if @is_pair(who, a, 3) { 3 } else { none }
+}
+
+pub proof fn only_turns_tie_up_hands(figure: Figure, four: Foursome, beats: u32) {
+  require four.is_two_couples()
+  claim if figure.steps(four, beats) returns planned {
+    every a in 0..4 {
+      planned[0].pull(a) == figure.opening_pull(four, a)
+        and (planned.size == 1 or planned[1].pull(a) is none)
+    }
+  }
+}
+
+// The beats that README.md gives each figure.
+pub spec fn Figure.has_time(self, beats: Int) -> Bool {
+  match self {
+    :circle(_, places) | :star(_, places) => 2 * beats >= 3 * places
+    :allemande(_, _, halves) | :do_si_do(_, halves) => beats >= 2 * halves
+    :swap(_) | :balance(_) | :balance_ring | :california_twirl(_) | :pass_through(_) => beats >= 2
+    :swing(_) | :forward_and_back(_) => beats >= 4
+    :chain(_) | :right_and_left_through(_) => beats >= 6
+    :hey(_, halves) => beats >= 6 * halves
+    :petronella => beats >= 3
+    :turn_alone => beats >= 1
   }
 }

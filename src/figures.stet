@@ -4,7 +4,7 @@ part figure_rules
 import ./dancers { Dancer }
 import ./hands { Grip, Hand, Side }
 import ./square { Axis, Corner, Heading, Pairs, by_corner }
-import ./steps { Step }
+import ./steps { Pull, Step }
 
 pub type Who = partners | neighbors | larks | robins | ones | twos
 
@@ -66,6 +66,8 @@ pub fn Figure.short_name(self) -> Str {
 
 // The fewest beats in which people can dance the figure.
 pub fn Figure.least_beats(self) -> Int {
+  claim @has_time(result) and not @has_time(result - 1)
+
   match self {
     :circle(_, places) | :star(_, places) => (3 * Int(places)).ceil_div(2)
     :allemande(_, _, halves) | :do_si_do(_, halves) => 2 * Int(halves)
@@ -187,6 +189,12 @@ fn facing_center() -> [Heading?; 4] { by_corner(corner => square.toward_center(c
 
 // Each dancer faces their mate, and then turns `eighths` to the left.
 fn facing_mates(pairs: Pairs, eighths: Int = 0) -> [Heading?; 4] {
+  claim if eighths == 0 {
+    every a in 0..4 {
+      result[a] == if pairs.mate(a) is some(b) { some(square.toward(a, b)) } else { none }
+    }
+  }
+
   by_corner(corner => square.turned(square.toward(corner, try pairs.mate(corner)), eighths))
 }
 
@@ -195,7 +203,11 @@ fn facing_in(pairs: Pairs) -> [Heading?; 4] {
   by_corner(corner => square.toward(corner, square.further(try pairs.mate(corner), 2)))
 }
 
-fn facing_ahead(axis: Axis) -> [Heading?; 4] { facing_mates(Pairs.facing(axis)) }
+fn facing_ahead(axis: Axis) -> [Heading?; 4] {
+  claim every a in 0..4 { result[a] == inward(a, axis) }
+
+  facing_mates(Pairs.facing(axis))
+}
 
 fn reversed(facings: [Heading?; 4]) -> [Heading?; 4] {
   by_corner(corner => square.turned(try facings[corner], 4))
@@ -242,6 +254,14 @@ fn Foursome.swing(self, who: Who, beats: u32) -> Step {
 fn Foursome.california_twirl(self, who: Who) -> Step {
   spec figure = Figure.california_twirl(who)
   claim if @is_two_couples() { succeeds == figure.fits(self) }
+  claim if succeeds {
+    result.path is :turn(:twirl, ..) and result.grip is :one_hand(..)
+  }
+
+  claim if succeeds and @is_two_couples() {
+    every a in 0..4 { result.opening[a] == figure.opening_facing(self, a) }
+  }
+
   claim if succeeds and @is_two_couples() { figure.leaves_pairs(who, self, @after(result)) }
   claim if succeeds and @is_two_couples() {
     figure.joins_its_hands(self, result) and result.has_hands_in_reach()

@@ -1,14 +1,14 @@
 // The dancers on the floor, who dance one call at a time and notice when it doesn't connect.
 import ./cards { Call }
 import ./dancers { Dancer }
-import ./figures { Foursome }
+import ./figures { Figure, Foursome }
 import ./hands { Side }
 import ./ring { Couples, Ring }
 import ./square { Corner, Heading }
-import ./steps { Step }
+import ./steps { Pull, Step }
 
 // A hand that's been turning someone, and who that was.
-data Hold { side: Side, other: Dancer }
+pub data Hold { side: Side, other: Dancer }
 
 // What a dancer brings from one figure to the next, apart from their place.
 data Stance { facing: Heading, hold: Hold? = none }
@@ -24,6 +24,15 @@ pub data Performance { station: Size, four: Foursome, steps: List<Step>, snag: S
 
 // How the square stood afterward.
 pub spec fn Performance.ending(self) -> Foursome { @four.after_all(@steps) }
+
+spec fn Performance.pulls_only_at_first(self) -> Bool {
+  @steps.size == 1 or (@steps.size == 2 and every a in 0..4 { @steps[1].pull(a) is none })
+}
+
+// Whom the dancer who began in `corner` is left turning, if only the first step can pull.
+spec fn Performance.last_hold(self, corner: Corner) -> Hold? {
+  if @steps.size == 1 { hold_from(@steps[0].pull(corner), @four) } else { none }
+}
 
 pub type Floor {
   pub readonly ring: Ring,
@@ -69,6 +78,10 @@ pub fn Floor.new(couples: Couples) -> Floor {
 }
 
 pub fn Floor.foursome(self, station: Size) -> Foursome {
+  require station < @ring.couples
+  claim never panics
+
+  proof ring.places_hold_different_dancers(@ring)
   four = @ring.foursome(station)
   Foursome {
     dancers: four,
@@ -83,12 +96,58 @@ fn is_back_turned(step: Step, corner: Corner, facing: Heading) -> Bool {
   square.turn_between(facing, opening) > if joins_all_four { 2 } else { 3 }
 }
 
+proof fn backs_are_noticed(figure: Figure, four: Foursome, beats: u32) {
+  require four.is_two_couples()
+  claim if figure.steps(four, beats) returns planned {
+    every a in 0..4 {
+      is_back_turned(planned[0], a, four.facings[a]) == figure.finds_back_turned(four, a)
+    }
+  }
+
+  figures.figures_begin_facing_their_way(figure, four, beats)
+  figures.only_some_figures_join_all_four(figure, four, beats)
+}
+
+// Whom this dancer was left turning by the last figure, if anybody.
+pub spec fn Floor.hold_of(self, dancer: Dancer) -> Hold? { (try @stances.get(dancer.index())).hold }
+
+pub spec fn hold_from(pull: Pull?, four: Foursome) -> Hold? {
+  turning = try pull
+  Hold { side: turning.side, other: four.dancers[turning.mate] }
+}
+
+// The same hand would have to go straight from turning one dancer to turning another.
+pub spec fn is_busy(had: Hold?, next: Hold?) -> Bool {
+  had is some(a) and next is some(b) and a.side == b.side and a.other != b.other
+}
+
+// The call can follow what this square has just done.
+pub spec fn Floor.connects(self, call: Call, four: Foursome) -> Bool {
+  call.figure.has_time(call.beats) and every a in 0..4 {
+    not call.figure.finds_back_turned(four, a)
+      and not is_busy(@hold_of(four.dancers[a]), hold_from(call.figure.opening_pull(four, a), four))
+  }
+}
+
+// These four still have the hands that the figure left them turning by.
+pub spec fn Floor.remembers(self, figure: Figure, four: Foursome) -> Bool {
+  every a in 0..4 {
+    @hold_of(four.dancers[a]) == hold_from(figure.closing_pull(four, a), four)
+  }
+}
+
 fn hold_in(step: Step, four: Foursome, corner: Corner) -> Hold? {
   pull = try step.pull(corner)
   Hold { side: pull.side, other: four.dancers[pull.mate] }
 }
 
 fn Floor.snag(self, call: Call, four: Foursome, first: Step) -> Snag? {
+  claim (result is none)
+    == (call.figure.has_time(call.beats) and every a in 0..4 {
+      not is_back_turned(first, a, four.facings[a])
+        and not is_busy(@hold_of(four.dancers[a]), hold_from(first.pull(a), four))
+    })
+
   for corner, dancer in four.dancers {
     if is_back_turned(first, corner, four.facings[corner]) { return :back_turned(dancer) }
     if @stances[dancer.index()].hold is some(had) and hold_in(first, four, corner) is some(next) {
@@ -102,6 +161,36 @@ fn Floor.snag(self, call: Call, four: Foursome, first: Step) -> Snag? {
   if call.beats < least { :rushed(least) } else { none }
 }
 
+pub spec fn Floor.keeps_holds(self, before: Floor, station: Size) -> Bool {
+  station < before.ring.couples
+    and every dancer in before.ring.foursome(station) { @hold_of(dancer) == before.hold_of(dancer) }
+}
+
+spec fn Floor.keeps_holds_but_for(self, before: Floor, four: [Dancer; 4]) -> Bool {
+  every dancer: Dancer {
+    is_among(dancer, four) or @hold_of(dancer) == before.hold_of(dancer)
+  }
+}
+
+spec fn is_among(dancer: Dancer, four: [Dancer; 4]) -> Bool {
+  dancer == four[0] or dancer == four[1] or dancer == four[2] or dancer == four[3]
+}
+
+spec fn are_the_same_four(these: [Dancer; 4], those: [Dancer; 4]) -> Bool {
+  every dancer: Dancer { is_among(dancer, these) == is_among(dancer, those) }
+}
+
+spec fn are_strangers(these: [Dancer; 4], those: [Dancer; 4]) -> Bool {
+  every a in 0..4 { not is_among(these[a], those) }
+}
+
+proof fn squares_share_nobody(floor: Floor, a: Size, b: Size) {
+  require floor.squares.has(a), floor.squares.has(b), a != b
+  claim are_strangers(floor.ring.foursome(a), floor.ring.foursome(b))
+
+  ring.places_hold_different_dancers(floor.ring)
+}
+
 fn Floor.take_step(edit self, station: Size, step: Step) {
   proved require @squares.has(station)
   claim @squares == old @squares and @ring.couples == old @ring.couples
@@ -109,6 +198,13 @@ fn Floor.take_step(edit self, station: Size, step: Step) {
   claim every other in @squares {
     other == station or @foursome(other) == (old self).foursome(other)
   }
+
+  claim every a, dancer in old @ring.foursome(station) {
+    @hold_of(dancer) == hold_from(step.pull(a), (old self).foursome(station))
+  }
+
+  claim are_the_same_four(@ring.foursome(station), (old @ring).foursome(station))
+  claim @keeps_holds_but_for(old self, (old @ring).foursome(station))
 
   proof ring.places_hold_different_dancers(@ring)
   four = @foursome(station)
@@ -133,7 +229,25 @@ fn Floor.perform(edit self, performance: Performance) {
     other == station or @foursome(other) == (old self).foursome(other)
   }
 
+  claim if performance.pulls_only_at_first() {
+    every a, dancer in performance.four.dancers { @hold_of(dancer) == performance.last_hold(a) }
+  }
+
+  claim @keeps_holds_but_for(old self, (old @ring).foursome(station))
+
   for done, step in performance.steps {
+    invariant are_the_same_four(@ring.foursome(station), performance.four.dancers)
+    invariant @keeps_holds_but_for(old self, (old @ring).foursome(station))
+    invariant if done == 1 {
+      every a, dancer in performance.four.dancers {
+        @hold_of(dancer) == hold_from(performance.steps[0].pull(a), performance.four)
+      }
+    }
+
+    invariant if done == 2 and performance.pulls_only_at_first() {
+      every dancer in performance.four.dancers { @hold_of(dancer) is none }
+    }
+
     invariant @squares == old @squares and @ring.couples == old @ring.couples
     invariant @foursome(station) == performance.four.after_all(performance.steps[..done])
     invariant every other in @squares {
@@ -153,8 +267,18 @@ fn Floor.plan(self, call: Call, station: Size) -> Performance {
   }
 
   claim if succeeds { call.figure.leaves(result.four, result.ending()) }
+  claim if succeeds { (result.snag is none) == @connects(call, result.four) }
+  claim if succeeds {
+    every a in 0..4 {
+      result.last_hold(a) == hold_from(call.figure.closing_pull(result.four, a), result.four)
+    }
+  }
+
+  claim if succeeds { result.pulls_only_at_first() }
 
   four = @foursome(station)
+  proof backs_are_noticed(call.figure, four, call.beats)
+  proof figures.only_turns_tie_up_hands(call.figure, four, call.beats)
   planned = call.figure.steps(four, call.beats)
   Performance { station, four, snag: @snag(call, four, planned[0]), steps: planned }
 }
@@ -175,11 +299,30 @@ pub fn Floor.dance(edit self, call: Call) -> List<Performance> {
     }
   }
 
+  // A square has a snag if, and only if, the call doesn't connect there.
+  claim if succeeds {
+    every each in result { (each.snag is none) == (old self).connects(call, each.four) }
+  }
+
+  claim if succeeds {
+    every each in result { @remembers(call.figure, each.four) }
+  }
+
   performances = @squares.map(station => @plan(call, station))
   for done, performance in performances {
     invariant @squares == old @squares and @ring.couples == old @ring.couples
     invariant every i, each in performances {
       @foursome(each.station) == if i < done { each.ending() } else { each.four }
+    }
+
+    invariant every i, each in performances { i >= done or @remembers(call.figure, each.four) }
+
+    prove every i, each in performances {
+      i == done or are_strangers(each.four.dancers, performance.four.dancers)
+    } by {
+      if i != done {
+        squares_share_nobody(old self, each.station, performance.station)
+      }
     }
 
     @perform(performance)
@@ -194,13 +337,21 @@ pub fn Floor.regroup(edit self) {
   claim if succeeds { @ring.muddle() is none }
   claim @ring == old @ring and succeeds == @ring.is_lined_up()
   claim if succeeds { @is_lined_up() }
+  claim if succeeds {
+    every station in @squares { @keeps_holds(old self, station) }
+  }
 
+  proof ring.places_hold_different_dancers(@ring)
   if @ring.muddle() is some(muddle) { fail muddle }
   @squares = @ring.squares()
   for place, dancer in @ring.places {
     invariant @stances.size == @ring.places.size
     invariant every earlier in @ring.places[..place] {
       @stances[earlier.index()].facing == travel_heading(earlier)
+    }
+
+    invariant every at, each in @ring.places {
+      @ring.neighbor(at) is none or @stances[each.index()].hold == (old @stances)[each.index()].hold
     }
 
     edit stance = @stances[dancer.index()]
