@@ -1,6 +1,8 @@
 // Walks the whole ring through a dance, several times over, and keeps what happened.
+part walk_rules
+
 import ./cards { Card }
-import ./figures { Misfit }
+import ./figures { Figure, Misfit }
 import ./floor { Floor, Performance, Snag }
 import ./ring { Couples, Meeting, Muddle, Ring }
 
@@ -31,6 +33,8 @@ pub data Walk {
 
 // The first snag in each call that has one, in the order of the card.
 pub fn Walk.snags(self) -> List<(Size, Snag)> {
+  claim result.is_empty() == every scene in @scenes { scene.has_no_snag() }
+
   var first = Map<Size, Snag>()
   for scene in @scenes {
     for performance in scene.performances {
@@ -59,21 +63,70 @@ pub fn Walk.outline(self, card: Card) -> Text {
   "{@start.couples} couples, {Int(card.tune).with_noun("beat", "beats")}, {progress}"
 }
 
+// Dances one call and adds its scene. Everyone then forms new squares, if it's time to.
+fn dance_call(
+  edit dancing: Floor,
+  card: Card,
+  time: u32,
+  index: Size,
+  edit scenes: List<Scene>,
+  start: ProofOnly<Ring>,
+) {
+  require index < card.calls.size
+  proved require is_ready(dancing, card, start, scenes)
+  claim scenes.size <= old scenes.size + 1 and (old scenes).is_prefix_of(scenes)
+  claim if scenes.size > old scenes.size {
+    scenes[old scenes.size].time == time
+      and scenes[old scenes.size].call == index
+      and takes_up(card, start, old scenes, scenes[old scenes.size])
+  }
+
+  claim if succeeds {
+    scenes.size == old scenes.size + 1 and is_ready(dancing, card, start, scenes)
+  }
+
+  call = card.calls[index]
+  performances = dancing.dance(call) catch misfit {
+    fail Halt { time, call: index, fault: :misfit(misfit) }
+  }
+
+  scenes.push(Scene { time, call: index, performances, after: dancing.ring, regroups: false })
+  if not call.moves_on and index + 1 < card.calls.size { return }
+
+  dancing.regroup() catch muddle { fail Halt { time, call: index, fault: :muddle(muddle) } }
+  scenes[scenes.size - 1].regroups = true
+}
+
 // Dances the card once, and leaves everyone facing whoever stands in front of them.
-fn dance_through(edit dancing: Floor, card: Card, time: u32, edit scenes: List<Scene>) {
+fn dance_through(
+  edit dancing: Floor,
+  card: Card,
+  time: u32,
+  edit scenes: List<Scene>,
+  start: ProofOnly<Ring>,
+) {
+  proved require not card.calls.is_empty() and scenes.size == time * card.calls.size
+  proved require is_record(card, start, scenes) and is_ready(dancing, card, start, scenes)
+  claim (old scenes).is_prefix_of(scenes)
+  claim is_record(card, start, scenes)
+  claim if succeeds {
+    scenes.size == old scenes.size + card.calls.size
+      and is_ready(dancing, card, start, scenes)
+      and dancing.ring.is_lined_up()
+  }
+
   var last_met = dancing.ring.meetings()
   for index, call in card.calls {
-    performances = dancing.dance(call) catch misfit {
-      fail Halt { time, call: index, fault: :misfit(misfit) }
-    }
+    invariant (old scenes).is_prefix_of(scenes)
+    invariant scenes.size == old scenes.size + index
+    invariant is_record(card, start, scenes) and is_ready(dancing, card, start, scenes)
+    invariant index < card.calls.size or dancing.ring.is_lined_up()
 
-    scenes.push(Scene { time, call: index, performances, after: dancing.ring, regroups: false })
-    if not call.moves_on and index + 1 < card.calls.size { continue }
+    dance_call(edit dancing, card, time, index, edit scenes, start)
+    if not call.moves_on { continue }
 
-    dancing.regroup() catch muddle { fail Halt { time, call: index, fault: :muddle(muddle) } }
-    scenes[scenes.size - 1].regroups = true
     met = dancing.ring.meetings()
-    if call.moves_on and ring.repeated(last_met, met) is some(meeting) {
+    if ring.repeated(last_met, met) is some(meeting) {
       fail Halt { time, call: index, fault: :stuck(meeting) }
     }
 
@@ -99,11 +152,26 @@ pub fn walk(card: Card, couples: Couples, times: Times) -> Walk {
     has_progressed(result.lineups[time - 1], result.lineups[time])
   }
 
+  // Each scene takes up where the last one left off, and ends as its figure should.
+  claim result.start == Ring(couples) and is_record(card, result.start, result.scenes)
+  claim if result.is_sound() { result.scenes.size == times * card.calls.size }
+
+  // That progress is of where people stand on the floor, after each time through's last figure.
+  claim if result.is_sound() { always_progresses(card, result.start, result.scenes, times) }
+
   beats = card.calls.sum(call => Int(call.beats))
+  start = Ring(couples)
   var dancing = Floor(couples), scenes = List<Scene>(), halt: Halt? = none
   var lineups: List<List<Meeting>> = [dancing.ring.meetings()]
   for time in 0..times {
-    dance_through(edit dancing, card, time, edit scenes) catch e {
+    invariant halt is none and scenes.size == time * card.calls.size
+    invariant is_record(card, start, scenes) and is_ready(dancing, card, start, scenes)
+    invariant lineups.size == time + 1 and is_lineup_of(lineups[time], dancing.ring)
+    invariant always_progresses(card, start, scenes, time)
+
+    spec earlier = scenes
+    spec before = dancing.ring
+    dance_through(edit dancing, card, time, edit scenes, proof_only(start)) catch e {
       halt = e
       break
     }
@@ -114,14 +182,10 @@ pub fn walk(card: Card, couples: Couples, times: Times) -> Walk {
       break
     }
 
+    proof progress_is_kept(card, start, earlier, scenes, time)
+    proof new_lineup_is_progress(lineups[time], lineup, before, dancing.ring)
     lineups.push(lineup)
   }
 
-  Walk {
-    start: Ring(couples),
-    scenes,
-    lineups,
-    miscount: if beats == card.tune { none } else { beats },
-    halt,
-  }
+  Walk { start, scenes, lineups, miscount: if beats == card.tune { none } else { beats }, halt }
 }

@@ -1,0 +1,121 @@
+// What a walk's scenes have to show. None of this runs. It's what walks.stet is proved to do.
+part of walks
+
+spec fn Scene.has_no_snag(self) -> Bool {
+  every each in @performances { each.snag is none }
+}
+
+// Each square ends as the figure should leave it, and that's where its dancers are on the floor.
+spec fn Scene.shows(self, figure: Figure) -> Bool {
+  not @performances.is_empty() and every each in @performances {
+    each.four.is_two_couples()
+      and figure.leaves(each.four, each.ending())
+      and each.station < @after.couples
+      and each.ending().dancers == @after.foursome(each.station)
+  }
+}
+
+// Every couple that faces another in `before` dances with it, and starts facing the way it travels.
+spec fn Scene.starts_from(self, before: Ring) -> Bool {
+  (every station in 0..before.couples {
+    if before.has_square_at(station) {
+      any each in @performances { each.station == station }
+    }
+  })
+    and every each in @performances {
+      before.has_square_at(each.station)
+        and each.four.dancers == before.foursome(each.station)
+        and each.four.facings == [4, 0, 0, 4]
+    }
+}
+
+// The same squares dance on, standing and facing as they ended.
+spec fn Scene.carries_on_from(self, earlier: Scene) -> Bool {
+  @performances.size == earlier.performances.size and every i, each in @performances {
+    each.station == earlier.performances[i].station
+      and each.four == earlier.performances[i].ending()
+  }
+}
+
+// New squares are formed after a call that says "to new neighbors", and after the last one.
+spec fn Scene.moves_on(self, card: Card) -> Bool {
+  @call + 1 >= card.calls.size or card.calls[@call].moves_on
+}
+
+// The scene can come after these.
+spec fn takes_up(card: Card, start: Ring, earlier: [Scene], scene: Scene) -> Bool {
+  scene.call < card.calls.size
+    and scene.shows(card.calls[scene.call].figure)
+    and match earlier.last() {
+      none => scene.starts_from(start)
+      some(last) => if last.moves_on(card) {
+        scene.starts_from(last.after)
+      } else {
+        scene.carries_on_from(last)
+      }
+    }
+}
+
+// The scenes are the card's calls in order, over and over, and each takes up from the last.
+spec fn is_record(card: Card, start: Ring, scenes: [Scene]) -> Bool {
+  every i, scene in scenes {
+    scene.time * card.calls.size + scene.call == i and takes_up(card, start, scenes[..i], scene)
+  }
+}
+
+// The floor is as the scenes left it.
+spec fn is_ready(dancing: Floor, card: Card, start: Ring, scenes: [Scene]) -> Bool {
+  last = scenes.last() else return dancing.ring == start and dancing.is_lined_up()
+  dancing.ring == last.after
+    and last.regroups == last.moves_on(card)
+    and if last.moves_on(card) {
+      dancing.is_lined_up()
+    } else {
+      dancing.squares.size == last.performances.size and every i, each in last.performances {
+        each.station == dancing.squares[i] and dancing.foursome(each.station) == each.ending()
+      }
+    }
+}
+
+// Where everyone stands once this many scenes have been danced.
+spec fn ring_after(start: Ring, scenes: [Scene], count: Int) -> Ring {
+  if 0 < count <= scenes.size { scenes[count - 1].after } else { start }
+}
+
+// Everyone's beside their partner again, and wherever they've gone, they face somebody new. Nobody
+// who was waiting is still waiting.
+spec fn has_new_neighbors(before: Ring, after: Ring) -> Bool {
+  after.is_lined_up() and every from, dancer in before.places {
+    every to, same in after.places {
+      same != dancer or after.neighbor(to) != before.neighbor(from)
+    }
+  }
+}
+
+spec fn is_lineup_of(lineup: [Meeting], standing: Ring) -> Bool {
+  lineup.size == standing.places.size and every place, meeting in lineup {
+    meeting.dancer == standing.places[place] and meeting.neighbor == standing.neighbor(place)
+  }
+}
+
+// Each of the first `times` times through has left everyone with a new neighbor.
+spec fn always_progresses(card: Card, start: Ring, scenes: [Scene], times: Int) -> Bool {
+  every time in 0..times {
+    has_new_neighbors(
+      ring_after(start, scenes, time * card.calls.size),
+      ring_after(start, scenes, (time + 1) * card.calls.size),
+    )
+  }
+}
+
+proof fn progress_is_kept(card: Card, start: Ring, earlier: [Scene], scenes: [Scene], times: Int) {
+  require earlier.is_prefix_of(scenes), times >= 0, earlier.size == times * card.calls.size
+  require always_progresses(card, start, earlier, times)
+  claim always_progresses(card, start, scenes, times)
+}
+
+proof fn new_lineup_is_progress(earlier: [Meeting], later: [Meeting], before: Ring, after: Ring) {
+  require is_lineup_of(earlier, before), is_lineup_of(later, after), after.is_lined_up()
+  require has_progressed(earlier, later)
+  claim has_new_neighbors(before, after)
+}
