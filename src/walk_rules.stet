@@ -119,3 +119,54 @@ proof fn new_lineup_is_progress(earlier: [Meeting], later: [Meeting], before: Ri
   require has_progressed(earlier, later)
   claim has_new_neighbors(before, after)
 }
+
+// Nobody has to give a hand to one dancer while the last figure left it turning another.
+spec fn hands_are_free(last: Figure, before: Foursome, next: Figure, now: Foursome) -> Bool {
+  every a in 0..4 {
+    every b in 0..4 {
+      before.dancers[a] != now.dancers[b]
+        or not floor.is_busy(
+          floor.hold_from(last.closing_pull(before, a), before),
+          floor.hold_from(next.opening_pull(now, b), now),
+        )
+    }
+  }
+}
+
+// The scene isn't rushed, and in no square does it find a turned back or a busy hand.
+spec fn connects(card: Card, earlier: [Scene], scene: Scene) -> Bool {
+  call = card.calls.get(scene.call) else return false
+  call.figure.has_time(call.beats) and every each in scene.performances {
+    (every a in 0..4 { not call.figure.finds_back_turned(each.four, a) })
+      and if earlier.last() is some(last) and card.calls.get(last.call) is some(last_call) {
+        every before in last.performances {
+          hands_are_free(last_call.figure, before.four, call.figure, each.four)
+        }
+      }
+  }
+}
+
+// Any scene that doesn't connect has a snag.
+spec fn notices_snags(card: Card, scenes: [Scene]) -> Bool {
+  every i, scene in scenes {
+    if scene.has_no_snag() { connects(card, scenes[..i], scene) }
+  }
+}
+
+// Those who are dancing still have the hands that the last scene left them turning by.
+spec fn remembers_hands(dancing: Floor, card: Card, scenes: [Scene]) -> Bool {
+  last = scenes.last() else return true
+  call = card.calls.get(last.call) else return false
+  every before in last.performances {
+    every station in dancing.squares {
+      every a in 0..4 {
+        every b in 0..4 {
+          dancer = before.four.dancers[a]
+          dancer != dancing.ring.foursome(station)[b]
+            or dancing.hold_of(dancer)
+              == floor.hold_from(call.figure.closing_pull(before.four, a), before.four)
+        }
+      }
+    }
+  }
+}

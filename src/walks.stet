@@ -2,7 +2,7 @@
 part walk_rules
 
 import ./cards { Card }
-import ./figures { Figure, Misfit }
+import ./figures { Figure, Foursome, Misfit }
 import ./floor { Floor, Performance, Snag }
 import ./ring { Couples, Meeting, Muddle, Ring }
 
@@ -73,7 +73,12 @@ fn dance_call(
   start: ProofOnly<Ring>,
 ) {
   require index < card.calls.size
-  proved require is_ready(dancing, card, start, scenes)
+  proved require is_ready(dancing, card, start, scenes) and remembers_hands(dancing, card, scenes)
+  claim if succeeds { remembers_hands(dancing, card, scenes) }
+  claim if scenes.size > old scenes.size and scenes[old scenes.size].has_no_snag() {
+    connects(card, old scenes, scenes[old scenes.size])
+  }
+
   claim scenes.size <= old scenes.size + 1 and (old scenes).is_prefix_of(scenes)
   claim if scenes.size > old scenes.size {
     scenes[old scenes.size].time == time
@@ -107,8 +112,10 @@ fn dance_through(
 ) {
   proved require not card.calls.is_empty() and scenes.size == time * card.calls.size
   proved require is_record(card, start, scenes) and is_ready(dancing, card, start, scenes)
+  proved require notices_snags(card, scenes) and remembers_hands(dancing, card, scenes)
   claim (old scenes).is_prefix_of(scenes)
-  claim is_record(card, start, scenes)
+  claim is_record(card, start, scenes) and notices_snags(card, scenes)
+  claim if succeeds { remembers_hands(dancing, card, scenes) }
   claim if succeeds {
     scenes.size == old scenes.size + card.calls.size
       and is_ready(dancing, card, start, scenes)
@@ -120,6 +127,7 @@ fn dance_through(
     invariant (old scenes).is_prefix_of(scenes)
     invariant scenes.size == old scenes.size + index
     invariant is_record(card, start, scenes) and is_ready(dancing, card, start, scenes)
+    invariant notices_snags(card, scenes) and remembers_hands(dancing, card, scenes)
     invariant index < card.calls.size or dancing.ring.is_lined_up()
 
     dance_call(edit dancing, card, time, index, edit scenes, start)
@@ -159,6 +167,15 @@ pub fn walk(card: Card, couples: Couples, times: Times) -> Walk {
   // That progress is of where people stand on the floor, after each time through's last figure.
   claim if result.is_sound() { always_progresses(card, result.start, result.scenes, times) }
 
+  // A dance that passes has no rushed figure, turned back or busy hand.
+  claim if result.is_sound() {
+    every call in card.calls { call.figure.has_time(call.beats) }
+  }
+
+  claim if result.is_sound() {
+    every i, scene in result.scenes { connects(card, result.scenes[..i], scene) }
+  }
+
   beats = card.calls.sum(call => Int(call.beats))
   start = Ring(couples)
   var dancing = Floor(couples), scenes = List<Scene>(), halt: Halt? = none
@@ -166,6 +183,7 @@ pub fn walk(card: Card, couples: Couples, times: Times) -> Walk {
   for time in 0..times {
     invariant halt is none and scenes.size == time * card.calls.size
     invariant is_record(card, start, scenes) and is_ready(dancing, card, start, scenes)
+    invariant notices_snags(card, scenes) and remembers_hands(dancing, card, scenes)
     invariant lineups.size == time + 1 and is_lineup_of(lineups[time], dancing.ring)
     invariant always_progresses(card, start, scenes, time)
 
