@@ -46,19 +46,39 @@ fn read_call(line: Int, beats: Beats, words: Str) -> Call {
   Call { line, beats, words, figure, moves_on: plain is not none }
 }
 
+// The balance takes the first four beats, and the same dancers swing for the rest.
+fn read_balance_and_swing(line: Int, beats: Beats, words: Str) -> List<Call> {
+  claim if succeeds {
+    result is [first, second]
+      and first.figure is :balance(who)
+      and second.figure == :swing(who)
+      and first.beats == 4
+      and first.beats + second.beats == beats
+      and not first.moves_on
+  }
+
+  rest = Beats.of(Int(beats) - balance_beats) else fail Mistake.no_time_to_swing
+  swing = read_call(line, rest, words.replace("balance and swing", "swing"))
+  :swing(who) = swing.figure else panic("no other figure has the word \"swing\"")
+  balance = words.replace("balance and swing", "balance")
+  [
+    Call {
+      line,
+      beats: balance_beats,
+      words: balance.cut_text(" to new ").0,
+      figure: :balance(who),
+    },
+    swing,
+  ]
+}
+
 // A line is one call, except that "balance and swing" is two.
 fn read_calls(line: Int, text: Str) -> List<Call> {
   parts = text.words().list()
   beats = read_beats(parts[0]) else fail Mistake.no_beats
   words = parts[1..].join(" ").lower_ascii()
-  if not words.contains("balance and swing") { return [read_call(line, beats, words)] }
-
-  rest = Beats.of(Int(beats) - balance_beats) else fail Mistake.no_time_to_swing
-  balance = words.replace("balance and swing", "balance")
-  [
-    read_call(line, balance_beats, balance.cut_text(" to new ").0),
-    read_call(line, rest, words.replace("balance and swing", "swing")),
-  ]
+  if words.contains("balance and swing") { return read_balance_and_swing(line, beats, words) }
+  [read_call(line, beats, words)]
 }
 
 // What's been read so far.

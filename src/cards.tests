@@ -33,6 +33,19 @@ test "a balance and swing is two calls" {
   expect read_card("4 balance and swing partner") fails Error.bad_line(1, :no_time_to_swing)
 }
 
+test "anyone can balance and swing, with the words in either order" {
+  who = each(figures.Who.all)
+  words = each("{who.name} balance and swing", "Balance and Swing your {who.name}")
+  expect read_card("9 {words}").calls.map(call => (call.beats, call.figure, call.moves_on))
+    == [(4, :balance(who), false), (5, :swing(who), false)]
+}
+
+test "a balance and swing can't name another figure" {
+  other = each("circle left", "balance the ring", "partners balance", "turn alone", "hey")
+  words = each("{other} balance and swing", "balance and swing {other}", "{other}balance and swing")
+  expect read_card("16 {words}") fails Error.bad_line(1, :words(..))
+}
+
 test "a mistake names its line" {
   expect read_card("# nothing\n") fails Error.no_calls
   expect read_card("\n8") fails Error.bad_line(2, :words(:unknown_figure))

@@ -353,3 +353,21 @@ pub spec fn Figure.has_time(self, beats: Int) -> Bool {
     :turn_alone => beats >= 1
   }
 }
+
+// "Balance and swing" is read as a balance and then a swing. It can be danced from just the places
+// where a swing can, the swing finds nobody's back turned, and it ends as any swing does.
+pub proof fn balance_and_swing_opens_out(who: Who, four: Foursome, beats: u32) {
+  require four.is_two_couples()
+
+  spec balance = Figure.balance(who)
+  spec swing = Figure.swing(who)
+  claim if swing.fits(four) { balance.fits(four) }
+  claim if balance.steps(four, 4) returns [first] {
+    balanced = four.after(first)
+    swing.fits(balanced) == swing.fits(four)
+      and (every a in 0..4 { not swing.finds_back_turned(balanced, a) })
+      and if swing.steps(balanced, beats) returns planned {
+        balanced.after_all(planned).is_opened_out(who)
+      }
+  }
+}
