@@ -73,3 +73,37 @@ test "any dance is flagged unless the couples end up past each other" (
   has_passed = places[..4] == [robin(2), lark(2), lark(1), robin(1)]
   expect (walked.halt is none) == has_passed
 }
+
+// The claims say that a bad dance is flagged. This is also that a good one isn't stopped.
+test "from every way to stand, a figure progresses just when it leaves the couples past each other" {
+  set_time_limit(120s)
+  couples: Couples = each(6, 7)
+  is_midway = each(false, true)
+  var progressed = 0
+  for lead_in in samples.lead_ins() {
+    for figure in samples.all_figures() {
+      // Moving on midway has to be progress in itself, though the pass through would make up for
+      // it.
+      var dance =
+        samples.card_with(lead_in, figure, 8, if is_midway { "4 pass through" } else { "" })
+      position = card(lead_in).calls.size
+      dance.calls[position].moves_on = is_midway
+      walked = walk(dance, couples, 3)
+      scene = walked.scenes.get(position) else continue
+      has_passed = scene.after.places[..4] == [robin(2), lark(2), lark(1), robin(1)]
+      expect walked.halt?.call == if has_passed { none } else { some(position) }
+      if has_passed { progressed += 1 }
+    }
+  }
+
+  expect progressed > 100
+}
+
+test "a couple who wait out have let go by the time that they come back in" {
+  dance = card(
+    "8 neighbors allemande right 1 1/2 to new neighbors; 4 pass through to new neighbors; 8 neighbors allemande right 1 1/2"
+  )
+
+  walked = walk(dance, 7, 1)
+  expect walked.halt is none and walked.snags().is_empty()
+}
