@@ -1,3 +1,5 @@
+import ./samples
+
 test "the details can come in any order" {
   expected = Figure.allemande(:neighbors, :right, 3)
   expect figure("neighbors allemande right 1 1/2") == expected
@@ -37,4 +39,43 @@ test "an amount has to end on a place" {
   expect figure("circle left 0") fails Error.between_places
   expect figure("circle left 2/3") fails Error.unknown_word("2/3")
   expect figure("larks allemande left 2 places") fails Error.unknown_word("places")
+}
+
+fn amount(quarters: Int) -> Text {
+  whole = ["", "once", "twice"][quarters / 4]
+  fraction = ["", "1/4", "1/2", "3/4"][quarters % 4]
+  if whole == "" or fraction == "" { "{whole}{fraction}" } else { "{quarters / 4} {fraction}" }
+}
+
+fn way(axis: Axis?) -> Text { "{axis?.name else ""}" }
+
+// The words that README.md gives for the figure.
+fn called(named: Figure) -> Text {
+  match named {
+    :circle(side, places) => "circle {side.name} {amount(places)}"
+    :star(side, places) => "star {side.name} {places} places"
+    :allemande(who, side, halves) => "{who.name} allemande {side.name} {amount(2 * halves)}"
+    :do_si_do(who, halves) => "{who.name} do-si-do {amount(2 * halves)}"
+    :swap(who) => "{who.name} swap places"
+    :swing(who) => "{who.name} swing"
+    :balance(who) => "{who.name} balance"
+    :california_twirl(who) => "{who.name} california twirl"
+    :balance_ring => "balance the ring"
+    :petronella => "petronella"
+    :turn_alone => "turn alone"
+    :forward_and_back(axis) => "forward and back {way(axis)}"
+    :pass_through(axis) => "pass through {way(axis)}"
+    :right_and_left_through(axis) => "right and left through {way(axis)}"
+    :chain(axis) => "robins chain {way(axis)}"
+    :hey(axis, halves) => "hey {amount(2 * halves)} {way(axis)}"
+  }
+}
+
+// The claims about figures start from what's read here.
+test "every form of every figure is read from its words" {
+  for named in samples.all_figures() { expect figure(called(named)) == named }
+}
+
+test "the record of encounters names each figure by words from its call" {
+  for named in samples.all_figures() { expect called(named).contains(named.short_name()) }
 }
