@@ -81,7 +81,6 @@ pub fn Floor.foursome(self, station: Size) -> Foursome {
   require station < @ring.couples
   claim never panics
 
-  proof ring.places_hold_different_dancers(@ring)
   four = @ring.foursome(station)
   Foursome {
     dancers: four,
@@ -248,11 +247,7 @@ fn Floor.perform(edit self, performance: Performance) {
       every dancer in performance.four.dancers { @hold_of(dancer) is none }
     }
 
-    invariant @squares == old @squares and @ring.couples == old @ring.couples
     invariant @foursome(station) == performance.four.after_all(performance.steps[..done])
-    invariant every other in @squares {
-      other == station or @foursome(other) == (old self).foursome(other)
-    }
 
     @take_step(performance.station, step)
   }

@@ -21,12 +21,6 @@ pub proof fn places_hold_different_dancers(ring: Ring) {
   claim every a, dancer in ring.places {
     every b in 0..a { ring.places[b] != dancer }
   }
-
-  prove every a, dancer in ring.places {
-    every b in 0..a { ring.places[b] != dancer }
-  } by {
-    if ring.places[b] == dancer { count_of_repeated(ring.places, b, a) }
-  }
 }
 
 // These two are partners, and the lark is on the left as they travel. For the ones, that's the
@@ -46,11 +40,6 @@ pub fn Ring.new(couples: Couples) -> Ring {
 
   var places = List<Dancer>()
   for couple in 0..couples {
-    invariant places.size == 2 * couple
-    invariant every station in 0..couple {
-      is_in_line(places[2 * station], places[2 * station + 1])
-    }
-
     lark = Dancer { couple, role: :lark }
     robin = Dancer { couple, role: :robin }
     places.push(if lark.is_one() { lark } else { robin })
@@ -117,7 +106,6 @@ fn Ring.muddle_at(self, station: Size) -> Muddle? {
 pub fn Ring.muddle(self) -> Muddle? {
   claim (result is none) == @is_lined_up()
 
-  proof places_hold_different_dancers(self)
   for station in 0..@couples {
     if @muddle_at(station) is some(muddle) { return muddle }
   }
@@ -171,10 +159,7 @@ proof fn ones_run_on(ring: Ring, from: Size, to: Size) {
   require every station in 0..ring.couples { not ring.has_square_at(station) }
   claim ring.places[2 * to].couple % 2 == 0
 
-  if from < to {
-    ones_run_on(ring, from, to - 1)
-    prove not ring.has_square_at(to - 1)
-  }
+  if from < to { ones_run_on(ring, from, to - 1) }
 }
 
 // Somewhere round the ring, the ones give way to the twos.
@@ -183,14 +168,9 @@ proof fn somebody_dances(ring: Ring) {
   claim any station in 0..ring.couples { ring.has_square_at(station) }
 
   (a_one, a_two) = (Dancer { couple: 0, role: :lark }, Dancer { couple: 1, role: :lark })
-  prove ring.places.count_of(a_one) == 1 and ring.places.count_of(a_two) == 1
-  prove ring.places.has(a_one) and ring.places.has(a_two)
   if ring.places.find(a_one) is some(one) and ring.places.find(a_two) is some(two) {
-    prove is_in_line(ring.places[2 * (one / 2)], ring.places[2 * (one / 2) + 1])
-    prove is_in_line(ring.places[2 * (two / 2)], ring.places[2 * (two / 2) + 1])
     if every station in 0..ring.couples { not ring.has_square_at(station) } {
       ones_run_on(ring, one / 2, ring.couples - 1)
-      prove not ring.has_square_at(ring.couples - 1)
       ones_run_on(ring, 0, two / 2)
     }
   }

@@ -108,12 +108,6 @@ spec fn always_progresses(card: Card, start: Ring, scenes: [Scene], times: Int) 
   }
 }
 
-proof fn progress_is_kept(card: Card, start: Ring, earlier: [Scene], scenes: [Scene], times: Int) {
-  require earlier.is_prefix_of(scenes), times >= 0, earlier.size == times * card.calls.size
-  require always_progresses(card, start, earlier, times)
-  claim always_progresses(card, start, scenes, times)
-}
-
 proof fn new_lineup_is_progress(earlier: [Meeting], later: [Meeting], before: Ring, after: Ring) {
   require is_lineup_of(earlier, before), is_lineup_of(later, after), after.is_lined_up()
   require has_progressed(earlier, later)

@@ -124,11 +124,9 @@ fn dance_through(
 
   var last_met = dancing.ring.meetings()
   for index, call in card.calls {
-    invariant (old scenes).is_prefix_of(scenes)
     invariant scenes.size == old scenes.size + index
     invariant is_record(card, start, scenes) and is_ready(dancing, card, start, scenes)
     invariant notices_snags(card, scenes) and remembers_hands(dancing, card, scenes)
-    invariant index < card.calls.size or dancing.ring.is_lined_up()
 
     dance_call(edit dancing, card, time, index, edit scenes, start)
     if not call.moves_on { continue }
@@ -187,7 +185,6 @@ pub fn walk(card: Card, couples: Couples, times: Times) -> Walk {
     invariant lineups.size == time + 1 and is_lineup_of(lineups[time], dancing.ring)
     invariant always_progresses(card, start, scenes, time)
 
-    spec earlier = scenes
     spec before = dancing.ring
     dance_through(edit dancing, card, time, edit scenes, proof_only(start)) catch e {
       halt = e
@@ -200,7 +197,6 @@ pub fn walk(card: Card, couples: Couples, times: Times) -> Walk {
       break
     }
 
-    proof progress_is_kept(card, start, earlier, scenes, time)
     proof new_lineup_is_progress(lineups[time], lineup, before, dancing.ring)
     lineups.push(lineup)
   }
