@@ -1,8 +1,8 @@
 // What each figure has to do, in a caller's terms. None of this runs. It's what figures.stet is
-// proved to do, so it's written without the steps, pairs and shuffles that the code uses.
+// proved to do, so keep it apart from that code, or one slip would change both.
 part of figures
 
-// Everyone's partner is here too, as in any square on the floor.
+// Everyone's partner is here too.
 spec fn Foursome.has_whole_couples(self) -> Bool {
   every dancer in @dancers {
     any other in @dancers { Who.partners.pairs_up(dancer, other) }
@@ -29,7 +29,7 @@ spec fn Foursome.is_opened_out(self, who: Who) -> Bool {
   }
 }
 
-// A couple of ones and a couple of twos.
+// A couple of ones and a couple of twos, as in any square on the floor.
 pub spec fn are_two_couples(four: [Dancer; 4]) -> Bool {
   (every dancer in four {
     any other in four { other.couple == dancer.couple and other.role != dancer.role }

@@ -63,7 +63,8 @@ pub fn Walk.outline(self, card: Card) -> Text {
   "{@start.couples} couples, {Int(card.tune).with_noun("beat", "beats")}, {progress}"
 }
 
-// Dances one call and adds its scene. Everyone then forms new squares, if it's time to.
+// Dances one call and adds its scene. Everyone then forms new squares, if it's time to. Only the
+// claims need `start`, which is the ring as the walk began.
 fn dance_call(
   edit dancing: Floor,
   card: Card,
