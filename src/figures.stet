@@ -392,6 +392,8 @@ fn pull_by(pairs: Pairs, axis: Axis) -> Step {
 
 // Each couple starts facing out, and wheels round to face in.
 fn courtesy_turn(axis: Axis) -> Step {
+  claim result.has_hands_in_reach()
+
   pairs = Pairs.side_by_side(axis)
   opening = reversed(facing_ahead(axis))
   grip = inside_hands(pairs, opening)

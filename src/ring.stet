@@ -63,6 +63,11 @@ fn Ring.square_places(self, station: Size) -> [Size; 4] {
 pub fn Ring.foursome(self, station: Size) -> [Dancer; 4] {
   require station < @couples
 
+  // As square.stet draws it. The claims about the floor rely on this.
+  spec next = (station + 1) % @couples
+  claim result[1] == @places[2 * station] and result[0] == @places[2 * next]
+  claim result[2] == @places[2 * station + 1] and result[3] == @places[2 * next + 1]
+
   places = @square_places(station)
   square.by_corner(corner => @places[places[corner]])
 }
