@@ -127,16 +127,19 @@ spec fn hands_are_free(last: Figure, before: Foursome, next: Figure, now: Fourso
   }
 }
 
+// These four have the hands for the figure, whichever squares they were in for the last scene.
+spec fn follows_freely(card: Card, earlier: [Scene], figure: Figure, four: Foursome) -> Bool {
+  last = earlier.last() else return true
+  call = card.calls.get(last.call) else return false
+  every before in last.performances { hands_are_free(call.figure, before.four, figure, four) }
+}
+
 // The scene isn't rushed, and in no square does it find a turned back or a busy hand.
 spec fn connects(card: Card, earlier: [Scene], scene: Scene) -> Bool {
   call = card.calls.get(scene.call) else return false
   call.figure.has_time(call.beats) and every each in scene.performances {
-    (every a in 0..4 { not call.figure.finds_back_turned(each.four, a) })
-      and if earlier.last() is some(last) and card.calls.get(last.call) is some(last_call) {
-        every before in last.performances {
-          hands_are_free(last_call.figure, before.four, call.figure, each.four)
-        }
-      }
+    follows_freely(card, earlier, call.figure, each.four)
+      and every a in 0..4 { not call.figure.finds_back_turned(each.four, a) }
   }
 }
 
@@ -163,4 +166,16 @@ spec fn remembers_hands(dancing: Floor, card: Card, scenes: [Scene]) -> Bool {
       }
     }
   }
+}
+
+proof fn connecting_frees_hands(
+  dancing: Floor,
+  card: Card,
+  scenes: [Scene],
+  call: Call,
+  station: Size,
+) {
+  require remembers_hands(dancing, card, scenes), dancing.squares.has(station)
+  require dancing.connects(call, dancing.foursome(station))
+  claim follows_freely(card, scenes, call.figure, dancing.foursome(station))
 }

@@ -1,7 +1,7 @@
 // Walks the whole ring through a dance, several times over, and keeps what happened.
 part walk_rules
 
-import ./cards { Card }
+import ./cards { Call, Card }
 import ./figures { Figure, Foursome, Misfit }
 import ./floor { Floor, Performance, Snag }
 import ./ring { Couples, Meeting, Muddle, Ring }
@@ -92,8 +92,16 @@ fn dance_call(
   }
 
   call = card.calls[index]
+  spec ready = dancing
   performances = dancing.dance(call) catch misfit {
     fail Halt { time, call: index, fault: :misfit(misfit) }
+  }
+
+  // Without this step, the proof needs a long search.
+  prove every each in performances {
+    if each.snag is none { follows_freely(card, scenes, call.figure, each.four) }
+  } by {
+    connecting_frees_hands(ready, card, scenes, call, each.station)
   }
 
   scenes.push(Scene { time, call: index, performances, after: dancing.ring, regroups: false })
