@@ -15,6 +15,7 @@
 7. In the picture, nobody jumps or walks through anybody, and all end where the check says they do.
 8. However the four stood before it, a swing leaves each pair that swung facing the other two, with
    its robin on its lark's right.
+9. A figure joins only hands that its dancers can reach.
 
 ## Other rules
 The owner has settled these four:

@@ -52,23 +52,48 @@ After the last figure, everyone faces the way that they travel, and starts again
 there. To move on earlier, end a call with `to new neighbors`.
 
 ## What's proved
+The proofs start from a card that has been read, and end at the walk that the report and the picture
+are made from. They cover any card, ring and number of times through, in a run that doesn't panic.
+The terms that they use are in src/figure_rules.stet, src/floor_rules.stet and src/walk_rules.stet.
+
+**Places**
 - Every dancer is always in exactly one place, and every place has one dancer. A move in one square
   leaves everyone else where they were, and no couple is in two squares.
-- No hand holds two others, and a hand that's held holds back.
 - Your neighbor is whoever stands in the next place in your direction of travel, if they're coming
   the other way, and you're theirs.
-- However two couples stand in a square, a swing that isn't refused leaves each pair that swung
-  facing the other two, with its robin on its lark's right. Who's called on to swing, and that the
-  floor, the report and the picture follow the swing, are only tested.
+- There's always a square, and each has a couple of ones and a couple of twos. Every couple that
+  faces another when squares are formed dances with it.
+
+**Figures,** however the two couples stand and face
+- A figure is refused if, and only if, its dancers aren't where it needs them.
+- Otherwise it leaves each of the four in the right place, facing the right way. Anyone who wasn't
+  called on hasn't moved or turned.
+- A swing leaves each pair that swung facing the other two, with its robin on its lark's right. So
+  does a balance and swing, whose two calls are for the same dancers and share the line's beats.
+- The floor follows the figures: the calls are danced in order, and each starts where the last ended.
+
+**Hands**
+- No hand holds two others, and a hand that's held holds back.
+- Each figure joins the hands that it should, and no others.
+- Joined hands are in reach as they're taken: nobody holds someone who's behind them, only a
+  handshake goes across the body, and only a star crosses two pairs' arms in the center.
+
+**The verdict**
 - The beat count is found wrong if, and only if, the calls don't add up to the tune.
-- A dance passes only if a lineup was recorded after every time through, and nobody has the same
-  neighbor in two lineups in a row. A dance that doesn't pass gets at least one flag.
+- A dance that passes has been danced every time through, with no figure that has fewer beats than
+  the table gives, finds a back turned, or needs a hand that's still turning somebody else. With
+  `--times 1`, the last figure isn't followed by the first, so that join isn't checked.
+- In a dance that passes, each time through leaves everyone beside their partner with the lark on the
+  left. Going by where they stand, nobody has the neighbor that they began it with, or waits twice.
+- A dance that doesn't pass gets at least one flag.
 
 ## What's only tested
-- That each figure picks out the right dancers in its square and joins the right hands, that those
-  other than the swing move them to the right places, and which figures connect or are refused.
-- That the lineups are taken from the floor at the right moments, and that a good dance passes.
-- Reading the card, the record of encounters, the report and the exit codes.
+- Reading the card. Every form of every figure is read back from its words, up to twice round.
+- That a good dance passes, and that a flag blames the right call and dancers.
+- That `to new neighbors` in the middle of a dance is flagged if it leaves anybody the same neighbor.
+- The record of encounters, the report and the exit codes.
 - The picture. Every figure is sampled from all 24 ways to stand, to see that nobody jumps or
-  collides, and that each path ends where the check says. Swings are also checked between the saved
-  frames, even when they're rushed. Other figures that are rushed can overlap there.
+  collides, that joined hands come to touch, and that each path ends where the check says. Figures
+  with enough beats are also checked between the saved frames, in rings of 4 and 5, both in the middle
+  of a dance and at its end. So are rushed swings, though in one beat a lark may brush a robin's skirt.
+  Other figures that are rushed can overlap there.
