@@ -56,6 +56,14 @@ test "--out saves the animation, even of a flagged dance" with scenarios {
   })
 }
 
+test "--out doesn't overwrite a dance that's read from standard input" with scenarios {
+  with_tool(() => {
+    result = run_command("- -c 4 -o good", input: samples.millrace)
+    expect result == refusal("--out would overwrite the dance")
+    expect read_file("good") == samples.millrace
+  })
+}
+
 // The card's lines are separated by semicolons.
 fn expect_report(card: Str, options: Str, exit_code: u8, stdout: Str) {
   with_tool(() => {
