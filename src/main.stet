@@ -54,6 +54,10 @@ fn refuse_to_overwrite(dance: Path, out: Path) {
 
 // Returns whether the dance is sound.
 fn run(options: Options) -> Bool {
+  // However the dance was read, nothing is saved until it's known not to replace the dance.
+  claim before io.save_or_print(_, _) { refuse_to_overwrite returned _ }
+  claim never uses files except [read_dance, refuse_to_overwrite, io.save_or_print]
+
   card = read_dance(options.dance.path())
   if options.dance.path() is some(dance) and options.out is some(out) {
     refuse_to_overwrite(dance, out.path())

@@ -30,6 +30,24 @@ expect_text out 'fails to progress'
 expect_exit 2 "$PROGRAM" missing
 expect_text err 'no such file or folder'
 
+# The card survives, however it's read and whichever of its names is given to --out.
+cp sound card
+ln -s card soft
+ln card hard
+for name in card ./card soft hard; do
+  for reading in '"$0" card' '"$0" soft' '"$0" hard' '< card "$0" -' 'cat card | "$0" -' \
+    '< card "$0" /dev/stdin' 'cat card | "$0" /dev/stdin'; do
+    expect_exit 2 sh -c "$reading --out $name" "$PROGRAM"
+    expect_text err 'would overwrite the dance'
+    cmp sound "$name"
+  done
+done
+
+# Any other file is replaced, even one of the card's size.
+tr 'a-z' 'A-Z' < sound > other
+expect_exit 0 "$PROGRAM" - --out other < sound
+expect_text other '<svg '
+
 # A hall of 101 couples dances until everyone has met, and the picture is well-formed XML.
 printf 'title: Tom & Jerry <3\n' | cat - sound > titled
 expect_exit 0 "$PROGRAM" titled --couples 101
