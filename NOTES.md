@@ -16,6 +16,7 @@
 8. However the four stood before it, a swing leaves each pair that swung facing the other two, with
    its robin on its lark's right.
 9. A figure joins only hands that its dancers can reach.
+10. The animation is never saved over the dance.
 
 ## Other rules
 The owner has settled these four:
@@ -48,4 +49,4 @@ The rest:
 - Two dancers have met if they join hands, or pass or go round each other.
 - In the picture, walking on to new neighbors takes the last beat to beat and a half of the figure.
   If that has only one or two beats, the dancers set off while they're still finishing it.
-- `--out` may not name the dance's own file.
+- `--out` may not name the dance's own file, even if it's piped in. So it can't name an exact copy either.

@@ -32,18 +32,27 @@ const output_lost: u8 = 3
 
 data Failure { exit_code: u8, message: Text }
 
-fn read_dance(path: Path?) -> Card {
-  bytes = io.reader_or_stdin(path).read_all() catch e {
+fn read_dance(path: Path?) -> List<u8> {
+  io.reader_or_stdin(path).read_all() catch e {
     fail Failure { exit_code: bad_input, message: "{e}" }
   }
+}
 
+fn parse_dance(bytes: [u8]) -> Card {
   text = bytes.utf8()
     else fail Failure { exit_code: bad_input, message: "the dance isn't UTF-8 text" }
   cards.read_card(text) catch e { fail Failure { exit_code: bad_input, message: e.message() } }
 }
 
-fn refuse_to_overwrite(dance: Path, out: Path) {
-  is_same = io.is_same_file(dance, out) catch e {
+// A pipe doesn't say which file it came from, so the dance is also known by what it holds.
+fn is_the_dance(out: Path, dance: Path?, bytes: [u8]) -> Bool {
+  if dance is some(path) and io.is_same_file(path, out) { return true }
+  stat = io.stat(out) else return false
+  stat.kind is :file and stat.size == bytes.size and io.read(out) == bytes
+}
+
+fn refuse_to_overwrite(out: Path, dance: Path?, bytes: [u8]) {
+  is_same = is_the_dance(out, dance, bytes) catch e {
     fail Failure { exit_code: bad_input, message: "{e}" }
   }
 
@@ -58,10 +67,9 @@ fn run(options: Options) -> Bool {
   claim before io.save_or_print(_, _) { refuse_to_overwrite returned _ }
   claim never uses files except [read_dance, refuse_to_overwrite, io.save_or_print]
 
-  card = read_dance(options.dance.path())
-  if options.dance.path() is some(dance) and options.out is some(out) {
-    refuse_to_overwrite(dance, out.path())
-  }
+  bytes = read_dance(options.dance.path())
+  card = parse_dance(bytes)
+  if options.out is some(out) { refuse_to_overwrite(out.path(), options.dance.path(), bytes) }
 
   walk = walks.walk(card, options.couples, options.times else options.couples.ceil_div(2))
 
