@@ -26,3 +26,9 @@ test "each kind of flag names the dancers" {
   expect messages("32 ones swap; 32 neighbors swing")
     == ["Line 2, \"neighbors swing\", can't be danced: Robin 2 and Lark 1 are on a diagonal."]
 }
+
+test "a robin on their lark's right can twirl, though they were looking at the center" {
+  who = each("larks", "robins")
+  twirl = "4 pass through; 8 {who} allemande right; 4 california twirl; 4 partners swap"
+  expect messages("beats: 20; {twirl}") == []
+}
