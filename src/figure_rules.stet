@@ -131,6 +131,42 @@ pub spec fn Figure.fits(self, four: Foursome) -> Bool {
   }
 }
 
+// The dancer in `a` faces so as to have the one in `b` somewhere on this side of them.
+spec fn Foursome.has_on(self, side: Side, a: Corner, b: Corner) -> Bool {
+  if a == b { return false }
+  to_left = (square.toward(a, b) - @facings[a]).floor_mod(8)
+  if side is :left { 0 < to_left < 4 } else { 4 < to_left }
+}
+
+// Both dancers of some pair would say that the robin is on the left.
+spec fn Foursome.has_reversed_pair(self, who: Who) -> Bool {
+  any lark in 0..4 {
+    any robin in 0..4 {
+      @is_pair(who, lark, robin)
+        and @dancers[lark].role is :lark
+        and @has_on(:left, lark, robin)
+        and @has_on(:right, robin, lark)
+    }
+  }
+}
+
+// Where larks and robins stand side by side, one dancer who's looking the wrong way never stops a
+// figure for two. At worst that's a turned back, and the walk goes on.
+pub proof fn one_dancers_facing_stops_nothing(figure: Figure, four: Foursome, beats: u32) {
+  require four.is_two_couples()
+  claim match figure {
+    :allemande(who, ..)
+      | :do_si_do(who, _)
+      | :swap(who)
+      | :balance(who)
+      | :swing(who)
+      | :california_twirl(who) => not four.has_couples(who)
+        or four.has_reversed_pair(who)
+        or figure.steps(four, beats) returns _
+    else => true
+  }
+}
+
 // Whoever began in `from` ends in `to`, facing this way.
 spec fn goes(before: Foursome, after: Foursome, from: Corner, to: Corner, facing: Heading) -> Bool {
   after.dancers[to] == before.dancers[from] and after.facings[to] == facing
