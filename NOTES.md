@@ -43,6 +43,8 @@ The rest:
   on a lark's right.
 - A swing can't be danced on a diagonal, or by two larks or two robins. Two pairs can't both use the
   diagonals at once.
+- A california twirl can't be danced if both of a pair face so that the robin is on the left. If only
+  one of them does, that's at worst a turned back.
 - In the picture, a swing goes round once for each four whole beats, so a rushed one may not go round
   at all. A pair that starts with its robin on the left goes half a turn less, but at least a half.
 - Everyone passes by the right shoulder, and the robins lead a hey.

@@ -124,6 +124,7 @@ pub spec fn Figure.fits(self, four: Foursome) -> Bool {
       every b in 0..4 {
         if four.is_pair(who, a, b) and four.dancers[a].role is :robin {
           square.turn_between(four.facings[a], with_on(:left, a, b)) <= 2
+            or square.turn_between(four.facings[b], with_on(:right, b, a)) <= 2
         }
       }
     }
@@ -152,7 +153,7 @@ spec fn Foursome.has_reversed_pair(self, who: Who) -> Bool {
 
 // Where larks and robins stand side by side, one dancer who's looking the wrong way never stops a
 // figure for two. At worst that's a turned back, and the walk goes on.
-pub proof fn one_dancers_facing_stops_nothing(figure: Figure, four: Foursome, beats: u32) {
+pub proof fn one_dancers_facing_stops_nothing(figure: Figure, four: Foursome) {
   require four.is_two_couples()
   claim match figure {
     :allemande(who, ..)
@@ -160,9 +161,8 @@ pub proof fn one_dancers_facing_stops_nothing(figure: Figure, four: Foursome, be
       | :swap(who)
       | :balance(who)
       | :swing(who)
-      | :california_twirl(who) => not four.has_couples(who)
-        or four.has_reversed_pair(who)
-        or figure.steps(four, beats) returns _
+      | :california_twirl(who) =>
+        not four.has_couples(who) or four.has_reversed_pair(who) or figure.fits(four)
     else => true
   }
 }

@@ -272,9 +272,14 @@ fn Foursome.california_twirl(self, who: Who) -> Step {
     facing_mates(pairs, if @dancers[corner].role is :lark { 2 } else { -2 })[corner]
   })
 
+  // If only one of a pair faces the wrong way, they can turn to join the other.
+  faces_away = by_corner(corner => {
+    opening[corner] is some(heading) and square.turn_between(@facings[corner], heading) > 2
+  })
+
   for corner, dancer in @dancers {
-    if dancer.role is :robin and opening[corner] is some(heading) {
-      if square.turn_between(@facings[corner], heading) > 2 { fail Misfit.robin_on_left(dancer) }
+    if dancer.role is :robin and faces_away[corner] and faces_away[pairs.mates[corner]] {
+      fail Misfit.robin_on_left(dancer)
     }
   }
 
