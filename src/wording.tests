@@ -34,6 +34,12 @@ test "no word is silently ignored" {
   expect figure("circle left across") fails Error.unwanted(:axis)
 }
 
+test "\"two times\" doesn't call on the twos" {
+  expect figure(each("do-si-do two times", "california twirl two times")) fails Error.unknown_word(
+    "two"
+  )
+}
+
 test "an amount has to end on a place" {
   expect figure("larks allemande left 3/4") fails Error.between_places
   expect figure("circle left 0") fails Error.between_places
