@@ -85,3 +85,28 @@ test "every form of every figure is read from its words" {
 test "the record of encounters names each figure by words from its call" {
   for named in samples.all_figures() { expect called(named).contains(named.short_name()) }
 }
+
+// Ways that a caller might say how far a figure goes, whether or not they're understood.
+fn spoken_amounts() -> List<Text> {
+  numbers = ["one", "two", "three", "four", "1", "2", "once", "twice", "half", "a full"]
+  numbers.flat_map(number => {
+    ["", "times", "times around", "half", "1/2", "places"].map(unit => "{number} {unit}")
+  })
+}
+
+fn who_dances(named: Figure) -> Who? {
+  match named {
+    :allemande(who, ..) | :do_si_do(who, _) | :swap(who) | :swing(who) | :balance(who) => who
+    :california_twirl(who) => who
+    else => none
+  }
+}
+
+test "saying how far a figure goes never chooses who dances it" {
+  words = "{each(Name.all).words} {each("", "left")}"
+  unsaid = who_dances(figure(words)) catch _ { none }
+  for how_far in spoken_amounts() {
+    named = figure("{words} {how_far}") catch _ { continue }
+    expect who_dances(named) == unsaid
+  }
+}
