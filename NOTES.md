@@ -48,6 +48,8 @@ The rest:
 - In the picture, a swing goes round once for each four whole beats, so a rushed one may not go round
   at all. A pair that starts with its robin on the left goes half a turn less, but at least a half.
 - Everyone passes by the right shoulder, and the robins lead a hey.
+- WHO may be singular, as in `swing your partner`, except for `ones` and `twos`. The words `one` and
+  `two` are refused.
 - Two dancers have met if they join hands, or pass or go round each other.
 - In the picture, walking on to new neighbors takes the last beat to beat and a half of the figure.
   If that has only one or two beats, the dancers set off while they're still finishing it.

@@ -56,7 +56,11 @@ const fillers = ["the", "your", "with", "by", "a", "hand", "times", "around"]
 // A figure takes the details that it uses, so any that are left over were a mistake.
 type Details { who: Who? = none, side: Side? = none, axis: Axis? = none, quarters: Int? = none }
 
-fn who_named(word: Str) -> Who? { Who.from_name(word) else Who.from_name("{word}s") }
+// "Partner" means the partners, but "one" and "two" are numbers, as in "two times".
+fn who_named(word: Str) -> Who? {
+  if word is "one" | "two" { return none }
+  Who.from_name(word) else Who.from_name("{word}s")
+}
 
 fn fraction_in_quarters(word: Str) -> Int? {
   match word {
