@@ -163,6 +163,10 @@ test "given enough beats, no figure is drawn with its dancers overlapping betwee
   })
 }
 
+test "a rushed hey isn't drawn with its dancers going through each other" {
+  expect least_gap(drawn(each("2 hey; 4 pass through", "4 hey"))) >= body_width
+}
+
 test "the sample dances are drawn without overlapping between frames, in rings of any size" {
   svg = drawn(each(samples.first_night, samples.millrace), each(4, 5, 6, 7, 15))
   expect least_gap(svg) >= touching
