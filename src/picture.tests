@@ -133,13 +133,14 @@ test "a rushed swing that ends the dance is kept clear from every way to stand" 
 const body_width = 36.0
 
 // Draws each figure from all 24 ways to stand, with `spare` more beats than the fewest that it
-// needs. Ways to stand that lead to the same steps and the same new squares are drawn only once.
+// needs, and at least one. Ways to stand that lead to the same steps and the same new squares are
+// drawn only once.
 fn for_each_drawing(couples: ring.Couples, spare: Int, after: Str, look: fn(Figure, Str)) {
   var seen = List<(Int, List<Step>, List<Size>?)>()
   for lead_in in samples.lead_ins() {
     position = samples.card(lead_in).calls.size
     for figure in samples.all_figures() {
-      beats = figure.least_beats() + spare
+      beats = max(1, figure.least_beats() + spare)
       card = samples.card_with(lead_in, figure, beats, after)
       walk = walks.walk(card, couples, 1)
       scene = walk.scenes.get(position) else continue
@@ -194,6 +195,21 @@ test "given enough beats, nobody leaps from one frame to the next" {
   for_each_drawing(each(4, 5), each(0, 1), each("", "4 turn alone"), (_, svg) => {
     expect longest_stride(svg) < leap
   })
+}
+
+test "no rushed figure is drawn with its dancers overlapping or leaping" {
+  set_time_limit(120s)
+
+  // The last of these leaves every figure with one beat.
+  for_each_drawing(
+    each(4, 5),
+    each(-1, -2, -4, -9, -99),
+    each("", "4 turn alone"),
+    (figure, svg) => {
+      expect least_gap(svg) >= if figure is :swing(_) { touching } else { body_width }
+      expect longest_stride(svg) < leap
+    },
+  )
 }
 
 test "a short last figure leaves time to walk on" {
