@@ -1,9 +1,9 @@
 # Notes
 
 ## Open questions about the spec
-- **Does rule 7 cover a figure that's given far too few beats?** It's flagged as rushed and still
-  drawn, at four frames a beat, so its dancers can overlap between frames, as in `2 hey`. Mending
-  that would change how those figures are drawn, so for now only a swing is kept clear at every length.
+- **Is a limit on rule 7 all right?** A figure with less than a 32nd of the beats that it needs, such
+  as `1 circle left 30 places`, can overlap between frames. Without the limit, a mistyped amount
+  could make an SVG of any size.
 
 ## Rules that must always hold
 1. Each figure ends with exactly one dancer in every place.
@@ -51,6 +51,8 @@ The rest:
 - WHO may be singular, as in `swing your partner`, except for `ones` and `twos`. The words `one` and
   `two` are refused.
 - Two dancers have met if they join hands, or pass or go round each other.
+- In the picture, a rushed figure is drawn as if it had the fewest beats that it needs, and played
+  faster to keep to the music. So is any walking on at its end.
 - In the picture, walking on to new neighbors takes the last beat to beat and a half of the figure.
   If that has only one or two beats, the dancers set off while they're still finishing it.
 - `--out` may not name the dance's own file, even if it's piped in. So it can't name an exact copy either.

@@ -17,7 +17,8 @@ encounters, and saves an animated SVG that any browser can play.
 
 `-` in place of the dance reads standard input. The exit code is 0 for a sound dance, 1 for a flagged
 one, 2 if the dance or an option can't be read, and 3 if output was lost. The SVG takes about 20 KB
-for each couple each time through, so use `--times` with a very large ring.
+for each couple each time through, or more if a figure is rushed, so use `--times` with a very large
+ring.
 
 ## Writing a dance
 Couple faces couple all round the room, each with its lark on the left and its robin on the right.
@@ -93,7 +94,6 @@ The terms that they use are in src/figure_rules.stet, src/floor_rules.stet and s
 - That `to new neighbors` in the middle of a dance is flagged if it leaves anybody the same neighbor.
 - The record of encounters, the report and the exit codes.
 - The picture. Every figure is sampled from all 24 ways to stand, to see that nobody jumps or
-  collides, that joined hands come to touch, and that each path ends where the check says. Figures
-  with enough beats are also checked between the saved frames, in rings of 4 and 5, both in the middle
-  of a dance and at its end. So are rushed swings, though in one beat a lark may brush a robin's skirt.
-  Other figures that are rushed can overlap there.
+  collides, that joined hands come to touch, and that each path ends where the check says. Each is
+  also checked between the saved frames, with enough beats and with too few, in rings of 4 and 5, both
+  in the middle of a dance and at its end. With under a 32nd of its beats, a figure can overlap there.

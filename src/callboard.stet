@@ -67,8 +67,7 @@ pub fn card_panel(card: Card, walk: Walk, times: Timeline) -> Panel {
 // The current call and the time through, centered on the origin.
 pub fn caption(card: Card, walk: Walk, times: Timeline, max_width: F64) -> Text {
   large = Style { size: 26, anchor: :middle, is_bold: true, max_width }
-  var svg =
-    times.show([Span { start: 0, end: timeline.lead_in }], label(0, 8, "hands four", large), true)
+  var svg = times.show([timeline.opening], label(0, 8, "hands four", large), true)
   for index, spans in spans_by_call(card, walk, times) {
     svg.add(times.show(spans, label(0, 8, card.calls[index].words, large)))
   }

@@ -28,6 +28,38 @@ test "everyone has a frame for each quarter beat, and the loop lasts as long as 
   expect svg.count("dur=\"68.000s\"") == svg.count("dur=")
 }
 
+// The beat at which each of an animation's frames is shown, in a loop of `length` beats.
+fn frame_beats(animation: Str, length: F64) -> List<F64> {
+  keys = animation.cut_text("keyTimes=\"").1 else panic("the frames have times")
+  keys.cut('"').0.split(';').map(key => (key.to_float() else panic("a time")) * length)
+}
+
+test "a rushed figure has the frames that it would with enough beats, and keeps to the music" {
+  marker = each("type=\"translate\"", "type=\"rotate\"", "attributeName=\"points\"")
+  rushed = drawn("3 hey; 4 pass through")
+  expect animations(rushed, marker) == animations(drawn("12 hey; 4 pass through"), marker)
+
+  // Each part of the loop, as its beats and its frames.
+  var expected: List<F64> = [0.0]
+  for (beats, frames) in [(2.0, 8), (3.0, 48), (4.0, 16), (3.0, 48), (4.0, 16), (6.0, 24)] {
+    for _ in 0..frames {
+      expected.push(expected[expected.size - 1] + beats / F64(frames))
+    }
+  }
+
+  for line in rushed.lines().filter(line => line.contains(marker)) {
+    shown = frame_beats(line, 22)
+    expect shown.size == expected.size
+    expect every frame, beat in shown { (beat - expected[frame]).abs() < 1e-5 }
+  }
+}
+
+test "a mistyped amount is played at most 32 times as fast" {
+  frames =
+    animations(drawn("1 circle left 4000000 places; 4 pass through"), "type=\"translate\"")[0]
+  expect frames.size == 4 * (2 + 2 * (32 + 4) + 6) + 1
+}
+
 test "in the last frame of a pass through, a couple has gone counterclockwise" {
   lark = animations(drawn("4 pass through"), "type=\"translate\"")[0]
   expect [lark[0], lark[4 * 6], lark[lark.size - 1]] == ["32 103", "103 -32", "-32 -103"]
@@ -102,9 +134,6 @@ fn least_gap(svg: Str) -> F64 {
 // Face to face, a lark's chest touches a robin's skirt at this distance.
 const touching = 28.0
 
-// Trading places in less than a beat, a lark may brush the skirt, but not the robin.
-const heads_touching = 21.0
-
 test "a couple who swing for one beat aren't drawn through each other" {
   expect least_gap(drawn("4 ones swap; 1 partners swing; 4 pass through")) >= touching
 }
@@ -116,16 +145,14 @@ test "no swing is drawn with its dancers going through each other, however short
   // A swing that ends the dance gives up some of its time to walking on.
   after = each("", "4 turn alone")
   svg = drawn("4 {before}; {beats} {who} swing; {after}")
-
-  is_under_a_beat = beats == 1 and after == ""
-  expect least_gap(svg) >= if is_under_a_beat { heads_touching } else { touching }
+  expect least_gap(svg) >= touching
 }
 
 test "a rushed swing that ends the dance is kept clear from every way to stand" {
   (who, beats) = (each("partners", "neighbors", "ones", "twos"), each(1, 2, 3))
   for lead_in in samples.lead_ins() {
     svg = drawn("{lead_in}; {beats} {who} swing")
-    expect least_gap(svg) >= if beats == 1 { heads_touching } else { touching }
+    expect least_gap(svg) >= touching
   }
 }
 

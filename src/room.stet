@@ -41,25 +41,47 @@ fn Reel.add(edit self, pose: Pose) {
   @arms.add("{separator}{arm_points(pose)}")
 }
 
-// The frames are evenly spaced, and there's one at each end of the loop.
+// There's a frame at each end of the loop.
 fn film(walk: Walk, times: Timeline) -> List<Reel> {
   var reels = List.filled(walk.start.places.size, Reel {}), poses = stage.lined_up(walk.start)
   for _ in 0..=timeline.lead_in * frames_per_beat { add_frame(edit reels, poses) }
-  for index, span in times.scenes {
-    beats = span.end - span.start
+  for index, beats in times.drawn_beats {
     for frame in 1..=beats * frames_per_beat {
       poses = stage.poses(walk.scenes[index], F64(frame) / frames_per_beat, F64(beats))
       add_frame(edit reels, poses)
     }
   }
 
-  ending = times.ending()
-  for _ in 0..(ending.end - ending.start) * frames_per_beat { add_frame(edit reels, poses) }
+  for _ in 0..times.ending().beats() * frames_per_beat { add_frame(edit reels, poses) }
   reels
 }
 
 fn add_frame(edit reels: List<Reel>, poses: [Pose]) {
   for index, pose in poses { reels[index].add(pose) }
+}
+
+// The attributes that say when the film's frames are shown. A viewer spaces them evenly unless it's
+// given their times, which only a rushed scene needs.
+fn frame_timing(times: Timeline) -> Text {
+  in_a_loop = "dur=\"{times.duration()}\" repeatCount=\"indefinite\""
+  if times.drawn_beats == times.scenes.map(span => span.beats()) { return in_a_loop }
+
+  var keys = "0" + frame_times(times, timeline.opening, timeline.lead_in)
+  for index, span in times.scenes { keys.add(frame_times(times, span, times.drawn_beats[index])) }
+  keys.add(frame_times(times, times.ending(), times.ending().beats()))
+  "{in_a_loop} keyTimes=\"{keys}\""
+}
+
+// The times of the frames after a span's start, each with a semicolon before it.
+fn frame_times(times: Timeline, span: Span, drawn_beats: Int) -> Text {
+  frames = drawn_beats * frames_per_beat
+  var keys = ""
+  for frame in 1..=frames {
+    beat = F64(span.start) + F64(span.beats() * frame) / F64(frames)
+    keys.add(";{times.key_time(beat)}")
+  }
+
+  keys
 }
 
 // A lark has square shoulders and a pale head, and a robin has a round skirt and a dark one.
@@ -85,22 +107,21 @@ pub fn head(dancer: Dancer) -> Text {
 }
 
 // The attributes hold the first pose, for a viewer that can't animate.
-fn figurine(dancer: Dancer, first: Pose, reel: Reel, duration: Str) -> Text {
+fn figurine(dancer: Dancer, first: Pose, reel: Reel, timing: Str) -> Text {
   """
     <g transform="translate({coordinates(first.position)})"><title>{dancer.name()}</title>
-    <animateTransform attributeName="transform" type="translate" dur="{duration}" repeatCount="indefinite" values="{reel.positions}"/>
+    <animateTransform attributeName="transform" type="translate" {timing} values="{reel.positions}"/>
     <g transform="rotate({degrees(first.facing)})">
-    <animateTransform attributeName="transform" type="rotate" dur="{duration}" repeatCount="indefinite" values="{reel.turns}"/>
+    <animateTransform attributeName="transform" type="rotate" {timing} values="{reel.turns}"/>
     <polyline class="arms" stroke="{color(dancer)}" points="{arm_points(first)}">
-    <animate attributeName="points" dur="{duration}" repeatCount="indefinite" values="{reel.arms}"/>
+    <animate attributeName="points" {timing} values="{reel.arms}"/>
     </polyline>{torso(dancer)}</g>{head(dancer)}</g>
 
     """
 }
 
 // The paths that couple 1 takes in one scene.
-fn trails(walk: Walk, index: Size, span: Span) -> Text {
-  beats = span.end - span.start
+fn trails(walk: Walk, index: Size, beats: Int) -> Text {
   var lark = "", robin = ""
   for frame in 0..=beats * 2 * frames_per_beat {
     poses = stage.poses(walk.scenes[index], F64(frame) / (2 * frames_per_beat), F64(beats))
@@ -117,10 +138,14 @@ fn trails(walk: Walk, index: Size, span: Span) -> Text {
 pub fn draw(walk: Walk, times: Timeline) -> Text {
   radius = hundredths(stage.radius(walk.start.couples))
   (first, reels) = (stage.lined_up(walk.start), film(walk, times))
+  timing = frame_timing(times)
   var parts = List<Text>()
-  for index, span in times.scenes { parts.push(times.show([span], trails(walk, index, span))) }
+  for index, span in times.scenes {
+    parts.push(times.show([span], trails(walk, index, times.drawn_beats[index])))
+  }
+
   for index, dancer in dancers.everyone(walk.start.couples) {
-    parts.push(figurine(dancer, first[index], reels[index], times.duration()))
+    parts.push(figurine(dancer, first[index], reels[index], timing))
   }
 
   """

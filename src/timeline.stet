@@ -11,26 +11,46 @@ const lead_out = 6
 
 pub data Span { start: Int, end: Int }
 
-pub data Timeline { scenes: List<Span>, length: Int, tempo: Tempo }
+pub fn Span.beats(self) -> Int { @end - @start }
+
+// A rushed figure is drawn as it would be with enough beats, and played faster to fit its span.
+// This limit keeps a mistyped amount from making a huge file.
+const max_speedup = 32
+
+pub data Timeline {
+  scenes: List<Span>,
+  drawn_beats: List<Int>,  // How long each scene would last if it weren't played faster.
+  length: Int,
+  tempo: Tempo,
+}
 
 pub fn Timeline.new(card: Card, walk: Walk, tempo: Tempo) -> Timeline {
-  var scenes = List<Span>(), start = lead_in
+  var scenes = List<Span>(), drawn_beats = List<Int>(), start = lead_in
   for scene in walk.scenes {
-    end = start + card.calls[scene.call].beats
+    call = card.calls[scene.call]
+    end = start + call.beats
     scenes.push(Span { start, end })
+    drawn_beats.push(call.figure.least_beats().clamp(call.beats, max_speedup * Int(call.beats)))
     start = end
   }
 
-  Timeline { scenes, length: start + lead_out, tempo }
+  Timeline { scenes, drawn_beats, length: start + lead_out, tempo }
 }
 
 // The loop's length, as an animation's `dur`.
 pub fn Timeline.duration(self) -> Text { "{(F64(@length) * 60 / F64(@tempo)).to_fixed(3)}s" }
 
+pub fn Timeline.key_time(self, beat: F64) -> Text {
+  (beat / F64(@length)).round_to(7).without_exponent()
+}
+
 // An animation's `keyTimes`.
 pub fn Timeline.key_times(self, beats: [Int]) -> Text {
-  beats.map(beat => (F64(beat) / F64(@length)).round_to(7).without_exponent()).join(";")
+  beats.map(beat => @key_time(F64(beat))).join(";")
 }
+
+// From the start of the loop to the first scene.
+pub const opening = Span { start: 0, end: lead_in }
 
 // From the end of the last scene to the end of the loop.
 pub fn Timeline.ending(self) -> Span { Span { start: @length - lead_out, end: @length } }

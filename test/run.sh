@@ -53,6 +53,8 @@ printf 'title: Tom & Jerry <3\n' | cat - sound > titled
 expect_exit 0 "$PROGRAM" titled --couples 101
 expect_text out 'Robin 101 met 101 dancers'
 expect_exit 0 "$PROGRAM" titled --out dance.svg
+printf '3 hey\n61 pass through\n' > rushed
+expect_exit 1 "$PROGRAM" rushed --out rushed.svg
 python3 - <<'PYTHON'
 import xml.etree.ElementTree as xml
 
@@ -61,8 +63,10 @@ assert svg.find("{*}title").text == "Tom & Jerry <3"
 assert len(svg.findall(".//{*}animateTransform[@type='translate']")) == 30
 
 # A browser ignores an animation whose times are out of order, or don't match its values.
-for animation in svg.findall(".//{*}animate[@keyTimes]"):
+rushed = xml.parse("rushed.svg").getroot()
+for animation in svg.findall(".//*[@keyTimes]") + rushed.findall(".//*[@keyTimes]"):
     times = [float(time) for time in animation.get("keyTimes").split(";")]
     assert times == sorted(times) and times[0] == 0 and times[-1] <= 1
+    assert times[-1] == 1 or animation.get("calcMode") == "discrete"
     assert len(times) == len(animation.get("values").split(";"))
 PYTHON
