@@ -1,6 +1,15 @@
 # Notes
 
 ## Open questions about the spec
+- **Should `--times 1` check that the last figure connects to the first?** It doesn't, since that
+  join isn't danced. With `beats: 8`, the card `8 neighbors allemande right 1 1/2` passes once through,
+  and is flagged for a busy hand at any other number of times. It could be flagged either way.
+- **After a pass through, should `neighbors` mean the new ones?** It means the old ones until a call
+  says `to new neighbors`, so `4 pass through` and then `8 neighbors swing` is flagged as a turned back.
+  Rule 3 could instead be read as moving everyone on by itself, with `turn alone` to keep the old ones.
+- **May two who stand back to back start a figure side by side?** They may, since it's a quarter turn,
+  as in `neighbors california twirl` after a pass through. The owner's "nobody it needs is directly
+  behind them" could be read as flagging that.
 - **Is a limit on rule 7 all right?** A figure with less than a 32nd of the beats that it needs, such
   as `1 circle left 30 places`, can overlap between frames. Without the limit, a mistyped amount
   could make an SVG of any size.
@@ -31,8 +40,11 @@ The owner has settled these four:
 
 The rest:
 - To progress, partners have to end side by side, past the other couple, with the lark on the left.
-- A rushed figure, a turned back or a busy hand is flagged once for its call, and the walk goes on.
-  A figure that can't be danced, or a failure to progress, stops it. What was danced is still drawn.
+- A rushed figure, a turned back or a busy hand is flagged, and the walk goes on. A call that has
+  several of them is flagged for just one.
+- A figure that can't be danced, or a failure to progress, stops it. What was danced is still drawn.
+- `balance and swing` is two calls, and the balance always takes 4 beats. So with 5 to 7 beats it's
+  the swing that's flagged as needing 4, and with fewer the card is refused.
 - A back is turned if the figure starts with a half turn, or for a figure that takes all four round
   or into a ring, with more than a quarter turn.
 - Only an allemande, a star or the start of a chain ties up a hand. The next figure may use that hand

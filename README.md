@@ -50,7 +50,8 @@ like, and is once round if it's left out. WAY is `along` the ring or `across` it
 | `turn alone` | 1 |
 
 After the last figure, everyone faces the way that they travel, and starts again with whoever is
-there. To move on earlier, end a call with `to new neighbors`.
+there. To move on earlier, end a call with `to new neighbors`. Until then, two couples stay together
+as a square, and `neighbors` pairs each lark with the other couple's robin, wherever they stand in it.
 
 ## What's proved
 The proofs start from a card that has been read, and end at the walk that the report and the picture
@@ -60,13 +61,14 @@ The terms that they use are in src/figure_rules.stet, src/floor_rules.stet and s
 **Places**
 - Every dancer is always in exactly one place, and every place has one dancer. A move in one square
   leaves everyone else where they were, and no couple is in two squares.
-- Your neighbor is whoever stands in the next place in your direction of travel, if they're coming
-  the other way, and you're theirs.
+- When squares are formed, your neighbor is whoever stands in the next place in your direction of
+  travel, if they're coming the other way, and you're theirs.
 - There's always a square, and each has a couple of ones and a couple of twos. Every couple that
   faces another when squares are formed dances with it.
 
 **Figures,** however the two couples stand and face
-- A figure is refused if, and only if, its dancers aren't where it needs them.
+- A figure is refused if, and only if, its dancers aren't where it needs them. Facing counts only in
+  a california twirl, which is refused if both of a pair have the robin on the left.
 - Otherwise it leaves each of the four in the right place, facing the right way. Anyone who wasn't
   called on hasn't moved or turned.
 - A swing leaves each pair that swung facing the other two, with its robin on its lark's right. So
@@ -93,6 +95,7 @@ The terms that they use are in src/figure_rules.stet, src/floor_rules.stet and s
 - That a good dance passes, and that a flag blames the right call and dancers.
 - That `to new neighbors` in the middle of a dance is flagged if it leaves anybody the same neighbor.
 - The record of encounters, the report and the exit codes.
+- That `--out` is recognized as the dance's own file. It's proved only that every save asks first.
 - The picture. Every figure is sampled from all 24 ways to stand, to see that nobody jumps or
   collides, that joined hands come to touch, and that each path ends where the check says. Each is
   also checked between the saved frames, with enough beats and with too few, in rings of 4 and 5, both
