@@ -368,3 +368,149 @@ test "a swing for the ones leaves the twos alone" with scenarios {
 
     """)
 }
+
+test "once through is flagged if the last figure doesn't connect to the first" with scenarios {
+  card = "beats: 8; 8 neighbors allemande right 1 1/2"
+  expect_report(card, "--couples 4 --times 1", 1, """
+    Untitled dance
+    4 couples, 8 beats, 1 time through
+
+    Couple 1's square after each call, the first time through (→ is counterclockwise)
+    Beat  Call                             Inside   Outside  L1's left  L1's right
+       1  neighbors allemande right 1 1/2  R2→ L1←  L2→ R1←  -          R2
+
+    Encounters
+    Lark 1 met 1 dancer
+      time 1: Robin 2 (allemande)
+    Robin 1 met 1 dancer
+      time 1: Lark 2 (allemande)
+    Lark 2 met 1 dancer
+      time 1: Robin 1 (allemande)
+    Robin 2 met 1 dancer
+      time 1: Lark 1 (allemande)
+    Lark 3 met 1 dancer
+      time 1: Robin 4 (allemande)
+    Robin 3 met 1 dancer
+      time 1: Lark 4 (allemande)
+    Lark 4 met 1 dancer
+      time 1: Robin 3 (allemande)
+    Robin 4 met 1 dancer
+      time 1: Lark 3 (allemande)
+
+    FLAGGED: Line 2, "neighbors allemande right 1 1/2", doesn't connect: Robin 4's right hand is still turning Lark 3 when Lark 1 needs it.
+
+    """)
+}
+
+test "once through is flagged for that join when a couple waits out, too" with scenarios {
+  card = "beats: 64; 8 star right; 8 star left; 16 partners balance and swing; 8 circle left; 8 circle right; 8 neighbors do-si-do; 8 neighbors allemande right 1 1/2"
+  expect_report(card, "--couples 5 --times 1", 1, """
+    Untitled dance
+    5 couples, 64 beats, 1 time through
+
+    Couple 1's square after each call, the first time through (→ is counterclockwise)
+    Beat  Call                             Inside   Outside  L1's left  L1's right
+       1  star right                       L1↘ R2↙  R1↗ L2↖  -          L2
+       9  star left                        L1↘ R2↙  R1↗ L2↖  L2         -
+      17  partners balance                 L1↓ R2↓  R1↑ L2↑  R1         R1
+      21  partners swing                   L1→ R2←  R1→ L2←  R1         R1
+      33  circle left                      L1↘ R2↙  R1↗ L2↖  R2         R1
+      41  circle right                     L1↘ R2↙  R1↗ L2↖  R2         R1
+      49  neighbors do-si-do               L1→ R2←  R1→ L2←  -          -
+      57  neighbors allemande right 1 1/2  R2→ L1←  L2→ R1←  -          R2
+
+    Encounters
+    Lark 1 met 3 dancers
+      time 1: Lark 2 (star), Robin 1 (balance, swing, circle), Robin 2 (circle, do-si-do, allemande)
+    Robin 1 met 3 dancers
+      time 1: Robin 2 (star), Lark 1 (balance, swing, circle), Lark 2 (circle, do-si-do, allemande)
+    Lark 2 met 3 dancers
+      time 1: Lark 1 (star), Robin 2 (balance, swing, circle), Robin 1 (circle, do-si-do, allemande)
+    Robin 2 met 3 dancers
+      time 1: Robin 1 (star), Lark 2 (balance, swing, circle), Lark 1 (circle, do-si-do, allemande)
+    Lark 3 met 3 dancers
+      time 1: Lark 4 (star), Robin 3 (balance, swing, circle), Robin 4 (circle, do-si-do, allemande)
+    Robin 3 met 3 dancers
+      time 1: Robin 4 (star), Lark 3 (balance, swing, circle), Lark 4 (circle, do-si-do, allemande)
+    Lark 4 met 3 dancers
+      time 1: Lark 3 (star), Robin 4 (balance, swing, circle), Robin 3 (circle, do-si-do, allemande)
+    Robin 4 met 3 dancers
+      time 1: Robin 3 (star), Lark 4 (balance, swing, circle), Lark 3 (circle, do-si-do, allemande)
+    Lark 5 met 0 dancers
+      time 1: nobody
+    Robin 5 met 0 dancers
+      time 1: nobody
+
+    FLAGGED: Line 2, "star right", doesn't connect: Robin 4's right hand is still turning Lark 3 when Robin 1 needs it.
+
+    """)
+}
+
+test "once through passes if the first figure takes the other hand" with scenarios {
+  card = "beats: 16; 8 neighbors allemande left; 8 neighbors allemande right 1 1/2"
+  expect_report(card, "--couples 4 --times 1", 0, """
+    Untitled dance
+    4 couples, 16 beats, 1 time through
+
+    Couple 1's square after each call, the first time through (→ is counterclockwise)
+    Beat  Call                             Inside   Outside  L1's left  L1's right
+       1  neighbors allemande left         L1→ R2←  R1→ L2←  R2         -
+       9  neighbors allemande right 1 1/2  R2→ L1←  L2→ R1←  -          R2
+
+    Encounters
+    Lark 1 met 1 dancer
+      time 1: Robin 2 (allemande)
+    Robin 1 met 1 dancer
+      time 1: Lark 2 (allemande)
+    Lark 2 met 1 dancer
+      time 1: Robin 1 (allemande)
+    Robin 2 met 1 dancer
+      time 1: Lark 1 (allemande)
+    Lark 3 met 1 dancer
+      time 1: Robin 4 (allemande)
+    Robin 3 met 1 dancer
+      time 1: Lark 4 (allemande)
+    Lark 4 met 1 dancer
+      time 1: Robin 3 (allemande)
+    Robin 4 met 1 dancer
+      time 1: Lark 3 (allemande)
+
+    The figures connect, the beats add up, and everyone progresses.
+
+    """)
+}
+
+test "a walk that has stopped isn't flagged for the join" with scenarios {
+  card = "beats: 24; 8 neighbors allemande right; 8 star left; 8 partners allemande right"
+  expect_report(card, "--couples 4 --times 1", 1, """
+    Untitled dance
+    4 couples, 24 beats, stopped in time 1
+
+    Couple 1's square after each call, the first time through (→ is counterclockwise)
+    Beat  Call                       Inside   Outside  L1's left  L1's right
+       1  neighbors allemande right  L1→ R2←  R1→ L2←  -          R2
+       9  star left                  L1↘ R2↙  R1↗ L2↖  L2         -
+      17  partners allemande right   L1↓ R2↓  R1↑ L2↑  -          R1
+
+    Encounters
+    Lark 1 met 3 dancers
+      time 1: Robin 2 (allemande), Lark 2 (star), Robin 1 (allemande)
+    Robin 1 met 3 dancers
+      time 1: Lark 2 (allemande), Robin 2 (star), Lark 1 (allemande)
+    Lark 2 met 3 dancers
+      time 1: Robin 1 (allemande), Lark 1 (star), Robin 2 (allemande)
+    Robin 2 met 3 dancers
+      time 1: Lark 1 (allemande), Robin 1 (star), Lark 2 (allemande)
+    Lark 3 met 3 dancers
+      time 1: Robin 4 (allemande), Lark 4 (star), Robin 3 (allemande)
+    Robin 3 met 3 dancers
+      time 1: Lark 4 (allemande), Robin 4 (star), Lark 3 (allemande)
+    Lark 4 met 3 dancers
+      time 1: Robin 3 (allemande), Lark 3 (star), Robin 4 (allemande)
+    Robin 4 met 3 dancers
+      time 1: Lark 3 (allemande), Robin 3 (star), Lark 4 (allemande)
+
+    FLAGGED: Line 4, "partners allemande right", fails to progress: Lark 1 still has Robin 2 as a neighbor.
+
+    """)
+}
