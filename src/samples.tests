@@ -4,6 +4,7 @@ import ./dancers { Dancer }
 import ./figures { Figure, Who }
 import ./hands { Side }
 import ./square { Axis }
+import ./walks
 
 pub const first_night: Str = embed "../dances/first-night.txt"
 pub const millrace: Str = embed "../dances/millrace.txt"
@@ -76,4 +77,51 @@ pub fn generated_card(first: u8, rest: [u8]) -> Card {
   })
 
   Card { title: "Generated", tune: u32(8 * calls.size), calls }
+}
+
+// Generated numbers for a figure, and for its beats, which may be too few.
+pub data Choice { figure: u8, beats: u8 }
+
+// Some generated figures that should lead to new neighbors.
+pub data Passage { opening: List<Choice>, last: Choice }
+
+fn Choice.call(self) -> Call {
+  all = all_figures()
+  figure = all[Int(@figure) % all.size]
+  Call { line: 1, beats: 12 - u32(@beats) % 12, words: "a figure", figure }
+}
+
+fn fault_in(calls: [Call]) -> walks.Fault? {
+  walks.walk(Card { title: "Generated", tune: 64, calls }, 6, 1).halt?.fault
+}
+
+// Few random figures progress. So this leaves out opening ones that can't be danced, and looks for
+// a lead-in that brings the last one out right.
+fn Passage.calls(self) -> List<Call> {
+  var opening = List<Call>()
+  for choice in @opening.first_items(3) {
+    longer = opening + [choice.call()]
+    if fault_in(longer) is not some(:misfit(_)) { opening = longer }
+  }
+
+  direct = opening + [@last.call()]
+  if fault_in(direct) is none { return direct }
+  for lead_in in lead_ins() {
+    led = opening + card(lead_in).calls + [@last.call()]
+    if fault_in(led) is none { return led }
+  }
+
+  direct
+}
+
+// A card that fits its tune, and moves on to new neighbors after each of up to three passages.
+pub fn card_of_passages(first: Passage, rest: [Passage]) -> Card {
+  var calls = first.calls()
+  for passage in rest.first_items(2) {
+    calls[calls.size - 1].moves_on = true
+    calls.append(passage.calls())
+  }
+
+  for index in 0..calls.size { calls[index].line = index + 1 }
+  Card { title: "Generated", tune: u32(calls.sum(call => call.beats)), calls }
 }

@@ -1,4 +1,4 @@
-import ./samples
+import ./samples { Passage }
 
 fn messages(lines: Str) -> List<Text> {
   card = samples.card(lines)
@@ -31,4 +31,54 @@ test "a robin on their lark's right can twirl, though they were looking at the c
   who = each("larks", "robins")
   twirl = "4 pass through; 8 {who} allemande right; 4 california twirl; 4 partners swap"
   expect messages("beats: 20; {twirl}") == []
+}
+
+// By the most times through here, every couple is back where it began.
+fn expect_one_verdict(card: Card, couples: u32) {
+  twice = walks.walk(card, couples, 2)
+  for times in [1, 3, 2 * couples + 1] {
+    walk = walks.walk(card, couples, times)
+    expect flags(card, walk) == flags(card, twice)
+    expect walk.is_sound() == twice.is_sound()
+    if walk.halt is none { expect walk.scenes.size == times * card.calls.size }
+  }
+}
+
+test "the number of times through never changes a generated dance's verdict" (
+  first: Passage,
+  rest: List<Passage>,
+) {
+  set_time_limit(120s)
+  card = samples.card_of_passages(first, rest)
+  for couples in 4..=9 { expect_one_verdict(card, u32(couples)) }
+}
+
+test "nor does it for any first figure, whichever hands the last one leaves turning" {
+  set_time_limit(120s)
+  (couples, side) = (each(4, 5), each("left", "right"))
+  ending = samples.card(
+    each(
+      "8 neighbors allemande {side} 1 1/2",
+      "4 pass through; 8 partners allemande {side}",
+      "4 pass through; 8 robins allemande {side}",
+      "4 pass through; 8 star {side}",
+      "4 pass through to new neighbors; 8 neighbors allemande {side}",
+    )
+  )
+
+  var repeatable = 0
+  for figure in samples.all_figures() {
+    // One of these puts everyone back in their places, ready for the ending.
+    for lead_in in samples.lead_ins() {
+      var card = samples.card(lead_in)
+      card.calls.insert(0, cards.Call { line: 1, beats: 8, words: "a figure", figure })
+      card.calls.append(ending.calls)
+      if walks.walk(card, 6, 1).halt is not none { continue }
+      expect_one_verdict(card, u32(couples))
+      repeatable += 1
+      break
+    }
+  }
+
+  expect repeatable > 100
 }

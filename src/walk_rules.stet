@@ -143,6 +143,18 @@ spec fn connects(card: Card, earlier: [Scene], scene: Scene) -> Bool {
   }
 }
 
+// After these scenes, each couple that faces another has the hands for the card's first figure.
+spec fn can_start_again(card: Card, scenes: [Scene]) -> Bool {
+  last = scenes.last() else return false
+  first = card.calls.first() else return false
+  every station in 0..last.after.couples {
+    if last.after.has_square_at(station) {
+      four = Foursome { dancers: last.after.foursome(station), facings: [4, 0, 0, 4] }
+      follows_freely(card, scenes, first.figure, four)
+    }
+  }
+}
+
 // Any scene that doesn't connect has a snag.
 spec fn notices_snags(card: Card, scenes: [Scene]) -> Bool {
   every i, scene in scenes {
@@ -178,4 +190,14 @@ proof fn connecting_frees_hands(
   require remembers_hands(dancing, card, scenes), dancing.squares.has(station)
   require dancing.connects(call, dancing.foursome(station))
   claim follows_freely(card, scenes, call.figure, dancing.foursome(station))
+}
+
+// Once through has the very verdict that twice through has.
+pub proof fn once_is_judged_as_twice(card: Card, couples: Couples) {
+  require not card.calls.is_empty()
+
+  spec once = walk(card, couples, 1)
+  spec twice = walk(card, couples, 2)
+  claim once.snags() == twice.snags() and once.halt == twice.halt
+  claim once.miscount == twice.miscount
 }

@@ -183,6 +183,9 @@ pub fn walk(card: Card, couples: Couples, times: Times) -> Walk {
     every i, scene in result.scenes { connects(card, result.scenes[..i], scene) }
   }
 
+  // It can also be danced again, however few times through were asked for.
+  claim if result.is_sound() { can_start_again(card, result.scenes[..card.calls.size]) }
+
   beats = card.calls.sum(call => Int(call.beats))
   start = Ring(couples)
   var dancing = Floor(couples), scenes = List<Scene>(), halt: Halt? = none
