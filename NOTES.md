@@ -1,9 +1,6 @@
 # Notes
 
 ## Open questions about the spec
-- **Should `--times 1` check that the last figure connects to the first?** It doesn't, since that
-  join isn't danced. With `beats: 8`, the card `8 neighbors allemande right 1 1/2` passes once through,
-  and is flagged for a busy hand at any other number of times. It could be flagged either way.
 - **After a pass through, should `neighbors` mean the new ones?** It means the old ones until a call
   says `to new neighbors`, so `4 pass through` and then `8 neighbors swing` is flagged as a turned back.
   Rule 3 could instead be read as moving everyone on by itself, with `turn alone` to keep the old ones.
@@ -26,6 +23,7 @@
    its robin on its lark's right.
 9. A figure joins only hands that its dancers can reach.
 10. The animation is never saved over the dance.
+11. The number of times through never changes whether a dance passes, or what it's flagged for.
 
 ## Other rules
 The owner has settled these four:
@@ -49,7 +47,8 @@ The rest:
   or into a ring, with more than a quarter turn.
 - Only an allemande, a star or the start of a chain ties up a hand. The next figure may use that hand
   for the same dancer, or for a light hold such as a circle's.
-- The last figure has to connect to the first, which is seen only with two or more times through.
+- The last figure has to connect to the first, unless the walk stops before it gets there. So with
+  `--times 1`, a flag may name dancers who meet only in the second time through, which isn't shown.
 - With no WAY, a pass through or a forward and back goes the way that most dancers face, and along
   the ring on a tie. A chain, a hey or a right and left through goes the way in which each robin is
   on a lark's right.

@@ -11,7 +11,7 @@ encounters, and saves an animated SVG that any browser can play.
 | Option | Meaning | Default |
 |-|-|-|
 | `-c`, `--couples N` | Couples in the ring, 4 or more | 15 |
-| `-t`, `--times N` | Times through the dance | Enough to meet everyone coming the other way |
+| `-t`, `--times N` | Times through to show, which never changes the verdict | Enough to meet everyone coming the other way |
 | `-o`, `--out FILE` | Where to save the animation | It isn't saved |
 | `--tempo N` | The animation's beats a minute | 116 |
 
@@ -84,8 +84,9 @@ The terms that they use are in src/figure_rules.stet, src/floor_rules.stet and s
 **The verdict**
 - The beat count is found wrong if, and only if, the calls don't add up to the tune.
 - A dance that passes has been danced every time through, with no figure that has fewer beats than
-  the table gives, finds a back turned, or needs a hand that's still turning somebody else. With
-  `--times 1`, the last figure isn't followed by the first, so that join isn't checked.
+  the table gives, finds a back turned, or needs a hand that's still turning somebody else. Its first
+  figure can follow its last, even with `--times 1`.
+- `--times 1` has the very verdict that `--times 2` has.
 - In a dance that passes, each time through leaves everyone beside their partner with the lark on the
   left. Going by where they stand, nobody has the neighbor that they began it with, or waits twice.
 - A dance that doesn't pass gets at least one flag.
@@ -93,6 +94,7 @@ The terms that they use are in src/figure_rules.stet, src/floor_rules.stet and s
 ## What's only tested
 - Reading the card. Every form of every figure is read back from its words, up to twice round.
 - That a good dance passes, and that a flag blames the right call and dancers.
+- That three or more times through have the verdict that two have.
 - That `to new neighbors` in the middle of a dance is flagged if it leaves anybody the same neighbor.
 - The record of encounters, the report and the exit codes.
 - That `--out` is recognized as the dance's own file. It's proved only that every save asks first.

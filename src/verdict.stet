@@ -45,7 +45,7 @@ fn blame(card: Card, index: Size, trouble: Str) -> Flag {
 pub fn flags(card: Card, walk: Walk) -> List<Flag> {
   claim result.is_empty() == walk.is_sound()
 
-  var found = walk.snags().map(((call, snag)) => blame(card, call, describe_snag(snag)))
+  var found = walk.snags.map(((call, snag)) => blame(card, call, describe_snag(snag)))
   if walk.halt is some(halt) {
     found.push(blame(card, halt.call, describe_fault(halt.fault)))
   }

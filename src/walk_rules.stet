@@ -155,6 +155,19 @@ spec fn can_start_again(card: Card, scenes: [Scene]) -> Bool {
   }
 }
 
+proof fn second_time_shows_the_join(card: Card, start: Ring, scenes: [Scene]) {
+  spec count = card.calls.size
+
+  require 0 < count < scenes.size, is_record(card, start, scenes)
+  require connects(card, scenes[..count], scenes[count])
+
+  claim can_start_again(card, scenes[..count])
+
+  prove scenes[count].call == 0
+  prove scenes[count - 1].call == count - 1
+  prove scenes[count].starts_from(scenes[count - 1].after)
+}
+
 // Any scene that doesn't connect has a snag.
 spec fn notices_snags(card: Card, scenes: [Scene]) -> Bool {
   every i, scene in scenes {
@@ -192,12 +205,14 @@ proof fn connecting_frees_hands(
   claim follows_freely(card, scenes, call.figure, dancing.foursome(station))
 }
 
+spec fn Walk.has_verdict_of(self, other: Walk) -> Bool {
+  @snags == other.snags and @halt == other.halt and @miscount == other.miscount
+}
+
 // Once through has the very verdict that twice through has.
 pub proof fn once_is_judged_as_twice(card: Card, couples: Couples) {
   require not card.calls.is_empty()
-
-  spec once = walk(card, couples, 1)
-  spec twice = walk(card, couples, 2)
-  claim once.snags() == twice.snags() and once.halt == twice.halt
-  claim once.miscount == twice.miscount
+  claim if walk(card, couples, 1) returns once {
+    if walk(card, couples, 2) returns twice { once.has_verdict_of(twice) }
+  }
 }

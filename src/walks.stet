@@ -27,16 +27,17 @@ pub data Walk {
   scenes: List<Scene>,
   // Who faced whom at the start, and after each time through that progressed.
   lineups: List<List<Meeting>>,
+  snags: List<(Size, Snag)>,  // Each with its call. One may be from after the last scene.
   miscount: Int?,  // The beats that the calls add up to, if that isn't the tune's length.
   halt: Halt?,
 }
 
 // The first snag in each call that has one, in the order of the card.
-pub fn Walk.snags(self) -> List<(Size, Snag)> {
-  claim result.is_empty() == every scene in @scenes { scene.has_no_snag() }
+fn snags_in(scenes: [Scene]) -> List<(Size, Snag)> {
+  claim result.is_empty() == every scene in scenes { scene.has_no_snag() }
 
   var first = Map<Size, Snag>()
-  for scene in @scenes {
+  for scene in scenes {
     for performance in scene.performances {
       if performance.snag is some(snag) and not first.has(scene.call) { first[scene.call] = snag }
     }
@@ -45,7 +46,7 @@ pub fn Walk.snags(self) -> List<(Size, Snag)> {
   first.map((call, snag) => (call, snag)).sorted_by(found => found.0)
 }
 
-pub fn Walk.is_sound(self) -> Bool { @miscount is none and @halt is none and @snags().is_empty() }
+pub fn Walk.is_sound(self) -> Bool { @miscount is none and @halt is none and @snags.is_empty() }
 
 // This includes a time through that was cut short.
 pub fn Walk.times_begun(self) -> Size {
@@ -154,7 +155,8 @@ spec fn has_progressed(earlier: [Meeting], later: [Meeting]) -> Bool {
   every meeting in later { not earlier.has(meeting) }
 }
 
-pub fn walk(card: Card, couples: Couples, times: Times) -> Walk {
+// Dances the card this many times, unless something stops it.
+fn rehearse(card: Card, couples: Couples, times: Times) -> Walk {
   require not card.calls.is_empty()
   claim (result.miscount is none) == (card.calls.sum(call => Int(call.beats)) == card.tune)
 
@@ -183,9 +185,6 @@ pub fn walk(card: Card, couples: Couples, times: Times) -> Walk {
     every i, scene in result.scenes { connects(card, result.scenes[..i], scene) }
   }
 
-  // It can also be danced again, however few times through were asked for.
-  claim if result.is_sound() { can_start_again(card, result.scenes[..card.calls.size]) }
-
   beats = card.calls.sum(call => Int(call.beats))
   start = Ring(couples)
   var dancing = Floor(couples), scenes = List<Scene>(), halt: Halt? = none
@@ -213,5 +212,35 @@ pub fn walk(card: Card, couples: Couples, times: Times) -> Walk {
     lineups.push(lineup)
   }
 
-  Walk { start, scenes, lineups, miscount: if beats == card.tune { none } else { beats }, halt }
+  miscount = if beats == card.tune { none } else { some(beats) }
+  Walk { start, snags: snags_in(scenes), scenes, lineups, miscount, halt }
+}
+
+// The last figure has to connect to the first. So even if only one time through is to be seen, a
+// second is danced for the verdict.
+pub fn walk(card: Card, couples: Couples, times: Times) -> Walk {
+  require not card.calls.is_empty()
+
+  // What's seen is the start of a rehearsal, and the verdict is on all of it.
+  spec whole = rehearse(card, couples, max(times, 2))
+  claim result.start == whole.start and result.has_verdict_of(whole)
+  claim result.scenes.is_prefix_of(whole.scenes) and result.lineups.is_prefix_of(whole.lineups)
+  claim if result.is_sound() {
+    result.scenes.size == times * card.calls.size and result.lineups.size == times + 1
+  }
+
+  // A dance that passes can be danced again, however few times through were asked for.
+  claim if result.is_sound() { can_start_again(card, result.scenes[..card.calls.size]) }
+
+  var walked = rehearse(card, couples, max(times, 2))
+  prove if walked.is_sound() { can_start_again(card, walked.scenes[..card.calls.size]) } by {
+    second_time_shows_the_join(card, walked.start, walked.scenes)
+  }
+
+  if times == 1 {
+    walked.scenes.truncate(card.calls.size)
+    walked.lineups.truncate(2)
+  }
+
+  walked
 }

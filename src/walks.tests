@@ -56,7 +56,7 @@ test "the walk stops at a figure that can't be danced" {
 
 test "the end of the dance has to connect to its start, and a snag is reported once" {
   walked = walk(card("beats: 8; 8 neighbors allemande right 1 1/2"), 6, 3)
-  expect walked.snags() is [(0, :busy_hand(..))]
+  expect walked.snags is [(0, :busy_hand(..))]
   expect not walked.is_sound()
 }
 
@@ -104,6 +104,7 @@ test "a couple who wait out have let go by the time that they come back in" {
     "8 neighbors allemande right 1 1/2 to new neighbors; 4 pass through to new neighbors; 8 neighbors allemande right 1 1/2"
   )
 
+  // The only busy hand is at the join from the last allemande to the first.
   walked = walk(dance, 7, 1)
-  expect walked.halt is none and walked.snags().is_empty()
+  expect walked.halt is none and walked.snags is [(0, :busy_hand(..))]
 }
