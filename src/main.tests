@@ -514,3 +514,86 @@ test "a walk that has stopped isn't flagged for the join" with scenarios {
 
     """)
 }
+
+test "a call is flagged for a turned back, a busy hand and too few beats at once" with scenarios {
+  card = "beats: 14; 4 pass through; 8 robins allemande right; 2 neighbors allemande right"
+  expect_report(card, "--couples 4 --times 2", 1, """
+    Untitled dance
+    4 couples, 14 beats, 2 times through
+
+    Couple 1's square after each call, the first time through (→ is counterclockwise)
+    Beat  Call                       Inside   Outside  L1's left  L1's right
+       1  pass through               R2← L1→  L2← R1→  -          -
+       5  robins allemande right     R2↘ L1→  L2← R1↖  -          -
+      13  neighbors allemande right  R2→ L1←  L2→ R1←  -          R2
+
+    Encounters
+    Lark 1 met 2 dancers
+      time 1: Robin 2 (pass through, allemande)
+      time 2: Robin 4 (pass through, allemande)
+    Robin 1 met 4 dancers
+      time 1: Lark 2 (pass through, allemande), Robin 2 (allemande)
+      time 2: Lark 4 (pass through, allemande), Robin 4 (allemande)
+    Lark 2 met 2 dancers
+      time 1: Robin 1 (pass through, allemande)
+      time 2: Robin 3 (pass through, allemande)
+    Robin 2 met 4 dancers
+      time 1: Lark 1 (pass through, allemande), Robin 1 (allemande)
+      time 2: Lark 3 (pass through, allemande), Robin 3 (allemande)
+    Lark 3 met 2 dancers
+      time 1: Robin 4 (pass through, allemande)
+      time 2: Robin 2 (pass through, allemande)
+    Robin 3 met 4 dancers
+      time 1: Lark 4 (pass through, allemande), Robin 4 (allemande)
+      time 2: Lark 2 (pass through, allemande), Robin 2 (allemande)
+    Lark 4 met 2 dancers
+      time 1: Robin 3 (pass through, allemande)
+      time 2: Robin 1 (pass through, allemande)
+    Robin 4 met 4 dancers
+      time 1: Lark 3 (pass through, allemande), Robin 3 (allemande)
+      time 2: Lark 1 (pass through, allemande), Robin 1 (allemande)
+
+    FLAGGED: Line 4, "neighbors allemande right", doesn't connect: Lark 1 is facing away from it.
+    FLAGGED: Line 4, "neighbors allemande right", doesn't connect: Robin 2's right hand is still turning Robin 1 when Lark 1 needs it.
+    FLAGGED: Line 4, "neighbors allemande right", is rushed: it needs at least 4 beats.
+
+    """)
+}
+
+test "too few beats don't hide a busy hand that's only found the next time through" with scenarios {
+  card = "beats: 4; 4 neighbors allemande right 1 1/2"
+  expect_report(card, "--couples 5 --times 1", 1, """
+    Untitled dance
+    5 couples, 4 beats, 1 time through
+
+    Couple 1's square after each call, the first time through (→ is counterclockwise)
+    Beat  Call                             Inside   Outside  L1's left  L1's right
+       1  neighbors allemande right 1 1/2  R2→ L1←  L2→ R1←  -          R2
+
+    Encounters
+    Lark 1 met 1 dancer
+      time 1: Robin 2 (allemande)
+    Robin 1 met 1 dancer
+      time 1: Lark 2 (allemande)
+    Lark 2 met 1 dancer
+      time 1: Robin 1 (allemande)
+    Robin 2 met 1 dancer
+      time 1: Lark 1 (allemande)
+    Lark 3 met 1 dancer
+      time 1: Robin 4 (allemande)
+    Robin 3 met 1 dancer
+      time 1: Lark 4 (allemande)
+    Lark 4 met 1 dancer
+      time 1: Robin 3 (allemande)
+    Robin 4 met 1 dancer
+      time 1: Lark 3 (allemande)
+    Lark 5 met 0 dancers
+      time 1: nobody
+    Robin 5 met 0 dancers
+      time 1: nobody
+
+    FLAGGED: Line 2, "neighbors allemande right 1 1/2", doesn't connect: Robin 4's right hand is still turning Lark 3 when Lark 1 needs it.
+    FLAGGED: Line 2, "neighbors allemande right 1 1/2", is rushed: it needs at least 6 beats.
+
+    """)
+}
