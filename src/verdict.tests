@@ -1,3 +1,5 @@
+import ./dancers { Dancer }
+import ./hands { Side }
 import ./samples { Passage }
 
 fn messages(lines: Str) -> List<Text> {
@@ -81,4 +83,112 @@ test "nor does it for any first figure, whichever hands the last one leaves turn
   }
 
   expect repeatable > 100
+}
+
+// A model of the flags for calls that are danced. It ignores the snags that the walk found, and
+// looks for each kind of trouble as if there were no others.
+fn first_facing_away(card: Card, walk: Walk, call: Size) -> Text? {
+  is_for_four = card.calls[call].figure is :circle(..) | :star(..) | :balance_ring | :petronella
+  for scene in walk.scenes.filter(scene => scene.call == call) {
+    for performance in scene.performances {
+      for corner, dancer in performance.four.dancers {
+        needed = performance.steps[0].opening[corner] else continue
+        eighths = (needed - performance.four.facings[corner]).floor_mod(8)
+        if eighths == 4 or (is_for_four and eighths is 3 | 5) {
+          return "doesn't connect: {dancer.name()} is facing away from it"
+        }
+      }
+    }
+  }
+
+  none
+}
+
+// The hand by which the scene leaves this dancer turning somebody, and who that is.
+fn left_turning(scene: walks.Scene, dancer: Dancer) -> (Side, Dancer)? {
+  performance = try scene.performances.first_where(each => each.four.dancers.has(dancer))
+  [step] = performance.steps else return none  // A courtesy turn frees everyone's hands.
+  pull = try step.pull(try performance.four.dancers.find(dancer))
+  (pull.side, performance.four.dancers[pull.mate])
+}
+
+fn first_busy_hand(walk: Walk, call: Size) -> Text? {
+  for index, scene in walk.scenes {
+    if scene.call != call or index == 0 { continue }
+    for performance in scene.performances {
+      for corner, dancer in performance.four.dancers {
+        (side, holding) = left_turning(walk.scenes[index - 1], dancer) else continue
+        pull = performance.steps[0].pull(corner) else continue
+        wanted_by = performance.four.dancers[pull.mate]
+        if pull.side == side and wanted_by != holding {
+          return "doesn't connect: {dancer.name()}'s {side.name} hand is still turning {holding.name()} when {wanted_by.name()} needs it"
+        }
+      }
+    }
+  }
+
+  none
+}
+
+fn too_few_beats(call: cards.Call) -> Text? {
+  needed = call.figure.least_beats()
+  if needed > call.beats { "is rushed: it needs at least {needed} beats" } else { none }
+}
+
+// Returns the most kinds of trouble that one call had.
+fn expect_every_trouble(card: Card, couples: u32) -> Int {
+  walk = walks.walk(card, couples, 3)
+  var expected = List<Flag>(), most = 0
+  for index, call in card.calls.first_items(walk.scenes.size) {
+    troubles = [
+      first_facing_away(card, walk, index),
+      first_busy_hand(walk, index),
+      too_few_beats(call),
+    ].filter_map(trouble => trouble)
+    most = max(most, troubles.size)
+    for trouble in troubles {
+      expected.push(Flag { call: index, message: "Line {call.line}, \"{call.words}\", {trouble}." })
+    }
+  }
+
+  if walk.halt is some(halt) {
+    expected.push(blame(card, halt.call, describe_fault(halt.fault)))
+  }
+
+  if walk.miscount is some(beats) {
+    expected.push(Flag { call: none, message: describe_miscount(beats, card.tune) })
+  }
+
+  expect flags(card, walk) == expected
+  most
+}
+
+test "each call of a generated dance is flagged for just the kinds of trouble that it has" (
+  first: Passage,
+  rest: List<Passage>,
+) {
+  set_time_limit(120s)
+  card = samples.card_of_passages(first, rest)
+  for couples in 4..=7 { _ = expect_every_trouble(card, u32(couples)) }
+}
+
+test "so is every figure, from every way to stand, after a turn that ties up some hands" {
+  set_time_limit(120s)
+  turn = each(
+    "4 pass through; 8 robins allemande right",
+    "4 pass through; 8 larks allemande left",
+    "2 turn alone; 8 ones allemande right",
+  )
+
+  var most = 0
+  for lead_in in samples.lead_ins() {
+    for figure in samples.all_figures() {
+      for beats in [1, 18] {
+        card = samples.card_with("{lead_in}; {turn}", figure, beats)
+        most = max(most, expect_every_trouble(card, 5))
+      }
+    }
+  }
+
+  expect most == 3
 }
