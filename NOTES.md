@@ -24,6 +24,8 @@
 9. A figure joins only hands that its dancers can reach.
 10. The animation is never saved over the dance.
 11. The number of times through never changes whether a dance passes, or what it's flagged for.
+12. A call that's danced is flagged for every kind of trouble that it has, once each, and for none
+    that it hasn't.
 
 ## Other rules
 The owner has settled these four:
@@ -38,8 +40,9 @@ The owner has settled these four:
 
 The rest:
 - To progress, partners have to end side by side, past the other couple, with the lark on the left.
-- A rushed figure, a turned back or a busy hand is flagged, and the walk goes on. A call that has
-  several of them is flagged for just one.
+- A call is flagged for a turned back, a busy hand and too few beats, in that order, and the walk goes
+  on. Each flag names the first dancers found with that trouble, in any square and any time through.
+  These flags are in the order of the card, ahead of any for a stopped walk or a wrong count.
 - A figure that can't be danced, or a failure to progress, stops it. What was danced is still drawn.
 - `balance and swing` is two calls, and the balance always takes 4 beats. So with 5 to 7 beats it's
   the swing that's flagged as needing 4, and with fewer the card is refused.

@@ -21,8 +21,17 @@ pub type Snag =
   | back_turned(Dancer)
   | busy_hand(Dancer, Side, holding: Dancer, wanted_by: Dancer)
 
+// The kinds of snag, in the order that a call is flagged for them.
+pub type Trouble = back_turned | busy_hand | rushed
+
+pub table Snag.trouble(self) -> Trouble {
+  :back_turned(_) => :back_turned
+  :busy_hand(..)  => :busy_hand
+  :rushed(_)      => :rushed
+}
+
 // What one square did for a call. The foursome is as it stood beforehand.
-pub data Performance { station: Size, four: Foursome, steps: List<Step>, snag: Snag? }
+pub data Performance { station: Size, four: Foursome, steps: List<Step>, snags: List<Snag> }
 
 pub type Floor {
   pub readonly ring: Ring,
@@ -72,15 +81,13 @@ fn hold_in(step: Step, four: Foursome, corner: Corner) -> Hold? {
   Hold { side: pull.side, other: four.dancers[pull.mate] }
 }
 
-fn Floor.snag(self, call: Call, four: Foursome, first: Step) -> Snag? {
-  claim (result is none)
-    == (call.figure.has_time(call.beats) and every a in 0..4 {
-      not is_back_turned(first, a, four.facings[a])
-        and not is_busy(@hold_of(four.dancers[a]), hold_from(first.pull(a), four))
-    })
+fn turned_back(four: Foursome, first: Step) -> Snag? {
+  corner = try square.corners.first_where(each => is_back_turned(first, each, four.facings[each]))
+  :back_turned(four.dancers[corner])
+}
 
+fn Floor.busy_hand(self, four: Foursome, first: Step) -> Snag? {
   for corner, dancer in four.dancers {
-    if is_back_turned(first, corner, four.facings[corner]) { return :back_turned(dancer) }
     if @stances[dancer.index()].hold is some(had) and hold_in(first, four, corner) is some(next) {
       if had.side == next.side and had.other != next.other {
         return :busy_hand(dancer, had.side, had.other, next.other)
@@ -88,8 +95,23 @@ fn Floor.snag(self, call: Call, four: Foursome, first: Step) -> Snag? {
     }
   }
 
+  none
+}
+
+// One snag for each kind of trouble that the call has in this square.
+fn Floor.snags(self, call: Call, four: Foursome, first: Step) -> List<Snag> {
+  claim result.is_empty()
+    == (call.figure.has_time(call.beats) and every a in 0..4 {
+      not is_back_turned(first, a, four.facings[a])
+        and not is_busy(@hold_of(four.dancers[a]), hold_from(first.pull(a), four))
+    })
+
+  var found = List<Snag>()
+  if turned_back(four, first) is some(snag) { found.push(snag) }
+  if @busy_hand(four, first) is some(snag) { found.push(snag) }
   least = call.figure.least_beats()
-  if call.beats < least { :rushed(least) } else { none }
+  if call.beats < least { found.push(:rushed(least)) }
+  found
 }
 
 fn Floor.take_step(edit self, station: Size, step: Step) {
@@ -164,7 +186,7 @@ fn Floor.plan(self, call: Call, station: Size) -> Performance {
   }
 
   claim if succeeds { call.figure.leaves(result.four, result.ending()) }
-  claim if succeeds { (result.snag is none) == @connects(call, result.four) }
+  claim if succeeds { result.snags.is_empty() == @connects(call, result.four) }
   claim if succeeds {
     every a in 0..4 {
       result.last_hold(a) == hold_from(call.figure.closing_pull(result.four, a), result.four)
@@ -177,7 +199,7 @@ fn Floor.plan(self, call: Call, station: Size) -> Performance {
   proof backs_are_noticed(call.figure, four, call.beats)
   proof figures.only_turns_tie_up_hands(call.figure, four, call.beats)
   planned = call.figure.steps(four, call.beats)
-  Performance { station, four, snag: @snag(call, four, planned[0]), steps: planned }
+  Performance { station, four, snags: @snags(call, four, planned[0]), steps: planned }
 }
 
 // Fails with a Misfit, before anyone has moved, if the figure can't be danced.
@@ -198,7 +220,9 @@ pub fn Floor.dance(edit self, call: Call) -> List<Performance> {
 
   // A square has a snag if, and only if, the call doesn't connect there.
   claim if succeeds {
-    every each in result { (each.snag is none) == (old self).connects(call, each.four) }
+    every each in result {
+      each.snags.is_empty() == (old self).connects(call, each.four)
+    }
   }
 
   claim if succeeds {

@@ -1,46 +1,46 @@
 import ./samples { lark, robin }
 
-// Dances the calls, which are separated by semicolons, and returns the first square's last snag.
-fn last_snag(calls: Str) -> Snag? {
-  var floor = Floor(5), snag: Snag? = none
+// Dances the calls, which are separated by semicolons, and returns the first square's last snags.
+fn last_snags(calls: Str) -> List<Snag> {
+  var floor = Floor(5), snags = List<Snag>()
   for call in samples.card(calls).calls {
-    snag = floor.dance(call)[0].snag
+    snags = floor.dance(call)[0].snags
     if call.moves_on { floor.regroup() }
   }
 
-  snag
+  snags
 }
 
 test "figures that flow have no snag" {
-  expect last_snag("8 neighbors allemande right; 8 larks allemande left 1 1/2") is none
-  expect last_snag("8 robins do si do 1 1/2; 8 neighbors swing") is none
-  expect last_snag("8 chain; 8 star left") is none
-  expect last_snag("4 pass through to new neighbors; 8 circle left") is none
-  expect last_snag("4 pass through; 4 california twirl; 8 circle left") is none
+  expect last_snags("8 neighbors allemande right; 8 larks allemande left 1 1/2") == []
+  expect last_snags("8 robins do si do 1 1/2; 8 neighbors swing") == []
+  expect last_snags("8 chain; 8 star left") == []
+  expect last_snags("4 pass through to new neighbors; 8 circle left") == []
+  expect last_snags("4 pass through; 4 california twirl; 8 circle left") == []
 }
 
 test "nobody can start a figure with their back to it" {
-  expect last_snag("4 pass through; 8 circle left") == :back_turned(lark(1))
-  expect last_snag("4 pass through; 8 neighbors swing") == :back_turned(lark(1))
-  expect last_snag("4 pass through; 4 pass through") == :back_turned(lark(1))
+  expect last_snags("4 pass through; 8 circle left") == [:back_turned(lark(1))]
+  expect last_snags("4 pass through; 8 neighbors swing") == [:back_turned(lark(1))]
+  expect last_snags("4 pass through; 4 pass through") == [:back_turned(lark(1))]
 }
 
 test "a hand can't go straight from turning one dancer to turning another" {
-  expect last_snag("8 neighbors allemande right; 8 partners allemande right")
-    == :busy_hand(robin(2), :right, lark(1), lark(2))
-  expect last_snag("8 star right; 8 neighbors allemande right") is :busy_hand(..)
-  expect last_snag("8 neighbors allemande right; 8 chain") is :busy_hand(..)
-  expect last_snag("8 neighbors allemande left 1 1/2 to new neighbors; 8 neighbors allemande left")
-    is :busy_hand(..)
+  expect last_snags("8 neighbors allemande right; 8 partners allemande right")
+    == [:busy_hand(robin(2), :right, lark(1), lark(2))]
+  expect last_snags("8 star right; 8 neighbors allemande right") is [:busy_hand(..)]
+  expect last_snags("8 neighbors allemande right; 8 chain") is [:busy_hand(..)]
+  expect last_snags("8 neighbors allemande left 1 1/2 to new neighbors; 8 neighbors allemande left")
+    is [:busy_hand(..)]
 }
 
 test "a hand can stay with the same dancer" {
-  expect last_snag("8 star right; 8 robins allemande right") is none
+  expect last_snags("8 star right; 8 robins allemande right") == []
 }
 
 test "a figure needs enough beats" {
-  expect last_snag("5 circle left") == :rushed(6)
-  expect last_snag("6 circle left") is none
+  expect last_snags("5 circle left") == [:rushed(6)]
+  expect last_snags("6 circle left") == []
 }
 
 test "a figure that can't be danced moves nobody" {

@@ -2,7 +2,7 @@
 part of walks
 
 spec fn Scene.has_no_snag(self) -> Bool {
-  every each in @performances { each.snag is none }
+  every each in @performances { each.snags.is_empty() }
 }
 
 // Each square ends as the figure should leave it, and that's where its dancers are on the floor.

@@ -3,7 +3,7 @@ part walk_rules
 
 import ./cards { Call, Card }
 import ./figures { Figure, Foursome, Misfit }
-import ./floor { Floor, Performance, Snag }
+import ./floor { Floor, Performance, Snag, Trouble }
 import ./ring { Couples, Meeting, Muddle, Ring }
 
 pub type Times = u32 where it >= 1, "must be at least 1"
@@ -32,18 +32,22 @@ pub data Walk {
   halt: Halt?,
 }
 
-// The first snag in each call that has one, in the order of the card.
+// Each call's first snag of each kind, in the order of the card and then of the kinds.
 fn snags_in(scenes: [Scene]) -> List<(Size, Snag)> {
   claim result.is_empty() == every scene in scenes { scene.has_no_snag() }
 
-  var first = Map<Size, Snag>()
+  var first = Map<(Size, Trouble), Snag>()
   for scene in scenes {
     for performance in scene.performances {
-      if performance.snag is some(snag) and not first.has(scene.call) { first[scene.call] = snag }
+      for snag in performance.snags {
+        key = (scene.call, snag.trouble())
+        if not first.has(key) { first[key] = snag }
+      }
     }
   }
 
-  first.map((call, snag) => (call, snag)).sorted_by(found => found.0)
+  found = first.map((key, snag) => (key.0, snag))
+  found.sorted_by(((call, snag)) => (call, Int(snag.trouble())))
 }
 
 pub fn Walk.is_sound(self) -> Bool { @miscount is none and @halt is none and @snags.is_empty() }
@@ -100,7 +104,7 @@ fn dance_call(
 
   // Without this step, the proof needs a long search.
   prove every each in performances {
-    if each.snag is none { follows_freely(card, scenes, call.figure, each.four) }
+    if each.snags.is_empty() { follows_freely(card, scenes, call.figure, each.four) }
   } by {
     connecting_frees_hands(ready, card, scenes, call, each.station)
   }
