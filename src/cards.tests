@@ -30,7 +30,9 @@ test "a balance and swing is two calls" {
   calls = read_card("16 neighbors balance and swing to new neighbors").calls
   expect calls.map(call => (call.beats, call.figure, call.moves_on))
     == [(4, :balance(:neighbors), false), (12, :swing(:neighbors), true)]
-  expect read_card("4 balance and swing partner") fails Error.bad_line(1, :no_time_to_swing)
+  for beats in 1..=4 {
+    expect read_card("{beats} balance and swing partner") fails Error.bad_line(1, :no_time_to_swing)
+  }
 }
 
 test "anyone can balance and swing, with the words in either order" {

@@ -192,3 +192,25 @@ test "so is every figure, from every way to stand, after a turn that ties up som
 
   expect most == 3
 }
+
+// The numbers in any flags for being rushed.
+fn beats_named(before: Str, line: Str) -> List<Int> {
+  messages("{before}; {line}").flat_map(message => {
+    words = message.cut_text(" is rushed: ").1 else ""
+    words.trim_suffix(".").words().filter_map(word => word.to_int())
+  })
+}
+
+// A flag that names only what the figure needs is read as asking for more than the line has.
+test "a rushed line's flag accounts for the beats that the caller wrote" {
+  (who, ending) = (each("partners", "neighbors", "ones", "twos"), each("", " to new neighbors"))
+  before = each("", "4 {who} balance", "8 partners balance and swing")
+  for beats in 1..=12 {
+    expect beats_named(before, "{beats} {who} swing{ending}") == if beats < 4 { [4] } else { [] }
+    if beats <= 4 { continue }
+    for words in ["{who} balance and swing", "Balance and Swing your {who}"] {
+      named = beats_named(before, "{beats} {words}{ending}")
+      expect named == if beats < 8 { [4, beats - 4] } else { [] }
+    }
+  }
+}
