@@ -45,7 +45,7 @@ The rest:
   These flags are in the order of the card, ahead of any for a stopped walk or a wrong count.
 - A figure that can't be danced, or a failure to progress, stops it. What was danced is still drawn.
 - `balance and swing` is two calls, and the balance always takes 4 beats. So with 5 to 7 beats it's
-  the swing that's flagged as needing 4, and with fewer the card is refused.
+  the swing that's flagged, with what the balance leaves it, and with fewer the card is refused.
 - A back is turned if the figure starts with a half turn, or for a figure that takes all four round
   or into a ring, with more than a quarter turn.
 - Only an allemande, a star or the start of a chain ties up a hand. The next figure may use that hand

@@ -9,7 +9,8 @@ pub data Call {
   beats: Beats,
   words: Text,
   figure: Figure,
-  moves_on: Bool = false,  // The call ends with "to new neighbors".
+  moves_on: Bool = false,      // The call ends with "to new neighbors".
+  shares_beats: Bool = false,  // A balance on the same line took some of the beats.
 }
 
 pub data Card { title: Text, tune: Beats, calls: List<Call> }
@@ -55,6 +56,7 @@ fn read_balance_and_swing(line: Int, beats: Beats, words: Str) -> List<Call> {
       and first.beats == 4
       and first.beats + second.beats == beats
       and not first.moves_on
+      and second.shares_beats
   }
 
   rest = Beats.of(Int(beats) - balance_beats) else fail Mistake.no_time_to_swing
@@ -68,7 +70,7 @@ fn read_balance_and_swing(line: Int, beats: Beats, words: Str) -> List<Call> {
       words: balance.cut_text(" to new ").0,
       figure: :balance(who),
     },
-    swing,
+    Call { ..swing, shares_beats: true },
   ]
 }
 

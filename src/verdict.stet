@@ -1,5 +1,5 @@
 // Puts what's wrong with a dance into a caller's words.
-import ./cards { Card }
+import ./cards { Call, Card }
 import ./floor { Snag }
 import ./ring { Meeting }
 import ./walks { Fault, Halt, Walk }
@@ -7,8 +7,10 @@ import ./walks { Fault, Halt, Walk }
 // `call` is the call to blame, if there's one.
 pub data Flag { call: Size?, message: Text }
 
-fn describe_snag(snag: Snag) -> Text {
+fn describe_snag(call: Call, snag: Snag) -> Text {
   match snag {
+    :rushed(least) if call.shares_beats =>
+      "is rushed: it needs at least {least} beats, and the balance leaves it {call.beats}"
     :rushed(least) => "is rushed: it needs at least {least} beats"
     :back_turned(dancer) => "doesn't connect: {dancer.name()} is facing away from it"
     :busy_hand(dancer, side, holding, wanted_by) => "doesn't connect: {dancer.name()}'s {side.name} hand is still turning {holding.name()} when {wanted_by.name()} needs it"
@@ -45,7 +47,8 @@ fn blame(card: Card, index: Size, trouble: Str) -> Flag {
 pub fn flags(card: Card, walk: Walk) -> List<Flag> {
   claim result.is_empty() == walk.is_sound()
 
-  var found = walk.snags.map(((call, snag)) => blame(card, call, describe_snag(snag)))
+  var found =
+    walk.snags.map(((call, snag)) => blame(card, call, describe_snag(card.calls[call], snag)))
   if walk.halt is some(halt) {
     found.push(blame(card, halt.call, describe_fault(halt.fault)))
   }
