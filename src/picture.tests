@@ -1,6 +1,7 @@
 import vectors { vec2 }
 import ./figures { Figure }
 import ./motion { Point }
+import ./report
 import ./samples
 import ./ring
 import ./steps { Step }
@@ -242,4 +243,42 @@ test "no rushed figure is drawn with its dancers overlapping or leaping" {
 test "a short last figure leaves time to walk on" {
   svg = drawn(each("2 pass through", "4 pass through; 1 turn alone"))
   expect longest_stride(svg) < leap
+}
+
+// The flags in the picture, each put back together from its lines.
+fn flags_drawn(svg: Str) -> List<Text> {
+  var flags = List<Text>()
+  for line in svg.lines() {
+    if not line.contains("font-size=\"13\" fill=\"{lettering.alarm}\"") { continue }
+    words = (line.cut('>').1 else panic("a label has words")).trim_suffix("</text>")
+    match words.strip_prefix("✗ ") {
+      some(first) => flags.push(first)
+      none => flags[flags.size - 1].add(" {words}")
+    }
+  }
+
+  flags
+}
+
+test "the picture lists the same flags as the report" {
+  (lines, count) = each(
+    ("beats: 8; 8 neighbors allemande right 1 1/2", 1),
+    ("beats: 14; 4 pass through; 8 robins allemande right; 2 neighbors allemande right", 3),
+    ("6 partners balance and swing; 4 partners balance; 3 partners swing", 4),
+  )
+
+  card = samples.card(lines)
+  walk = walks.walk(card, 4, u32(each(1, 2, 3)))
+  printed = report.report(card, walk).lines().filter_map(line => line.strip_prefix("FLAGGED: "))
+  expect printed.size == count
+  expect flags_drawn(draw(card, walk, 120)) == printed.map(flag => lettering.escaped(flag))
+}
+
+test "once through is drawn once, though a second time is danced for the verdict" {
+  card = samples.card("beats: 8; 8 neighbors allemande right 1 1/2")
+  svg = draw(card, walks.walk(card, 4, 1), 120)
+  expect animations(svg, "type=\"translate\"")[0].size == 4 * (2 + 8 + 6) + 1
+  expect svg.contains("1 time through")
+    and svg.contains("time 1 of 1")
+    and not svg.contains("time 2")
 }
