@@ -89,11 +89,16 @@ The terms that they use are in src/figure_rules.stet, src/floor_rules.stet and s
 - `--times 1` has the very verdict that `--times 2` has.
 - In a dance that passes, each time through leaves everyone beside their partner with the lark on the
   left. Going by where they stand, nobody has the neighbor that they began it with, or waits twice.
+- A call that's danced gets one flag for each kind of trouble that it has, in any square and any time
+  through, and none for a kind that it hasn't. These go by the card, and then in this order: facing
+  away, a busy hand, rushed.
 - A dance that doesn't pass gets at least one flag.
 
 ## What's only tested
 - Reading the card. Every form of every figure is read back from its words, up to twice round.
-- That a good dance passes, and that a flag blames the right call and dancers.
+- That a good dance isn't stopped, and that a stopped one blames the right call.
+- A flag's words, including the dancers and the beats that it names, and that the picture has the
+  same flags as the report.
 - That three or more times through have the verdict that two have.
 - That `to new neighbors` in the middle of a dance is flagged if it leaves anybody the same neighbor.
 - The record of encounters, the report and the exit codes.

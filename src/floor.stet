@@ -52,6 +52,7 @@ pub fn travel_heading(dancer: Dancer) -> Heading {
 
 pub fn Floor.new(couples: Couples) -> Floor {
   claim result.ring == Ring(couples) and result.is_lined_up()
+  claim every dancer: Dancer { result.hold_of(dancer) is none }
 
   start = Ring(couples)
   stances = dancers.everyone(couples).map(dancer => Stance { facing: travel_heading(dancer) })
@@ -100,11 +101,13 @@ fn Floor.busy_hand(self, four: Foursome, first: Step) -> Snag? {
 
 // One snag for each kind of trouble that the call has in this square.
 fn Floor.snags(self, call: Call, four: Foursome, first: Step) -> List<Snag> {
-  claim result.is_empty()
-    == (call.figure.has_time(call.beats) and every a in 0..4 {
-      not is_back_turned(first, a, four.facings[a])
-        and not is_busy(@hold_of(four.dancers[a]), hold_from(first.pull(a), four))
-    })
+  claim has_kind(result, :back_turned)
+    == any a in 0..4 { is_back_turned(first, a, four.facings[a]) }
+  claim has_kind(result, :busy_hand) == any a in 0..4 {
+    is_busy(@hold_of(four.dancers[a]), hold_from(first.pull(a), four))
+  }
+
+  claim has_kind(result, :rushed) == not call.figure.has_time(call.beats)
 
   var found = List<Snag>()
   if turned_back(four, first) is some(snag) { found.push(snag) }
@@ -186,7 +189,7 @@ fn Floor.plan(self, call: Call, station: Size) -> Performance {
   }
 
   claim if succeeds { call.figure.leaves(result.four, result.ending()) }
-  claim if succeeds { result.snags.is_empty() == @connects(call, result.four) }
+  claim if succeeds { @notices(call, result) }
   claim if succeeds {
     every a in 0..4 {
       result.last_hold(a) == hold_from(call.figure.closing_pull(result.four, a), result.four)
@@ -218,22 +221,32 @@ pub fn Floor.dance(edit self, call: Call) -> List<Performance> {
     }
   }
 
-  // A square has a snag if, and only if, the call doesn't connect there.
   claim if succeeds {
-    every each in result {
-      each.snags.is_empty() == (old self).connects(call, each.four)
-    }
+    every each in result { (old self).notices(call, each) }
   }
 
   claim if succeeds {
     every each in result { @remembers(call.figure, each.four) }
   }
 
+  claim if succeeds and (old self).has_idle_hands_free() {
+    @has_idle_hands_free() and @holds_only_from(result)
+  }
+
   performances = @squares.map(station => @plan(call, station))
+  prove if @has_idle_hands_free() { @holds_only_from(performances) } by {
+    only_dancers_hold(self, performances)
+  }
+
   for done, performance in performances {
     invariant @squares == old @squares and @ring.couples == old @ring.couples
     invariant every i, each in performances {
       @foursome(each.station) == if i < done { each.ending() } else { each.four }
+    }
+
+    invariant if (old self).has_idle_hands_free() { @holds_only_from(performances) }
+    invariant every each in performances {
+      are_the_same_four(@ring.foursome(each.station), each.four.dancers)
     }
 
     invariant every i, each in performances { i >= done or @remembers(call.figure, each.four) }
@@ -249,6 +262,10 @@ pub fn Floor.dance(edit self, call: Call) -> List<Performance> {
     @perform(performance)
   }
 
+  prove if @holds_only_from(performances) { @has_idle_hands_free() } by {
+    only_dancers_hold(self, performances)
+  }
+
   performances
 }
 
@@ -260,6 +277,11 @@ pub fn Floor.regroup(edit self) {
   claim if succeeds { @is_lined_up() }
   claim if succeeds {
     every station in @squares { @keeps_holds(old self, station) }
+  }
+
+  claim if succeeds { @has_idle_hands_free() }
+  claim every dancer: Dancer {
+    @hold_of(dancer) is none or @hold_of(dancer) == (old self).hold_of(dancer)
   }
 
   proof ring.places_hold_different_dancers(@ring)
@@ -275,8 +297,25 @@ pub fn Floor.regroup(edit self) {
       @ring.neighbor(at) is none or @stances[each.index()].hold == (old @stances)[each.index()].hold
     }
 
+    invariant every at, each in @ring.places {
+      at >= place or @ring.neighbor(at) is not none or @stances[each.index()].hold is none
+    }
+
+    invariant every at, each in @stances {
+      each.hold is none or each.hold == (old @stances)[at].hold
+    }
+
     edit stance = @stances[dancer.index()]
     stance.facing = travel_heading(dancer)
     if @ring.neighbor(place) is none { stance.hold = none }  // They'll have time to let go.
+  }
+
+  prove every dancer: Dancer {
+    @hold_of(dancer) is none
+      or any station in @squares { is_among(dancer, @ring.foursome(station)) }
+  } by {
+    if @ring.places.find(dancer) is some(place) and @ring.neighbor(place) is not none {
+      neighbors_share_a_square(@ring, place)
+    }
   }
 }

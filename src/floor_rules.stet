@@ -57,11 +57,40 @@ pub spec fn is_busy(had: Hold?, next: Hold?) -> Bool {
   had is some(a) and next is some(b) and a.side == b.side and a.other != b.other
 }
 
-// The call can follow what this square has just done.
-pub spec fn Floor.connects(self, call: Call, four: Foursome) -> Bool {
-  call.figure.has_time(call.beats) and every a in 0..4 {
-    not call.figure.finds_back_turned(four, a)
-      and not is_busy(@hold_of(four.dancers[a]), hold_from(call.figure.opening_pull(four, a), four))
+// The call can't follow what this square has just done, for this kind of reason.
+pub spec fn Floor.has_trouble(self, call: Call, four: Foursome, trouble: Trouble) -> Bool {
+  match trouble {
+    :back_turned => any a in 0..4 { call.figure.finds_back_turned(four, a) }
+    :busy_hand => any a in 0..4 {
+      is_busy(@hold_of(four.dancers[a]), hold_from(call.figure.opening_pull(four, a), four))
+    }
+    :rushed => not call.figure.has_time(call.beats)
+  }
+}
+
+pub spec fn has_kind(snags: [Snag], trouble: Trouble) -> Bool {
+  any snag in snags { snag.trouble() == trouble }
+}
+
+// The square has a snag for each kind of trouble that the call has there, and for no other.
+pub spec fn Floor.notices(self, call: Call, performance: Performance) -> Bool {
+  every trouble: Trouble {
+    has_kind(performance.snags, trouble) == @has_trouble(call, performance.four, trouble)
+  }
+}
+
+// Nobody who's waiting out is turning anybody.
+pub spec fn Floor.has_idle_hands_free(self) -> Bool {
+  every dancer: Dancer {
+    @hold_of(dancer) is none
+      or any station in @squares { is_among(dancer, @ring.foursome(station)) }
+  }
+}
+
+// Nobody who had no part in these is turning anybody.
+pub spec fn Floor.holds_only_from(self, performances: [Performance]) -> Bool {
+  every dancer: Dancer {
+    @hold_of(dancer) is none or any each in performances { is_among(dancer, each.four.dancers) }
   }
 }
 
@@ -101,4 +130,31 @@ proof fn squares_share_nobody(floor: Floor, a: Size, b: Size) {
   claim are_strangers(floor.ring.foursome(a), floor.ring.foursome(b))
 
   ring.places_hold_different_dancers(floor.ring)
+}
+
+// Whoever has a neighbor is in a square.
+proof fn neighbors_share_a_square(standing: Ring, place: Size) {
+  require standing.is_lined_up(), place < standing.places.size
+  require standing.neighbor(place) is not none
+
+  spec dancer = standing.places[place]
+  spec here = place / 2
+  spec station = if dancer.is_one() {
+    here
+  } else if here == 0 {
+    standing.couples - 1
+  } else {
+    here - 1
+  }
+
+  claim standing.has_square_at(station) and is_among(dancer, standing.foursome(station))
+}
+
+proof fn only_dancers_hold(floor: Floor, performances: [Performance]) {
+  require performances.size == floor.squares.size
+  require every i, each in performances {
+    are_the_same_four(floor.ring.foursome(floor.squares[i]), each.four.dancers)
+  }
+
+  claim floor.has_idle_hands_free() == floor.holds_only_from(performances)
 }

@@ -47,6 +47,12 @@ fn blame(card: Card, index: Size, trouble: Str) -> Flag {
 pub fn flags(card: Card, walk: Walk) -> List<Flag> {
   claim result.is_empty() == walk.is_sound()
 
+  // Each snag has its own flag, ahead of any for a stopped walk or a wrong count.
+  spec others =
+    (if walk.halt is none { 0 } else { 1 }) + (if walk.miscount is none { 0 } else { 1 })
+  claim result.size == walk.snags.size + others
+  claim every i, each in walk.snags { result[i].call == each.0 }
+
   var found =
     walk.snags.map(((call, snag)) => blame(card, call, describe_snag(card.calls[call], snag)))
   if walk.halt is some(halt) {

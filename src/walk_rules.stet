@@ -1,8 +1,8 @@
 // What a walk's scenes have to show. None of this runs. It's what walks.stet is proved to do.
 part of walks
 
-spec fn Scene.has_no_snag(self) -> Bool {
-  every each in @performances { each.snags.is_empty() }
+spec fn Scene.has_snag(self, trouble: Trouble) -> Bool {
+  any each in @performances { floor.has_kind(each.snags, trouble) }
 }
 
 // Each square ends as the figure should leave it, and that's where its dancers are on the floor.
@@ -168,16 +168,84 @@ proof fn second_time_shows_the_join(card: Card, start: Ring, scenes: [Scene]) {
   prove scenes[count].starts_from(scenes[count - 1].after)
 }
 
-// Any scene that doesn't connect has a snag.
-spec fn notices_snags(card: Card, scenes: [Scene]) -> Bool {
-  every i, scene in scenes {
-    if scene.has_no_snag() { connects(card, scenes[..i], scene) }
+// Coming after these scenes, the call has this kind of trouble in this square.
+spec fn has_trouble(
+  card: Card,
+  earlier: [Scene],
+  call: Call,
+  four: Foursome,
+  trouble: Trouble,
+) -> Bool {
+  match trouble {
+    :back_turned => any a in 0..4 { call.figure.finds_back_turned(four, a) }
+    :busy_hand => not follows_freely(card, earlier, call.figure, four)
+    :rushed => not call.figure.has_time(call.beats)
   }
 }
 
-// Those who are dancing still have the hands that the last scene left them turning by.
+// The scene has it in some square.
+spec fn Scene.has_trouble(self, card: Card, earlier: [Scene], trouble: Trouble) -> Bool {
+  call = card.calls.get(@call) else return false
+  any each in @performances { has_trouble(card, earlier, call, each.four, trouble) }
+}
+
+// The scene has a snag for each kind of trouble that it has, and for no other.
+spec fn Scene.notices(self, card: Card, earlier: [Scene]) -> Bool {
+  every trouble: Trouble { @has_snag(trouble) == @has_trouble(card, earlier, trouble) }
+}
+
+proof fn untroubled_scenes_connect(card: Card, earlier: [Scene], scene: Scene) {
+  require scene.call < card.calls.size, not scene.performances.is_empty()
+  require not scene.has_trouble(card, earlier, :back_turned)
+  require not scene.has_trouble(card, earlier, :busy_hand)
+  require not scene.has_trouble(card, earlier, :rushed)
+  claim connects(card, earlier, scene)
+}
+
+spec fn notices_snags(card: Card, scenes: [Scene]) -> Bool {
+  every i, scene in scenes { scene.notices(card, scenes[..i]) }
+}
+
+// There's a snag for each call and kind in the scenes, and in the part of the `next` call's scene
+// that's been looked at.
+spec fn has_found(
+  first: Map<(Size, Trouble), Snag>,
+  scenes: [Scene],
+  next: Int,
+  performances: [Performance],
+  snags: [Snag],
+) -> Bool {
+  (every key, snag in first { snag.trouble() == key.1 }) and every call: Size {
+    every trouble: Trouble {
+      in_next = floor.has_kind(snags, trouble)
+        or any each in performances { floor.has_kind(each.snags, trouble) }
+      in_scenes = any scene in scenes { scene.call == call and scene.has_snag(trouble) }
+      first.has((call, trouble)) == (in_scenes or (call == next and in_next))
+    }
+  }
+}
+
+spec fn lists(snags: [(Size, Snag)], call: Int, trouble: Trouble) -> Bool {
+  any found in snags { found.0 == call and found.1.trouble() == trouble }
+}
+
+// They go by call and then by kind, so no call has the same kind twice.
+spec fn are_in_order(snags: [(Size, Snag)]) -> Bool {
+  every i, later in snags {
+    every j in 0..i {
+      earlier = snags[j]
+      earlier.0 < later.0
+        or (earlier.0 == later.0 and Int(earlier.1.trouble()) < Int(later.1.trouble()))
+    }
+  }
+}
+
+// Those who are dancing still have the hands that the last scene left them turning by, and nobody
+// else is turning anybody.
 spec fn remembers_hands(dancing: Floor, card: Card, scenes: [Scene]) -> Bool {
-  last = scenes.last() else return true
+  if not dancing.has_idle_hands_free() { return false }
+  last = scenes.last() else return dancing.holds_only_from([])
+  if not dancing.holds_only_from(last.performances) { return false }
   call = card.calls.get(last.call) else return false
   every before in last.performances {
     every station in dancing.squares {
@@ -193,7 +261,7 @@ spec fn remembers_hands(dancing: Floor, card: Card, scenes: [Scene]) -> Bool {
   }
 }
 
-proof fn connecting_frees_hands(
+proof fn the_floor_knows_busy_hands(
   dancing: Floor,
   card: Card,
   scenes: [Scene],
@@ -201,8 +269,10 @@ proof fn connecting_frees_hands(
   station: Size,
 ) {
   require remembers_hands(dancing, card, scenes), dancing.squares.has(station)
-  require dancing.connects(call, dancing.foursome(station))
-  claim follows_freely(card, scenes, call.figure, dancing.foursome(station))
+
+  spec four = dancing.foursome(station)
+  claim dancing.has_trouble(call, four, :busy_hand)
+    == not follows_freely(card, scenes, call.figure, four)
 }
 
 spec fn Walk.has_verdict_of(self, other: Walk) -> Bool {

@@ -34,12 +34,30 @@ pub data Walk {
 
 // Each call's first snag of each kind, in the order of the card and then of the kinds.
 fn snags_in(scenes: [Scene]) -> List<(Size, Snag)> {
-  claim result.is_empty() == every scene in scenes { scene.has_no_snag() }
+  claim are_in_order(result)
+  claim every call: Size {
+    every trouble: Trouble {
+      lists(result, call, trouble)
+        == any scene in scenes { scene.call == call and scene.has_snag(trouble) }
+    }
+  }
 
   var first = Map<(Size, Trouble), Snag>()
-  for scene in scenes {
-    for performance in scene.performances {
-      for snag in performance.snags {
+  for i, scene in scenes {
+    invariant has_found(first, scenes[..i], 0, [], [])
+
+    for j, performance in scene.performances {
+      invariant has_found(first, scenes[..i], scene.call, scene.performances[..j], [])
+
+      for k, snag in performance.snags {
+        invariant has_found(
+          first,
+          scenes[..i],
+          scene.call,
+          scene.performances[..j],
+          performance.snags[..k],
+        )
+
         key = (scene.call, snag.trouble())
         if not first.has(key) { first[key] = snag }
       }
@@ -81,10 +99,7 @@ fn dance_call(
   require index < card.calls.size
   proved require is_ready(dancing, card, start, scenes) and remembers_hands(dancing, card, scenes)
   claim if succeeds { remembers_hands(dancing, card, scenes) }
-  claim if scenes.size > old scenes.size and scenes[old scenes.size].has_no_snag() {
-    connects(card, old scenes, scenes[old scenes.size])
-  }
-
+  claim if scenes.size > old scenes.size { scenes[old scenes.size].notices(card, old scenes) }
   claim scenes.size <= old scenes.size + 1 and (old scenes).is_prefix_of(scenes)
   claim if scenes.size > old scenes.size {
     scenes[old scenes.size].time == time
@@ -104,9 +119,11 @@ fn dance_call(
 
   // Without this step, the proof needs a long search.
   prove every each in performances {
-    if each.snags.is_empty() { follows_freely(card, scenes, call.figure, each.four) }
+    every trouble: Trouble {
+      floor.has_kind(each.snags, trouble) == has_trouble(card, scenes, call, each.four, trouble)
+    }
   } by {
-    connecting_frees_hands(ready, card, scenes, call, each.station)
+    the_floor_knows_busy_hands(ready, card, scenes, call, each.station)
   }
 
   scenes.push(Scene { time, call: index, performances, after: dancing.ring, regroups: false })
@@ -189,6 +206,16 @@ fn rehearse(card: Card, couples: Couples, times: Times) -> Walk {
     every i, scene in result.scenes { connects(card, result.scenes[..i], scene) }
   }
 
+  // A call is listed once for each kind of trouble that it ever has, and for no other.
+  claim are_in_order(result.snags)
+  claim every call: Size {
+    every trouble: Trouble {
+      lists(result.snags, call, trouble) == any i, scene in result.scenes {
+        scene.call == call and scene.has_trouble(card, result.scenes[..i], trouble)
+      }
+    }
+  }
+
   beats = card.calls.sum(call => Int(call.beats))
   start = Ring(couples)
   var dancing = Floor(couples), scenes = List<Scene>(), halt: Halt? = none
@@ -217,7 +244,17 @@ fn rehearse(card: Card, couples: Couples, times: Times) -> Walk {
   }
 
   miscount = if beats == card.tune { none } else { some(beats) }
-  Walk { start, snags: snags_in(scenes), scenes, lineups, miscount, halt }
+  snags = snags_in(scenes)
+  prove every i, scene in scenes {
+    if snags.is_empty() { connects(card, scenes[..i], scene) }
+  } by {
+    if snags.is_empty() {
+      prove every trouble: Trouble { not lists(snags, scene.call, trouble) }
+      untroubled_scenes_connect(card, scenes[..i], scene)
+    }
+  }
+
+  Walk { start, snags, scenes, lineups, miscount, halt }
 }
 
 // The last figure has to connect to the first. So even if only one time through is to be seen, a
