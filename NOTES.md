@@ -1,15 +1,7 @@
 # Notes
 
 ## Open questions about the spec
-- **After a pass through, should `neighbors` mean the new ones?** It means the old ones until a call
-  says `to new neighbors`, so `4 pass through` and then `8 neighbors swing` is flagged as a turned back.
-  Rule 3 could instead be read as moving everyone on by itself, with `turn alone` to keep the old ones.
-- **May two who stand back to back start a figure side by side?** They may, since it's a quarter turn,
-  as in `neighbors california twirl` after a pass through. The owner's "nobody it needs is directly
-  behind them" could be read as flagging that.
-- **Is a limit on rule 7 all right?** A figure with less than a 32nd of the beats that it needs, such
-  as `1 circle left 30 places`, can overlap between frames. Without the limit, a mistyped amount
-  could make an SVG of any size.
+None.
 
 ## Rules that must always hold
 1. Each figure ends with exactly one dancer in every place.
@@ -28,7 +20,7 @@
     that it hasn't.
 
 ## Other rules
-The owner has settled these four:
+The owner has settled these:
 - The ring is a Sicilian circle: couple faces couple all round the room, partners stay together, and
   each couple travels one way. Mixers, in which partners change, aren't covered.
 - An odd couple waits out, and comes back in at the next progression. One wait isn't a failure to
@@ -37,6 +29,12 @@ The owner has settled these four:
   behind them, the hand it needs isn't still turning somebody else, and there are enough beats.
 - The encounters are in both places: the SVG has a chart of who has met whom, and the printed report
   says when and in which figures.
+- `neighbors` means the old ones until a call says `to new neighbors`. So `4 pass through` and then
+  `8 neighbors swing` is flagged as a turned back.
+- Two who stand back to back may start a figure side by side, since that's a quarter turn, as in
+  `neighbors california twirl` after a pass through.
+- As an exception to rule 7, a figure with under a 32nd of the beats that it needs may overlap in the
+  picture. Otherwise a mistyped amount could make an SVG of any size.
 
 The rest:
 - To progress, partners have to end side by side, past the other couple, with the lark on the left.
