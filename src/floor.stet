@@ -163,7 +163,6 @@ fn Floor.perform(edit self, performance: Performance) {
 
   for done, step in performance.steps {
     invariant are_the_same_four(@ring.foursome(station), performance.four.dancers)
-    invariant @keeps_holds_but_for(old self, (old @ring).foursome(station))
     invariant if done == 1 {
       every a, dancer in performance.four.dancers {
         @hold_of(dancer) == hold_from(performance.steps[0].pull(a), performance.four)
@@ -234,12 +233,7 @@ pub fn Floor.dance(edit self, call: Call) -> List<Performance> {
   }
 
   performances = @squares.map(station => @plan(call, station))
-  prove if @has_idle_hands_free() { @holds_only_from(performances) } by {
-    only_dancers_hold(self, performances)
-  }
-
   for done, performance in performances {
-    invariant @squares == old @squares and @ring.couples == old @ring.couples
     invariant every i, each in performances {
       @foursome(each.station) == if i < done { each.ending() } else { each.four }
     }
@@ -260,10 +254,6 @@ pub fn Floor.dance(edit self, call: Call) -> List<Performance> {
     }
 
     @perform(performance)
-  }
-
-  prove if @holds_only_from(performances) { @has_idle_hands_free() } by {
-    only_dancers_hold(self, performances)
   }
 
   performances

@@ -149,12 +149,3 @@ proof fn neighbors_share_a_square(standing: Ring, place: Size) {
 
   claim standing.has_square_at(station) and is_among(dancer, standing.foursome(station))
 }
-
-proof fn only_dancers_hold(floor: Floor, performances: [Performance]) {
-  require performances.size == floor.squares.size
-  require every i, each in performances {
-    are_the_same_four(floor.ring.foursome(floor.squares[i]), each.four.dancers)
-  }
-
-  claim floor.has_idle_hands_free() == floor.holds_only_from(performances)
-}

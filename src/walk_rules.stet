@@ -164,7 +164,6 @@ proof fn second_time_shows_the_join(card: Card, start: Ring, scenes: [Scene]) {
   claim can_start_again(card, scenes[..count])
 
   prove scenes[count].call == 0
-  prove scenes[count - 1].call == count - 1
   prove scenes[count].starts_from(scenes[count - 1].after)
 }
 

@@ -221,10 +221,15 @@ fn rehearse(card: Card, couples: Couples, times: Times) -> Walk {
   var dancing = Floor(couples), scenes = List<Scene>(), halt: Halt? = none
   var lineups: List<List<Meeting>> = [dancing.ring.meetings()]
   for time in 0..times {
+    // Each time through so far was danced to its end.
     invariant halt is none and scenes.size == time * card.calls.size
     invariant is_record(card, start, scenes) and is_ready(dancing, card, start, scenes)
     invariant notices_snags(card, scenes) and remembers_hands(dancing, card, scenes)
+
+    // The latest lineup is how people stand now.
     invariant lineups.size == time + 1 and is_lineup_of(lineups[time], dancing.ring)
+
+    // So each new lineup has been progress on the floor.
     invariant always_progresses(card, start, scenes, time)
 
     spec before = dancing.ring
