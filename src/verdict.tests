@@ -35,7 +35,7 @@ test "a robin on their lark's right can twirl, though they were looking at the c
   expect messages("beats: 20; {twirl}") == []
 }
 
-// By the most times through here, every couple is back where it began.
+// The most times through here are enough to take every couple right round the ring.
 fn expect_one_verdict(card: Card, couples: u32) {
   twice = walks.walk(card, couples, 2)
   for times in [1, 3, 2 * couples + 1] {
