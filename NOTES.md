@@ -6,13 +6,15 @@ None.
 ## Rules that must always hold
 1. Each figure ends with exactly one dancer in every place.
 2. No hand holds two others.
-3. My neighbor is whoever really stands facing me, and I'm theirs.
+3. My neighbor is whoever really stands facing me, and I'm theirs. In a mixer, partners and neighbors
+   are taken from those who really stand beside me.
 4. A sequence that misses its beat count is flagged.
-5. A sequence that leaves anybody with the same neighbor is flagged.
+5. A Sicilian circle that leaves anybody with the same neighbor is flagged. In a mixer that passes,
+   every time through leaves each lark with a different robin on their right than it began with.
 6. A figure that can't be danced from where the last one ended is flagged.
 7. In the picture, nobody jumps or walks through anybody, and all end where the check says they do.
 8. However the four stood before it, a swing leaves each pair that swung facing the other two, with
-   its robin on its lark's right.
+   its robin on its lark's right. In a mixer, they face the center with the robin on the right.
 9. A figure joins only hands that its dancers can reach.
 10. The animation is never saved over the dance.
 11. The number of times through never changes whether a dance passes, or what it's flagged for.
@@ -21,10 +23,11 @@ None.
 
 ## Other rules
 The owner has settled these:
-- The ring is a Sicilian circle: couple faces couple all round the room, partners stay together, and
-  each couple travels one way. Mixers, in which partners change, aren't covered.
-- An odd couple waits out, and comes back in at the next progression. One wait isn't a failure to
-  progress, but two in a row would be.
+- Unless the card says `formation: mixer`, the ring is a Sicilian circle: couple faces couple all
+  round the room, partners stay together, and each couple travels one way.
+- A mixer is one circle of larks and robins in turn, in which partners change and nobody waits.
+- In a Sicilian circle, an odd couple waits out, and comes back in at the next progression. One wait
+  isn't a failure to progress, but two in a row would be.
 - Figures connect if the dancers stand where the figure needs them, nobody it needs is directly
   behind them, the hand it needs isn't still turning somebody else, and there are enough beats.
 - The encounters are in both places: the SVG has a chart of who has met whom, and the printed report
@@ -34,7 +37,7 @@ The owner has settled these:
 - Two who stand back to back may start a figure side by side, since that's a quarter turn, as in
   `neighbors california twirl` after a pass through.
 - As an exception to rule 7, a figure with under a 32nd of the beats that it needs may overlap in the
-  picture. Otherwise a mistyped amount could make an SVG of any size.
+  picture of a Sicilian circle. Otherwise a mistyped amount could make an SVG of any size.
 
 The rest:
 - To progress, partners have to end side by side, past the other couple, with the lark on the left.
@@ -68,3 +71,17 @@ The rest:
 - In the picture, walking on to new neighbors takes the last beat to beat and a half of the figure.
   If that has only one or two beats, the dancers set off while they're still finishing it.
 - `--out` may not name the dance's own file, even if it's piped in. So it can't name an exact copy either.
+
+Where a mixer differs:
+- A back is turned only if either of a pair starts facing away from the other.
+- The first and last hands of a grand right and left tie up a hand as an allemande does. Moving on
+  doesn't free a hand, but standing out a figure does.
+- A flag names the first dancer with the trouble, in the order L1, R1, L2.
+- A dance that ends with the partners that it began with is flagged on its last call, in the same
+  words as a `to new partners` that fails. If that call also moves on, that's judged first.
+- The report's table shows where each figure ends, before anyone turns to move on. For a grand right
+  and left, it shows the last hand. In the picture, that turn is part of the figure's last beat.
+- In a figure for the whole circle, a dancer meets the one on their left, and then on their right.
+- A grand right and left's hands are given in digits, so `twice` or `full` is refused.
+- A formation that isn't known is refused ahead of any other mistake, since the figures depend on it.
+- In the picture, a turn with under a 32nd of its beats leaves out whole turns, and doesn't overlap.
