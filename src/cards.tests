@@ -50,7 +50,7 @@ test "a balance and swing can't name another figure" {
 
 test "a mistake names its line" {
   expect read_card("# nothing\n") fails Error.no_calls
-  expect read_card("\n8") fails Error.bad_line(2, :words(:unknown_figure))
+  expect read_card("\n8") fails Error.bad_line(2, :words(:unknown_figure(:sicilian)))
   expect read_card("beats: lots") fails Error.bad_line(1, :bad_tune)
   expect read_card("beats: 8\nbeats: 8") fails Error.bad_line(2, :twice("beats"))
   expect read_card("{each("", "0", "-8", "1.5", "99999999999")} circle left") fails Error.bad_line(

@@ -129,6 +129,7 @@ pub spec fn Figure.fits(self, four: Foursome) -> Bool {
       }
     }
     :right_and_left_through(_) | :chain(_) | :hey(..) => four.stands_as_couples(@axis(four))
+    :big_circle(_) | :role_forward_and_back(_) | :promenade(_) | :grand_right_and_left(..) => false
   }
 }
 
@@ -239,6 +240,7 @@ pub spec fn Figure.leaves(self, before: Foursome, after: Foursome) -> Bool {
       to = if halves % 2 == 0 { a } else { opposite(a) }
       goes(before, after, a, to, inward(to, axis))
     }
+    :big_circle(_) | :role_forward_and_back(_) | :promenade(_) | :grand_right_and_left(..) => false
   }
 }
 
@@ -255,6 +257,7 @@ spec fn Figure.gives_hand(self, four: Foursome, a: Corner, side: Side, b: Corner
     :chain(_) => side is :right and four.is_pair(:robins, a, b)
     :do_si_do(..) | :swap(_) | :petronella | :turn_alone | :pass_through(_) => false
     :right_and_left_through(_) | :hey(..) => false
+    :big_circle(_) | :role_forward_and_back(_) | :promenade(_) | :grand_right_and_left(..) => false
   }
 }
 
@@ -314,6 +317,7 @@ pub spec fn Figure.opening_facing(self, four: Foursome, a: Corner) -> Heading? {
     :forward_and_back(_) | :pass_through(_) | :right_and_left_through(_) | :chain(_) | :hey(..) =>
       inward(a, @axis(four))
     :turn_alone => none
+    :big_circle(_) | :role_forward_and_back(_) | :promenade(_) | :grand_right_and_left(..) => none
   }
 }
 
@@ -387,6 +391,8 @@ pub spec fn Figure.has_time(self, beats: Int) -> Bool {
     :hey(_, halves) => beats >= 6 * halves
     :petronella => beats >= 3
     :turn_alone => beats >= 1
+    :big_circle(_) | :role_forward_and_back(_) | :promenade(_) => beats >= 4
+    :grand_right_and_left(_, count) => beats >= 2 * count
   }
 }
 

@@ -1,15 +1,22 @@
 // The figures that a caller can call, and the steps that each takes from where the dancers stand.
 part figure_rules
 
-import ./dancers { Dancer }
+import ./dancers { Dancer, Role }
 import ./hands { Grip, Hand, Side }
 import ./square { Axis, Corner, Heading, Pairs, by_corner }
 import ./steps { Pull, Step }
+
+// Couple facing couple all round the room, or one circle in which partners change.
+pub type Formation = sicilian | mixer
 
 pub type Who = partners | neighbors | larks | robins | ones | twos
 
 // A number of quarter turns or half turns.
 pub type Count = u32 where it >= 1
+
+// The length of a grand right and left.
+pub const most_hands = 32
+pub type Hands = Int where 1 <= it <= most_hands
 
 // Where a figure has no axis, it goes by how the dancers stand.
 pub type Figure =
@@ -29,6 +36,11 @@ pub type Figure =
   | right_and_left_through(Axis?)
   | chain(Axis?)
   | hey(Axis?, halves: Count)
+  // Only a mixer has the rest.
+  | big_circle(Side)
+  | role_forward_and_back(Role)
+  | promenade(Who)
+  | grand_right_and_left(Who, Hands)
 
 // Two couples as they stand, by corner.
 pub data Foursome { dancers: [Dancer; 4], facings: [Heading; 4] }
@@ -46,7 +58,7 @@ pub type Misfit =
 // What the record of encounters calls the figure.
 pub fn Figure.short_name(self) -> Str {
   match self {
-    :circle(..) => "circle"
+    :circle(..) | :big_circle(_) => "circle"
     :star(..) => "star"
     :allemande(..) => "allemande"
     :do_si_do(..) => "do-si-do"
@@ -56,11 +68,13 @@ pub fn Figure.short_name(self) -> Str {
     :california_twirl(_) => "twirl"
     :petronella => "petronella"
     :turn_alone => "turn alone"
-    :forward_and_back(_) => "forward and back"
+    :forward_and_back(_) | :role_forward_and_back(_) => "forward and back"
     :pass_through(_) => "pass through"
     :right_and_left_through(_) => "right and left"
     :chain(_) => "chain"
     :hey(..) => "hey"
+    :promenade(_) => "promenade"
+    :grand_right_and_left(..) => "grand right and left"
   }
 }
 
@@ -77,6 +91,8 @@ pub fn Figure.least_beats(self) -> Int {
     :petronella => 3
     :swing(_) | :forward_and_back(_) => 4
     :right_and_left_through(_) | :chain(_) => 6
+    :big_circle(_) | :role_forward_and_back(_) | :promenade(_) => 4
+    :grand_right_and_left(_, count) => 2 * count
   }
 }
 
@@ -369,6 +385,8 @@ pub fn Figure.steps(self, four: Foursome, beats: u32) -> List<Step> {
       axis = four.couples_axis(called)
       [Step { path: :hey(axis, halves), opening: facing_ahead(axis), closing: facing_ahead(axis) }]
     }
+    :big_circle(_) | :role_forward_and_back(_) | :promenade(_) | :grand_right_and_left(..) =>
+      panic("only a mixer's card has this figure")
   }
 }
 

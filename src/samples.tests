@@ -46,6 +46,28 @@ pub fn all_figures() -> List<Figure> {
   all
 }
 
+// Every form of every figure in a mixer, with turns of up to twice round.
+pub fn mixer_figures() -> List<Figure> {
+  var all: List<Figure> = [:big_circle(:left), :big_circle(:right), :balance_ring]
+  all.extend([
+    :forward_and_back(none),
+    :role_forward_and_back(:lark),
+    :role_forward_and_back(:robin),
+  ])
+  for who in [Who.partners, Who.neighbors] {
+    all.extend([:swap(who), :swing(who), :balance(who), :promenade(who)])
+    for count in 1..=4 {
+      halves = u32(count)
+      all.push(:do_si_do(who, halves))
+      for side in Side.all { all.push(:allemande(who, side, halves)) }
+    }
+
+    for count in [1, 2, 3, 4, 5, 6, 7, 32] { all.push(:grand_right_and_left(who, count)) }
+  }
+
+  all
+}
+
 // Calls that lead to each of the 24 ways to stand: six orders round the square, each turned four
 // ways.
 pub fn lead_ins() -> List<Text> {

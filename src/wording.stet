@@ -1,16 +1,20 @@
 // Reads a figure from a caller's words, such as "neighbors allemande right 1 1/2". The words around
 // the figure's name can come in any order.
-import ./figures { Count, Figure, Who }
+import ./figures { Count, Figure, Formation, Hands, Who }
 import ./hands { Side }
 import ./square { Axis }
 
 pub type Error =
-  | unknown_figure
+  | unknown_figure(Formation)
+  | only_in(Formation)
   | unknown_word(Text)
   | repeated(Text)  // This word says something that an earlier one has settled.
   | missing(Detail)
   | unwanted(Detail)
   | between_places
+  | needs_pairs
+  | needs_role
+  | needs_hands
 
 pub table Detail | meaning: Str {
   who            | "who dances it (partners, neighbors, larks, robins, ones or twos)"
@@ -21,40 +25,54 @@ pub table Detail | meaning: Str {
 
 pub fn Error.message(self) -> Text {
   match self {
-    :unknown_figure =>
-      "no figure is named here. The figures are: {Name.all.map(name => name.words).join(", ")}"
+    :unknown_figure(formation) => {
+      names = Name.all.filter(name => name.only_in is none or name.only_in == formation)
+      "no figure is named here. The figures are: {names.map(name => name.words).join(", ")}"
+    }
+    :only_in(formation) => "this figure needs \"formation: {formation.name}\""
     :unknown_word(word) => "\"{word}\" has no meaning in this figure"
     :repeated(word) => "\"{word}\" repeats or contradicts an earlier word"
     :missing(detail) => "this figure has to say {detail.meaning}"
     :unwanted(detail) => "this figure can't say {detail.meaning}"
     :between_places => "that amount doesn't take the dancers to a place"
+    :needs_pairs => "in a mixer, this figure has to say partners or neighbors"
+    :needs_role => "in a mixer, this figure is for everyone, or for larks or robins"
+    :needs_hands => "this figure has to say how many hands, from 1 to {figures.most_hands}"
   }
 }
 
 // A name that contains another has to come before it.
-table Name               | words: Str {
-  allemande              | "allemande"
-  balance_ring           | "balance ring"
-  balance                | "balance"
-  california_twirl       | "california twirl"
-  chain                  | "chain"
-  circle                 | "circle"
-  do_si_do               | "do si do"
-  forward_and_back       | "forward and back"
-  hey                    | "hey"
-  pass_through           | "pass through"
-  petronella             | "petronella"
-  right_and_left_through | "right and left through"
-  star                   | "star"
-  swap                   | "swap"
-  swing                  | "swing"
-  turn_alone             | "turn alone"
+table Name               | words: Str               | only_in: Formation? {
+  allemande              | "allemande"              | none
+  balance_ring           | "balance ring"           | none
+  balance                | "balance"                | none
+  california_twirl       | "california twirl"       | :sicilian
+  chain                  | "chain"                  | :sicilian
+  circle                 | "circle"                 | none
+  do_si_do               | "do si do"               | none
+  forward_and_back       | "forward and back"       | none
+  grand_right_and_left   | "grand right and left"   | :mixer
+  hey                    | "hey"                    | :sicilian
+  pass_through           | "pass through"           | :sicilian
+  petronella             | "petronella"             | :sicilian
+  promenade              | "promenade"              | :mixer
+  right_and_left_through | "right and left through" | :sicilian
+  star                   | "star"                   | :sicilian
+  swap                   | "swap"                   | none
+  swing                  | "swing"                  | none
+  turn_alone             | "turn alone"             | :sicilian
 }
 
 const fillers = ["the", "your", "with", "by", "a", "hand", "times", "around"]
 
 // A figure takes the details that it uses, so any that are left over were a mistake.
-type Details { who: Who? = none, side: Side? = none, axis: Axis? = none, quarters: Int? = none }
+type Details {
+  who: Who? = none,
+  side: Side? = none,
+  axis: Axis? = none,
+  quarters: Int? = none,
+  hands: Hands? = none,
+}
 
 // "Partner" means the partners, but "one" and "two" are numbers, as in "two times".
 fn who_named(word: Str) -> Who? {
@@ -85,7 +103,8 @@ fn settle<T>(edit detail: T?, take value: T, word: Str) {
 }
 
 // Only a figure that goes round the square can count its amount in places.
-fn Details.of(words: [Str], has_places: Bool) -> Details {
+fn Details.of(words: [Str], name: Name) -> Details {
+  has_places = name is :circle | :star
   var details = Details {}, at = 0
   while at < words.size {
     word = words[at]
@@ -97,6 +116,9 @@ fn Details.of(words: [Str], has_places: Bool) -> Details {
       settle(edit details.side, side, word)
     } else if Axis.from_name(word) is some(axis) {
       settle(edit details.axis, axis, word)
+    } else if name is :grand_right_and_left and word.parse_digits(10) is some(number) {
+      count = Hands.of(number) else fail Error.needs_hands
+      settle(edit details.hands, count, word)
     } else if fraction_in_quarters(word) is some(quarters) {
       settle(edit details.quarters, quarters, word)
     } else if whole_number(word) is some(number) {
@@ -131,7 +153,7 @@ fn Details.take_count(edit self, quarters_each: Int) -> Count {
   Count.of(quarters / quarters_each) else fail Error.between_places
 }
 
-fn Details.take_figure(edit self, name: Name) -> Figure {
+fn Details.take_sicilian_figure(edit self, name: Name) -> Figure {
   match name {
     :allemande => :allemande(@take_who(), @take_side(), @take_count(2))
     :balance_ring => :balance_ring
@@ -152,6 +174,36 @@ fn Details.take_figure(edit self, name: Name) -> Figure {
     :swap => :swap(@take_who())
     :swing => :swing(@take_who())
     :turn_alone => :turn_alone
+    :grand_right_and_left | :promenade => fail Error.only_in(:mixer)
+  }
+}
+
+fn Details.take_pairs(edit self) -> Who {
+  if @who is not (:partners | :neighbors) { fail Error.needs_pairs }
+  @take_who()
+}
+
+fn Details.take_mixer_figure(edit self, name: Name) -> Figure {
+  match name {
+    :allemande => :allemande(@take_pairs(), @take_side(), @take_count(2))
+    :balance_ring => :balance_ring
+    :balance => :balance(@take_pairs())
+    :circle => :big_circle(@take_side())
+    :do_si_do => :do_si_do(@take_pairs(), @take_count(2))
+    :forward_and_back => match @who.take() {
+      none => :forward_and_back(none)
+      :larks => :role_forward_and_back(:lark)
+      :robins => :role_forward_and_back(:robin)
+      else => fail Error.needs_role
+    }
+    :grand_right_and_left => {
+      who = if @who is none { Who.partners } else { @take_pairs() }
+      :grand_right_and_left(who, @hands else fail Error.needs_hands)
+    }
+    :promenade => :promenade(@take_pairs())
+    :swap => :swap(@take_pairs())
+    :swing => :swing(@take_pairs())
+    else => fail Error.only_in(:sicilian)
   }
 }
 
@@ -175,15 +227,19 @@ fn normalized(call: Str) -> Text {
 }
 
 // `call` is in lower case.
-pub fn figure(call: Str) -> Figure {
+pub fn figure(call: Str, formation: Formation = :sicilian) -> Figure {
   text = normalized(call)
   for name in Name.all {
     (before, some(after)) = text.cut_text(" {name.words} ") else continue
-    var details = Details.of(before.words().list() + after.words().list(), name is :circle | :star)
-    named = details.take_figure(name)
+    var details = Details.of(before.words().list() + after.words().list(), name)
+    named = match formation {
+      :sicilian => details.take_sicilian_figure(name)
+      :mixer => details.take_mixer_figure(name)
+    }
+
     if details.leftover() is some(detail) { fail Error.unwanted(detail) }
     return named
   }
 
-  fail Error.unknown_figure
+  fail Error.unknown_figure(formation)
 }

@@ -24,7 +24,7 @@ test "names of several words" {
 }
 
 test "no word is silently ignored" {
-  expect figure("moonwalk") fails Error.unknown_figure
+  expect figure("moonwalk") fails Error.unknown_figure(:sicilian)
   expect figure("swing your shadow") fails Error.unknown_word("shadow")
   expect figure("circle left right") fails Error.repeated("right")
   expect figure("swing") fails Error.missing(:who)
@@ -74,6 +74,10 @@ fn called(named: Figure) -> Text {
     :right_and_left_through(axis) => "right and left through {way(axis)}"
     :chain(axis) => "robins chain {way(axis)}"
     :hey(axis, halves) => "hey {amount(2 * halves)} {way(axis)}"
+    :big_circle(side) => "circle {side.name}"
+    :role_forward_and_back(role) => "{role.name}s forward and back"
+    :promenade(who) => "{who.name} promenade"
+    :grand_right_and_left(who, count) => "{who.name} grand right and left {count}"
   }
 }
 
@@ -83,7 +87,9 @@ test "every form of every figure is read from its words" {
 }
 
 test "the record of encounters names each figure by words from its call" {
-  for named in samples.all_figures() { expect called(named).contains(named.short_name()) }
+  for named in samples.all_figures() + samples.mixer_figures() {
+    expect called(named).contains(named.short_name())
+  }
 }
 
 // Ways that a caller might say how far a figure goes, whether or not they're understood.
@@ -109,4 +115,51 @@ test "saying how far a figure goes never chooses who dances it" {
     named = figure("{words} {how_far}") catch _ { continue }
     expect who_dances(named) == unsaid
   }
+}
+
+test "every form of a mixer's figures is read from its words" {
+  for named in samples.mixer_figures() { expect figure(called(named), :mixer) == named }
+  expect figure("grand right and left 6", :mixer) == :grand_right_and_left(:partners, 6)
+  expect figure("promenade your neighbor", :mixer) == :promenade(:neighbors)
+}
+
+test "each formation refuses the forms that only the other has" {
+  (sicilian, mixer) = (samples.all_figures(), samples.mixer_figures())
+  for named in sicilian {
+    if not mixer.has(named) { expect figure(called(named), :mixer) fails _ }
+  }
+
+  // In a Sicilian circle, "circle left" is a circle of four.
+  for named in mixer {
+    if not sicilian.has(named) and named is not :big_circle(_) {
+      expect figure(called(named), :sicilian) fails _
+    }
+  }
+}
+
+test "a figure that doesn't suit the formation is told why" {
+  expect figure("partners promenade", :sicilian) fails Error.only_in(:mixer)
+  expect figure("robins chain", :mixer) fails Error.only_in(:sicilian)
+  expect figure(
+    each("promenade", "larks swing", "ones grand right and left 2"),
+    :mixer,
+  ) fails Error.needs_pairs
+  expect figure("partners forward and back", :mixer) fails Error.needs_role
+  expect figure("forward and back across", :mixer) fails Error.unwanted(:axis)
+  expect figure("circle left once", :mixer) fails Error.unwanted(:amount)
+}
+
+test "a grand right and left has 1 to 32 hands" {
+  expect figure("grand right and left 3 4", :mixer) fails Error.repeated("4")
+  expect figure("grand right and left 3 1/2", :mixer) fails Error.unwanted(:amount)
+  for count in ["", "0", "33", "1/2", "twice", "full"] {
+    expect figure("grand right and left {count}", :mixer) fails Error.needs_hands
+  }
+}
+
+test "an unknown figure is answered with just those that the formation has" {
+  (name, formation) = (each(Name.all), each(Formation.all))
+  var is_danced = true
+  _ = figure(name.words, formation) catch e { is_danced = e is not :only_in(_) }
+  expect Error.unknown_figure(formation).message().contains(name.words) == is_danced
 }
