@@ -1,23 +1,33 @@
-// A caller's card: a title, the length of the tune, and one call on each line.
-import ./figures { Figure }
+// A caller's card: a title, the formation, the length of the tune, and one call on each line.
+import ./figures { Figure, Formation }
 import ./wording
 
 pub type Beats = u32 where it >= 1
+
+// Whom a call can move on to, by ending with "to new neighbors" or "to new partners".
+pub type Progression = neighbors | partners
 
 pub data Call {
   line: Int,
   beats: Beats,
   words: Text,
   figure: Figure,
-  moves_on: Bool = false,      // The call ends with "to new neighbors".
+  moves_on: Progression? = none,
   shares_beats: Bool = false,  // A balance on the same line took some of the beats.
 }
 
-pub data Card { title: Text, tune: Beats, calls: List<Call> }
+pub data Card { title: Text, tune: Beats, calls: List<Call>, formation: Formation = :sicilian }
 
 pub type Error = bad_line(Int, Mistake) | no_calls
 
-pub type Mistake = no_beats | bad_tune | twice(Text) | no_time_to_swing | words(wording.Error)
+pub type Mistake =
+  | no_beats
+  | bad_tune
+  | bad_formation
+  | twice(Text)
+  | no_time_to_swing
+  | cant_move_on(Progression)
+  | words(wording.Error)
 
 pub fn Error.message(self) -> Text {
   match self {
@@ -30,8 +40,11 @@ fn Mistake.message(self) -> Text {
   match self {
     :no_beats => "a call starts with its number of beats, as in \"8 circle left\""
     :bad_tune => "expected the tune's number of beats, as in \"beats: 64\""
+    :bad_formation => "expected \"formation: mixer\" or \"formation: sicilian\""
     :twice(heading) => "\"{heading}\" is given twice"
     :no_time_to_swing => "a balance takes {balance_beats} beats, which leaves none for the swing"
+    :cant_move_on(:neighbors) => "in a mixer, only a figure for pairs can go \"to new neighbors\""
+    :cant_move_on(:partners) => "\"to new partners\" needs \"formation: mixer\""
     :words(error) => error.message()
   }
 }
@@ -41,26 +54,48 @@ const balance_beats = 4
 
 fn read_beats(digits: Str) -> Beats? { Beats.of(try digits.parse_digits(10)) }
 
-fn read_call(line: Int, beats: Beats, words: Str) -> Call {
-  plain = words.strip_suffix(" to new neighbors") else words.strip_suffix(" to new neighbor")
-  figure = wording.figure(plain else words) catch e { fail Mistake.words(e) }
-  Call { line, beats, words, figure, moves_on: plain is not none }
+// The figure's own words, and whom it moves on to.
+fn cut_progression(words: Str) -> (Str, Progression?) {
+  for progression in Progression.all {
+    for whom in [progression.name, progression.name.trim_suffix("s")] {
+      if words.strip_suffix(" to new {whom}") is some(plain) { return (plain, progression) }
+    }
+  }
+
+  (words, none)
+}
+
+fn can_move_on(formation: Formation, figure: Figure, progression: Progression) -> Bool {
+  match progression {
+    :neighbors => formation is :sicilian or figure.who() is not none
+    :partners => formation is :mixer
+  }
+}
+
+fn read_call(line: Int, beats: Beats, words: Str, formation: Formation) -> Call {
+  (plain, moves_on) = cut_progression(words)
+  figure = wording.figure(plain, formation) catch e { fail Mistake.words(e) }
+  if moves_on is some(progression) and not can_move_on(formation, figure, progression) {
+    fail Mistake.cant_move_on(progression)
+  }
+
+  Call { line, beats, words, figure, moves_on }
 }
 
 // The balance takes the first four beats, and the same dancers swing for the rest.
-fn read_balance_and_swing(line: Int, beats: Beats, words: Str) -> List<Call> {
+fn read_balance_and_swing(line: Int, beats: Beats, words: Str, formation: Formation) -> List<Call> {
   claim if succeeds {
     result is [first, second]
       and first.figure is :balance(who)
       and second.figure == :swing(who)
       and first.beats == 4
       and first.beats + second.beats == beats
-      and not first.moves_on
+      and first.moves_on is none
       and second.shares_beats
   }
 
   rest = Beats.of(Int(beats) - balance_beats) else fail Mistake.no_time_to_swing
-  swing = read_call(line, rest, words.replace("balance and swing", "swing"))
+  swing = read_call(line, rest, words.replace("balance and swing", "swing"), formation)
   :swing(who) = swing.figure else panic("no other figure has the word \"swing\"")
   balance = words.replace("balance and swing", "balance")
   [
@@ -75,16 +110,37 @@ fn read_balance_and_swing(line: Int, beats: Beats, words: Str) -> List<Call> {
 }
 
 // A line is one call, except that "balance and swing" is two.
-fn read_calls(line: Int, text: Str) -> List<Call> {
+fn read_calls(line: Int, text: Str, formation: Formation) -> List<Call> {
   parts = text.words().list()
   beats = read_beats(parts[0]) else fail Mistake.no_beats
   words = parts[1..].join(" ").lower_ascii()
-  if words.contains("balance and swing") { return read_balance_and_swing(line, beats, words) }
-  [read_call(line, beats, words)]
+  if words.contains("balance and swing") {
+    return read_balance_and_swing(line, beats, words, formation)
+  }
+
+  [read_call(line, beats, words, formation)]
+}
+
+// The formation can be on any line, and the calls can't be read without it.
+fn find_formation(lines: [Str]) -> Formation {
+  for index, line in lines {
+    (heading, some(name)) = line.cut('#').0.trim().cut(':') else continue
+    if heading.lower_ascii() != "formation" { continue }
+    return Formation.from_name(name.trim().lower_ascii())
+      else fail Error.bad_line(index + 1, :bad_formation)
+  }
+
+  :sicilian
 }
 
 // What's been read so far.
-type Draft { title: Text? = none, tune: Beats? = none, calls: List<Call> = [] }
+type Draft {
+  formation: Formation,
+  has_formation_line: Bool = false,
+  title: Text? = none,
+  tune: Beats? = none,
+  calls: List<Call> = [],
+}
 
 fn Draft.add_line(edit self, line: Int, text: Str) {
   heading = text.cut(':').0.lower_ascii()
@@ -98,14 +154,18 @@ fn Draft.add_line(edit self, line: Int, text: Str) {
   if heading == "beats" and content.cut(':').1 is some(digits) {
     if @tune is not none { fail Mistake.twice(heading) }
     @tune = read_beats(digits.trim()) else fail Mistake.bad_tune
+  } else if heading == "formation" and content.has(':') {
+    if @has_formation_line { fail Mistake.twice(heading) }
+    @has_formation_line = true
   } else if not content.is_empty() {
-    @calls.append(read_calls(line, content))
+    @calls.append(read_calls(line, content, @formation))
   }
 }
 
 pub fn read_card(text: Str) -> Card {
-  var draft = Draft {}
-  for index, line in text.trim_prefix("\u{feff}").lines() {
+  lines = text.trim_prefix("\u{feff}").lines()
+  var draft = Draft { formation: find_formation(lines) }
+  for index, line in lines {
     draft.add_line(index + 1, line.trim()) catch e { fail Error.bad_line(index + 1, e) }
   }
 
@@ -114,5 +174,6 @@ pub fn read_card(text: Str) -> Card {
     title: draft.title else "Untitled dance",
     tune: draft.tune else usual_tune,
     calls: draft.calls,
+    formation: draft.formation,
   }
 }

@@ -16,7 +16,7 @@ test "a card has a title, a tune and calls" {
       beats: 4,
       words: "pass through to new neighbors",
       figure: :pass_through(none),
-      moves_on: true,
+      moves_on: :neighbors,
     },
   ]
 }
@@ -29,7 +29,7 @@ test "the headings are optional, and a file from Windows is fine" {
 test "a balance and swing is two calls" {
   calls = read_card("16 neighbors balance and swing to new neighbors").calls
   expect calls.map(call => (call.beats, call.figure, call.moves_on))
-    == [(4, :balance(:neighbors), false), (12, :swing(:neighbors), true)]
+    == [(4, :balance(:neighbors), none), (12, :swing(:neighbors), :neighbors)]
   for beats in 1..=4 {
     expect read_card("{beats} balance and swing partner") fails Error.bad_line(1, :no_time_to_swing)
   }
@@ -39,7 +39,7 @@ test "anyone can balance and swing, with the words in either order" {
   who = each(figures.Who.all)
   words = each("{who.name} balance and swing", "Balance and Swing your {who.name}")
   expect read_card("9 {words}").calls.map(call => (call.beats, call.figure, call.moves_on))
-    == [(4, :balance(who), false), (5, :swing(who), false)]
+    == [(4, :balance(who), none), (5, :swing(who), none)]
 }
 
 test "a balance and swing can't name another figure" {
@@ -64,4 +64,45 @@ test "a damaged card is read or refused, and never panics" (position: u8, insert
   text.insert(Int(position) % text.size, insert)
   card = read_card(text) catch _ { return }
   expect not card.calls.is_empty()
+}
+
+test "the formation can be on any line, and decides what the calls mean" {
+  var lines: List<Text> = ["title: formation: square", "8 circle left", "# formation: sicilian"]
+  expect read_card(lines.join("\n")).formation is :sicilian
+  lines.insert(each(0..4), " Formation:  Mixer  # one circle")
+  card = read_card(lines.join("\n"))
+  expect card.formation is :mixer and card.calls.map(call => call.figure) == [:big_circle(:left)]
+}
+
+test "the formation is a known one, and is given once" {
+  expect read_card(
+    "8 partners promenade\nformation: {each("", "becket", "mixer mixer")}"
+  ) fails Error.bad_line(2, :bad_formation)
+  expect read_card(
+    "formation: mixer\n8 circle left\nformation: {each("mixer", "sicilian")}"
+  ) fails Error.bad_line(3, :twice("formation"))
+}
+
+test "any figure in a mixer can move on to new partners, and one for pairs to new neighbors" {
+  card = read_card("""
+    formation: mixer
+    8 circle left to new partner
+    8 grand right and left 3 to new neighbors
+    16 neighbors balance and swing to new partners
+    """)
+
+  expect card.calls.map(call => call.moves_on) == [:partners, :neighbors, none, :partners]
+  expect card.calls[2].words == "neighbors balance"
+  for words in ["circle left", "balance the ring", "forward and back", "larks forward and back"] {
+    expect read_card("formation: mixer\n8 {words} to new neighbors") fails Error.bad_line(
+      2,
+      :cant_move_on(:neighbors),
+    )
+  }
+}
+
+test "partners don't change in a Sicilian circle" {
+  expect read_card(
+    "8 neighbors {each("swing", "balance and swing")} to new partners"
+  ) fails Error.bad_line(1, :cant_move_on(:partners))
 }

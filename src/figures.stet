@@ -78,6 +78,15 @@ pub fn Figure.short_name(self) -> Str {
   }
 }
 
+// Who pairs up for the figure, if it's one for pairs.
+pub fn Figure.who(self) -> Who? {
+  match self {
+    :allemande(who, ..) | :do_si_do(who, _) | :swap(who) | :swing(who) | :balance(who) => who
+    :california_twirl(who) | :promenade(who) | :grand_right_and_left(who, _) => who
+    else => none
+  }
+}
+
 // The fewest beats in which people can dance the figure.
 pub fn Figure.least_beats(self) -> Int {
   claim @has_time(result) and not @has_time(result - 1)

@@ -5,7 +5,7 @@ fn last_snags(calls: Str) -> List<Snag> {
   var floor = Floor(5), snags = List<Snag>()
   for call in samples.card(calls).calls {
     snags = floor.dance(call)[0].snags
-    if call.moves_on { floor.regroup() }
+    if call.moves_on is not none { floor.regroup() }
   }
 
   snags

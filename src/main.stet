@@ -69,6 +69,10 @@ fn run(options: Options) -> Bool {
 
   bytes = read_dance(options.dance.path())
   card = parse_dance(bytes)
+  if card.formation is :mixer {
+    fail Failure { exit_code: bad_input, message: "a mixer can't be walked through yet" }
+  }
+
   if options.out is some(out) { refuse_to_overwrite(out.path(), options.dance.path(), bytes) }
 
   walk = walks.walk(card, options.couples, options.times else options.couples.ceil_div(2))

@@ -140,7 +140,7 @@ fn Passage.calls(self) -> List<Call> {
 pub fn card_of_passages(first: Passage, rest: [Passage]) -> Card {
   var calls = first.calls()
   for passage in rest.first_items(2) {
-    calls[calls.size - 1].moves_on = true
+    calls[calls.size - 1].moves_on = :neighbors
     calls.append(passage.calls())
   }
 

@@ -39,7 +39,7 @@ spec fn Scene.carries_on_from(self, earlier: Scene) -> Bool {
 
 // New squares are formed after a call that says "to new neighbors", and after the last one.
 spec fn Scene.moves_on(self, card: Card) -> Bool {
-  @call + 1 >= card.calls.size or card.calls[@call].moves_on
+  @call + 1 >= card.calls.size or card.calls[@call].moves_on is not none
 }
 
 // The scene can come after these.

@@ -127,7 +127,7 @@ fn dance_call(
   }
 
   scenes.push(Scene { time, call: index, performances, after: dancing.ring, regroups: false })
-  if not call.moves_on and index + 1 < card.calls.size { return }
+  if call.moves_on is none and index + 1 < card.calls.size { return }
 
   dancing.regroup() catch muddle { fail Halt { time, call: index, fault: :muddle(muddle) } }
   scenes[scenes.size - 1].regroups = true
@@ -160,7 +160,7 @@ fn dance_through(
     invariant notices_snags(card, scenes) and remembers_hands(dancing, card, scenes)
 
     dance_call(edit dancing, card, time, index, edit scenes, start)
-    if not call.moves_on { continue }
+    if call.moves_on is none { continue }
 
     met = dancing.ring.meetings()
     if ring.repeated(last_met, met) is some(meeting) {

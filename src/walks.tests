@@ -87,7 +87,7 @@ test "from every way to stand, a figure progresses just when it leaves the coupl
       var dance =
         samples.card_with(lead_in, figure, 8, if is_midway { "4 pass through" } else { "" })
       position = card(lead_in).calls.size
-      dance.calls[position].moves_on = is_midway
+      if is_midway { dance.calls[position].moves_on = :neighbors }
       walked = walk(dance, couples, 3)
       scene = walked.scenes.get(position) else continue
       has_passed = scene.after.places[..4] == [robin(2), lark(2), lark(1), robin(1)]
