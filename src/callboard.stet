@@ -83,7 +83,8 @@ pub fn caption(card: Card, walk: Walk, times: Timeline, max_width: F64) -> Text 
   last_word = match walk.halt?.fault {
     none => label(0, 8, "thank your partner", large)
     :misfit(_) => label(0, 8, "the next figure can't be danced", Style { ..large, color: alarm })
-    :muddle(_) | :stuck(_) => label(0, 8, "no progression", Style { ..large, color: alarm })
+    :muddle(_) | :stuck(_) | :same_partner(..) | :comes_back(..) =>
+      label(0, 8, "no progression", Style { ..large, color: alarm })
   }
 
   svg + times.show([times.ending()], last_word)

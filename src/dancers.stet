@@ -9,6 +9,8 @@ pub table Role | title: Str {
 // Couples are counted from 0 here, and from 1 wherever a person reads them.
 pub data Dancer { couple: u32, role: Role }
 
+pub const first_lark = Dancer { couple: 0, role: :lark }
+
 // The ones travel counterclockwise round the ring, and the twos clockwise.
 pub fn Dancer.is_one(self) -> Bool { @couple % 2 == 0 }
 

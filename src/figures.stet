@@ -54,6 +54,7 @@ pub type Misfit =
   | diagonal(Dancer, Dancer)   // These two would have to be next to each other.
   | same_role(Dancer, Dancer)  // These two would have to be a lark and a robin.
   | robin_on_left(Dancer)      // This robin would have to be on their lark's right.
+  | apart(Dancer, Dancer)      // These two would have to be next to each other in a mixer's circle.
 
 // What the record of encounters calls the figure.
 pub fn Figure.short_name(self) -> Str {
@@ -247,12 +248,17 @@ fn inside_hands(pairs: Pairs, facings: [Heading?; 4]) -> Grip {
 }
 
 // Turning by the right hand or shoulder goes clockwise.
-fn by_hand(side: Side, count: Count) -> Int {
+pub fn by_hand(side: Side, count: Count) -> Int {
   if side is :right { -Int(count) } else { Int(count) }
 }
 
 // A swing goes round about once in four beats, and opens out with the robin on the right. So a pair
 // that starts with the robin on the left goes an odd number of halves, and trades places.
+pub fn swing_halves(beats: u32, has_robin_on_right: Bool) -> Int {
+  to_stay = -2 * (Int(beats) / 4)
+  if has_robin_on_right { to_stay } else { min(to_stay + 1, -1) }
+}
+
 fn Foursome.swing(self, who: Who, beats: u32) -> Step {
   claim if succeeds and @has_whole_couples() { @after(result).is_opened_out(who) }
   claim if succeeds and @is_two_couples() {
@@ -260,11 +266,9 @@ fn Foursome.swing(self, who: Who, beats: u32) -> Step {
   }
 
   pairs = @couples(who)
-  to_stay = -2 * (Int(beats) / 4)
-  to_trade = min(to_stay + 1, -1)
   halves = by_corner(corner => {
     mates_place = square.further(corner, if @dancers[corner].role is :lark { 1 } else { -1 })
-    if pairs.mate(corner) == mates_place { to_stay } else { to_trade }
+    swing_halves(beats, pairs.mate(corner) == mates_place)
   })
 
   Step {

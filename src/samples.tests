@@ -17,7 +17,10 @@ pub fn robin(number: u32) -> Dancer { Dancer { couple: number - 1, role: :robin 
 // The lines are separated by semicolons.
 pub fn card(lines: Str) -> Card { cards.read_card(lines.replace(";", "\n")) }
 
-// Every form of every figure, going up to twice round.
+// The formation comes last, so that it doesn't change the lines' numbers.
+pub fn mixer(lines: Str) -> Card { card("{lines}; formation: mixer") }
+
+// Every form of every figure in a Sicilian circle, going up to twice round.
 pub fn all_figures() -> List<Figure> {
   var all: List<Figure> = [:balance_ring, :petronella, :turn_alone]
   for side in Side.all {

@@ -23,6 +23,7 @@ fn describe_fault(fault: Fault) -> Text {
     :misfit(:same_role(a, b)) =>
       "can't be danced: it needs a lark and a robin together, and has {a.name()} and {b.name()}"
     :misfit(:robin_on_left(robin)) => "can't be danced: {robin.name()} isn't on a lark's right"
+    :misfit(:apart(a, b)) => "can't be danced: {a.name()} and {b.name()} aren't next to each other"
     :muddle(:apart(a, b)) =>
       "fails to progress: it leaves {a.name()} beside {b.name()}, and not beside their partner"
     :muddle(:wrong_sides(robin)) =>
@@ -31,6 +32,8 @@ fn describe_fault(fault: Fault) -> Text {
       "fails to progress: {dancer.name()} still has {neighbor.name()} as a neighbor"
     :stuck(Meeting { dancer, neighbor: none }) =>
       "fails to progress: {dancer.name()} still has nobody to dance with"
+    :same_partner(a, b) => "fails to progress: {a.name()} still has {b.name()} as a partner"
+    :comes_back(a, b) => "fails to progress: {a.name()} comes back to {b.name()}"
   }
 }
 

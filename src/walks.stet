@@ -5,6 +5,7 @@ import ./cards { Call, Card }
 import ./figures { Figure, Foursome, Misfit }
 import ./floor { Floor, Performance, Snag, Trouble }
 import ./ring { Couples, Meeting, Muddle, Ring }
+import ./dancers { Dancer }
 
 pub type Times = u32 where it >= 1, "must be at least 1"
 
@@ -18,7 +19,14 @@ pub data Scene {
 }
 
 // Why the walk can't go on.
-pub type Fault = misfit(Misfit) | muddle(Muddle) | stuck(Meeting)
+pub type Fault =
+  | misfit(Misfit)
+  | muddle(Muddle)
+  | stuck(Meeting)
+  // In a mixer, these two were to take new partners.
+  | same_partner(Dancer, Dancer)
+  // In a mixer, these new neighbors are partners or neighbors already.
+  | comes_back(Dancer, Dancer)
 
 pub data Halt { time: u32, call: Size, fault: Fault }
 
