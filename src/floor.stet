@@ -99,6 +99,11 @@ fn Floor.busy_hand(self, four: Foursome, first: Step) -> Snag? {
   none
 }
 
+pub fn rushed(call: Call) -> Snag? {
+  least = call.figure.least_beats()
+  if call.beats < least { :rushed(least) } else { none }
+}
+
 // One snag for each kind of trouble that the call has in this square.
 fn Floor.snags(self, call: Call, four: Foursome, first: Step) -> List<Snag> {
   claim has_kind(result, :back_turned)
@@ -112,8 +117,7 @@ fn Floor.snags(self, call: Call, four: Foursome, first: Step) -> List<Snag> {
   var found = List<Snag>()
   if turned_back(four, first) is some(snag) { found.push(snag) }
   if @busy_hand(four, first) is some(snag) { found.push(snag) }
-  least = call.figure.least_beats()
-  if call.beats < least { found.push(:rushed(least)) }
+  if rushed(call) is some(snag) { found.push(snag) }
   found
 }
 

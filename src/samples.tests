@@ -9,6 +9,7 @@ import ./walks
 pub const first_night: Str = embed "../dances/first-night.txt"
 pub const millrace: Str = embed "../dances/millrace.txt"
 pub const first_draft: Str = embed "../dances/first-draft.txt"
+pub const lucky_seven: Str = embed "../dances/lucky-seven.txt"
 
 pub fn lark(number: u32) -> Dancer { Dancer { couple: number - 1, role: :lark } }
 
