@@ -1,9 +1,9 @@
 // Draws the calls: the card with its verdict, and the caption that follows the dancing.
 import ./cards { Card }
 import ./lettering { Style, alarm, faint, label }
+import ./outcomes { Outcome }
 import ./timeline { Span, Timeline }
 import ./verdict
-import ./walks { Walk }
 
 pub const width = 420.0
 const row_height = 21.0
@@ -13,9 +13,9 @@ const first_row = 62.0
 pub data Panel { svg: Text, height: F64 }
 
 // When each call is being danced, by its position on the card.
-fn spans_by_call(card: Card, walk: Walk, times: Timeline) -> List<List<Span>> {
+fn spans_by_call(card: Card, outcome: Outcome, times: Timeline) -> List<List<Span>> {
   var spans = List.filled(card.calls.size, List<Span>())
-  for index, scene in walk.scenes { spans[scene.call].push(times.scenes[index]) }
+  for index, scene in outcome.scenes { spans[scene.call].push(times.scenes[index]) }
   spans
 }
 
@@ -29,13 +29,13 @@ fn highlight(top: F64, spans: [Span], times: Timeline) -> Text {
     """)
 }
 
-pub fn card_panel(card: Card, walk: Walk, times: Timeline) -> Panel {
-  flags = verdict.flags(card, walk)
+pub fn card_panel(card: Card, outcome: Outcome, times: Timeline) -> Panel {
+  flags = verdict.flags(card, outcome)
   var svg = label(0, 24, card.title, Style { size: 27, is_bold: true, max_width: width })
-  svg.add(label(0, 47, walk.outline(card), Style { color: faint }))
+  svg.add(label(0, 47, outcome.outline(card), Style { color: faint }))
 
   var y = first_row
-  for index, spans in spans_by_call(card, walk, times) {
+  for index, spans in spans_by_call(card, outcome, times) {
     call = card.calls[index]
     is_flagged = flags.any(flag => flag.call == index)
     color = if is_flagged { alarm } else { lettering.ink }
@@ -51,8 +51,8 @@ pub fn card_panel(card: Card, walk: Walk, times: Timeline) -> Panel {
   }
 
   var messages = flags.map(flag => "✗ {flag.message}")
-  if walk.is_sound() { messages.push("✓ {verdict.all_clear}") }
-  color = if walk.is_sound() { "#2a7a3b" } else { alarm }
+  if outcome.is_sound() { messages.push("✓ {verdict.all_clear}") }
+  color = if outcome.is_sound() { "#2a7a3b" } else { alarm }
   for message in messages {
     y += 7
     for line in lettering.wrapped(message, 68) {
@@ -65,22 +65,22 @@ pub fn card_panel(card: Card, walk: Walk, times: Timeline) -> Panel {
 }
 
 // The current call and the time through, centered on the origin.
-pub fn caption(card: Card, walk: Walk, times: Timeline, max_width: F64) -> Text {
+pub fn caption(card: Card, outcome: Outcome, times: Timeline, max_width: F64) -> Text {
   large = Style { size: 26, anchor: :middle, is_bold: true, max_width }
   var svg = times.show([timeline.opening], label(0, 8, "hands four", large), true)
-  for index, spans in spans_by_call(card, walk, times) {
+  for index, spans in spans_by_call(card, outcome, times) {
     svg.add(times.show(spans, label(0, 8, card.calls[index].words, large)))
   }
 
-  var by_time = List.filled(walk.times_begun(), List<Span>())
-  for index, scene in walk.scenes { by_time[scene.time].push(times.scenes[index]) }
+  var by_time = List.filled(outcome.times_begun(), List<Span>())
+  for index, scene in outcome.scenes { by_time[scene.time].push(times.scenes[index]) }
   for time, spans in by_time {
     count =
       label(0, 34, "time {time + 1} of {by_time.size}", Style { color: faint, anchor: :middle })
     svg.add(times.show([Span { start: spans[0].start, end: spans[spans.size - 1].end }], count))
   }
 
-  last_word = match walk.halt?.fault {
+  last_word = match outcome.halt?.fault {
     none => label(0, 8, "thank your partner", large)
     :misfit(_) => label(0, 8, "the next figure can't be danced", Style { ..large, color: alarm })
     :muddle(_) | :stuck(_) | :same_partner(..) | :comes_back(..) =>

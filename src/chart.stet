@@ -4,9 +4,9 @@ import ./callboard { Panel }
 import ./dancers { Dancer }
 import ./encounters
 import ./lettering { Style, faint, label }
+import ./outcomes { Outcome }
 import ./room
 import ./timeline { Span, Timeline }
-import ./walks { Walk }
 
 const grid_size = 390.0
 const grid_left = 30.0
@@ -23,16 +23,16 @@ fn relation(a: Dancer, b: Dancer) -> Relation {
 }
 
 // The cells to fill in at each scene. A cell is one unit wide.
-fn first_meetings(walk: Walk) -> List<Text> {
-  var cells: List<Text> = List.filled(walk.scenes.size, "")
-  record = encounters.by_dancer(walk)
-  for row, dancer in dancers.everyone(walk.start.couples) {
+fn first_meetings(outcome: Outcome) -> List<Text> {
+  var cells: List<Text> = List.filled(outcome.scenes.size, "")
+  record = encounters.by_dancer(outcome)
+  for row, dancer in dancers.everyone(outcome.couples) {
     var met = Set<Dancer>()
     for encounter in record[row] {
       other = encounter.other
       if met.has(other) { continue }
       met.add(other)
-      time = Int(walk.scenes[encounter.scene].time) + 1
+      time = Int(outcome.scenes[encounter.scene].time) + 1
       cells[encounter.scene].add("""
         <rect x="{other.index()}" y="{row}" width=".88" height=".88" fill="{relation(dancer, other).color}"><title>{dancer.name()} meets {other.name()} in time {time}</title></rect>
 
@@ -60,8 +60,8 @@ fn key() -> Text {
     )
 }
 
-pub fn panel(walk: Walk, times: Timeline) -> Panel {
-  everyone = dancers.everyone(walk.start.couples)
+pub fn panel(outcome: Outcome, times: Timeline) -> Panel {
+  everyone = dancers.everyone(outcome.couples)
   cell = grid_size / F64(everyone.size)
   var names = "", stripes = ""
   for index, dancer in everyone {
@@ -75,7 +75,7 @@ pub fn panel(walk: Walk, times: Timeline) -> Panel {
   }
 
   var cells = ""
-  for scene, filled in first_meetings(walk) {
+  for scene, filled in first_meetings(outcome) {
     from_then_on = Span { start: times.scenes[scene].start, end: times.length }
     if not filled.is_empty() {
       cells.add(times.show([from_then_on], filled, in_still: true))

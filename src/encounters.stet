@@ -1,10 +1,10 @@
 // Works out who met whom. Two dancers meet when they join hands, or pass or go round each other.
 import ./dancers { Dancer }
 import ./floor { Performance }
-import ./walks { Walk }
+import ./outcomes { Outcome }
 import ./square
 
-// `scene` is a position in the walk's scenes.
+// `scene` is a position in the outcome's scenes.
 pub data Encounter { scene: Size, other: Dancer }
 
 // Every meeting is listed from both sides.
@@ -24,9 +24,9 @@ fn pairs_met(performance: Performance) -> List<(Dancer, Dancer)> {
 }
 
 // Each dancer's encounters in the order that they happened, by the dancer's index.
-pub fn by_dancer(walk: Walk) -> List<List<Encounter>> {
-  var record = List.filled(walk.start.places.size, List<Encounter>())
-  for index, scene in walk.scenes {
+pub fn by_dancer(outcome: Outcome) -> List<List<Encounter>> {
+  var record = List.filled(2 * Int(outcome.couples), List<Encounter>())
+  for index, scene in outcome.walk.scenes {
     for performance in scene.performances {
       for (dancer, other) in pairs_met(performance) {
         record[dancer.index()].push(Encounter { scene: index, other })

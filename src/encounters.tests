@@ -1,7 +1,7 @@
 import ./samples { card, lark, robin }
 
 fn met(lines: Str, dancer: Dancer) -> List<Dancer> {
-  by_dancer(walks.walk(card(lines), 5, 2))[dancer.index()].map(encounter => encounter.other)
+  by_dancer(Outcome(card(lines), 5, 2))[dancer.index()].map(encounter => encounter.other)
 }
 
 test "dancers meet those they hold or pass" {
@@ -21,7 +21,7 @@ test "who you meet depends on where the last time through left you" {
 }
 
 test "whoever you meet has met you, in the same figure" (first: u8, rest: List<u8>) {
-  record = by_dancer(walks.walk(samples.generated_card(first, rest.first_items(5)), 5, 2))
+  record = by_dancer(Outcome(samples.generated_card(first, rest.first_items(5)), 5, 2))
   for dancer in dancers.everyone(5) {
     for encounter in record[dancer.index()] {
       expect encounter.other != dancer

@@ -3,6 +3,7 @@ import cli
 import io
 import system
 import ./cards { Card }
+import ./outcomes { Outcome }
 import ./picture
 import ./report
 import ./ring { Couples }
@@ -75,21 +76,21 @@ fn run(options: Options) -> Bool {
 
   if options.out is some(out) { refuse_to_overwrite(out.path(), options.dance.path(), bytes) }
 
-  walk = walks.walk(card, options.couples, options.times else options.couples.ceil_div(2))
+  outcome = Outcome(card, options.couples, options.times)
 
   // The picture is saved first, so that it doesn't depend on anyone reading the whole report.
   if options.out is some(out) {
-    svg = picture.draw(card, walk, options.tempo)
+    svg = picture.draw(card, outcome, options.tempo)
     io.save_or_print(out.path(), add => add(svg)) catch e {
       fail Failure { exit_code: output_lost, message: "the animation wasn't saved: {e}" }
     }
   }
 
-  io.write_stdout(report.report(card, walk)) catch e {
+  io.write_stdout(report.report(card, outcome)) catch e {
     fail Failure { exit_code: output_lost, message: "the report is incomplete: {e}" }
   }
 
-  walk.is_sound()
+  outcome.is_sound()
 }
 
 fn main() -> u8 {

@@ -3,10 +3,10 @@ import ./callboard
 import ./cards { Card }
 import ./chart
 import ./lettering
+import ./outcomes { Outcome }
 import ./room
 import ./stage
 import ./timeline { Tempo, Timeline }
-import ./walks { Walk }
 
 // The room is drawn in a square of this size.
 const room_size = 840.0
@@ -22,18 +22,18 @@ fn placed(x: F64, y: F64, content: Str) -> Text {
 }
 
 // The call goes in the middle of the ring if there's space, and otherwise below it.
-fn caption(card: Card, walk: Walk, times: Timeline) -> Text {
-  couples = walk.start.couples
+fn caption(card: Card, outcome: Outcome, times: Timeline) -> Text {
+  couples = outcome.couples
   space = 2 * (stage.radius(couples) - stage.half_band) * room_scale(couples) - 2 * margin
   (y, width) = if space >= 220 { (room_size / 2, space) } else { (room_size - 44, room_size / 2) }
-  placed(room_size / 2, y, callboard.caption(card, walk, times, width))
+  placed(room_size / 2, y, callboard.caption(card, outcome, times, width))
 }
 
-pub fn draw(card: Card, walk: Walk, tempo: Tempo) -> Text {
-  times = Timeline(card, walk, tempo)
-  scale = room_scale(walk.start.couples) / 100
-  calls = callboard.card_panel(card, walk, times)
-  record = chart.panel(walk, times)
+pub fn draw(card: Card, outcome: Outcome, tempo: Tempo) -> Text {
+  times = Timeline(card, outcome, tempo)
+  scale = room_scale(outcome.couples) / 100
+  calls = callboard.card_panel(card, outcome, times)
+  record = chart.panel(outcome, times)
   width = room_size + callboard.width + 3 * margin
   height = max(room_size, calls.height + record.height + 3 * margin)
   """
@@ -45,9 +45,9 @@ pub fn draw(card: Card, walk: Walk, tempo: Tempo) -> Text {
     </style>
     <rect width="100%" height="100%" fill="#fdf8ee"/>
     <g transform="translate({room_size / 2} {room_size / 2}) scale({scale.to_fixed(6)})">
-    {room.draw(walk, times)}
+    {room.draw(outcome, times)}
     </g>
-    {caption(card, walk, times)}
+    {caption(card, outcome, times)}
     {placed(room_size + margin, margin, calls.svg)}
     {placed(room_size + margin, height - margin - record.height, record.svg)}
     </svg>

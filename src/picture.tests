@@ -5,10 +5,11 @@ import ./report
 import ./samples
 import ./ring
 import ./steps { Step }
+import ./walks
 
 fn drawn(lines: Str, couples: ring.Couples = 4) -> Text {
   card = samples.card(lines)
-  draw(card, walks.walk(card, couples, 2), 120)
+  draw(card, Outcome(card, couples, 2), 120)
 }
 
 // The values of each animation whose tag contains `marker`.
@@ -176,7 +177,8 @@ fn for_each_drawing(couples: ring.Couples, spare: Int, after: Str, look: fn(Figu
       kind = (beats, scene.performances[0].steps, new_squares)
       if seen.has(kind) { continue }
       seen.push(kind)
-      look(figure, room.draw(walk, Timeline(card, walk, 120)))
+      outcome = Outcome.of_sicilian(walk)
+      look(figure, room.draw(outcome, Timeline(card, outcome, 120)))
     }
   }
 
@@ -268,15 +270,15 @@ test "the picture lists the same flags as the report" {
   )
 
   card = samples.card(lines)
-  walk = walks.walk(card, 4, u32(each(1, 2, 3)))
-  printed = report.report(card, walk).lines().filter_map(line => line.strip_prefix("FLAGGED: "))
+  outcome = Outcome(card, 4, u32(each(1, 2, 3)))
+  printed = report.report(card, outcome).lines().filter_map(line => line.strip_prefix("FLAGGED: "))
   expect printed.size == count
-  expect flags_drawn(draw(card, walk, 120)) == printed.map(flag => lettering.escaped(flag))
+  expect flags_drawn(draw(card, outcome, 120)) == printed.map(flag => lettering.escaped(flag))
 }
 
 test "once through is drawn once, though a second time is danced for the verdict" {
   card = samples.card("beats: 8; 8 neighbors allemande right 1 1/2")
-  svg = draw(card, walks.walk(card, 4, 1), 120)
+  svg = draw(card, Outcome(card, 4, 1), 120)
   expect animations(svg, "type=\"translate\"")[0].size == 4 * (2 + 8 + 6) + 1
   expect svg.contains("1 time through")
     and svg.contains("time 1 of 1")

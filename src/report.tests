@@ -2,7 +2,7 @@ import ./samples
 
 test "the whole report for a short dance" {
   card = samples.card("title: Hello; beats: 12; 8 circle left; 4 pass through")
-  text = report(card, walks.walk(card, 5, 2))
+  text = report(card, Outcome(card, 5, 2))
   expect text.starts_with("""
     Hello
     5 couples, 12 beats, 2 times through
@@ -30,6 +30,6 @@ test "the whole report for a short dance" {
 
 test "a dance that stops at its first call still has a report" {
   card = samples.card("64 larks swing")
-  text = report(card, walks.walk(card, 4, 2))
+  text = report(card, Outcome(card, 4, 2))
   expect text.contains("stopped in time 1") and text.contains("Lark 1 met 0 dancers\nRobin 1")
 }

@@ -2,9 +2,9 @@
 // and y points down, as SVG has it.
 import ./dancers { Dancer }
 import ./motion { Point, Pose }
+import ./outcomes { Outcome }
 import ./stage
 import ./timeline { Span, Timeline }
-import ./walks { Walk }
 
 // The viewer draws straight lines between frames. At this rate a swing still looks round.
 const frames_per_beat = 4
@@ -42,12 +42,13 @@ fn Reel.add(edit self, pose: Pose) {
 }
 
 // There's a frame at each end of the loop.
-fn film(walk: Walk, times: Timeline) -> List<Reel> {
-  var reels = List.filled(walk.start.places.size, Reel {}), poses = stage.lined_up(walk.start)
+fn film(outcome: Outcome, times: Timeline) -> List<Reel> {
+  var reels = List.filled(2 * Int(outcome.couples), Reel {})
+  var poses = stage.lined_up(outcome.walk.start)
   for _ in 0..=timeline.lead_in * frames_per_beat { add_frame(edit reels, poses) }
   for index, beats in times.drawn_beats {
     for frame in 1..=beats * frames_per_beat {
-      poses = stage.poses(walk.scenes[index], F64(frame) / frames_per_beat, F64(beats))
+      poses = stage.poses(outcome.walk.scenes[index], F64(frame) / frames_per_beat, F64(beats))
       add_frame(edit reels, poses)
     }
   }
@@ -121,10 +122,10 @@ fn figurine(dancer: Dancer, first: Pose, reel: Reel, timing: Str) -> Text {
 }
 
 // The paths that couple 1 takes in one scene.
-fn trails(walk: Walk, index: Size, beats: Int) -> Text {
+fn trails(outcome: Outcome, index: Size, beats: Int) -> Text {
   var lark = "", robin = ""
   for frame in 0..=beats * 2 * frames_per_beat {
-    poses = stage.poses(walk.scenes[index], F64(frame) / (2 * frames_per_beat), F64(beats))
+    poses = stage.poses(outcome.walk.scenes[index], F64(frame) / (2 * frames_per_beat), F64(beats))
     lark.add("{coordinates(poses[0].position)} ")
     robin.add("{coordinates(poses[1].position)} ")
   }
@@ -135,16 +136,16 @@ fn trails(walk: Walk, index: Size, beats: Int) -> Text {
 }
 
 // The room is centered on the origin.
-pub fn draw(walk: Walk, times: Timeline) -> Text {
-  radius = hundredths(stage.radius(walk.start.couples))
-  (first, reels) = (stage.lined_up(walk.start), film(walk, times))
+pub fn draw(outcome: Outcome, times: Timeline) -> Text {
+  radius = hundredths(stage.radius(outcome.couples))
+  (first, reels) = (stage.lined_up(outcome.walk.start), film(outcome, times))
   timing = frame_timing(times)
   var parts = List<Text>()
   for index, span in times.scenes {
-    parts.push(times.show([span], trails(walk, index, times.drawn_beats[index])))
+    parts.push(times.show([span], trails(outcome, index, times.drawn_beats[index])))
   }
 
-  for index, dancer in dancers.everyone(walk.start.couples) {
+  for index, dancer in dancers.everyone(outcome.couples) {
     parts.push(figurine(dancer, first[index], reels[index], timing))
   }
 

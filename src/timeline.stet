@@ -1,6 +1,6 @@
 // When things happen in the picture, which plays in a loop. Times are in beats from its start.
 import ./cards { Card }
-import ./walks { Walk }
+import ./outcomes { Outcome }
 
 // Beats a minute.
 pub type Tempo = u32 where it >= 1, "must be at least 1"
@@ -24,9 +24,9 @@ pub data Timeline {
   tempo: Tempo,
 }
 
-pub fn Timeline.new(card: Card, walk: Walk, tempo: Tempo) -> Timeline {
+pub fn Timeline.new(card: Card, outcome: Outcome, tempo: Tempo) -> Timeline {
   var scenes = List<Span>(), drawn_beats = List<Int>(), start = lead_in
-  for scene in walk.scenes {
+  for scene in outcome.scenes {
     call = card.calls[scene.call]
     end = start + call.beats
     scenes.push(Span { start, end })

@@ -1,8 +1,9 @@
 // Puts what's wrong with a dance into a caller's words.
 import ./cards { Call, Card }
 import ./floor { Snag }
+import ./outcomes { Outcome }
 import ./ring { Meeting }
-import ./walks { Fault, Halt, Walk }
+import ./walks { Fault, Halt }
 
 // `call` is the call to blame, if there's one.
 pub data Flag { call: Size?, message: Text }
@@ -47,22 +48,22 @@ fn blame(card: Card, index: Size, trouble: Str) -> Flag {
   Flag { call: index, message: "Line {call.line}, \"{call.words}\", {trouble}." }
 }
 
-pub fn flags(card: Card, walk: Walk) -> List<Flag> {
-  claim result.is_empty() == walk.is_sound()
+pub fn flags(card: Card, outcome: Outcome) -> List<Flag> {
+  claim result.is_empty() == outcome.is_sound()
 
   // Each snag has its own flag, ahead of any for a stopped walk or a wrong count.
   spec others =
-    (if walk.halt is none { 0 } else { 1 }) + (if walk.miscount is none { 0 } else { 1 })
-  claim result.size == walk.snags.size + others
-  claim every i, each in walk.snags { result[i].call == each.0 }
+    (if outcome.halt is none { 0 } else { 1 }) + (if outcome.miscount is none { 0 } else { 1 })
+  claim result.size == outcome.snags.size + others
+  claim every i, each in outcome.snags { result[i].call == each.0 }
 
   var found =
-    walk.snags.map(((call, snag)) => blame(card, call, describe_snag(card.calls[call], snag)))
-  if walk.halt is some(halt) {
+    outcome.snags.map(((call, snag)) => blame(card, call, describe_snag(card.calls[call], snag)))
+  if outcome.halt is some(halt) {
     found.push(blame(card, halt.call, describe_fault(halt.fault)))
   }
 
-  if walk.miscount is some(beats) {
+  if outcome.miscount is some(beats) {
     found.push(Flag { call: none, message: describe_miscount(beats, card.tune) })
   }
 

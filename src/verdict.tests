@@ -1,10 +1,11 @@
 import ./dancers { Dancer }
 import ./hands { Side }
 import ./samples { Passage }
+import ./walks { Walk }
 
 fn messages(lines: Str) -> List<Text> {
   card = samples.card(lines)
-  flags(card, walks.walk(card, 6, 2)).map(flag => flag.message)
+  flags(card, Outcome(card, 6, 2)).map(flag => flag.message)
 }
 
 expect messages(samples.millrace).is_empty()
@@ -37,9 +38,9 @@ test "a robin on their lark's right can twirl, though they were looking at the c
 
 // The most times through here are enough to take every couple right round the ring.
 fn expect_one_verdict(card: Card, couples: u32) {
-  twice = walks.walk(card, couples, 2)
+  twice = Outcome(card, couples, 2)
   for times in [1, 3, 2 * couples + 1] {
-    walk = walks.walk(card, couples, times)
+    walk = Outcome(card, couples, times)
     expect flags(card, walk) == flags(card, twice)
     expect walk.is_sound() == twice.is_sound()
     if walk.halt is none { expect walk.scenes.size == times * card.calls.size }
@@ -159,7 +160,7 @@ fn expect_every_trouble(card: Card, couples: u32) -> Int {
     expected.push(Flag { call: none, message: describe_miscount(beats, card.tune) })
   }
 
-  expect flags(card, walk) == expected
+  expect flags(card, Outcome.of_sicilian(walk)) == expected
   most
 }
 

@@ -78,22 +78,6 @@ fn snags_in(scenes: [Scene]) -> List<(Size, Snag)> {
 
 pub fn Walk.is_sound(self) -> Bool { @miscount is none and @halt is none and @snags.is_empty() }
 
-// This includes a time through that was cut short.
-pub fn Walk.times_begun(self) -> Size {
-  if @scenes.last() is some(last) { Int(last.time) + 1 } else { 0 }
-}
-
-// Such as "15 couples, 64 beats, 8 times through".
-pub fn Walk.outline(self, card: Card) -> Text {
-  progress = if @halt is some(halt) {
-    "stopped in time {Int(halt.time) + 1}"
-  } else {
-    "{@times_begun().with_noun("time", "times")} through"
-  }
-
-  "{@start.couples} couples, {Int(card.tune).with_noun("beat", "beats")}, {progress}"
-}
-
 // Dances one call and adds its scene. Everyone then forms new squares, if it's time to. Only the
 // claims need `start`, which is the ring as the walk began.
 fn dance_call(
