@@ -47,14 +47,14 @@ pub fn standing(position: Point, facing: F64) -> Pose {
 }
 
 // A moment in a step. Each of these is between 0 and 1.
-data Phase {
+pub data Phase {
   travel: F64,  // How much of the path is behind the dancers.
   begun: F64,   // How far they've settled into the step.
   ending: F64,  // How far they've opened out of it.
 }
 
 // Dancers take about a beat to get going and another to stop, and go steadily in between.
-fn Phase.at(beat: F64, beats: F64) -> Phase {
+pub fn Phase.at(beat: F64, beats: F64) -> Phase {
   ramp = min(1.0, beats * 0.4)
   left = beats - beat
   distance = if beat < ramp {
@@ -72,10 +72,10 @@ fn Phase.at(beat: F64, beats: F64) -> Phase {
   }
 }
 
-fn Phase.closeness(self) -> F64 { @begun * (1 - @ending) }
+pub fn Phase.closeness(self) -> F64 { @begun * (1 - @ending) }
 
 // Where the path itself puts a dancer, before they've turned into it or out of it.
-data Track { position: Point, facing: F64 }
+pub data Track { position: Point, facing: F64 }
 
 fn rocking(corner: Corner, facing: F64, grip: Grip, phase: Phase) -> Track {
   home = corner_position(corner)
@@ -95,18 +95,18 @@ fn orbiting(corner: Corner, orbit: Orbit, places: F64, phase: Phase) -> Track {
 }
 
 // Mates follow an ellipse round the point between them. It's narrow enough to clear the other two
-// dancers, and it closes to a circle in the turns where they hold on.
-fn turning(
-  corner: Corner,
-  mate: Corner,
+// dancers, and it closes to a circle in the turns where they hold on. `start` is how the dancer
+// stands to begin the turn, and `outward` is the angle from their mate to them.
+pub fn turning(
+  start: Track,
+  mate: Point,
+  outward: F64,
   turn: Turn,
   halves: F64,
-  opening: F64,
   phase: Phase,
 ) -> Track {
-  middle = corner_position(corner).mix(corner_position(mate), 0.5)
-  spoke = corner_position(corner) - middle
-  outward = angle_of(square.toward(mate, corner))
+  middle = start.position.mix(mate, 0.5)
+  (spoke, opening) = (start.position - middle, start.facing)
   swept = phase.travel * halves * pi
   (width, closeness, facing) = match turn {
     :allemande => (0.27, phase.closeness(), outward + swept + halves.sign() * pi / 2)
@@ -158,7 +158,8 @@ fn track(step: Step, corner: Corner, before: Heading, phase: Phase) -> Track {
     :orbit(orbit, places) => orbiting(corner, orbit, F64(places), phase)
     :turn(turn, pairs, halves) => {
       mate = pairs.mate(corner) else return still
-      turning(corner, mate, turn, F64(halves[corner]), opening, phase)
+      outward = angle_of(square.toward(mate, corner))
+      turning(still, corner_position(mate), outward, turn, F64(halves[corner]), phase)
     }
     :pull_by(pairs) => pulling_by(corner, pairs.mate(corner) is not none, opening, phase)
     :hey(axis, halves) => weaving(corner, axis, F64(halves), phase)
@@ -166,14 +167,20 @@ fn track(step: Step, corner: Corner, before: Heading, phase: Phase) -> Track {
 }
 
 // The track, with the turns from the last step's facing and into the next one's.
+pub fn with_turns(before: F64, after: F64, phase: Phase, track_at: fn(Phase) -> Track) -> Track {
+  first = track_at(Phase { travel: 0, begun: 0, ending: 0 })
+  last = track_at(Phase { travel: 1, begun: 1, ending: 1 })
+  turn_in = shortest(before - first.facing) * (1 - phase.begun)
+  turn_out = shortest(after - last.facing) * phase.ending
+  now = track_at(phase)
+  Track { ..now, facing: now.facing + turn_in + turn_out }
+}
+
 fn body(step: Step, corner: Corner, before: [Heading; 4], phase: Phase) -> Track {
   after = step.facings_after(before)[step.path.shuffle().to[corner]]
-  first = track(step, corner, before[corner], Phase { travel: 0, begun: 0, ending: 0 })
-  last = track(step, corner, before[corner], Phase { travel: 1, begun: 1, ending: 1 })
-  turn_in = shortest(angle_of(before[corner]) - first.facing) * (1 - phase.begun)
-  turn_out = shortest(angle_of(after) - last.facing) * phase.ending
-  now = track(step, corner, before[corner], phase)
-  Track { ..now, facing: now.facing + turn_in + turn_out }
+  with_turns(angle_of(before[corner]), angle_of(after), phase, moment => {
+    track(step, corner, before[corner], moment)
+  })
 }
 
 fn shoulder(side: Side) -> Point { vec2(0.0, sign_of(side) * half_shoulders) }
@@ -183,13 +190,16 @@ fn Track.shoulder_position(self, side: Side) -> Point {
 }
 
 // Held hands meet halfway between the shoulders, or reach toward each other until they can.
+pub fn Track.holding(self, side: Side, other: Track, others_side: Side, closeness: F64) -> Point {
+  gap = other.shoulder_position(others_side) - @shoulder_position(side)
+  arm = gap.normalize_or_zero() * min(gap.length() / 2, reach)
+  held = shoulder(side) + arm.rotate(direction(-@facing))
+  resting_hand(side).mix(held, closeness)
+}
+
 fn hand_position(bodies: [Track; 4], grip: Grip, hand: Hand, phase: Phase) -> Point {
   other = grip.held_by(hand) else return resting_hand(hand.side)
-  own = bodies[hand.corner]
-  gap = bodies[other.corner].shoulder_position(other.side) - own.shoulder_position(hand.side)
-  arm = gap.normalize_or_zero() * min(gap.length() / 2, reach)
-  held = shoulder(hand.side) + arm.rotate(direction(-own.facing))
-  resting_hand(hand.side).mix(held, phase.closeness())
+  bodies[hand.corner].holding(hand.side, bodies[other.corner], other.side, phase.closeness())
 }
 
 // The dancers' poses `beat` beats into a step that lasts for `beats`. `before` and the result go by
