@@ -18,6 +18,12 @@ pub data Call {
 
 pub data Card { title: Text, tune: Beats, calls: List<Call>, formation: Formation = :sicilian }
 
+// The beats that the calls add up to, if that isn't the tune's length.
+pub fn Card.miscount(self) -> Int? {
+  beats = @calls.sum(call => Int(call.beats))
+  if beats == @tune { none } else { beats }
+}
+
 pub type Error = bad_line(Int, Mistake) | no_calls
 
 pub type Mistake =

@@ -26,10 +26,20 @@ fn pairs_met(performance: Performance) -> List<(Dancer, Dancer)> {
 // Each dancer's encounters in the order that they happened, by the dancer's index.
 pub fn by_dancer(outcome: Outcome) -> List<List<Encounter>> {
   var record = List.filled(2 * Int(outcome.couples), List<Encounter>())
-  for index, scene in outcome.walk.scenes {
-    for performance in scene.performances {
-      for (dancer, other) in pairs_met(performance) {
-        record[dancer.index()].push(Encounter { scene: index, other })
+  match outcome.walk {
+    :sicilian(walk) => for index, scene in walk.scenes {
+      for performance in scene.performances {
+        for (dancer, other) in pairs_met(performance) {
+          record[dancer.index()].push(Encounter { scene: index, other })
+        }
+      }
+    }
+    :mixer(walk) => for index, cue in outcome.scenes {
+      scene = walk.scene(cue.time, cue.call)
+      for dancer in dancers.everyone(outcome.couples) {
+        for other in scene.step.met_by(scene.before.circle, dancer) {
+          record[dancer.index()].push(Encounter { scene: index, other })
+        }
       }
     }
   }

@@ -14,8 +14,10 @@ import ./walks { Times }
 data Options {
   dance: cli.FileOrDash,  // the caller's card, with a call such as "8 circle left" on each line
   couples: Couples = 15,  // how many couples are in the ring
-  times: Times?,  // how many times through (default: enough to meet everyone coming the other way)
-  out: cli.File?,  // where to save the animation, as an SVG
+  // how many times through (default: enough to meet everyone coming the other way, or in a mixer to
+  // get first partners back)
+  times: Times?,
+  out: cli.File?,      // where to save the animation, as an SVG
   tempo: Tempo = 116,  // the animation's beats a minute
 }
 
@@ -70,8 +72,8 @@ fn run(options: Options) -> Bool {
 
   bytes = read_dance(options.dance.path())
   card = parse_dance(bytes)
-  if card.formation is :mixer {
-    fail Failure { exit_code: bad_input, message: "a mixer can't be walked through yet" }
+  if card.formation is :mixer and options.out is not none {
+    fail Failure { exit_code: bad_input, message: "a mixer can't be drawn yet" }
   }
 
   if options.out is some(out) { refuse_to_overwrite(out.path(), options.dance.path(), bytes) }

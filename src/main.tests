@@ -645,3 +645,293 @@ test "a rushed balance and swing is told what the balance leaves, and a swing al
 
     """)
 }
+
+test "a mixer is danced until first partners are back together" with scenarios {
+  card = "title: Circassian Circle; formation: mixer; beats: 64; 8 forward and back; 8 forward and back; 8 robins forward and back; 8 larks forward and back; 16 neighbors swing; 16 neighbors promenade"
+  expect_report(card, "--couples 4", 0, """
+    Circassian Circle
+    4 couples, 64 beats, 4 times through
+
+    Lark 1's part of the circle after each call, the first time through (→ is counterclockwise, ↑ is the center)
+    Beat  Call                     Circle       L1's left  L1's right
+       1  forward and back         R4↑ L1↑ R1↑  R4         R1
+       9  forward and back         R4↑ L1↑ R1↑  R4         R1
+      17  robins forward and back  R4↑ L1↑ R1↑  -          -
+      25  larks forward and back   R4↑ L1↑ R1↑  -          -
+      33  neighbors swing          R3↑ L1↑ R4↑  R4         R4
+      49  neighbors promenade      R3↑ L1↑ R4↑  -          R4
+
+    Encounters
+    Lark 1 met 4 dancers
+      time 1: Robin 4 (forward and back, swing, promenade), Robin 1 (forward and back)
+      time 2: Robin 3 (forward and back, swing, promenade), Robin 4 (forward and back)
+      time 3: Robin 2 (forward and back, swing, promenade), Robin 3 (forward and back)
+      time 4: Robin 1 (forward and back, swing, promenade), Robin 2 (forward and back)
+    Robin 1 met 4 dancers
+      time 1: Lark 1 (forward and back), Lark 2 (forward and back, swing, promenade)
+      time 2: Lark 2 (forward and back), Lark 3 (forward and back, swing, promenade)
+      time 3: Lark 3 (forward and back), Lark 4 (forward and back, swing, promenade)
+      time 4: Lark 4 (forward and back), Lark 1 (forward and back, swing, promenade)
+    Lark 2 met 4 dancers
+      time 1: Robin 1 (forward and back, swing, promenade), Robin 2 (forward and back)
+      time 2: Robin 4 (forward and back, swing, promenade), Robin 1 (forward and back)
+      time 3: Robin 3 (forward and back, swing, promenade), Robin 4 (forward and back)
+      time 4: Robin 2 (forward and back, swing, promenade), Robin 3 (forward and back)
+    Robin 2 met 4 dancers
+      time 1: Lark 2 (forward and back), Lark 3 (forward and back, swing, promenade)
+      time 2: Lark 3 (forward and back), Lark 4 (forward and back, swing, promenade)
+      time 3: Lark 4 (forward and back), Lark 1 (forward and back, swing, promenade)
+      time 4: Lark 1 (forward and back), Lark 2 (forward and back, swing, promenade)
+    Lark 3 met 4 dancers
+      time 1: Robin 2 (forward and back, swing, promenade), Robin 3 (forward and back)
+      time 2: Robin 1 (forward and back, swing, promenade), Robin 2 (forward and back)
+      time 3: Robin 4 (forward and back, swing, promenade), Robin 1 (forward and back)
+      time 4: Robin 3 (forward and back, swing, promenade), Robin 4 (forward and back)
+    Robin 3 met 4 dancers
+      time 1: Lark 3 (forward and back), Lark 4 (forward and back, swing, promenade)
+      time 2: Lark 4 (forward and back), Lark 1 (forward and back, swing, promenade)
+      time 3: Lark 1 (forward and back), Lark 2 (forward and back, swing, promenade)
+      time 4: Lark 2 (forward and back), Lark 3 (forward and back, swing, promenade)
+    Lark 4 met 4 dancers
+      time 1: Robin 3 (forward and back, swing, promenade), Robin 4 (forward and back)
+      time 2: Robin 2 (forward and back, swing, promenade), Robin 3 (forward and back)
+      time 3: Robin 1 (forward and back, swing, promenade), Robin 2 (forward and back)
+      time 4: Robin 4 (forward and back, swing, promenade), Robin 1 (forward and back)
+    Robin 4 met 4 dancers
+      time 1: Lark 4 (forward and back), Lark 1 (forward and back, swing, promenade)
+      time 2: Lark 1 (forward and back), Lark 2 (forward and back, swing, promenade)
+      time 3: Lark 2 (forward and back), Lark 3 (forward and back, swing, promenade)
+      time 4: Lark 3 (forward and back), Lark 4 (forward and back, swing, promenade)
+
+    First partners are back together after 4 times through.
+    The figures connect, the beats add up, and everyone progresses.
+
+    """)
+}
+
+test "a mixer says when first partners are back together, however few times are shown"
+    with scenarios {
+  card = samples.lucky_seven
+  expect_report(card, "--couples 8 --times 1", 0, """
+    Lucky Seven
+    8 couples, 64 beats, 1 time through
+
+    Lark 1's part of the circle after each call, the first time through (→ is counterclockwise, ↑ is the center)
+    Beat  Call                                    Circle       L1's left  L1's right
+       1  circle left                             R8↑ L1↑ R1↑  R8         R1
+       9  circle right                            R8↑ L1↑ R1↑  R8         R1
+      17  forward and back                        R8↑ L1↑ R1↑  R8         R1
+      25  partners do-si-do                       R8↑ L1↑ R1↑  -          -
+      33  grand right and left 6 to new partners  R6← L1→ R7←  R6         -
+      49  partners balance                        R6← L1→ R7←  R7         R7
+      53  partners swing                          R6↑ L1↑ R7↑  R7         R7
+
+    Encounters
+    Lark 1 met 8 dancers
+      time 1: Robin 8 (circle, forward and back), Robin 1 (circle, forward and back, do-si-do, grand right and left), Robin 2 (grand right and left), Robin 3 (grand right and left), Robin 4 (grand right and left), Robin 5 (grand right and left), Robin 6 (grand right and left), Robin 7 (balance, swing)
+    Robin 1 met 8 dancers
+      time 1: Lark 1 (circle, forward and back, do-si-do, grand right and left), Lark 2 (circle, forward and back), Lark 8 (grand right and left), Lark 7 (grand right and left), Lark 6 (grand right and left), Lark 5 (grand right and left), Lark 4 (grand right and left), Lark 3 (balance, swing)
+    Lark 2 met 8 dancers
+      time 1: Robin 1 (circle, forward and back), Robin 2 (circle, forward and back, do-si-do, grand right and left), Robin 3 (grand right and left), Robin 4 (grand right and left), Robin 5 (grand right and left), Robin 6 (grand right and left), Robin 7 (grand right and left), Robin 8 (balance, swing)
+    Robin 2 met 8 dancers
+      time 1: Lark 2 (circle, forward and back, do-si-do, grand right and left), Lark 3 (circle, forward and back), Lark 1 (grand right and left), Lark 8 (grand right and left), Lark 7 (grand right and left), Lark 6 (grand right and left), Lark 5 (grand right and left), Lark 4 (balance, swing)
+    Lark 3 met 8 dancers
+      time 1: Robin 2 (circle, forward and back), Robin 3 (circle, forward and back, do-si-do, grand right and left), Robin 4 (grand right and left), Robin 5 (grand right and left), Robin 6 (grand right and left), Robin 7 (grand right and left), Robin 8 (grand right and left), Robin 1 (balance, swing)
+    Robin 3 met 8 dancers
+      time 1: Lark 3 (circle, forward and back, do-si-do, grand right and left), Lark 4 (circle, forward and back), Lark 2 (grand right and left), Lark 1 (grand right and left), Lark 8 (grand right and left), Lark 7 (grand right and left), Lark 6 (grand right and left), Lark 5 (balance, swing)
+    Lark 4 met 8 dancers
+      time 1: Robin 3 (circle, forward and back), Robin 4 (circle, forward and back, do-si-do, grand right and left), Robin 5 (grand right and left), Robin 6 (grand right and left), Robin 7 (grand right and left), Robin 8 (grand right and left), Robin 1 (grand right and left), Robin 2 (balance, swing)
+    Robin 4 met 8 dancers
+      time 1: Lark 4 (circle, forward and back, do-si-do, grand right and left), Lark 5 (circle, forward and back), Lark 3 (grand right and left), Lark 2 (grand right and left), Lark 1 (grand right and left), Lark 8 (grand right and left), Lark 7 (grand right and left), Lark 6 (balance, swing)
+    Lark 5 met 8 dancers
+      time 1: Robin 4 (circle, forward and back), Robin 5 (circle, forward and back, do-si-do, grand right and left), Robin 6 (grand right and left), Robin 7 (grand right and left), Robin 8 (grand right and left), Robin 1 (grand right and left), Robin 2 (grand right and left), Robin 3 (balance, swing)
+    Robin 5 met 8 dancers
+      time 1: Lark 5 (circle, forward and back, do-si-do, grand right and left), Lark 6 (circle, forward and back), Lark 4 (grand right and left), Lark 3 (grand right and left), Lark 2 (grand right and left), Lark 1 (grand right and left), Lark 8 (grand right and left), Lark 7 (balance, swing)
+    Lark 6 met 8 dancers
+      time 1: Robin 5 (circle, forward and back), Robin 6 (circle, forward and back, do-si-do, grand right and left), Robin 7 (grand right and left), Robin 8 (grand right and left), Robin 1 (grand right and left), Robin 2 (grand right and left), Robin 3 (grand right and left), Robin 4 (balance, swing)
+    Robin 6 met 8 dancers
+      time 1: Lark 6 (circle, forward and back, do-si-do, grand right and left), Lark 7 (circle, forward and back), Lark 5 (grand right and left), Lark 4 (grand right and left), Lark 3 (grand right and left), Lark 2 (grand right and left), Lark 1 (grand right and left), Lark 8 (balance, swing)
+    Lark 7 met 8 dancers
+      time 1: Robin 6 (circle, forward and back), Robin 7 (circle, forward and back, do-si-do, grand right and left), Robin 8 (grand right and left), Robin 1 (grand right and left), Robin 2 (grand right and left), Robin 3 (grand right and left), Robin 4 (grand right and left), Robin 5 (balance, swing)
+    Robin 7 met 8 dancers
+      time 1: Lark 7 (circle, forward and back, do-si-do, grand right and left), Lark 8 (circle, forward and back), Lark 6 (grand right and left), Lark 5 (grand right and left), Lark 4 (grand right and left), Lark 3 (grand right and left), Lark 2 (grand right and left), Lark 1 (balance, swing)
+    Lark 8 met 8 dancers
+      time 1: Robin 7 (circle, forward and back), Robin 8 (circle, forward and back, do-si-do, grand right and left), Robin 1 (grand right and left), Robin 2 (grand right and left), Robin 3 (grand right and left), Robin 4 (grand right and left), Robin 5 (grand right and left), Robin 6 (balance, swing)
+    Robin 8 met 8 dancers
+      time 1: Lark 8 (circle, forward and back, do-si-do, grand right and left), Lark 1 (circle, forward and back), Lark 7 (grand right and left), Lark 6 (grand right and left), Lark 5 (grand right and left), Lark 4 (grand right and left), Lark 3 (grand right and left), Lark 2 (balance, swing)
+
+    First partners are back together after 4 times through.
+    The figures connect, the beats add up, and everyone progresses.
+
+    """)
+}
+
+test "a mixer stops if new partners are the old ones" with scenarios {
+  card = "title: Lucky Seven; formation: mixer; beats: 64; 8 circle left; 8 circle right; 8 forward and back; 8 partners do-si-do; 16 grand right and left 6 to new partners; 16 partners balance and swing"
+  expect_report(card, "--couples 6", 1, """
+    Lucky Seven
+    6 couples, 64 beats, stopped in time 1
+
+    Lark 1's part of the circle after each call, the first time through (→ is counterclockwise, ↑ is the center)
+    Beat  Call                                    Circle       L1's left  L1's right
+       1  circle left                             R6↑ L1↑ R1↑  R6         R1
+       9  circle right                            R6↑ L1↑ R1↑  R6         R1
+      17  forward and back                        R6↑ L1↑ R1↑  R6         R1
+      25  partners do-si-do                       R6↑ L1↑ R1↑  -          -
+      33  grand right and left 6 to new partners  R6← L1→ R1←  R6         -
+
+    Encounters
+    Lark 1 met 6 dancers
+      time 1: Robin 6 (circle, forward and back, grand right and left), Robin 1 (circle, forward and back, do-si-do, grand right and left), Robin 2 (grand right and left), Robin 3 (grand right and left), Robin 4 (grand right and left), Robin 5 (grand right and left)
+    Robin 1 met 6 dancers
+      time 1: Lark 1 (circle, forward and back, do-si-do, grand right and left), Lark 2 (circle, forward and back, grand right and left), Lark 6 (grand right and left), Lark 5 (grand right and left), Lark 4 (grand right and left), Lark 3 (grand right and left)
+    Lark 2 met 6 dancers
+      time 1: Robin 1 (circle, forward and back, grand right and left), Robin 2 (circle, forward and back, do-si-do, grand right and left), Robin 3 (grand right and left), Robin 4 (grand right and left), Robin 5 (grand right and left), Robin 6 (grand right and left)
+    Robin 2 met 6 dancers
+      time 1: Lark 2 (circle, forward and back, do-si-do, grand right and left), Lark 3 (circle, forward and back, grand right and left), Lark 1 (grand right and left), Lark 6 (grand right and left), Lark 5 (grand right and left), Lark 4 (grand right and left)
+    Lark 3 met 6 dancers
+      time 1: Robin 2 (circle, forward and back, grand right and left), Robin 3 (circle, forward and back, do-si-do, grand right and left), Robin 4 (grand right and left), Robin 5 (grand right and left), Robin 6 (grand right and left), Robin 1 (grand right and left)
+    Robin 3 met 6 dancers
+      time 1: Lark 3 (circle, forward and back, do-si-do, grand right and left), Lark 4 (circle, forward and back, grand right and left), Lark 2 (grand right and left), Lark 1 (grand right and left), Lark 6 (grand right and left), Lark 5 (grand right and left)
+    Lark 4 met 6 dancers
+      time 1: Robin 3 (circle, forward and back, grand right and left), Robin 4 (circle, forward and back, do-si-do, grand right and left), Robin 5 (grand right and left), Robin 6 (grand right and left), Robin 1 (grand right and left), Robin 2 (grand right and left)
+    Robin 4 met 6 dancers
+      time 1: Lark 4 (circle, forward and back, do-si-do, grand right and left), Lark 5 (circle, forward and back, grand right and left), Lark 3 (grand right and left), Lark 2 (grand right and left), Lark 1 (grand right and left), Lark 6 (grand right and left)
+    Lark 5 met 6 dancers
+      time 1: Robin 4 (circle, forward and back, grand right and left), Robin 5 (circle, forward and back, do-si-do, grand right and left), Robin 6 (grand right and left), Robin 1 (grand right and left), Robin 2 (grand right and left), Robin 3 (grand right and left)
+    Robin 5 met 6 dancers
+      time 1: Lark 5 (circle, forward and back, do-si-do, grand right and left), Lark 6 (circle, forward and back, grand right and left), Lark 4 (grand right and left), Lark 3 (grand right and left), Lark 2 (grand right and left), Lark 1 (grand right and left)
+    Lark 6 met 6 dancers
+      time 1: Robin 5 (circle, forward and back, grand right and left), Robin 6 (circle, forward and back, do-si-do, grand right and left), Robin 1 (grand right and left), Robin 2 (grand right and left), Robin 3 (grand right and left), Robin 4 (grand right and left)
+    Robin 6 met 6 dancers
+      time 1: Lark 6 (circle, forward and back, do-si-do, grand right and left), Lark 1 (circle, forward and back, grand right and left), Lark 5 (grand right and left), Lark 4 (grand right and left), Lark 3 (grand right and left), Lark 2 (grand right and left)
+
+    FLAGGED: Line 8, "grand right and left 6 to new partners", fails to progress: Lark 1 still has Robin 1 as a partner.
+
+    """)
+}
+
+test "a mixer is flagged for every trouble, and still says when first partners are back"
+    with scenarios {
+  card = "formation: mixer; beats: 40; 8 neighbors allemande right; 5 grand right and left 3 to new neighbors; 8 neighbors allemande right; 8 neighbors do-si-do 1 1/2; 4 larks forward and back; 8 neighbors swing"
+  expect_report(card, "--couples 5 --times 1", 1, """
+    Untitled dance
+    5 couples, 40 beats, 1 time through
+
+    Lark 1's part of the circle after each call, the first time through (→ is counterclockwise, ↑ is the center)
+    Beat  Call                                     Circle       L1's left  L1's right
+       1  neighbors allemande right                R5↑ L1↑ R1↑  -          R5
+       9  grand right and left 3 to new neighbors  R3← L1→ R4←  -          R3
+      14  neighbors allemande right                R3↑ L1↑ R4↑  -          R4
+      22  neighbors do-si-do 1 1/2                 R4← L1→ R5←  -          -
+      30  larks forward and back                   R4← L1↑ R5←  -          -
+      34  neighbors swing                          R3↑ L1↑ R4↑  R4         R4
+
+    Encounters
+    Lark 1 met 5 dancers
+      time 1: Robin 5 (allemande), Robin 1 (grand right and left), Robin 2 (grand right and left), Robin 3 (grand right and left), Robin 4 (allemande, do-si-do, swing)
+    Robin 1 met 5 dancers
+      time 1: Lark 2 (allemande), Lark 1 (grand right and left), Lark 5 (grand right and left), Lark 4 (grand right and left), Lark 3 (allemande, do-si-do, swing)
+    Lark 2 met 5 dancers
+      time 1: Robin 1 (allemande), Robin 2 (grand right and left), Robin 3 (grand right and left), Robin 4 (grand right and left), Robin 5 (allemande, do-si-do, swing)
+    Robin 2 met 5 dancers
+      time 1: Lark 3 (allemande), Lark 2 (grand right and left), Lark 1 (grand right and left), Lark 5 (grand right and left), Lark 4 (allemande, do-si-do, swing)
+    Lark 3 met 5 dancers
+      time 1: Robin 2 (allemande), Robin 3 (grand right and left), Robin 4 (grand right and left), Robin 5 (grand right and left), Robin 1 (allemande, do-si-do, swing)
+    Robin 3 met 5 dancers
+      time 1: Lark 4 (allemande), Lark 3 (grand right and left), Lark 2 (grand right and left), Lark 1 (grand right and left), Lark 5 (allemande, do-si-do, swing)
+    Lark 4 met 5 dancers
+      time 1: Robin 3 (allemande), Robin 4 (grand right and left), Robin 5 (grand right and left), Robin 1 (grand right and left), Robin 2 (allemande, do-si-do, swing)
+    Robin 4 met 5 dancers
+      time 1: Lark 5 (allemande), Lark 4 (grand right and left), Lark 3 (grand right and left), Lark 2 (grand right and left), Lark 1 (allemande, do-si-do, swing)
+    Lark 5 met 5 dancers
+      time 1: Robin 4 (allemande), Robin 5 (grand right and left), Robin 1 (grand right and left), Robin 2 (grand right and left), Robin 3 (allemande, do-si-do, swing)
+    Robin 5 met 5 dancers
+      time 1: Lark 1 (allemande), Lark 5 (grand right and left), Lark 4 (grand right and left), Lark 3 (grand right and left), Lark 2 (allemande, do-si-do, swing)
+
+    First partners are back together after 5 times through.
+    FLAGGED: Line 4, "grand right and left 3 to new neighbors", doesn't connect: Lark 1's right hand is still turning Robin 5 when Robin 1 needs it.
+    FLAGGED: Line 4, "grand right and left 3 to new neighbors", is rushed: it needs at least 6 beats.
+    FLAGGED: Line 5, "neighbors allemande right", doesn't connect: Lark 1's right hand is still turning Robin 3 when Robin 4 needs it.
+    FLAGGED: Line 8, "neighbors swing", doesn't connect: Robin 1 is facing away from it.
+    FLAGGED: The calls take 41 beats and the tune has 40, which is 1 too many.
+
+    """)
+}
+
+test "a mixer stops at a pair that isn't next to each other" with scenarios {
+  card = "formation: mixer; beats: 16; 8 neighbors swing; 8 partners promenade"
+  expect_report(card, "--couples 4", 1, """
+    Untitled dance
+    4 couples, 16 beats, stopped in time 1
+
+    Lark 1's part of the circle after each call, the first time through (→ is counterclockwise, ↑ is the center)
+    Beat  Call             Circle       L1's left  L1's right
+       1  neighbors swing  R3↑ L1↑ R4↑  R4         R4
+
+    Encounters
+    Lark 1 met 1 dancer
+      time 1: Robin 4 (swing)
+    Robin 1 met 1 dancer
+      time 1: Lark 2 (swing)
+    Lark 2 met 1 dancer
+      time 1: Robin 1 (swing)
+    Robin 2 met 1 dancer
+      time 1: Lark 3 (swing)
+    Lark 3 met 1 dancer
+      time 1: Robin 2 (swing)
+    Robin 3 met 1 dancer
+      time 1: Lark 4 (swing)
+    Lark 4 met 1 dancer
+      time 1: Robin 3 (swing)
+    Robin 4 met 1 dancer
+      time 1: Lark 1 (swing)
+
+    FLAGGED: Line 4, "partners promenade", can't be danced: Lark 1 and Robin 1 aren't next to each other.
+
+    """)
+}
+
+test "a mixer stops if a new neighbor is a partner" with scenarios {
+  card = "formation: mixer; beats: 24; 8 partners allemande right 1 1/2 to new neighbors; 8 neighbors allemande left to new neighbors; 8 neighbors swing"
+  expect_report(card, "--couples 4", 1, """
+    Untitled dance
+    4 couples, 24 beats, stopped in time 1
+
+    Lark 1's part of the circle after each call, the first time through (→ is counterclockwise, ↑ is the center)
+    Beat  Call                                             Circle       L1's left  L1's right
+       1  partners allemande right 1 1/2 to new neighbors  R1↑ L1↑ R2↑  -          R1
+       9  neighbors allemande left to new neighbors        R1↑ L1↑ R2↑  R2         -
+
+    Encounters
+    Lark 1 met 2 dancers
+      time 1: Robin 1 (allemande), Robin 2 (allemande)
+    Robin 1 met 2 dancers
+      time 1: Lark 1 (allemande), Lark 4 (allemande)
+    Lark 2 met 2 dancers
+      time 1: Robin 2 (allemande), Robin 3 (allemande)
+    Robin 2 met 2 dancers
+      time 1: Lark 2 (allemande), Lark 1 (allemande)
+    Lark 3 met 2 dancers
+      time 1: Robin 3 (allemande), Robin 4 (allemande)
+    Robin 3 met 2 dancers
+      time 1: Lark 3 (allemande), Lark 2 (allemande)
+    Lark 4 met 2 dancers
+      time 1: Robin 4 (allemande), Robin 1 (allemande)
+    Robin 4 met 2 dancers
+      time 1: Lark 4 (allemande), Lark 3 (allemande)
+
+    FLAGGED: Line 4, "neighbors allemande left to new neighbors", fails to progress: Lark 1 comes back to Robin 1.
+
+    """)
+}
+
+test "a call that the formation doesn't have is refused with its line" with scenarios {
+  with_tool(() => {
+    expect run_command("-", input: "8 neighbors swing\n8 robins chain\nformation: mixer\n")
+      == refusal("line 2: this figure needs \"formation: sicilian\"")
+    card = "formation: sicilian\n8 circle left 3/4\n8 neighbors swing to new partners\n"
+    expect run_command("-", input: card)
+      == refusal("line 3: \"to new partners\" needs \"formation: mixer\"")
+  })
+}

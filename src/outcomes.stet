@@ -1,11 +1,14 @@
 // A dance that's been walked through, as the report and the picture need it in any formation.
 import ./cards { Card }
 import ./floor { Snag }
+import ./mixers
 import ./ring { Couples }
 import ./walks { Halt, Times }
 
 // Which time through a scene is in, from 0, and which call it shows.
 pub data Cue { time: u32, call: Size }
+
+pub type Walk = sicilian(walks.Walk) | mixer(mixers.Walk)
 
 pub data Outcome {
   couples: Couples,
@@ -13,7 +16,7 @@ pub data Outcome {
   snags: List<(Size, Snag)>,
   miscount: Int?,
   halt: Halt?,
-  walk: walks.Walk,
+  walk: Walk,
 }
 
 pub fn Outcome.of_sicilian(take walk: walks.Walk) -> Outcome {
@@ -26,12 +29,33 @@ pub fn Outcome.of_sicilian(take walk: walks.Walk) -> Outcome {
     snags: walk.snags,
     miscount: walk.miscount,
     halt: walk.halt,
-    walk,
+    walk: :sicilian(walk),
+  }
+}
+
+// Unless told otherwise, a mixer goes on until first partners are back together.
+fn Outcome.of_mixer(card: Card, take walk: mixers.Walk, times: Times?) -> Outcome {
+  shown: Times = if walk.reunion() is some(reunion) { times else reunion } else { 1 }
+  var scenes = List<Cue>()
+  for time in 0..shown {
+    for call in 0..walk.scenes.size { scenes.push(Cue { time, call }) }
+  }
+
+  Outcome {
+    couples: walk.start.couples,
+    scenes,
+    snags: walk.snags,
+    miscount: card.miscount(),
+    halt: walk.halt,
+    walk: :mixer(walk),
   }
 }
 
 pub fn Outcome.new(card: Card, couples: Couples, times: Times?) -> Outcome {
-  Outcome.of_sicilian(walks.walk(card, couples, times else couples.ceil_div(2)))
+  match card.formation {
+    :sicilian => Outcome.of_sicilian(walks.walk(card, couples, times else couples.ceil_div(2)))
+    :mixer => Outcome.of_mixer(card, mixers.walk(card, couples), times)
+  }
 }
 
 pub fn Outcome.is_sound(self) -> Bool { @miscount is none and @halt is none and @snags.is_empty() }

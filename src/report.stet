@@ -1,4 +1,4 @@
-// The printed report: one square's walkthrough, everyone's encounters, and the verdict.
+// The printed report: a walkthrough that follows Lark 1, everyone's encounters, and the verdict.
 import printf
 import unicode
 import ./cards { Card }
@@ -7,12 +7,15 @@ import ./encounters { Encounter }
 import ./figures { Foursome }
 import ./floor { Performance }
 import ./hands { Hand, Side }
+import ./mixer_steps
+import ./mixers
 import ./outcomes { Outcome }
 import ./square { Corner }
 import ./verdict
+import ./walks
 
 const arrows = ["→", "↗", "↑", "↖", "←", "↙", "↓", "↘"]
-const followed = Dancer { couple: 0, role: :lark }
+const followed = dancers.first_lark
 
 fn mark(four: Foursome, corner: Corner) -> Text {
   "{four.dancers[corner].initials()}{arrows[four.facings[corner]]}"
@@ -34,23 +37,60 @@ fn square_cells(performance: Performance) -> List<Text> {
   ["{mark(four, 1)} {mark(four, 0)}", "{mark(four, 2)} {mark(four, 3)}"] + held
 }
 
-fn walkthrough(card: Card, outcome: Outcome) -> Text {
-  var rows: List<List<Text>> = [["Beat", "Call", "Inside", "Outside", "L1's left", "L1's right"]]
-  var beat = 1
-  for scene in outcome.walk.scenes {
-    if scene.time > 0 { break }
-    call = card.calls[scene.call]
-    var row: List<Text> = ["{beat}", call.words]
-    match scene.performances.first_where(each => each.four.dancers.has(followed)) {
-      some(performance) => row.append(square_cells(performance))
-      none => row.push("waiting")
-    }
+fn sicilian_cells(scene: walks.Scene) -> List<Text> {
+  match scene.performances.first_where(each => each.four.dancers.has(followed)) {
+    some(performance) => square_cells(performance)
+    none => ["waiting"]
+  }
+}
 
-    rows.push(row)
+table mixer_arrow(facing: Side?) -> Str {
+  none   => "↑"
+  :left  => "←"
+  :right => "→"
+}
+
+// Where the figure leaves the followed dancer before anyone moves on, and whom they held last.
+fn mixer_cells(scene: mixers.Scene) -> List<Text> {
+  (step, danced) = (scene.step, scene.before.after(scene.step))
+  three = [danced.circle.beside(followed, :left), followed, danced.circle.beside(followed, :right)]
+  marks = three.map(dancer => "{dancer.initials()}{mixer_arrow(danced.facings.of(dancer.role))}")
+  held: List<Text> = Side.all.map(side => {
+    hand = mixer_steps.Hand { dancer: followed, side }
+    other = step.held_by(scene.before.circle, step.legs() - 1, hand) else return "-"
+    other.dancer.initials()
+  })
+
+  [marks.join(" ")] + held
+}
+
+// `cells` has a row for each call that was danced, which says where it ends and what's held.
+fn call_table(card: Card, places: [Text], cells: [List<Text>]) -> Text {
+  var rows: List<List<Text>> = [["Beat", "Call"] + places + ["L1's left", "L1's right"]]
+  var beat = 1
+  for index, row in cells {
+    call = card.calls[index]
+    rows.push(["{beat}", call.words] + row)
     beat += call.beats
   }
 
   unicode.format_table(rows, [:right])
+}
+
+fn walkthrough(card: Card, outcome: Outcome) -> Text {
+  match outcome.walk {
+    :sicilian(walk) => {
+      cells = walk.scenes.first_items(card.calls.size).map(scene => sicilian_cells(scene))
+      """
+        Couple 1's square after each call, the first time through (→ is counterclockwise)
+        {call_table(card, ["Inside", "Outside"], cells)}
+        """
+    }
+    :mixer(walk) => """
+      Lark 1's part of the circle after each call, the first time through (→ is counterclockwise, ↑ is the center)
+      {call_table(card, ["Circle"], walk.scenes.map(scene => mixer_cells(scene)))}
+      """
+  }
 }
 
 // Such as "Robin 2 (balance, swing), Lark 2 (star)".
@@ -88,16 +128,18 @@ fn record(card: Card, outcome: Outcome) -> Text {
 }
 
 pub fn report(card: Card, outcome: Outcome) -> Text {
-  flags = verdict.flags(card, outcome).map(flag => "FLAGGED: {flag.message}")
+  var ending = List<Text>()
+  if verdict.reunion(outcome) is some(line) { ending.push(line) }
+  ending.append(verdict.flags(card, outcome).map(flag => "FLAGGED: {flag.message}"))
+  if outcome.is_sound() { ending.push(verdict.all_clear) }
   """
     {printf.replace_control_chars(card.title)}
     {outcome.outline(card)}
 
-    Couple 1's square after each call, the first time through (→ is counterclockwise)
     {walkthrough(card, outcome)}
     Encounters
     {record(card, outcome)}
-    {if outcome.is_sound() { verdict.all_clear } else { flags.join("\n") }}
+    {ending.join("\n")}
 
     """
 }

@@ -5,6 +5,7 @@ import ./motion { Point, Pose }
 import ./outcomes { Outcome }
 import ./stage
 import ./timeline { Span, Timeline }
+import ./walks
 
 // The viewer draws straight lines between frames. At this rate a swing still looks round.
 const frames_per_beat = 4
@@ -41,14 +42,19 @@ fn Reel.add(edit self, pose: Pose) {
   @arms.add("{separator}{arm_points(pose)}")
 }
 
+fn sicilian(outcome: Outcome) -> read walks.Walk {
+  :sicilian(walk) = outcome.walk else panic("a mixer can't be drawn yet")
+  walk
+}
+
 // There's a frame at each end of the loop.
 fn film(outcome: Outcome, times: Timeline) -> List<Reel> {
   var reels = List.filled(2 * Int(outcome.couples), Reel {})
-  var poses = stage.lined_up(outcome.walk.start)
+  var poses = stage.lined_up(sicilian(outcome).start)
   for _ in 0..=timeline.lead_in * frames_per_beat { add_frame(edit reels, poses) }
   for index, beats in times.drawn_beats {
     for frame in 1..=beats * frames_per_beat {
-      poses = stage.poses(outcome.walk.scenes[index], F64(frame) / frames_per_beat, F64(beats))
+      poses = stage.poses(sicilian(outcome).scenes[index], F64(frame) / frames_per_beat, F64(beats))
       add_frame(edit reels, poses)
     }
   }
@@ -125,7 +131,8 @@ fn figurine(dancer: Dancer, first: Pose, reel: Reel, timing: Str) -> Text {
 fn trails(outcome: Outcome, index: Size, beats: Int) -> Text {
   var lark = "", robin = ""
   for frame in 0..=beats * 2 * frames_per_beat {
-    poses = stage.poses(outcome.walk.scenes[index], F64(frame) / (2 * frames_per_beat), F64(beats))
+    poses =
+      stage.poses(sicilian(outcome).scenes[index], F64(frame) / (2 * frames_per_beat), F64(beats))
     lark.add("{coordinates(poses[0].position)} ")
     robin.add("{coordinates(poses[1].position)} ")
   }
@@ -138,7 +145,7 @@ fn trails(outcome: Outcome, index: Size, beats: Int) -> Text {
 // The room is centered on the origin.
 pub fn draw(outcome: Outcome, times: Timeline) -> Text {
   radius = hundredths(stage.radius(outcome.couples))
-  (first, reels) = (stage.lined_up(outcome.walk.start), film(outcome, times))
+  (first, reels) = (stage.lined_up(sicilian(outcome).start), film(outcome, times))
   timing = frame_timing(times)
   var parts = List<Text>()
   for index, span in times.scenes {

@@ -71,3 +71,10 @@ pub fn flags(card: Card, outcome: Outcome) -> List<Flag> {
 }
 
 pub const all_clear = "The figures connect, the beats add up, and everyone progresses."
+
+// What a mixer's caller is told ahead of the verdict. It isn't a flag.
+pub fn reunion(outcome: Outcome) -> Text? {
+  :mixer(walk) = outcome.walk else return none
+  times = Int(try walk.reunion())
+  "First partners are back together after {times.with_noun("time", "times")} through."
+}

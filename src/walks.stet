@@ -208,7 +208,6 @@ fn rehearse(card: Card, couples: Couples, times: Times) -> Walk {
     }
   }
 
-  beats = card.calls.sum(call => Int(call.beats))
   start = Ring(couples)
   var dancing = Floor(couples), scenes = List<Scene>(), halt: Halt? = none
   var lineups: List<List<Meeting>> = [dancing.ring.meetings()]
@@ -240,7 +239,6 @@ fn rehearse(card: Card, couples: Couples, times: Times) -> Walk {
     lineups.push(lineup)
   }
 
-  miscount = if beats == card.tune { none } else { some(beats) }
   snags = snags_in(scenes)
   prove every i, scene in scenes {
     if snags.is_empty() { connects(card, scenes[..i], scene) }
@@ -251,7 +249,7 @@ fn rehearse(card: Card, couples: Couples, times: Times) -> Walk {
     }
   }
 
-  Walk { start, snags, scenes, lineups, miscount, halt }
+  Walk { start, snags, scenes, lineups, miscount: card.miscount(), halt }
 }
 
 // The last figure has to connect to the first. So even if only one time through is to be seen, a
