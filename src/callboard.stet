@@ -50,6 +50,11 @@ pub fn card_panel(card: Card, outcome: Outcome, times: Timeline) -> Panel {
     y += row_height
   }
 
+  if verdict.reunion(outcome) is some(line) {
+    y += 24
+    svg.add(label(0, y, line, Style { size: 13 }))
+  }
+
   var messages = flags.map(flag => "✗ {flag.message}")
   if outcome.is_sound() { messages.push("✓ {verdict.all_clear}") }
   color = if outcome.is_sound() { "#2a7a3b" } else { alarm }
@@ -67,7 +72,8 @@ pub fn card_panel(card: Card, outcome: Outcome, times: Timeline) -> Panel {
 // The current call and the time through, centered on the origin.
 pub fn caption(card: Card, outcome: Outcome, times: Timeline, max_width: F64) -> Text {
   large = Style { size: 26, anchor: :middle, is_bold: true, max_width }
-  var svg = times.show([timeline.opening], label(0, 8, "hands four", large), true)
+  first_word = if card.formation is :mixer { "make one circle" } else { "hands four" }
+  var svg = times.show([timeline.opening], label(0, 8, first_word, large), true)
   for index, spans in spans_by_call(card, outcome, times) {
     svg.add(times.show(spans, label(0, 8, card.calls[index].words, large)))
   }

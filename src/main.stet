@@ -72,10 +72,6 @@ fn run(options: Options) -> Bool {
 
   bytes = read_dance(options.dance.path())
   card = parse_dance(bytes)
-  if card.formation is :mixer and options.out is not none {
-    fail Failure { exit_code: bad_input, message: "a mixer can't be drawn yet" }
-  }
-
   if options.out is some(out) { refuse_to_overwrite(out.path(), options.dance.path(), bytes) }
 
   outcome = Outcome(card, options.couples, options.times)

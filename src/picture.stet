@@ -4,8 +4,7 @@ import ./cards { Card }
 import ./chart
 import ./lettering
 import ./outcomes { Outcome }
-import ./room
-import ./stage
+import ./room { Band }
 import ./timeline { Tempo, Timeline }
 
 // The room is drawn in a square of this size.
@@ -13,8 +12,8 @@ const room_size = 840.0
 const margin = 20.0
 
 // Pixels to a square. A small ring isn't blown up to fill the space.
-fn room_scale(couples: u32) -> F64 {
-  min(92.0, (room_size / 2 - margin) / (stage.radius(couples) + stage.half_band))
+fn room_scale(band: Band) -> F64 {
+  min(92.0, (room_size / 2 - margin) / (band.radius + band.half_width))
 }
 
 fn placed(x: F64, y: F64, content: Str) -> Text {
@@ -23,15 +22,15 @@ fn placed(x: F64, y: F64, content: Str) -> Text {
 
 // The call goes in the middle of the ring if there's space, and otherwise below it.
 fn caption(card: Card, outcome: Outcome, times: Timeline) -> Text {
-  couples = outcome.couples
-  space = 2 * (stage.radius(couples) - stage.half_band) * room_scale(couples) - 2 * margin
+  band = room.band(outcome)
+  space = 2 * (band.radius - band.half_width) * room_scale(band) - 2 * margin
   (y, width) = if space >= 220 { (room_size / 2, space) } else { (room_size - 44, room_size / 2) }
   placed(room_size / 2, y, callboard.caption(card, outcome, times, width))
 }
 
 pub fn draw(card: Card, outcome: Outcome, tempo: Tempo) -> Text {
   times = Timeline(card, outcome, tempo)
-  scale = room_scale(outcome.couples) / 100
+  scale = room_scale(room.band(outcome)) / 100
   calls = callboard.card_panel(card, outcome, times)
   record = chart.panel(outcome, times)
   width = room_size + callboard.width + 3 * margin

@@ -284,3 +284,54 @@ test "once through is drawn once, though a second time is danced for the verdict
     and svg.contains("time 1 of 1")
     and not svg.contains("time 2")
 }
+
+test "a mixer's picture has the calls, the flags and when first partners are back" {
+  svg = drawn(samples.lucky_seven, 12)
+  expect svg.contains(">First partners are back together after 2 times through.<")
+  expect svg.contains(">grand right and left 6 to new partners<") and svg.contains("✓")
+  expect not svg.contains("hands four")
+
+  stopped = drawn(samples.lucky_seven, 6)
+  expect flags_drawn(stopped) is [flag] and flag.ends_with("Lark 1 still has Robin 1 as a partner.")
+  expect not stopped.contains("First partners") and stopped.contains("no progression")
+}
+
+test "a mixer's chart marks only the first partner as one" {
+  svg = drawn("formation: mixer; 4 partners balance; 8 neighbors swing")
+  expect svg.contains("fill=\"#2e2622\"><title>Lark 1 meets Robin 1 in time 1")
+  expect svg.contains("fill=\"#c8502a\"><title>Lark 1 meets Robin 4 in time 1")
+  expect svg.contains("fill=\"#c8502a\"><title>Lark 1 meets Robin 3 in time 2")
+  expect svg.count(" meets ") == 8 * 3
+}
+
+test "a mixer is drawn as one circle, and ends with a new robin on each lark's right" {
+  paths = saved_paths(drawn(samples.lucky_seven, 7))
+
+  // Twice through takes each lark twelve robins on.
+  (frame, passed) = each((0, 0), (paths[0].size - 1, 12))
+  for index, path in paths {
+    next = index + 1 + 2 * if index % 2 == 0 { passed } else { -passed }
+    (here, right) = (path[frame], paths[next.floor_mod(14)][frame])
+    expect (here.length() - 225).abs() < 1.5 and ((right - here).length() - 100).abs() < 1.5
+    expect here.cross(right) < 0  // That's counterclockwise, since y points down.
+  }
+}
+
+test "no figure in a mixer is drawn overlapping or leaping, with enough beats or too few" {
+  set_time_limit(120s)
+  (couples, spare) = (each(4, 5, 40), each(3, 0, -1, -99))
+  for figure in samples.mixer_figures() {
+    var card = samples.mixer("4 circle left; 4 forward and back")
+    card.calls[0].figure = figure
+    card.calls[0].beats = u32(max(1, figure.least_beats() + spare))
+    svg = draw(card, Outcome(card, u32(couples), 2), 120)
+    expect least_gap(svg) >= if figure is :swing(_) { touching } else { body_width }
+    expect longest_stride(svg) < leap / 2
+  }
+}
+
+test "nor is a mistyped amount in a mixer" {
+  turn = each("allemande left 9 1/2", "allemande right 500 1/2", "do-si-do 1000001")
+  svg = drawn("formation: mixer; 1 partners {turn}; 4 circle left")
+  expect least_gap(svg) >= body_width and longest_stride(svg) < leap / 2
+}

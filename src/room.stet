@@ -1,14 +1,27 @@
 // Draws the room from above, with the dancers moving in it. Lengths are in hundredths of a square,
 // and y points down, as SVG has it.
 import ./dancers { Dancer }
+import ./mixer_stage
 import ./motion { Point, Pose }
 import ./outcomes { Outcome }
 import ./stage
 import ./timeline { Span, Timeline }
-import ./walks
 
 // The viewer draws straight lines between frames. At this rate a swing still looks round.
 const frames_per_beat = 4
+
+// The round band of floor that's danced on.
+pub data Band { radius: F64, half_width: F64 }
+
+pub fn band(outcome: Outcome) -> Band {
+  match outcome.walk {
+    :sicilian(_) => Band { radius: stage.radius(outcome.couples), half_width: stage.half_band }
+    :mixer(_) => Band {
+      radius: mixer_stage.radius(outcome.couples),
+      half_width: mixer_stage.half_band,
+    }
+  }
+}
 
 fn hundredths(length: F64) -> Int {
   (length * 100).round().to_int() else panic("a length is finite")
@@ -42,19 +55,29 @@ fn Reel.add(edit self, pose: Pose) {
   @arms.add("{separator}{arm_points(pose)}")
 }
 
-fn sicilian(outcome: Outcome) -> read walks.Walk {
-  :sicilian(walk) = outcome.walk else panic("a mixer can't be drawn yet")
-  walk
+fn lined_up(outcome: Outcome) -> List<Pose> {
+  match outcome.walk {
+    :sicilian(walk) => stage.lined_up(walk.start)
+    :mixer(walk) => mixer_stage.lined_up(walk.start)
+  }
+}
+
+fn poses_in(outcome: Outcome, scene: Size, beat: F64, beats: F64) -> List<Pose> {
+  cue = outcome.scenes[scene]
+  match outcome.walk {
+    :sicilian(walk) => stage.poses(walk.scenes[scene], beat, beats)
+    :mixer(walk) => mixer_stage.poses(walk.scene(cue.time, cue.call), beat, beats)
+  }
 }
 
 // There's a frame at each end of the loop.
 fn film(outcome: Outcome, times: Timeline) -> List<Reel> {
   var reels = List.filled(2 * Int(outcome.couples), Reel {})
-  var poses = stage.lined_up(sicilian(outcome).start)
+  var poses = lined_up(outcome)
   for _ in 0..=timeline.lead_in * frames_per_beat { add_frame(edit reels, poses) }
   for index, beats in times.drawn_beats {
     for frame in 1..=beats * frames_per_beat {
-      poses = stage.poses(sicilian(outcome).scenes[index], F64(frame) / frames_per_beat, F64(beats))
+      poses = poses_in(outcome, index, F64(frame) / frames_per_beat, F64(beats))
       add_frame(edit reels, poses)
     }
   }
@@ -131,8 +154,7 @@ fn figurine(dancer: Dancer, first: Pose, reel: Reel, timing: Str) -> Text {
 fn trails(outcome: Outcome, index: Size, beats: Int) -> Text {
   var lark = "", robin = ""
   for frame in 0..=beats * 2 * frames_per_beat {
-    poses =
-      stage.poses(sicilian(outcome).scenes[index], F64(frame) / (2 * frames_per_beat), F64(beats))
+    poses = poses_in(outcome, index, F64(frame) / (2 * frames_per_beat), F64(beats))
     lark.add("{coordinates(poses[0].position)} ")
     robin.add("{coordinates(poses[1].position)} ")
   }
@@ -144,8 +166,9 @@ fn trails(outcome: Outcome, index: Size, beats: Int) -> Text {
 
 // The room is centered on the origin.
 pub fn draw(outcome: Outcome, times: Timeline) -> Text {
-  radius = hundredths(stage.radius(outcome.couples))
-  (first, reels) = (stage.lined_up(sicilian(outcome).start), film(outcome, times))
+  floor = band(outcome)
+  (radius, width) = (hundredths(floor.radius), hundredths(2 * floor.half_width))
+  (first, reels) = (lined_up(outcome), film(outcome, times))
   timing = frame_timing(times)
   var parts = List<Text>()
   for index, span in times.scenes {
@@ -158,8 +181,8 @@ pub fn draw(outcome: Outcome, times: Timeline) -> Text {
 
   """
     <defs><marker id="hand" overflow="visible" markerUnits="userSpaceOnUse"><circle r="4" fill="#2e2622"/></marker></defs>
-    <circle r="{radius}" fill="none" stroke="#e2c79b" stroke-width="{hundredths(2 * stage.half_band) + 6}"/>
-    <circle r="{radius}" fill="none" stroke="#f2e0bf" stroke-width="{hundredths(2 * stage.half_band)}"/>
+    <circle r="{radius}" fill="none" stroke="#e2c79b" stroke-width="{width + 6}"/>
+    <circle r="{radius}" fill="none" stroke="#f2e0bf" stroke-width="{width}"/>
     {parts.join("")}
     """
 }
