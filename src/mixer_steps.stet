@@ -131,3 +131,18 @@ pub fn Step.closing_pull(self) -> Pull? {
   :in_pairs(_, duet) = self else return none
   Pull { hand: try duet.pulling_hand(@legs() - 1), toward: try @parting_side() }
 }
+
+// A hand that's held holds back, so it can't hold two.
+pub proof fn holds_are_mutual(step: Step, before: Circle, leg: Int, a: Hand, b: Hand) {
+  require a.dancer.couple < before.couples, b.dancer.couple < before.couples
+  claim (step.held_by(before, leg, a) == b) == (step.held_by(before, leg, b) == a)
+}
+
+// As each leg begins, those who join hands are next to each other.
+pub proof fn joined_hands_are_in_reach(step: Step, before: Circle, leg: Int, hand: Hand) {
+  spec now = if step is :in_pairs(side, _) { traded(before, side, leg) } else { before }
+  claim if step.held_by(before, leg, hand) is some(other) {
+    other.dancer == now.beside(hand.dancer, :left)
+      or other.dancer == now.beside(hand.dancer, :right)
+  }
+}
