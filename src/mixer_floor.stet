@@ -1,12 +1,14 @@
 // A mixer's dancers between two calls: where they stand and face, and whom "partners" and
 // "neighbors" mean.
+part mixer_floor_rules
+
 import ./cards { Call }
 import ./circle { Circle, Pairing }
-import ./dancers { Dancer, first_lark }
+import ./dancers { Dancer, Role, first_lark }
 import ./figures { Figure, Misfit, Who }
 import ./floor { Snag }
 import ./hands { Side }
-import ./mixer_steps { Duet, Facings, Step }
+import ./mixer_steps { Duet, Facings, Hand, Step }
 import ./walks { Fault }
 
 pub data Floor { circle: Circle, partners: Pairing, neighbors: Pairing, facings: Facings }
@@ -47,6 +49,10 @@ fn places_carried(call: Call) -> Int { call.beats / 2 }
 
 // Fails with a Misfit if the pairs aren't next to each other.
 pub fn Floor.plan(self, call: Call) -> Step {
+  claim succeeds == @fits(call.figure)
+  claim if succeeds { @leads_to(call, @after(result)) }
+  claim if succeeds { @is_step_for(call.figure, result, @after(result)) }
+
   if call.figure.who() is some(who) {
     pairing = @pairing(who)
     side =
