@@ -105,7 +105,7 @@ proof fn laps_change_nothing(count: Int, laps: Int, lap: Int) {
   claim (count + laps * lap).floor_mod(lap) == count.floor_mod(lap)
 }
 
-proof fn equal_remainders(a: Int, b: Int, lap: Int) {
+pub proof fn equal_remainders(a: Int, b: Int, lap: Int) {
   require lap > 0
   claim (a.floor_mod(lap) == b.floor_mod(lap)) == ((a - b).floor_mod(lap) == 0)
 

@@ -17,11 +17,16 @@ fn for_each_scene(couples: Couples, look: fn(Scene, Int)) {
     for beats in [figure.least_beats(), figure.least_beats() + 7] {
       step = start.plan(Call { line: 1, beats: u32(beats), words: "a figure", figure })
       danced = start.after(step)
-      look(Scene { before: start, step, after: danced }, beats)
+      look(Scene { before: start, step, danced, after: danced }, beats)
       for side in Side.all {
         facings = Facings.toward(side)
         look(
-          Scene { before: Floor { ..start, facings }, step, after: Floor { ..danced, facings } },
+          Scene {
+            before: Floor { ..start, facings },
+            step,
+            danced,
+            after: Floor { ..danced, facings },
+          },
           beats,
         )
       }

@@ -35,6 +35,10 @@ pub fn Outcome.of_sicilian(take walk: walks.Walk) -> Outcome {
 
 // Unless told otherwise, a mixer goes on until first partners are back together.
 fn Outcome.of_mixer(card: Card, take walk: mixers.Walk, times: Times?) -> Outcome {
+  // The times through play no part in the verdict.
+  claim result.snags == walk.snags and result.halt == walk.halt
+  claim (result.miscount is none) == (card.calls.sum(call => Int(call.beats)) == card.tune)
+
   shown: Times = if walk.reunion() is some(reunion) { times else reunion } else { 1 }
   var scenes = List<Cue>()
   for time in 0..shown {
@@ -42,7 +46,7 @@ fn Outcome.of_mixer(card: Card, take walk: mixers.Walk, times: Times?) -> Outcom
   }
 
   Outcome {
-    couples: walk.start.couples,
+    couples: walk.couples,
     scenes,
     snags: walk.snags,
     miscount: card.miscount(),

@@ -52,7 +52,7 @@ table mixer_arrow(facing: Side?) -> Str {
 
 // Where the figure leaves the followed dancer before anyone moves on, and whom they held last.
 fn mixer_cells(scene: mixers.Scene) -> List<Text> {
-  (step, danced) = (scene.step, scene.before.after(scene.step))
+  (step, danced) = (scene.step, scene.danced)
   three = [danced.circle.beside(followed, :left), followed, danced.circle.beside(followed, :right)]
   marks = three.map(dancer => "{dancer.initials()}{mixer_arrow(danced.facings.of(dancer.role))}")
   held: List<Text> = Side.all.map(side => {

@@ -58,7 +58,7 @@ fn Reel.add(edit self, pose: Pose) {
 fn lined_up(outcome: Outcome) -> List<Pose> {
   match outcome.walk {
     :sicilian(walk) => stage.lined_up(walk.start)
-    :mixer(walk) => mixer_stage.lined_up(walk.start)
+    :mixer(walk) => mixer_stage.lined_up(walk.start())
   }
 }
 

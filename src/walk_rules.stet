@@ -224,7 +224,7 @@ spec fn has_found(
   }
 }
 
-spec fn lists(snags: [(Size, Snag)], call: Int, trouble: Trouble) -> Bool {
+pub spec fn lists(snags: [(Size, Snag)], call: Int, trouble: Trouble) -> Bool {
   any found in snags { found.0 == call and found.1.trouble() == trouble }
 }
 
@@ -237,7 +237,7 @@ spec fn rank(snag: Snag) -> Int {
 }
 
 // They go by call and then by kind, so no call has the same kind twice.
-spec fn are_in_order(snags: [(Size, Snag)]) -> Bool {
+pub spec fn are_in_order(snags: [(Size, Snag)]) -> Bool {
   every i, later in snags {
     every j in 0..i {
       earlier = snags[j]
