@@ -108,7 +108,4 @@ proof fn laps_change_nothing(count: Int, laps: Int, lap: Int) {
 pub proof fn equal_remainders(a: Int, b: Int, lap: Int) {
   require lap > 0
   claim (a.floor_mod(lap) == b.floor_mod(lap)) == ((a - b).floor_mod(lap) == 0)
-
-  laps_change_nothing(0, a.floor_div(lap) - b.floor_div(lap), lap)
-  laps_change_nothing(b, (a - b).floor_div(lap), lap)
 }

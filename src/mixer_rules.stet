@@ -149,9 +149,6 @@ pub proof fn every_time_is_judged_as_the_first(
   claim later.before.finds_back_turned(call.figure) == first.before.finds_back_turned(call.figure)
   claim later.after.finds_hand_busy(next, later.before, call.figure)
     == first.after.finds_hand_busy(next, first.before, call.figure)
-
-  prove later.before.way(call.figure) == first.before.way(call.figure)
-  prove later.after.way(next) == first.after.way(next)
 }
 
 pub proof fn every_time_takes_up_from_the_last(
@@ -182,6 +179,7 @@ pub proof fn every_time_brings_a_new_robin(
   spec ended = last.after.circle
   claim ended.beside(lark, :right) != began.beside(lark, :right)
 
+  // Each time through passes as many robins as the first, which the dance's end has checked.
   prove (ended.passed - began.passed).floor_mod(walked.couples) != 0
   circle.equal_remainders(lark.couple + ended.passed, lark.couple + began.passed, walked.couples)
 }

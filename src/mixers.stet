@@ -51,6 +51,7 @@ fn dance_through(card: Card, start: Circle) -> (List<Scene>, Halt?) {
 
   var before = Floor(start), scenes = List<Scene>()
   for index, call in card.calls {
+    // Each call so far was danced and let the dance go on, and the floor is as the last left it.
     invariant scenes.size == index and is_record(card, start, scenes, index)
     invariant is_ready(before, start, scenes) and before.circle.couples == start.couples
 
@@ -98,8 +99,6 @@ fn snags_in(card: Card, scenes: [Scene], repeats: Bool) -> List<(Size, Snag)> {
 
   var found = List<(Size, Snag)>()
   for index in 0..scenes.size {
-    invariant walks.are_in_order(found) and has_listed(found, card, scenes, repeats, index, 0)
-
     for kinds, trouble in Trouble.all {
       invariant walks.are_in_order(found) and has_listed(found, card, scenes, repeats, index, kinds)
 
