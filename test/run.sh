@@ -55,6 +55,15 @@ expect_text out 'Robin 101 met 101 dancers'
 expect_exit 0 "$PROGRAM" titled --out dance.svg
 printf '3 hey\n61 pass through\n' > rushed
 expect_exit 1 "$PROGRAM" rushed --out rushed.svg
+
+# In a mixer for 101 couples, each robin meets every lark before first partners are back.
+printf 'formation: mixer\n48 grand right and left 32 to new partners\n16 partners promenade\n' > mixer
+expect_exit 1 "$PROGRAM" mixer --couples 101
+expect_text out 'Robin 101 met 101 dancers'
+expect_text out 'back together after 101 times through'
+expect_text out 'is rushed: it needs at least 64 beats'
+expect_exit 1 "$PROGRAM" mixer --couples 40 --out mixer.svg
+
 python3 - <<'PYTHON'
 import xml.etree.ElementTree as xml
 
@@ -62,9 +71,12 @@ svg = xml.parse("dance.svg").getroot()
 assert svg.find("{*}title").text == "Tom & Jerry <3"
 assert len(svg.findall(".//{*}animateTransform[@type='translate']")) == 30
 
+mixer = xml.parse("mixer.svg").getroot()
+assert len(mixer.findall(".//{*}animateTransform[@type='translate']")) == 80
+
 # A browser ignores an animation whose times are out of order, or don't match its values.
 rushed = xml.parse("rushed.svg").getroot()
-for animation in svg.findall(".//*[@keyTimes]") + rushed.findall(".//*[@keyTimes]"):
+for animation in [each for root in (svg, rushed, mixer) for each in root.findall(".//*[@keyTimes]")]:
     times = [float(time) for time in animation.get("keyTimes").split(";")]
     assert times == sorted(times) and times[0] == 0 and times[-1] <= 1
     assert times[-1] == 1 or animation.get("calcMode") == "discrete"
