@@ -7,11 +7,12 @@ encounters, and saves an animated SVG that any browser can play.
     stet build -o tmp/walkthrough
     tmp/walkthrough dances/millrace.txt --out tmp/millrace.svg
     tmp/walkthrough dances/first-draft.txt --couples 6
+    tmp/walkthrough dances/lucky-seven.txt --couples 12
 
 | Option | Meaning | Default |
 |-|-|-|
 | `-c`, `--couples N` | Couples in the ring, 4 or more | 15 |
-| `-t`, `--times N` | Times through to show, which never changes the verdict | Enough to meet everyone coming the other way |
+| `-t`, `--times N` | Times through to show, which never changes the verdict | Enough to meet everyone coming the other way, or in a mixer to bring first partners back together |
 | `-o`, `--out FILE` | Where to save the animation | It isn't saved |
 | `--tempo N` | The animation's beats a minute | 116 |
 
@@ -21,6 +22,7 @@ for each couple each time through, or more if a figure is rushed, so use `--time
 ring.
 
 ## Writing a dance
+A dance is a Sicilian circle unless its card says that it's a [mixer](#writing-a-mixer).
 Couple faces couple all round the room, each with its lark on the left and its robin on the right.
 The odd-numbered couples (the ones) travel counterclockwise, and the others (the twos) clockwise.
 
@@ -53,11 +55,47 @@ After the last figure, everyone faces the way that they travel, and starts again
 there. To move on earlier, end a call with `to new neighbors`. Until then, two couples stay together
 as a square, and `neighbors` pairs each lark with the other couple's robin, wherever they stand in it.
 
+## Writing a mixer
+Put `formation: mixer` on any line. The default is `formation: sicilian`. Everyone starts in one
+circle facing the center, counterclockwise L1 R1 L2 R2 and so on, and nobody waits. A lark's partner
+is the robin on their right, and their neighbor is the one on their left. WHO is `partners` or
+`neighbors`, and the walk stops if they aren't next to each other.
+
+| Figure | Fewest beats | Ends facing the center, unless it says otherwise here |
+|-|-|-|
+| `circle`, `left` or `right` | 4 | Goes one place for each two whole beats |
+| [`larks` or `robins`] `forward and back` | 4 | A role that isn't called doesn't move or turn |
+| `balance the ring` | 2 | |
+| WHO `allemande`, `left` or `right` [AMOUNT] | 2 a half | An odd number of halves trades places |
+| WHO `do-si-do` [AMOUNT] | 2 a half | An odd number of halves trades places, and ends back to back |
+| WHO `swap places` | 2 | Trades places |
+| WHO `balance` | 2 | Ends face to face |
+| WHO `swing` | 4 | Ends with the robin on the lark's right |
+| WHO `balance and swing` | 8 | Ends as a swing does |
+| WHO `promenade` | 4 | Goes counterclockwise as far as a circle would, and ends as a swing does |
+| [WHO] `grand right and left` N | 2 a hand | Passes N dancers, from 1 to 32, starting with your partner if there's no WHO. Ends facing onward |
+
+`partners` and `neighbors` mean the same people, wherever they go, until one of these:
+- `to new neighbors`, on a figure for pairs, turns everyone away from the last dancer that they met,
+  to face their new neighbor. It fails to progress if that's their present partner or neighbor.
+- `to new partners` turns everyone to the center, to take partners and neighbors as at the start. It
+  fails to progress if anyone keeps their partner.
+- The dance's end does likewise, and fails if anyone has the partner that they began that time with.
+
+Unless the walk stops, the report and the picture say how many times through bring first partners
+back together. That depends on `--couples`: Lucky Seven takes 17 times with 17 couples, and two with
+12. In the picture's chart, "partner" is the first one.
+
 ## What's proved
 The proofs start from a card that has been read, and end at the walk that the report and the picture
 are made from. They cover any card, ring and number of times through, in a run that doesn't panic.
-The terms that they use are in src/figure_rules.stet, src/floor_rules.stet and src/walk_rules.stet.
+The terms that they use are in src/*_rules.stet.
 
+### In either formation
+- The beat count is found wrong if, and only if, the calls don't add up to the tune.
+- A dance that doesn't pass gets at least one flag.
+
+### In a Sicilian circle
 **Places**
 - Every dancer is always in exactly one place, and every place has one dancer. A move in one square
   leaves everyone else where they were, and no couple is in two squares.
@@ -82,7 +120,6 @@ The terms that they use are in src/figure_rules.stet, src/floor_rules.stet and s
   handshake goes across the body, and only a star crosses two pairs' arms in the center.
 
 **The verdict**
-- The beat count is found wrong if, and only if, the calls don't add up to the tune.
 - A dance that passes has been danced every time through, with no figure that has fewer beats than
   the table gives, finds a back turned, or needs a hand that's still turning somebody else. Its first
   figure can follow its last, even with `--times 1`.
@@ -92,18 +129,39 @@ The terms that they use are in src/figure_rules.stet, src/floor_rules.stet and s
 - A call that's danced gets one flag for each kind of trouble that it has, in any square and any time
   through, and none for a kind that it hasn't. These go by the card, and then in this order: facing
   away, a busy hand, rushed.
-- A dance that doesn't pass gets at least one flag.
+
+### In a mixer
+- Every dancer is in one of as many places, and no two share one. Partners and neighbors are taken
+  from those who really stand in the next places.
+- The calls are danced in order, and each starts where the last ended. Each leaves everyone in the
+  right place, facing the right way. A swing or a promenade leaves its robin on its lark's right.
+- Each figure uses the hands that it should, and no others. A hand that's held holds back, so none
+  holds two others, and its dancer is in the next place as it's taken.
+- The walk stops if, and only if, a pair isn't next to each other or moving on fails to progress, and
+  it stops at the first such call.
+- Unless it stops, every time through leaves each lark with a different robin on their right than it
+  began with.
+- A call that's danced gets one flag for each kind of trouble that it has, and none for a kind that
+  it hasn't, in the same order as above. That includes the first call coming after the last.
+- `--times` never changes the verdict, and later times through have no trouble that it missed.
+- The number of times that bring first partners back is the fewest that put Robin 1 on Lark 1's right
+  again.
 
 ## What's only tested
 - Reading the card. Every form of every figure is read back from its words, up to twice round.
-- That a good dance isn't stopped, and that a stopped one blames the right call.
 - A flag's words, including the dancers and the beats that it names, and that the picture has the
   same flags as the report.
-- That three or more times through have the verdict that two have.
-- That `to new neighbors` in the middle of a dance is flagged if it leaves anybody the same neighbor.
+- In a Sicilian circle: that a good dance isn't stopped, that a stopped one blames the right call,
+  that three or more times through have the verdict that two have, and that `to new neighbors` in the
+  middle of a dance is flagged if it leaves anybody the same neighbor.
+- In a mixer: which of the two dancers beside you a hand holds, and how many times through are shown.
+  Places, flags and encounters are also compared with a model that moves each dancer separately.
 - The record of encounters, the report and the exit codes.
 - That `--out` is recognized as the dance's own file. It's proved only that every save asks first.
-- The picture. Every figure is sampled from all 24 ways to stand, to see that nobody jumps or
-  collides, that joined hands come to touch, and that each path ends where the check says. Each is
-  also checked between the saved frames, with enough beats and with too few, in rings of 4 and 5, both
-  in the middle of a dance and at its end. With under a 32nd of its beats, a figure can overlap there.
+- A Sicilian circle's picture. Every figure is sampled from all 24 ways to stand, to see that nobody
+  jumps or collides, that joined hands come to touch, and that each path ends where the check says.
+  Each is also checked between the saved frames, with enough beats and with too few, in rings of 4
+  and 5, both in the middle of a dance and at its end. With under a 32nd of its beats, a figure can
+  overlap there.
+- A mixer's picture. Every figure is checked in the same ways with 4, 5 and 40 couples, and for its
+  hands with 4 and 40. So are a grand right and left's weave, and a promenade's robin being outside.
