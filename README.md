@@ -131,8 +131,8 @@ The terms that they use are in src/*_rules.stet.
   away, a busy hand, rushed.
 
 ### In a mixer
-- Every dancer is in one of as many places, and no two share one. Partners and neighbors are taken
-  from those who really stand in the next places.
+- There are as many places as dancers, and each dancer has one of their own. Partners and neighbors
+  are taken from those who really stand in the next places.
 - The calls are danced in order, and each starts where the last ended. Each leaves everyone in the
   right place, facing the right way. A swing or a promenade leaves its robin on its lark's right.
 - Each figure uses the hands that it should, and no others. A hand that's held holds back, so none
