@@ -1,7 +1,13 @@
 # Notes
 
 ## Open questions about the spec
-None.
+The ticket for `while` doesn't cover these two cases, in which each figure could be danced alone:
+- What if both sides call on the same dancer, as in `ones swing while larks do-si-do`? Dancing it
+  would break rules 1 and 2, wherever they stand. For now the card is refused with its line and exit
+  code 2, unless the sides are `ones` and `twos`, or `larks` and `robins`.
+- What if both pairs are on diagonals, as for `larks allemande left while robins do-si-do` at the
+  start? They'd meet in the center, against rules 7 and 9. For now it can't be danced, just as when
+  two pairs have one figure there, and the flag names the first figure's pair.
 
 ## Rules that must always hold
 1. Each figure ends with exactly one dancer in every place.
@@ -20,6 +26,9 @@ None.
 11. The number of times through never changes whether a dance passes, or what it's flagged for.
 12. A call that's danced is flagged for every kind of trouble that it has, once each, and for none
     that it hasn't.
+13. When a call with `while` is danced, each pair ends in the places, and with the facings, that its
+    own figure alone would give it.
+14. The order of the two figures round a `while` never changes whether a dance passes.
 
 ## Other rules
 The owner has settled these:
@@ -71,6 +80,14 @@ The rest:
 - In the picture, walking on to new neighbors takes the last beat to beat and a half of the figure.
   If that has only one or two beats, the dancers set off while they're still finishing it.
 - `--out` may not name the dance's own file, even if it's piped in. So it can't name an exact copy either.
+
+Where two figures are joined by `while`:
+- They're one call, so a kind of trouble that both have gets one flag, which names the same dancers in
+  either order.
+- A figure that can't be danced even alone is flagged ahead of two pairs on the diagonals.
+- A `california twirl` has to say WHO, since without one it's for all four.
+- `to new neighbors` can only end the line.
+- In the picture, a rushed call is drawn as if both figures had the beats that the longer one needs.
 
 Where a mixer differs:
 - A back is turned only if either of a pair starts facing away from the other.
