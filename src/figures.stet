@@ -2,7 +2,7 @@
 part figure_rules
 
 import ./dancers { Dancer, Role }
-import ./hands { Grip, Hand, Side }
+import ./hands { Grip, Hand, Offer, Side }
 import ./square { Axis, Corner, Heading, Pairs, by_corner }
 import ./steps { Pull, Step }
 
@@ -242,8 +242,8 @@ fn reversed(facings: [Heading?; 4]) -> [Heading?; 4] {
 // Mates who stand side by side with these facings join their nearer hands.
 fn inside_hands(pairs: Pairs, facings: [Heading?; 4]) -> Grip {
   mate_on_right = facing_mates(pairs, 2)
-  :one_hand(pairs, by_corner(corner => {
-    if facings[corner] == mate_on_right[corner] { Side.right } else { Side.left }
+  :in_pairs(pairs, by_corner(corner => {
+    Offer.one_hand(if facings[corner] == mate_on_right[corner] { :right } else { :left })
   }))
 }
 
@@ -273,7 +273,7 @@ fn Foursome.swing(self, who: Who, beats: u32) -> Step {
 
   Step {
     path: :turn(:swing, pairs, halves),
-    grip: :both_hands(pairs),
+    grip: Grip.both_hands(pairs),
     opening: facing_mates(pairs),
     closing: facing_in(pairs),
   }
@@ -284,7 +284,7 @@ fn Foursome.california_twirl(self, who: Who) -> Step {
   spec figure = Figure.california_twirl(who)
   claim if @is_two_couples() { succeeds == figure.fits(self) }
   claim if succeeds {
-    result.path is :turn(:twirl, ..) and result.grip is :one_hand(..)
+    result.path is :turn(:twirl, ..) and every a in 0..4 { result.grip.offer(a) is :one_hand(_) }
   }
 
   claim if succeeds and @is_two_couples() {
@@ -370,7 +370,7 @@ pub fn Figure.steps(self, four: Foursome, beats: u32) -> List<Step> {
     :swing(who) => [four.swing(who, beats)]
     :balance(who) => {
       pairs = four.turning_pairs(who)
-      [rock(:both_hands(pairs), facing_mates(pairs))]
+      [rock(Grip.both_hands(pairs), facing_mates(pairs))]
     }
     :california_twirl(who) => [four.california_twirl(who)]
     :balance_ring => [rock(:ring, facing_center())]

@@ -9,15 +9,24 @@ pub fn Side.opposite(self) -> Side {
 
 pub data Hand { corner: Corner, side: Side }
 
+// What a dancer gives to their mate. To join both hands, they face each other.
+pub type Offer = no_hand | one_hand(Side) | both_hands
+
 // A square has one grip at a time, so taking a new one lets go of the old one.
 pub type Grip =
   | free
-  | ring                        // All four face the center, and hold the hands next to theirs.
-  | one_hand(Pairs, [Side; 4])  // Each corner gives this hand to their mate.
-  | both_hands(Pairs)           // Mates face each other.
+  | ring                         // All four face the center, and hold the hands next to theirs.
+  | in_pairs(Pairs, [Offer; 4])  // By corner. Mates take hold if they give equally many hands.
 
 // Right hand in right hand, or left in left.
-pub fn Grip.same_hand(pairs: Pairs, side: Side) -> Grip { :one_hand(pairs, [side; 4]) }
+pub fn Grip.same_hand(pairs: Pairs, side: Side) -> Grip { :in_pairs(pairs, [:one_hand(side); 4]) }
+
+pub fn Grip.both_hands(pairs: Pairs) -> Grip { :in_pairs(pairs, [:both_hands; 4]) }
+
+// Nobody has a mate in a ring.
+pub fn Grip.offer(self, corner: Corner) -> Offer {
+  if self is :in_pairs(_, offers) { offers[corner] } else { :no_hand }
+}
 
 // The hand that `hand` is holding.
 pub fn Grip.held_by(self, hand: Hand) -> Hand? {
@@ -27,11 +36,14 @@ pub fn Grip.held_by(self, hand: Hand) -> Hand? {
       corner: square.further(hand.corner, if hand.side is :right { 1 } else { -1 }),
       side: hand.side.opposite(),
     }
-    :one_hand(pairs, sides) => {
+    :in_pairs(pairs, offers) => {
       mate = try pairs.mate(hand.corner)
-      if hand.side == sides[hand.corner] { Hand { corner: mate, side: sides[mate] } } else { none }
+      match (offers[hand.corner], offers[mate]) {
+        (:one_hand(own), :one_hand(side)) if own == hand.side => Hand { corner: mate, side }
+        (:both_hands, :both_hands) => Hand { corner: mate, side: hand.side.opposite() }
+        else => none
+      }
     }
-    :both_hands(pairs) => Hand { corner: try pairs.mate(hand.corner), side: hand.side.opposite() }
   }
 }
 

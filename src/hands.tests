@@ -17,3 +17,14 @@ test "someone who's left out holds nobody" {
   expect Grip.both_hands(pairs).held_by(right(1)) == left(2)
   expect Grip.both_hands(pairs).held_by(right(0)) is none
 }
+
+test "each pair can hold in its own way" {
+  grip = Grip.in_pairs(Pairs.facing(:along), [
+    :both_hands,
+    :both_hands,
+    :one_hand(:left),
+    :one_hand(:left),
+  ])
+  expect grip.held_by(right(0)) == left(1) and grip.held_by(left(0)) == right(1)
+  expect grip.held_by(left(2)) == left(3) and grip.held_by(right(2)) is none
+}

@@ -95,6 +95,7 @@ pub data Pull { side: Side, mate: Corner }
 // Other grips are light, and can be dropped at any time.
 pub fn Step.pull(self, corner: Corner) -> Pull? {
   if @path is not (:orbit(:star, _) | :turn(:allemande, ..) | :pull_by(_)) { return none }
-  :one_hand(pairs, sides) = @grip else return none
-  Pull { side: sides[corner], mate: try pairs.mate(corner) }
+  :in_pairs(pairs, offers) = @grip else return none
+  :one_hand(side) = offers[corner] else return none
+  Pull { side, mate: try pairs.mate(corner) }
 }
