@@ -4,7 +4,7 @@ part figure_rules
 import ./dancers { Dancer, Role }
 import ./hands { Grip, Hand, Offer, Side }
 import ./square { Axis, Corner, Heading, Pairs, by_corner }
-import ./steps { Pull, Step }
+import ./steps { Move, Pull, Step }
 
 // Couple facing couple all round the room, or one circle in which partners change.
 pub type Formation = sicilian | mixer
@@ -266,13 +266,13 @@ fn Foursome.swing(self, who: Who, beats: u32) -> Step {
   }
 
   pairs = @couples(who)
-  halves = by_corner(corner => {
+  moves = by_corner(corner => {
     mates_place = square.further(corner, if @dancers[corner].role is :lark { 1 } else { -1 })
-    swing_halves(beats, pairs.mate(corner) == mates_place)
+    Move.turn(:swing, swing_halves(beats, pairs.mate(corner) == mates_place))
   })
 
   Step {
-    path: :turn(:swing, pairs, halves),
+    path: :in_pairs(pairs, moves),
     grip: Grip.both_hands(pairs),
     opening: facing_mates(pairs),
     closing: facing_in(pairs),
@@ -284,7 +284,9 @@ fn Foursome.california_twirl(self, who: Who) -> Step {
   spec figure = Figure.california_twirl(who)
   claim if @is_two_couples() { succeeds == figure.fits(self) }
   claim if succeeds {
-    result.path is :turn(:twirl, ..) and every a in 0..4 { result.grip.offer(a) is :one_hand(_) }
+    result.path is :in_pairs(_, moves) and every a in 0..4 {
+      moves[a] is :turn(:twirl, _) and result.grip.offer(a) is :one_hand(_)
+    }
   }
 
   claim if succeeds and @is_two_couples() {
@@ -313,7 +315,7 @@ fn Foursome.california_twirl(self, who: Who) -> Step {
   }
 
   grip = inside_hands(pairs, opening)
-  Step { path: :turn(:twirl, pairs, [-1; 4]), grip, opening, closing: reversed(opening) }
+  Step { path: :in_pairs(pairs, [:turn(:twirl, -1); 4]), grip, opening, closing: reversed(opening) }
 }
 
 // The steps share the figure's beats equally.
@@ -349,7 +351,7 @@ pub fn Figure.steps(self, four: Foursome, beats: u32) -> List<Step> {
       pairs = four.turning_pairs(who)
       [
         Step {
-          path: :turn(:allemande, pairs, [by_hand(side, halves); 4]),
+          path: :in_pairs(pairs, [:turn(:allemande, by_hand(side, halves)); 4]),
           grip: Grip.same_hand(pairs, side),
           opening: facing_mates(pairs),
           closing: facing_mates(pairs),
@@ -361,7 +363,7 @@ pub fn Figure.steps(self, four: Foursome, beats: u32) -> List<Step> {
       pairs = four.turning_pairs(who)
       [
         Step {
-          path: :turn(:swap, pairs, [-1; 4]),
+          path: :in_pairs(pairs, [:turn(:swap, -1); 4]),
           opening: facing_mates(pairs),
           closing: facing_mates(pairs),
         },
@@ -370,7 +372,14 @@ pub fn Figure.steps(self, four: Foursome, beats: u32) -> List<Step> {
     :swing(who) => [four.swing(who, beats)]
     :balance(who) => {
       pairs = four.turning_pairs(who)
-      [rock(Grip.both_hands(pairs), facing_mates(pairs))]
+      [
+        Step {
+          path: :in_pairs(pairs, [:balance; 4]),
+          grip: Grip.both_hands(pairs),
+          opening: facing_mates(pairs),
+          closing: facing_mates(pairs),
+        },
+      ]
     }
     :california_twirl(who) => [four.california_twirl(who)]
     :balance_ring => [rock(:ring, facing_center())]
@@ -407,7 +416,7 @@ pub fn Figure.steps(self, four: Foursome, beats: u32) -> List<Step> {
 // back.
 fn pass(pairs: Pairs, halves: Count) -> Step {
   Step {
-    path: :turn(:pass, pairs, [by_hand(:right, halves); 4]),
+    path: :in_pairs(pairs, [:turn(:pass, by_hand(:right, halves)); 4]),
     opening: facing_mates(pairs),
     closing: facing_mates(pairs, if halves % 2 == 0 { 0 } else { 4 }),
   }
@@ -433,5 +442,5 @@ fn courtesy_turn(axis: Axis) -> Step {
   pairs = Pairs.side_by_side(axis)
   opening = reversed(facing_ahead(axis))
   grip = inside_hands(pairs, opening)
-  Step { path: :turn(:wheel, pairs, [1; 4]), grip, opening, closing: facing_ahead(axis) }
+  Step { path: :in_pairs(pairs, [:turn(:wheel, 1); 4]), grip, opening, closing: facing_ahead(axis) }
 }

@@ -150,16 +150,13 @@ fn track(step: Step, corner: Corner, before: Heading, phase: Phase) -> Track {
   still = Track { position: corner_position(corner), facing: opening }
   match step.path {
     :about_face => Track { ..still, facing: opening - pi * phase.travel }
-    :rock => if step.opening[corner] is none {
-      still
-    } else {
-      rocking(corner, opening, step.grip, phase)
-    }
+    :rock => rocking(corner, opening, step.grip, phase)
     :orbit(orbit, places) => orbiting(corner, orbit, F64(places), phase)
-    :turn(turn, pairs, halves) => {
+    :in_pairs(pairs, moves) => {
       mate = pairs.mate(corner) else return still
+      :turn(turn, halves) = moves[corner] else return rocking(corner, opening, step.grip, phase)
       outward = angle_of(square.toward(mate, corner))
-      turning(still, corner_position(mate), outward, turn, F64(halves[corner]), phase)
+      turning(still, corner_position(mate), outward, turn, F64(halves), phase)
     }
     :pull_by(pairs) => pulling_by(corner, pairs.mate(corner) is not none, opening, phase)
     :hey(axis, halves) => weaving(corner, axis, F64(halves), phase)

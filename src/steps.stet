@@ -14,12 +14,17 @@ pub type Turn =
   | wheel      // Side by side, with one of them backing up.
   | twirl      // Side by side, each turning toward the other.
 
+// What two mates do together.
+pub type Move = balance | turn(Turn, halves: Int)
+
+fn Move.trades_places(self) -> Bool { self is :turn(_, halves) and halves % 2 != 0 }
+
 // Amounts are counterclockwise, or clockwise if they're negative.
 pub type Path =
   | about_face
-  | rock  // Forward and back again.
+  | rock  // All four go forward and back again.
   | orbit(Orbit, places: Int)
-  | turn(Turn, Pairs, halves: [Int; 4])  // By corner. Mates go equally far, but pairs may not.
+  | in_pairs(Pairs, [Move; 4])  // By corner. Mates make the same move, but pairs may not.
   | pull_by(Pairs)  // One diagonal crosses the center, while the others slide to their right.
   | hey(Axis, halves: Int)
 
@@ -36,8 +41,8 @@ pub fn Path.shuffle(self) -> Shuffle {
   match self {
     :about_face | :rock => Shuffle.stay()
     :orbit(_, places) => Shuffle.rotate(places)
-    :turn(_, pairs, halves) =>
-      Shuffle.trade(pairs.only(square.by_corner(corner => halves[corner] % 2 != 0)))
+    :in_pairs(pairs, moves) =>
+      Shuffle.trade(pairs.only(square.by_corner(corner => moves[corner].trades_places())))
     :pull_by(_) => Shuffle.rotate(1)
     :hey(_, halves) => Shuffle.rotate(2 * (halves % 2))
   }
@@ -82,7 +87,7 @@ pub spec fn Step.has_hands_in_reach(self) -> Bool {
 pub fn Step.brings_together(self, a: Corner, b: Corner) -> Bool {
   is_passing = match @path {
     :about_face | :rock | :orbit(..) => false
-    :turn(_, pairs, _) | :pull_by(pairs) => pairs.mate(a) == b
+    :in_pairs(pairs, _) | :pull_by(pairs) => pairs.mate(a) == b
     :hey(..) => a != b
   }
 
@@ -94,7 +99,13 @@ pub data Pull { side: Side, mate: Corner }
 
 // Other grips are light, and can be dropped at any time.
 pub fn Step.pull(self, corner: Corner) -> Pull? {
-  if @path is not (:orbit(:star, _) | :turn(:allemande, ..) | :pull_by(_)) { return none }
+  takes_weight = match @path {
+    :orbit(:star, _) | :pull_by(_) => true
+    :in_pairs(_, moves) => moves[corner] is :turn(:allemande, _)
+    else => false
+  }
+
+  if not takes_weight { return none }
   :in_pairs(pairs, offers) = @grip else return none
   :one_hand(side) = offers[corner] else return none
   Pull { side, mate: try pairs.mate(corner) }
