@@ -112,6 +112,10 @@ spec fn Foursome.has_couples(self, who: Who) -> Bool {
   }
 }
 
+spec fn Figure.uses_diagonal(self, four: Foursome) -> Bool {
+  @who() is some(who) and (four.is_pair(who, 0, 2) or four.is_pair(who, 1, 3))
+}
+
 // The dancers stand where the figure needs them.
 pub spec fn Figure.fits(self, four: Foursome) -> Bool {
   match self {
@@ -129,6 +133,9 @@ pub spec fn Figure.fits(self, four: Foursome) -> Bool {
       }
     }
     :right_and_left_through(_) | :chain(_) | :hey(..) => four.stands_as_couples(@axis(four))
+    :at_once(first, second) => first.fits(four)
+      and second.fits(four)
+      and not (first.uses_diagonal(four) and second.uses_diagonal(four))
     :big_circle(_) | :role_forward_and_back(_) | :promenade(_) | :grand_right_and_left(..) => false
   }
 }
@@ -211,6 +218,16 @@ spec fn Figure.leaves_pairs(self, who: Who, before: Foursome, after: Foursome) -
   }
 }
 
+// The pair that it's for ends as it should, whatever the other two have done.
+spec fn Figure.leaves_its_pair(self, before: Foursome, after: Foursome) -> Bool {
+  who = @who() else return false
+  (self is not :swing(_) or after.is_opened_out(who)) and every a in 0..4 {
+    every b in 0..4 {
+      if before.is_pair(who, a, b) { @leaves_pair(before, after, a, b) }
+    }
+  }
+}
+
 // Where the figure leaves all four, and which way they face.
 pub spec fn Figure.leaves(self, before: Foursome, after: Foursome) -> Bool {
   axis = @axis(before)
@@ -222,6 +239,8 @@ pub spec fn Figure.leaves(self, before: Foursome, after: Foursome) -> Bool {
     :allemande(who, ..) | :do_si_do(who, _) | :swap(who) | :balance(who) | :california_twirl(who) =>
       @leaves_pairs(who, before, after)
     :swing(who) => @leaves_pairs(who, before, after) and after.is_opened_out(who)
+    :at_once(first, second) =>
+      first.leaves_its_pair(before, after) and second.leaves_its_pair(before, after)
     :turn_alone => every a in 0..4 {
       goes(before, after, a, a, square.turned(before.facings[a], 4))
     }
@@ -255,6 +274,8 @@ spec fn Figure.gives_hand(self, four: Foursome, a: Corner, side: Side, b: Corner
     :forward_and_back(_) =>
       b == square.beside(a, @axis(four)) and with_on(side, a, b) == inward(a, @axis(four))
     :chain(_) => side is :right and four.is_pair(:robins, a, b)
+    :at_once(first, second) =>
+      first.gives_hand(four, a, side, b) or second.gives_hand(four, a, side, b)
     :do_si_do(..) | :swap(_) | :petronella | :turn_alone | :pass_through(_) => false
     :right_and_left_through(_) | :hey(..) => false
     :big_circle(_) | :role_forward_and_back(_) | :promenade(_) | :grand_right_and_left(..) => false
@@ -316,6 +337,7 @@ pub spec fn Figure.opening_facing(self, four: Foursome, a: Corner) -> Heading? {
     :california_twirl(who) => with_on(inside(four.dancers[a]), a, try four.mate_of(who, a))
     :forward_and_back(_) | :pass_through(_) | :right_and_left_through(_) | :chain(_) | :hey(..) =>
       inward(a, @axis(four))
+    :at_once(first, second) => first.opening_facing(four, a) else second.opening_facing(four, a)
     :turn_alone => none
     :big_circle(_) | :role_forward_and_back(_) | :promenade(_) | :grand_right_and_left(..) => none
   }
@@ -352,6 +374,7 @@ pub spec fn Figure.opening_pull(self, four: Foursome, a: Corner) -> Pull? {
     :star(side, _) => Pull { side, mate: opposite(a) }
     :allemande(who, side, _) => Pull { side, mate: try four.mate_of(who, a) }
     :chain(_) => Pull { side: :right, mate: try four.mate_of(:robins, a) }
+    :at_once(first, second) => first.opening_pull(four, a) else second.opening_pull(four, a)
     else => none
   }
 }
@@ -391,6 +414,7 @@ pub spec fn Figure.has_time(self, beats: Int) -> Bool {
     :hey(_, halves) => beats >= 6 * halves
     :petronella => beats >= 3
     :turn_alone => beats >= 1
+    :at_once(first, second) => first.has_time(beats) and second.has_time(beats)
     :big_circle(_) | :role_forward_and_back(_) | :promenade(_) => beats >= 4
     :grand_right_and_left(_, count) => beats >= 2 * count
   }

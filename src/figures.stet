@@ -36,6 +36,8 @@ pub type Figure =
   | right_and_left_through(Axis?)
   | chain(Axis?)
   | hey(Axis?, halves: Count)
+  // One pair dances the first while the other two dance the second. See `Figure.goes_with`.
+  | at_once(Figure, Figure)
   // Only a mixer has the rest.
   | big_circle(Side)
   | role_forward_and_back(Role)
@@ -56,8 +58,8 @@ pub type Misfit =
   | robin_on_left(Dancer)      // This robin would have to be on their lark's right.
   | apart(Dancer, Dancer)      // These two would have to be next to each other in a mixer's circle.
 
-// What the record of encounters calls the figure.
-pub fn Figure.short_name(self) -> Str {
+// What the record of encounters calls this dancer's part in the figure.
+pub fn Figure.short_name(self, dancer: Dancer) -> Str {
   match self {
     :circle(..) | :big_circle(_) => "circle"
     :star(..) => "star"
@@ -74,6 +76,8 @@ pub fn Figure.short_name(self) -> Str {
     :right_and_left_through(_) => "right and left"
     :chain(_) => "chain"
     :hey(..) => "hey"
+    :at_once(first, _) if first.calls_on(dancer) => first.short_name(dancer)
+    :at_once(_, second) => second.short_name(dancer)
     :promenade(_) => "promenade"
     :grand_right_and_left(..) => "grand right and left"
   }
@@ -88,6 +92,34 @@ pub fn Figure.who(self) -> Who? {
   }
 }
 
+// In a Sicilian circle, each pair can dance it without the other two.
+pub fn Figure.is_for_two(self) -> Bool {
+  self is :allemande(..) | :do_si_do(..) | :swap(_) | :balance(_) | :swing(_) | :california_twirl(_)
+}
+
+// The two figures can be called at once, since each is for the pair that the other leaves out.
+pub fn Figure.goes_with(self, other: Figure) -> Bool {
+  @is_for_two() and other.is_for_two() and @who()?.others() == other.who()
+}
+
+table Who.others(self) -> Who? {
+  :ones                   => :twos
+  :twos                   => :ones
+  :larks                  => :robins
+  :robins                 => :larks
+  :partners or :neighbors => none
+}
+
+fn Figure.calls_on(self, dancer: Dancer) -> Bool {
+  match @who() {
+    :larks => dancer.role is :lark
+    :robins => dancer.role is :robin
+    :ones => dancer.is_one()
+    :twos => not dancer.is_one()
+    else => true
+  }
+}
+
 // The fewest beats in which people can dance the figure.
 pub fn Figure.least_beats(self) -> Int {
   claim @has_time(result) and not @has_time(result - 1)
@@ -96,6 +128,7 @@ pub fn Figure.least_beats(self) -> Int {
     :circle(_, places) | :star(_, places) => (3 * Int(places)).ceil_div(2)
     :allemande(_, _, halves) | :do_si_do(_, halves) => 2 * Int(halves)
     :hey(_, halves) => 6 * Int(halves)
+    :at_once(first, second) => max(first.least_beats(), second.least_beats())
     :turn_alone => 1
     :swap(_) | :balance(_) | :california_twirl(_) | :balance_ring | :pass_through(_) => 2
     :petronella => 3
@@ -285,7 +318,7 @@ fn Foursome.california_twirl(self, who: Who) -> Step {
   claim if @is_two_couples() { succeeds == figure.fits(self) }
   claim if succeeds {
     result.path is :in_pairs(_, moves) and every a in 0..4 {
-      moves[a] is :turn(:twirl, _) and result.grip.offer(a) is :one_hand(_)
+      moves[a] is :turn(:twirl, _) and result.grip.offers()[a] is :one_hand(_)
     }
   }
 
@@ -318,6 +351,35 @@ fn Foursome.california_twirl(self, who: Who) -> Step {
   Step { path: :in_pairs(pairs, [:turn(:twirl, -1); 4]), grip, opening, closing: reversed(opening) }
 }
 
+fn Figure.step_for_pairs(self, four: Foursome, beats: u32) -> Step {
+  match self {
+    :allemande(who, side, halves) => {
+      pairs = four.turning_pairs(who)
+      face_to_face(pairs, :turn(:allemande, by_hand(side, halves)), Grip.same_hand(pairs, side))
+    }
+    :do_si_do(who, halves) => pass(four.turning_pairs(who), halves)
+    :swap(who) => face_to_face(four.turning_pairs(who), :turn(:swap, -1), :free)
+    :swing(who) => four.swing(who, beats)
+    :balance(who) => {
+      pairs = four.turning_pairs(who)
+      face_to_face(pairs, :balance, Grip.both_hands(pairs))
+    }
+    :california_twirl(who) => four.california_twirl(who)
+    else => panic("this isn't a figure for two")
+  }
+}
+
+// Each pair takes the step that it would alone, unless they'd run into each other in the middle.
+fn Foursome.at_once(self, first: Figure, second: Figure, beats: u32) -> Step {
+  require first.goes_with(second)
+
+  (one, other) = (first.step_for_pairs(self, beats), second.step_for_pairs(self, beats))
+
+  // If one pair is on a diagonal, so is the other.
+  who = first.who() else panic("a figure for two says who dances it")
+  one.alongside(other, @adjacent_pairs(who))
+}
+
 // The steps share the figure's beats equally.
 pub fn Figure.steps(self, four: Foursome, beats: u32) -> List<Step> {
   claim if succeeds and self is :swing(who) and four.has_whole_couples() {
@@ -347,41 +409,10 @@ pub fn Figure.steps(self, four: Foursome, beats: u32) -> List<Step> {
         closing: facing_center(),
       },
     ]
-    :allemande(who, side, halves) => {
-      pairs = four.turning_pairs(who)
-      [
-        Step {
-          path: :in_pairs(pairs, [:turn(:allemande, by_hand(side, halves)); 4]),
-          grip: Grip.same_hand(pairs, side),
-          opening: facing_mates(pairs),
-          closing: facing_mates(pairs),
-        },
-      ]
-    }
-    :do_si_do(who, halves) => [pass(four.turning_pairs(who), halves)]
-    :swap(who) => {
-      pairs = four.turning_pairs(who)
-      [
-        Step {
-          path: :in_pairs(pairs, [:turn(:swap, -1); 4]),
-          opening: facing_mates(pairs),
-          closing: facing_mates(pairs),
-        },
-      ]
-    }
-    :swing(who) => [four.swing(who, beats)]
-    :balance(who) => {
-      pairs = four.turning_pairs(who)
-      [
-        Step {
-          path: :in_pairs(pairs, [:balance; 4]),
-          grip: Grip.both_hands(pairs),
-          opening: facing_mates(pairs),
-          closing: facing_mates(pairs),
-        },
-      ]
-    }
-    :california_twirl(who) => [four.california_twirl(who)]
+    :allemande(..) | :do_si_do(..) | :swap(_) | :swing(_) | :balance(_) | :california_twirl(_) => [
+      @step_for_pairs(four, beats),
+    ]
+    :at_once(first, second) => [four.at_once(first, second, beats)]
     :balance_ring => [rock(:ring, facing_center())]
     :petronella => [
       Step { path: :orbit(:spin, 1), opening: facing_center(), closing: facing_center() },
@@ -420,6 +451,11 @@ fn pass(pairs: Pairs, halves: Count) -> Step {
     opening: facing_mates(pairs),
     closing: facing_mates(pairs, if halves % 2 == 0 { 0 } else { 4 }),
   }
+}
+
+fn face_to_face(pairs: Pairs, move: Move, grip: Grip) -> Step {
+  facings = facing_mates(pairs)
+  Step { path: :in_pairs(pairs, [move; 4]), grip, opening: facings, closing: facings }
 }
 
 fn rock(grip: Grip, facings: [Heading?; 4]) -> Step {

@@ -1,5 +1,6 @@
 import ./hands { Hand }
 import ./ring { Ring }
+import ./samples
 
 fn home() -> Foursome {
   Foursome { dancers: Ring(4).foursome(0), facings: [4, 0, 0, 4] }
@@ -91,4 +92,70 @@ test "twirls and turns on the spot" {
 test "couples go forward and back holding their nearer hands" {
   [step] = Figure.forward_and_back(none).steps(home(), 8) else panic("one step")
   expect step.grip.held_by(Hand { corner: 1, side: :right }) == Hand { corner: 2, side: :left }
+}
+
+test "two pairs can dance different figures at once" {
+  expect after([:at_once(:california_twirl(:ones), :balance(:twos))]).sketch()
+    == "R1← R2↓ / L1← L2↑"
+}
+
+test "two figures can't both use the diagonals, though either could alone" {
+  (larks, robins) = (Figure.allemande(:larks, :left, 2), Figure.do_si_do(:robins, 2))
+  expect misfit(:at_once(larks, robins), home()) == :diagonal(samples.lark(1), samples.lark(2))
+  expect misfit(:at_once(robins, larks), home()) == :diagonal(samples.robin(2), samples.robin(1))
+  expect misfit(:at_once(robins, :swing(:larks)), home()) is :same_role(..)
+}
+
+fn misfit(figure: Figure, four: Foursome) -> Misfit? {
+  _ = figure.steps(four, 8) catch e { return e }
+  none
+}
+
+// Whoever dances `alone` does just the same in `together`. Returns how many of them there are.
+fn expect_same_part(alone: Step, together: Step, four: Foursome) -> Int {
+  dancing = square.corners.filter(corner => alone.opening[corner] is not none)
+  for corner in dancing {
+    expect four.after(together).dancers[corner] == four.after(alone).dancers[corner]
+    expect four.after(together).facings[corner] == four.after(alone).facings[corner]
+    expect together.opening[corner] == alone.opening[corner]
+    expect together.pull(corner) == alone.pull(corner)
+    for side in Side.all {
+      hand = Hand { corner, side }
+      expect together.grip.held_by(hand) == alone.grip.held_by(hand)
+    }
+
+    for other in square.corners {
+      expect together.brings_together(corner, other) == alone.brings_together(corner, other)
+    }
+  }
+
+  dancing.size
+}
+
+test "from every way to stand, each pair dances or is refused as it would be alone" {
+  is_reversed = each(false, true)
+  var danced = 0
+  for figure in samples.figures_at_once() {
+    :at_once(a, b) = figure else panic("two figures")
+    (first, second) = if is_reversed { (b, a) } else { (a, b) }
+    both = Figure.at_once(first, second)
+    for four in samples.all_foursomes() {
+      if (misfit(first, four) else misfit(second, four)) is some(expected) {
+        expect misfit(both, four) == expected
+        continue
+      }
+
+      (one, other) = (first.steps(four, 8)[0], second.steps(four, 8)[0])
+      if one.brings_together(0, 2) or other.brings_together(0, 2) {
+        expect misfit(both, four) is :diagonal(..)
+        continue
+      }
+
+      [together] = both.steps(four, 8) else panic("one step")
+      expect expect_same_part(one, together, four) + expect_same_part(other, together, four) == 4
+      danced += 1
+    }
+  }
+
+  expect danced > 1000
 }

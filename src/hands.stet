@@ -23,9 +23,9 @@ pub fn Grip.same_hand(pairs: Pairs, side: Side) -> Grip { :in_pairs(pairs, [:one
 
 pub fn Grip.both_hands(pairs: Pairs) -> Grip { :in_pairs(pairs, [:both_hands; 4]) }
 
-// Nobody has a mate in a ring.
-pub fn Grip.offer(self, corner: Corner) -> Offer {
-  if self is :in_pairs(_, offers) { offers[corner] } else { :no_hand }
+// What each corner gives to their mate. Nobody has one in a ring.
+pub fn Grip.offers(self) -> [Offer; 4] {
+  if self is :in_pairs(_, offers) { offers } else { [:no_hand; 4] }
 }
 
 // The hand that `hand` is holding.

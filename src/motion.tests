@@ -11,23 +11,9 @@ const arm_length = 0.45
 // In squares a beat. The fastest thing is to cross a diagonal in two beats, which peaks at 1.85.
 const top_speed = 1.86
 
-// All 24 ways to stand, with a mix of facings.
-fn all_foursomes() -> List<Foursome> {
-  home = Ring(4).foursome(0)
-  var all = List<Foursome>()
-  for code in 0..256 {
-    order = [code % 4, code / 4 % 4, code / 16 % 4, code / 64]
-    if Set.of(order).size < 4 { continue }
-    facings = square.by_corner(corner => square.turned(0, order[corner] + all.size))
-    all.push(Foursome { dancers: square.by_corner(corner => home[order[corner]]), facings })
-  }
-
-  all
-}
-
 // Tries each step of every figure, wherever it can be danced, both hurried and at leisure.
 fn for_each_step(try_step: fn(Step, [Heading; 4], F64)) {
-  for start in all_foursomes() {
+  for start in samples.all_foursomes() {
     for figure in samples.all_figures() {
       for beats in [figure.least_beats(), 3 * figure.least_beats()] {
         planned = figure.steps(start, u32(beats)) catch _ { continue }

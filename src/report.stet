@@ -94,11 +94,11 @@ fn walkthrough(card: Card, outcome: Outcome) -> Text {
 }
 
 // Such as "Robin 2 (balance, swing), Lark 2 (star)".
-fn summary(card: Card, outcome: Outcome, met: [Encounter]) -> Text {
+fn summary(card: Card, outcome: Outcome, dancer: Dancer, met: [Encounter]) -> Text {
   var shared = Map<Dancer, List<Text>>()
   for encounter in met {
     figure = card.calls[outcome.scenes[encounter.scene].call].figure
-    shared.get_or_insert(encounter.other, []).push_unique(figure.short_name())
+    shared.get_or_insert(encounter.other, []).push_unique(figure.short_name(dancer))
   }
 
   shared.map((other, names) => "{other.name()} ({names.join(", ")})").join(", ")
@@ -119,7 +119,7 @@ fn record(card: Card, outcome: Outcome) -> Text {
 
     for time, each in by_time {
       text.add(
-        "  time {time + 1}: {if each.is_empty() { "nobody" } else { summary(card, outcome, each) }}\n"
+        "  time {time + 1}: {if each.is_empty() { "nobody" } else { summary(card, outcome, dancer, each) }}\n"
       )
     }
   }

@@ -1,8 +1,9 @@
 // Dances for the tests to share.
 import ./cards { Call, Card }
 import ./dancers { Dancer }
-import ./figures { Figure, Who }
+import ./figures { Figure, Foursome, Who }
 import ./hands { Side }
+import ./ring { Ring }
 import ./square { Axis }
 import ./walks
 
@@ -50,6 +51,32 @@ pub fn all_figures() -> List<Figure> {
   all
 }
 
+// Each figure that one pair can dance, with turns of an odd and an even number of halves.
+pub fn figures_for(who: Who) -> List<Figure> {
+  [
+    :swap(who),
+    :swing(who),
+    :balance(who),
+    :california_twirl(who),
+    :do_si_do(who, 2),
+    :do_si_do(who, 3),
+    :allemande(who, :left, 1),
+    :allemande(who, :right, 4),
+  ]
+}
+
+// Each of those, while the other two dance each of them.
+pub fn figures_at_once() -> List<Figure> {
+  var all = List<Figure>()
+  for (who, others) in [(Who.ones, Who.twos), (:robins, :larks)] {
+    for first in figures_for(who) {
+      for second in figures_for(others) { all.push(:at_once(first, second)) }
+    }
+  }
+
+  all
+}
+
 // Every form of every figure in a mixer, with turns of up to twice round.
 pub fn mixer_figures() -> List<Figure> {
   var all: List<Figure> = [:big_circle(:left), :big_circle(:right), :balance_ring]
@@ -67,6 +94,20 @@ pub fn mixer_figures() -> List<Figure> {
     }
 
     for count in [1, 2, 3, 4, 5, 6, 7, 32] { all.push(:grand_right_and_left(who, count)) }
+  }
+
+  all
+}
+
+// All 24 ways to stand, with a mix of facings.
+pub fn all_foursomes() -> List<Foursome> {
+  home = Ring(4).foursome(0)
+  var all = List<Foursome>()
+  for code in 0..256 {
+    order = [code % 4, code / 4 % 4, code / 16 % 4, code / 64]
+    if Set.of(order).size < 4 { continue }
+    facings = square.by_corner(corner => square.turned(0, order[corner] + all.size))
+    all.push(Foursome { dancers: square.by_corner(corner => home[order[corner]]), facings })
   }
 
   all

@@ -114,6 +114,12 @@ pub fn Pairs.only(self, is_kept: [Bool; 4]) -> Pairs {
   Pairs { mates }
 }
 
+// Takes one pair, and makes another of the two who were left out.
+pub fn Pairs.with_the_rest(self) -> Pairs {
+  if @mates[0] == 1 or @mates[2] == 3 { return Pairs.facing(:along) }
+  if @mates[0] == 3 or @mates[1] == 2 { Pairs.facing(:across) } else { Pairs.diagonal() }
+}
+
 // Where the dancer in each corner goes.
 pub type Shuffle { pub readonly to: [Corner; 4] }
   // No two dancers go to the same corner.

@@ -54,6 +54,25 @@ pub fn Step.facings_after(self, before: [Heading; 4]) -> [Heading; 4] {
   square.by_corner(corner => @closing[corner] else kept[corner])
 }
 
+// One `pair` takes this step, while the two who are left out take the other.
+pub fn Step.alongside(self, other: Step, pair: Pairs) -> Step {
+  (:in_pairs(_, own_moves), :in_pairs(_, other_moves)) =
+    (@path, other.path) else panic("both steps are for pairs")
+
+  is_own = square.by_corner(corner => pair.mate(corner) is not none)
+  pairs = pair.with_the_rest()
+  Step {
+    path: :in_pairs(pairs, choose(is_own, own_moves, other_moves)),
+    grip: :in_pairs(pairs, choose(is_own, @grip.offers(), other.grip.offers())),
+    opening: choose(is_own, @opening, other.opening),
+    closing: choose(is_own, @closing, other.closing),
+  }
+}
+
+fn choose<T: Copy>(is_own: [Bool; 4], own: [T; 4], other: [T; 4]) -> [T; 4] {
+  square.by_corner(corner => if is_own[corner] { own[corner] } else { other[corner] })
+}
+
 // The hand holds nobody who's behind its dancer, and only a handshake reaches across the body.
 spec fn Step.can_reach(self, hand: Hand, other: Hand) -> Bool {
   facing = @opening[hand.corner] else return false

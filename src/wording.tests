@@ -74,6 +74,7 @@ fn called(named: Figure) -> Text {
     :right_and_left_through(axis) => "right and left through {way(axis)}"
     :chain(axis) => "robins chain {way(axis)}"
     :hey(axis, halves) => "hey {amount(2 * halves)} {way(axis)}"
+    :at_once(first, second) => "{called(first)} while {called(second)}"
     :big_circle(side) => "circle {side.name}"
     :role_forward_and_back(role) => "{role.name}s forward and back"
     :promenade(who) => "{who.name} promenade"
@@ -88,7 +89,7 @@ test "every form of every figure is read from its words" {
 
 test "the record of encounters names each figure by words from its call" {
   for named in samples.all_figures() + samples.mixer_figures() {
-    expect called(named).contains(named.short_name())
+    expect called(named).contains(named.short_name(samples.lark(1)))
   }
 }
 
