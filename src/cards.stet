@@ -120,7 +120,7 @@ fn read_calls(line: Int, text: Str, formation: Formation) -> List<Call> {
   parts = text.words().list()
   beats = read_beats(parts[0]) else fail Mistake.no_beats
   words = parts[1..].join(" ").lower_ascii()
-  if words.contains("balance and swing") {
+  if words.contains("balance and swing") and not wording.has_while(words) {
     return read_balance_and_swing(line, beats, words, formation)
   }
 

@@ -106,3 +106,23 @@ test "partners don't change in a Sicilian circle" {
     "8 neighbors {each("swing", "balance and swing")} to new partners"
   ) fails Error.bad_line(1, :cant_move_on(:partners))
 }
+
+test "a line with \"while\" is one call, which can move on only at its end" {
+  expect read_card("8 Ones swing WHILE twos do-si-do to new neighbors  # for a while").calls == [
+    Call {
+      line: 1,
+      beats: 8,
+      words: "ones swing while twos do-si-do to new neighbors",
+      figure: :at_once(:swing(:ones), :do_si_do(:twos, 2)),
+      moves_on: :neighbors,
+    },
+  ]
+
+  early = "8 ones swing to new neighbors while twos swing"
+  expect read_card(early) fails Error.bad_line(1, :words(:unknown_word("to")))
+}
+
+test "a balance and swing can't be on either side of a \"while\", whatever its beats" {
+  words = each("ones balance and swing while twos swing", "ones swing while balance and swing twos")
+  expect read_card("{each(2, 16)} {words}") fails Error.bad_line(1, :words(:not_for_two))
+}

@@ -15,6 +15,10 @@ pub type Error =
   | needs_pairs
   | needs_role
   | needs_hands
+  | while_in_mixer
+  | needs_two_figures
+  | not_for_two
+  | shares_dancers
 
 pub table Detail | meaning: Str {
   who            | "who dances it (partners, neighbors, larks, robins, ones or twos)"
@@ -38,6 +42,10 @@ pub fn Error.message(self) -> Text {
     :needs_pairs => "in a mixer, this figure has to say partners or neighbors"
     :needs_role => "in a mixer, this figure is for everyone, or for larks or robins"
     :needs_hands => "this figure has to say how many hands, from 1 to {figures.most_hands}"
+    :while_in_mixer => "\"while\" needs \"formation: sicilian\""
+    :needs_two_figures => "a call can have one \"while\", with a figure on each side of it"
+    :not_for_two => "each side of \"while\" has to be one of these: allemande, do-si-do, swap, balance, swing, california twirl"
+    :shares_dancers => "nobody can dance two figures at once, so \"while\" has to join ones and twos, or larks and robins"
   }
 }
 
@@ -226,8 +234,7 @@ fn normalized(call: Str) -> Text {
   " {words.join(" ")} ".replace(" swap places ", " swap ")
 }
 
-// `call` is in lower case.
-pub fn figure(call: Str, formation: Formation = :sicilian) -> Figure {
+fn single_figure(call: Str, formation: Formation) -> Figure {
   text = normalized(call)
   for name in Name.all {
     (before, some(after)) = text.cut_text(" {name.words} ") else continue
@@ -242,4 +249,30 @@ pub fn figure(call: Str, formation: Formation = :sicilian) -> Figure {
   }
 
   fail Error.unknown_figure(formation)
+}
+
+// The call's words, split at each "while".
+fn sides(call: Str) -> List<Text> {
+  normalized(call).words().list().split_where(word => word == "while").map(side => side.join(" "))
+}
+
+pub fn has_while(call: Str) -> Bool { normalized(call).contains(" while ") }
+
+fn figure_for_two(side: Str) -> Figure {
+  if side.is_empty() { fail Error.needs_two_figures }
+  if side.contains("balance and swing") { fail Error.not_for_two }
+  named = single_figure(side, :sicilian)
+  if not named.is_for_two() { fail Error.not_for_two }
+  named
+}
+
+// `call` is in lower case.
+pub fn figure(call: Str, formation: Formation = :sicilian) -> Figure {
+  if not has_while(call) { return single_figure(call, formation) }
+  if formation is :mixer { fail Error.while_in_mixer }
+
+  [before, after] = sides(call) else fail Error.needs_two_figures
+  (first, second) = (figure_for_two(before), figure_for_two(after))
+  if not first.goes_with(second) { fail Error.shares_dancers }
+  :at_once(first, second)
 }

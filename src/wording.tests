@@ -164,3 +164,49 @@ test "an unknown figure is answered with just those that the formation has" {
   _ = figure(name.words, formation) catch e { is_danced = e is not :only_in(_) }
   expect Error.unknown_figure(formation).message().contains(name.words) == is_danced
 }
+
+test "\"while\" joins two figures just when they're for two separate pairs" {
+  separate = [(Who.ones, Who.twos), (:twos, :ones), (:larks, :robins), (:robins, :larks)]
+  for first in samples.all_figures() {
+    for second in samples.all_figures() {
+      words = "{called(first)} while {called(second)}"
+      (some(who), some(others)) = (who_dances(first), who_dances(second)) else {
+        expect figure(words) fails Error.not_for_two
+        continue
+      }
+
+      if separate.has((who, others)) {
+        expect figure(words) == :at_once(first, second)
+      } else {
+        expect figure(words) fails Error.shares_dancers
+      }
+    }
+  }
+}
+
+test "each side of a \"while\" is worded as it would be alone, and takes nothing from the other" {
+  expect figure("swing the ones,while the twos allemande 1½ by the left hand")
+    == :at_once(:swing(:ones), :allemande(:twos, :left, 3))
+  expect figure("ones swing while do-si-do") fails Error.missing(:who)
+  expect figure("ones allemande left while twos allemande") fails Error.missing(:side)
+  expect figure("ones swing while california twirl") fails Error.shares_dancers
+  expect figure("ones swing meanwhile") fails Error.unknown_word("meanwhile")
+}
+
+test "a call has one \"while\", with a figure on each side" {
+  words = each(
+    "while",
+    "ones swing while",
+    "while twos swing",
+    "ones swing while the",
+    "ones swing while while twos swing",
+    "ones swing while twos swing while",
+    "ones swing while twos swing while ones balance",
+  )
+  expect figure(words) fails Error.needs_two_figures
+}
+
+test "a mixer has no \"while\"" {
+  words = each("ones swing while twos swing", "partners swing while neighbors balance", "while")
+  expect figure(words, :mixer) fails Error.while_in_mixer
+}
