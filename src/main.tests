@@ -935,3 +935,249 @@ test "a call that the formation doesn't have is refused with its line" with scen
       == refusal("line 3: \"to new partners\" needs \"formation: mixer\"")
   })
 }
+
+test "two figures at once are one call, and each dancer's encounters have only their own"
+    with scenarios {
+  card = "title: Taking Turns; beats: 64; 8 circle left; 8 circle right; 8 ones swing while twos do-si-do; 8 twos swing while ones allemande left; 8 neighbors do-si-do; 8 star right; 8 forward and back along; 8 pass through along"
+  expect_report(card, "--couples 5 --times 2", 0, """
+    Taking Turns
+    5 couples, 64 beats, 2 times through
+
+    Couple 1's square after each call, the first time through (→ is counterclockwise)
+    Beat  Call                                  Inside   Outside  L1's left  L1's right
+       1  circle left                           L1↘ R2↙  R1↗ L2↖  R2         R1
+       9  circle right                          L1↘ R2↙  R1↗ L2↖  R2         R1
+      17  ones swing while twos do-si-do        L1→ R2↓  R1→ L2↑  R1         R1
+      25  twos swing while ones allemande left  L1↓ R2←  R1↑ L2←  R1         -
+      33  neighbors do-si-do                    L1→ R2←  R1→ L2←  -          -
+      41  star right                            L1↘ R2↙  R1↗ L2↖  -          L2
+      49  forward and back along                L1→ R2←  R1→ L2←  -          R1
+      57  pass through along                    R2← L1→  L2← R1→  -          -
+
+    Encounters
+    Lark 1 met 5 dancers
+      time 1: Robin 2 (circle, do-si-do, pass through), Robin 1 (circle, swing, allemande, forward and back), Lark 2 (star)
+      time 2: Robin 4 (circle, do-si-do, pass through), Robin 1 (circle, swing, allemande, forward and back), Lark 4 (star)
+    Robin 1 met 5 dancers
+      time 1: Lark 1 (circle, swing, allemande, forward and back), Lark 2 (circle, do-si-do, pass through), Robin 2 (star)
+      time 2: Lark 1 (circle, swing, allemande, forward and back), Lark 4 (circle, do-si-do, pass through), Robin 4 (star)
+    Lark 2 met 5 dancers
+      time 1: Robin 2 (circle, do-si-do, swing, forward and back), Robin 1 (circle, do-si-do, pass through), Lark 1 (star)
+      time 2: Robin 2 (circle, do-si-do, swing, forward and back), Robin 5 (circle, do-si-do, pass through), Lark 5 (star)
+    Robin 2 met 5 dancers
+      time 1: Lark 1 (circle, do-si-do, pass through), Lark 2 (circle, do-si-do, swing, forward and back), Robin 1 (star)
+      time 2: Lark 5 (circle, do-si-do, pass through), Lark 2 (circle, do-si-do, swing, forward and back), Robin 5 (star)
+    Lark 3 met 3 dancers
+      time 1: Robin 4 (circle, do-si-do, pass through), Robin 3 (circle, swing, allemande, forward and back), Lark 4 (star)
+      time 2: nobody
+    Robin 3 met 3 dancers
+      time 1: Lark 3 (circle, swing, allemande, forward and back), Lark 4 (circle, do-si-do, pass through), Robin 4 (star)
+      time 2: nobody
+    Lark 4 met 5 dancers
+      time 1: Robin 4 (circle, do-si-do, swing, forward and back), Robin 3 (circle, do-si-do, pass through), Lark 3 (star)
+      time 2: Robin 4 (circle, do-si-do, swing, forward and back), Robin 1 (circle, do-si-do, pass through), Lark 1 (star)
+    Robin 4 met 5 dancers
+      time 1: Lark 3 (circle, do-si-do, pass through), Lark 4 (circle, do-si-do, swing, forward and back), Robin 3 (star)
+      time 2: Lark 1 (circle, do-si-do, pass through), Lark 4 (circle, do-si-do, swing, forward and back), Robin 1 (star)
+    Lark 5 met 3 dancers
+      time 1: nobody
+      time 2: Robin 2 (circle, do-si-do, pass through), Robin 5 (circle, swing, allemande, forward and back), Lark 2 (star)
+    Robin 5 met 3 dancers
+      time 1: nobody
+      time 2: Lark 5 (circle, swing, allemande, forward and back), Lark 2 (circle, do-si-do, pass through), Robin 2 (star)
+
+    The figures connect, the beats add up, and everyone progresses.
+
+    """)
+}
+
+test "larks and robins can dance at once, and such a call can move on" with scenarios {
+  card = "title: Side by Side; beats: 24; 4 ones swap places; 8 larks allemande left 1 1/2 while robins do-si-do 1 1/2; 4 twos balance while ones swap places to new neighbors; 8 neighbors do-si-do"
+  expect_report(card, "--couples 4 --times 1", 0, """
+    Side by Side
+    4 couples, 24 beats, 1 time through
+
+    Couple 1's square after each call, the first time through (→ is counterclockwise)
+    Beat  Call                                                    Inside   Outside  L1's left  L1's right
+       1  ones swap places                                        R1↓ R2←  L1↑ L2←  -          -
+       5  larks allemande left 1 1/2 while robins do-si-do 1 1/2  R2← R1→  L2→ L1←  L2         -
+      13  twos balance while ones swap places to new neighbors    R2↓ L1↓  L2↑ R1↑  -          -
+      17  neighbors do-si-do                                      L1→ R4←  R1→ L4←  -          -
+
+    Encounters
+    Lark 1 met 3 dancers
+      time 1: Robin 1 (swap), Lark 2 (allemande), Robin 4 (do-si-do)
+    Robin 1 met 3 dancers
+      time 1: Lark 1 (swap), Robin 2 (do-si-do), Lark 4 (do-si-do)
+    Lark 2 met 3 dancers
+      time 1: Lark 1 (allemande), Robin 2 (balance), Robin 3 (do-si-do)
+    Robin 2 met 3 dancers
+      time 1: Robin 1 (do-si-do), Lark 2 (balance), Lark 3 (do-si-do)
+    Lark 3 met 3 dancers
+      time 1: Robin 3 (swap), Lark 4 (allemande), Robin 2 (do-si-do)
+    Robin 3 met 3 dancers
+      time 1: Lark 3 (swap), Robin 4 (do-si-do), Lark 2 (do-si-do)
+    Lark 4 met 3 dancers
+      time 1: Lark 3 (allemande), Robin 4 (balance), Robin 1 (do-si-do)
+    Robin 4 met 3 dancers
+      time 1: Robin 3 (do-si-do), Lark 4 (balance), Lark 1 (do-si-do)
+
+    The figures connect, the beats add up, and everyone progresses.
+
+    """)
+}
+
+test "one couple can twirl while the other swings" with scenarios {
+  card = "title: Twirl and Swing; beats: 12; 4 pass through along; 4 ones california twirl while twos swing; 4 partners swap places"
+  expect_report(card, "--couples 4 --times 1", 0, """
+    Twirl and Swing
+    4 couples, 12 beats, 1 time through
+
+    Couple 1's square after each call, the first time through (→ is counterclockwise)
+    Beat  Call                                    Inside   Outside  L1's left  L1's right
+       1  pass through along                      R2← L1→  L2← R1→  -          -
+       5  ones california twirl while twos swing  L2→ R1←  R2→ L1←  -          R1
+       9  partners swap places                    R2↓ L1↓  L2↑ R1↑  -          -
+
+    Encounters
+    Lark 1 met 2 dancers
+      time 1: Robin 2 (pass through), Robin 1 (twirl, swap)
+    Robin 1 met 2 dancers
+      time 1: Lark 2 (pass through), Lark 1 (twirl, swap)
+    Lark 2 met 2 dancers
+      time 1: Robin 1 (pass through), Robin 2 (swing, swap)
+    Robin 2 met 2 dancers
+      time 1: Lark 1 (pass through), Lark 2 (swing, swap)
+    Lark 3 met 2 dancers
+      time 1: Robin 4 (pass through), Robin 3 (twirl, swap)
+    Robin 3 met 2 dancers
+      time 1: Lark 4 (pass through), Lark 3 (twirl, swap)
+    Lark 4 met 2 dancers
+      time 1: Robin 3 (pass through), Robin 4 (swing, swap)
+    Robin 4 met 2 dancers
+      time 1: Lark 3 (pass through), Lark 4 (swing, swap)
+
+    The figures connect, the beats add up, and everyone progresses.
+
+    """)
+}
+
+test "two figures at once need the beats of the longer one" with scenarios {
+  card = "title: Too Quick; beats: 12; 4 ones swap places while twos allemande left 1 1/2; 4 partners swap places; 4 pass through along"
+  expect_report(card, "--couples 4 --times 1", 1, """
+    Too Quick
+    4 couples, 12 beats, 1 time through
+
+    Couple 1's square after each call, the first time through (→ is counterclockwise)
+    Beat  Call                                              Inside   Outside  L1's left  L1's right
+       1  ones swap places while twos allemande left 1 1/2  R1↓ L2↓  L1↑ R2↑  -          -
+       5  partners swap places                              L1↓ R2↓  R1↑ L2↑  -          -
+       9  pass through along                                R2← L1→  L2← R1→  -          -
+
+    Encounters
+    Lark 1 met 2 dancers
+      time 1: Robin 1 (swap), Robin 2 (pass through)
+    Robin 1 met 2 dancers
+      time 1: Lark 1 (swap), Lark 2 (pass through)
+    Lark 2 met 2 dancers
+      time 1: Robin 2 (allemande, swap), Robin 1 (pass through)
+    Robin 2 met 2 dancers
+      time 1: Lark 2 (allemande, swap), Lark 1 (pass through)
+    Lark 3 met 2 dancers
+      time 1: Robin 3 (swap), Robin 4 (pass through)
+    Robin 3 met 2 dancers
+      time 1: Lark 3 (swap), Lark 4 (pass through)
+    Lark 4 met 2 dancers
+      time 1: Robin 4 (allemande, swap), Robin 3 (pass through)
+    Robin 4 met 2 dancers
+      time 1: Lark 4 (allemande, swap), Lark 3 (pass through)
+
+    FLAGGED: Line 3, "ones swap places while twos allemande left 1 1/2", is rushed: it needs at least 6 beats.
+
+    """)
+}
+
+test "an allemande on one side of a call ties up that pair's hands" with scenarios {
+  card = "title: Busy Twos; beats: 16; 8 ones do-si-do while twos allemande right; 8 neighbors allemande right 1 1/2"
+  expect_report(card, "--couples 4 --times 1", 1, """
+    Busy Twos
+    4 couples, 16 beats, 1 time through
+
+    Couple 1's square after each call, the first time through (→ is counterclockwise)
+    Beat  Call                                      Inside   Outside  L1's left  L1's right
+       1  ones do-si-do while twos allemande right  L1↓ R2↓  R1↑ L2↑  -          -
+       9  neighbors allemande right 1 1/2           R2→ L1←  L2→ R1←  -          R2
+
+    Encounters
+    Lark 1 met 2 dancers
+      time 1: Robin 1 (do-si-do), Robin 2 (allemande)
+    Robin 1 met 2 dancers
+      time 1: Lark 1 (do-si-do), Lark 2 (allemande)
+    Lark 2 met 2 dancers
+      time 1: Robin 2 (allemande), Robin 1 (allemande)
+    Robin 2 met 2 dancers
+      time 1: Lark 2 (allemande), Lark 1 (allemande)
+    Lark 3 met 2 dancers
+      time 1: Robin 3 (do-si-do), Robin 4 (allemande)
+    Robin 3 met 2 dancers
+      time 1: Lark 3 (do-si-do), Lark 4 (allemande)
+    Lark 4 met 2 dancers
+      time 1: Robin 4 (allemande), Robin 3 (allemande)
+    Robin 4 met 2 dancers
+      time 1: Lark 4 (allemande), Lark 3 (allemande)
+
+    FLAGGED: Line 3, "ones do-si-do while twos allemande right", doesn't connect: Robin 4's right hand is still turning Lark 3 when Lark 4 needs it.
+    FLAGGED: Line 4, "neighbors allemande right 1 1/2", doesn't connect: Robin 2's right hand is still turning Lark 2 when Lark 1 needs it.
+
+    """)
+}
+
+test "if one of two figures can't be danced, neither is" with scenarios {
+  card = "title: Two Larks; beats: 16; 4 ones swap places; 8 robins do-si-do while larks swing; 4 ones swap places"
+  expect_report(card, "--couples 4 --times 1", 1, """
+    Two Larks
+    4 couples, 16 beats, stopped in time 1
+
+    Couple 1's square after each call, the first time through (→ is counterclockwise)
+    Beat  Call              Inside   Outside  L1's left  L1's right
+       1  ones swap places  R1↓ R2←  L1↑ L2←  -          -
+
+    Encounters
+    Lark 1 met 1 dancer
+      time 1: Robin 1 (swap)
+    Robin 1 met 1 dancer
+      time 1: Lark 1 (swap)
+    Lark 2 met 0 dancers
+      time 1: nobody
+    Robin 2 met 0 dancers
+      time 1: nobody
+    Lark 3 met 1 dancer
+      time 1: Robin 3 (swap)
+    Robin 3 met 1 dancer
+      time 1: Lark 3 (swap)
+    Lark 4 met 0 dancers
+      time 1: nobody
+    Robin 4 met 0 dancers
+      time 1: nobody
+
+    FLAGGED: Line 4, "robins do-si-do while larks swing", can't be danced: it needs a lark and a robin together, and has Lark 1 and Lark 2.
+
+    """)
+}
+
+test "figures that can't be called at once are refused with their line" with scenarios {
+  with_tool(() => {
+    swing = "beats: 24\n16 ones balance and swing while twos do-si-do\n8 pass through along\n"
+    expect run_command("-", input: swing) == refusal(
+      "line 2: each side of \"while\" has to be one of these: allemande, do-si-do, swap, balance, swing, california twirl"
+    )
+    mixer = "formation: mixer\nbeats: 16\n8 larks forward and back while robins forward and back\n8 neighbors swing\n"
+    expect run_command("-", input: mixer)
+      == refusal("line 3: \"while\" needs \"formation: sicilian\"")
+    expect run_command("-", input: "8 ones swing while")
+      == refusal("line 1: a call can have one \"while\", with a figure on each side of it")
+    expect run_command("-", input: "8 ones swing while larks do-si-do") == refusal(
+      "line 1: nobody can dance two figures at once, so \"while\" has to join ones and twos, or larks and robins"
+    )
+  })
+}
