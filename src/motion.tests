@@ -14,7 +14,7 @@ const top_speed = 1.86
 // Tries each step of every figure, wherever it can be danced, both hurried and at leisure.
 fn for_each_step(try_step: fn(Step, [Heading; 4], F64)) {
   for start in samples.all_foursomes() {
-    for figure in samples.all_figures() {
+    for figure in samples.all_figures() + samples.figures_at_once() {
       for beats in [figure.least_beats(), 3 * figure.least_beats()] {
         planned = figure.steps(start, u32(beats)) catch _ { continue }
         var four = start
@@ -131,4 +131,23 @@ test "in every figure, hands that are joined come to touch, and no arm is overst
 
     expect has_touched
   })
+}
+
+test "two figures at once are each drawn as they would be alone, in the call's beats" {
+  called: u32 = each(2, 8, 13)
+  beats = F64(called)
+  for four in samples.all_foursomes() {
+    for figure in samples.figures_at_once() {
+      :at_once(first, second) = figure else panic("two figures")
+      together = figure.steps(four, called) catch _ { continue }
+      for alone in first.steps(four, called) + second.steps(four, called) {
+        for beat in [0.1, beats / 3, beats - 0.1] {
+          drawn = poses(together[0], four.facings, beat, beats)
+          for corner, pose in poses(alone, four.facings, beat, beats) {
+            if alone.opening[corner] is not none { expect drawn[corner] == pose }
+          }
+        }
+      }
+    }
+  }
 }

@@ -86,6 +86,14 @@ test "each call is shown while it's danced" {
   })
 }
 
+test "two figures at once have one row and one caption, which show for the call's beats" {
+  svg = drawn("beats: 16; 12 ones swing while twos do-si-do; 4 pass through")
+  expect svg.count(">ones swing while twos do-si-do</text>") == 2 and svg.count("do-si-do") == 2
+  expect svg.lines().any(line => {
+    line.contains("keyTimes=\"0;0.05;0.35;0.45;0.75\"") and line.contains(">ones swing while")
+  })
+}
+
 test "the verdict is in the picture" {
   expect drawn(samples.millrace).contains("✓") and not drawn(samples.millrace).contains("✗")
   expect drawn(samples.first_draft).count("✗") == 3
@@ -161,6 +169,15 @@ test "a rushed swing that ends the dance is kept clear from every way to stand" 
 // Two skirts touch at this distance, and so do two dancers' shoulders.
 const body_width = 36.0
 
+// Only a swing brings two dancers closer than that.
+fn room_needed(figure: Figure) -> F64 {
+  match figure {
+    :swing(_) => touching
+    :at_once(first, second) => min(room_needed(first), room_needed(second))
+    else => body_width
+  }
+}
+
 // Draws each figure from all 24 ways to stand, with `spare` more beats than the fewest that it
 // needs, and at least one. Ways to stand that lead to the same steps and the same new squares are
 // drawn only once.
@@ -168,7 +185,7 @@ fn for_each_drawing(couples: ring.Couples, spare: Int, after: Str, look: fn(Figu
   var seen = List<(Int, List<Step>, List<Size>?)>()
   for lead_in in samples.lead_ins() {
     position = samples.card(lead_in).calls.size
-    for figure in samples.all_figures() {
+    for figure in samples.all_figures() + samples.figures_at_once() {
       beats = max(1, figure.least_beats() + spare)
       card = samples.card_with(lead_in, figure, beats, after)
       walk = walks.walk(card, couples, 1)
@@ -190,7 +207,7 @@ test "given enough beats, no figure is drawn with its dancers overlapping betwee
 
   // A figure that ends the dance gives up some of its time to walking on.
   for_each_drawing(each(4, 5), each(0, 1, 4), each("", "4 turn alone"), (figure, svg) => {
-    expect least_gap(svg) >= if figure is :swing(_) { touching } else { body_width }
+    expect least_gap(svg) >= room_needed(figure)
   })
 }
 
@@ -236,7 +253,7 @@ test "no rushed figure is drawn with its dancers overlapping or leaping" {
     each(-1, -2, -4, -9, -99),
     each("", "4 turn alone"),
     (figure, svg) => {
-      expect least_gap(svg) >= if figure is :swing(_) { touching } else { body_width }
+      expect least_gap(svg) >= room_needed(figure)
       expect longest_stride(svg) < leap
     },
   )
@@ -325,7 +342,7 @@ test "no figure in a mixer is drawn overlapping or leaping, with enough beats or
     card.calls[0].figure = figure
     card.calls[0].beats = u32(max(1, figure.least_beats() + spare))
     svg = draw(card, Outcome(card, u32(couples), 2), 120)
-    expect least_gap(svg) >= if figure is :swing(_) { touching } else { body_width }
+    expect least_gap(svg) >= room_needed(figure)
     expect longest_stride(svg) < leap / 2
   }
 }

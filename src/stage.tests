@@ -118,3 +118,10 @@ test "however the four stood, a swing is drawn ending with each robin on the rig
   // From the other eight, they'd be on a diagonal.
   expect danced == 16
 }
+
+test "two figures at once flow into the next call, and into the walk to new neighbors" {
+  card = samples.card(
+    "4 ones swap; 8 larks allemande left 1 1/2 while robins do-si-do 1 1/2; 2 twos balance while ones swap to new neighbors; 8 ones swing while twos do-si-do"
+  )
+  check_walk(card, each(4, 5, 15))
+}
