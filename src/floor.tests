@@ -48,3 +48,11 @@ test "a figure that can't be danced moves nobody" {
   expect floor.dance(samples.card("8 chain across").calls[0]) fails figures.Misfit.robin_on_left(..)
   expect floor.ring.places == Ring(4).places
 }
+
+test "either of two figures at once can find a back turned, or tie up a hand" {
+  call = each("ones allemande left while twos do-si-do", "twos do-si-do while ones allemande left")
+  expect last_snags("4 ones do-si-do 1/2; 8 {call}") == [:back_turned(robin(1))]
+  expect last_snags("4 twos do-si-do 1/2; 8 {call}") == [:back_turned(lark(2))]
+  expect last_snags("8 {call}; 8 star left") == [:busy_hand(lark(1), :left, robin(1), lark(2))]
+  expect last_snags("8 {call}; 8 star right") == []
+}

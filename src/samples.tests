@@ -147,13 +147,13 @@ pub fn generated_card(first: u8, rest: [u8]) -> Card {
 }
 
 // Generated numbers for a figure, and for its beats, which may be too few.
-pub data Choice { figure: u8, beats: u8 }
+pub data Choice { figure: u8, beats: u8, is_two_at_once: Bool }
 
 // Some generated figures that should lead to new neighbors.
 pub data Passage { opening: List<Choice>, last: Choice }
 
 fn Choice.call(self) -> Call {
-  all = all_figures()
+  all = if @is_two_at_once { figures_at_once() } else { all_figures() }
   figure = all[Int(@figure) % all.size]
   Call { line: 1, beats: 12 - u32(@beats) % 12, words: "a figure", figure }
 }

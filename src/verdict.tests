@@ -194,6 +194,50 @@ test "so is every figure, from every way to stand, after a turn that ties up som
   expect most == 3
 }
 
+// Only the dancers who are named for a call that can't be danced may depend on the order. Returns
+// whether the dance passes.
+fn expect_either_order(card: Card, couples: u32) -> Bool {
+  var reversed = copy card
+  for edit call in reversed.calls {
+    if call.figure is :at_once(first, second) { call.figure = :at_once(second, first) }
+  }
+
+  (a, b) = (Outcome(card, couples, 2), Outcome(reversed, couples, 2))
+  expect a.is_sound() == b.is_sound() and a.snags == b.snags and a.scenes == b.scenes
+  expect a.halt == b.halt or (a.halt?.fault is :misfit(_) and b.halt?.fault is :misfit(_))
+  a.is_sound()
+}
+
+test "two figures at once have just their own troubles, and one verdict in either order" {
+  set_time_limit(120s)
+  (before, after) = each(
+    ("", ""),
+    ("2 turn alone; 8 robins allemande right", "8 partners allemande left"),
+    ("8 star left", "8 neighbors allemande right"),
+  )
+
+  var passed = 0, flagged = 0
+  for lead_in in samples.lead_ins() {
+    for figure in samples.figures_at_once() {
+      card = samples.card_with("{lead_in}; {before}", figure, 6, after)
+      fitted = Card { ..card, tune: u32(card.calls.sum(call => call.beats)) }
+      if expect_every_trouble(fitted, 5) > 0 { flagged += 1 }
+      if expect_either_order(fitted, 5) { passed += 1 }
+    }
+  }
+
+  expect passed > 10 and flagged > 100
+}
+
+test "the order of two figures never changes a generated dance's verdict" (
+  first: Passage,
+  rest: List<Passage>,
+) {
+  set_time_limit(120s)
+  card = samples.card_of_passages(first, rest)
+  for couples in 4..=7 { _ = expect_either_order(card, u32(couples)) }
+}
+
 // The numbers in any flags for being rushed.
 fn beats_named(before: Str, line: Str) -> List<Int> {
   messages("{before}; {line}").flat_map(message => {
