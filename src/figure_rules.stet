@@ -437,3 +437,140 @@ pub proof fn balance_and_swing_opens_out(who: Who, four: Foursome, beats: u32) {
       }
   }
 }
+
+// The step is for just the pairs that the figure calls on.
+spec fn Figure.pairs_off(self, four: Foursome, step: Step) -> Bool {
+  @who() is some(who)
+    and step.path is :in_pairs(pairs, _)
+    and four.are_the_pairs(who, pairs)
+    and step.is_for(pairs)
+}
+
+// All that the rules above ask of a figure with one step.
+spec fn Figure.is_danced_by(self, four: Foursome, step: Step) -> Bool {
+  @leaves(four, four.after(step))
+    and @joins_its_hands(four, step)
+    and step.has_hands_in_reach()
+    and every a in 0..4 {
+      step.opening[a] == @opening_facing(four, a) and step.pull(a) == @opening_pull(four, a)
+    }
+}
+
+// Both steps leave the figure's pair in the same places, and with the same facings.
+spec fn Figure.ends_alike(self, four: Foursome, one: Step, other: Step) -> Bool {
+  @who() is some(who) and every a in 0..4 {
+    if four.mate_of(who, a) is not none {
+      four.after(one).dancers[a] == four.after(other).dancers[a]
+        and four.after(one).facings[a] == four.after(other).facings[a]
+    }
+  }
+}
+
+// In `together`, the figure's pair does what it does in its own step.
+spec fn Figure.has_part_in(self, four: Foursome, own: Step, together: Step) -> Bool {
+  @pairs_off(four, own) and @is_danced_by(four, own) and @who() is some(who) and every a in 0..4 {
+    if four.mate_of(who, a) is not none { together.is_like(own, a) }
+  }
+}
+
+proof fn pair_keeps_its_corners(who: Who, four: Foursome, shuffle: square.Shuffle) {
+  require four.is_two_couples()
+  require every a in 0..4 {
+    if four.mate_of(who, a) is some(b) { shuffle.to[a] == a or shuffle.to[a] == b }
+  }
+
+  spec after = shuffle.carry(four.dancers)
+  claim every a in 0..4 {
+    every b in 0..4 {
+      if who.pairs_up(after[a], after[b]) { four.is_pair(who, a, b) }
+    }
+  }
+}
+
+// It makes no difference what the other two do.
+proof fn stays_opened_out(who: Who, alone: Foursome, together: Foursome) {
+  require alone.is_opened_out(who)
+  require every a in 0..4 {
+    every b in 0..4 {
+      if who.pairs_up(together.dancers[a], together.dancers[b]) {
+        goes(alone, together, a, a, alone.facings[a])
+          and goes(alone, together, b, b, alone.facings[b])
+      }
+    }
+  }
+
+  claim together.is_opened_out(who)
+}
+
+proof fn part_ends_as_alone(figure: Figure, four: Foursome, own: Step, together: Step) {
+  require four.is_two_couples(), figure.is_for_two(), figure.has_part_in(four, own, together)
+  claim figure.ends_alike(four, own, together)
+  claim figure.leaves_its_pair(four, four.after(together))
+
+  prove figure.ends_alike(four, own, together)
+
+  if figure is :swing(who) {
+    pair_keeps_its_corners(who, four, together.path.shuffle())
+    prove four.after(own).is_opened_out(who)
+    stays_opened_out(who, four.after(own), four.after(together))
+  }
+}
+
+proof fn parts_make_the_whole(
+  first: Figure,
+  second: Figure,
+  four: Foursome,
+  one: Step,
+  other: Step,
+  together: Step,
+) {
+  spec both = Figure.at_once(first, second)
+
+  require four.is_two_couples(), first.goes_with(second)
+  require not first.uses_diagonal(four), not second.uses_diagonal(four)
+  require first.has_part_in(four, one, together), second.has_part_in(four, other, together)
+
+  claim first.ends_alike(four, one, together) and second.ends_alike(four, other, together)
+  claim both.is_danced_by(four, together)
+
+  part_ends_as_alone(first, four, one, together)
+  part_ends_as_alone(second, four, other, together)
+  prove both.leaves(four, four.after(together))
+  prove both.joins_its_hands(four, together)
+  prove together.has_hands_in_reach()
+  prove every a in 0..4 { together.opening[a] == both.opening_facing(four, a) }
+  prove every a in 0..4 { together.pull(a) == both.opening_pull(four, a) }
+}
+
+// Each pair ends in the places, and with the facings, that its own figure alone would give it.
+pub proof fn each_pair_ends_as_it_would_alone(
+  first: Figure,
+  second: Figure,
+  own: Figure,
+  four: Foursome,
+  beats: u32,
+) {
+  require four.is_two_couples(), own == first or own == second
+  claim if Figure.at_once(first, second).steps(four, beats) returns [together] {
+    own.steps(four, beats) returns [alone] and own.ends_alike(four, alone, together)
+  }
+}
+
+// In either order, two figures can be danced from the same places, need the same beats and take the
+// very same step.
+pub proof fn either_order_is_danced_alike(
+  first: Figure,
+  second: Figure,
+  four: Foursome,
+  beats: u32,
+) {
+  require four.is_two_couples()
+
+  spec one = Figure.at_once(first, second)
+  spec other = Figure.at_once(second, first)
+  claim first.goes_with(second) == second.goes_with(first)
+  claim one.fits(four) == other.fits(four) and one.has_time(beats) == other.has_time(beats)
+  claim if one.steps(four, beats) returns [step] {
+    if other.steps(four, beats) returns [same] { step == same }
+  }
+}

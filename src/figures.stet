@@ -122,7 +122,7 @@ fn Figure.calls_on(self, dancer: Dancer) -> Bool {
 
 // The fewest beats in which people can dance the figure.
 pub fn Figure.least_beats(self) -> Int {
-  claim @has_time(result) and not @has_time(result - 1)
+  claim every beats: Int { @has_time(beats) == (beats >= result) }
 
   match self {
     :circle(_, places) | :star(_, places) => (3 * Int(places)).ceil_div(2)
@@ -326,6 +326,7 @@ fn Foursome.california_twirl(self, who: Who) -> Step {
     every a in 0..4 { result.opening[a] == figure.opening_facing(self, a) }
   }
 
+  claim if succeeds and @is_two_couples() { figure.pairs_off(self, result) }
   claim if succeeds and @is_two_couples() { figure.leaves_pairs(who, self, @after(result)) }
   claim if succeeds and @is_two_couples() {
     figure.joins_its_hands(self, result) and result.has_hands_in_reach()
@@ -352,6 +353,12 @@ fn Foursome.california_twirl(self, who: Who) -> Step {
 }
 
 fn Figure.step_for_pairs(self, four: Foursome, beats: u32) -> Step {
+  require @is_for_two()
+  claim if four.is_two_couples() { succeeds == @fits(four) }
+  claim if succeeds and four.is_two_couples() {
+    @pairs_off(four, result) and @is_danced_by(four, result)
+  }
+
   match self {
     :allemande(who, side, halves) => {
       pairs = four.turning_pairs(who)
@@ -373,11 +380,30 @@ fn Figure.step_for_pairs(self, four: Foursome, beats: u32) -> Step {
 fn Foursome.at_once(self, first: Figure, second: Figure, beats: u32) -> Step {
   require first.goes_with(second)
 
+  spec both = Figure.at_once(first, second)
+  claim if @is_two_couples() { succeeds == both.fits(self) }
+  claim if succeeds and @is_two_couples() { both.is_danced_by(self, result) }
+  claim if succeeds { result.path is :in_pairs(..) and result.grip is not :ring }
+
+  // Each pair ends in the places, and with the facings, that its own figure alone would give it.
+  claim if succeeds and @is_two_couples() {
+    first.step_for_pairs(self, beats) returns alone and first.ends_alike(self, alone, result)
+  }
+
+  claim if succeeds and @is_two_couples() {
+    second.step_for_pairs(self, beats) returns alone and second.ends_alike(self, alone, result)
+  }
+
   (one, other) = (first.step_for_pairs(self, beats), second.step_for_pairs(self, beats))
 
   // If one pair is on a diagonal, so is the other.
   who = first.who() else panic("a figure for two says who dances it")
-  one.alongside(other, @adjacent_pairs(who))
+  together = one.alongside(other, @adjacent_pairs(who))
+  proof if @is_two_couples() {
+    parts_make_the_whole(first, second, self, one, other, together)
+  }
+
+  together
 }
 
 // The steps share the figure's beats equally.
@@ -388,6 +414,10 @@ pub fn Figure.steps(self, four: Foursome, beats: u32) -> List<Step> {
 
   claim if four.is_two_couples() { succeeds == @fits(four) }
   claim if succeeds and four.is_two_couples() { @leaves(four, four.after_all(result)) }
+  claim if succeeds and four.is_two_couples() and self is :at_once(..) {
+    @is_danced_by(four, result[0])
+  }
+
   claim if succeeds {
     result.size == if self is :right_and_left_through(_) | :chain(_) { 2 } else { 1 }
   }

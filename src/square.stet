@@ -114,6 +114,13 @@ pub fn Pairs.only(self, is_kept: [Bool; 4]) -> Pairs {
   Pairs { mates }
 }
 
+// Each of these is one pair, and leaves out just the other.
+pub spec fn Pairs.leaves_out_just(self, rest: Pairs) -> Bool {
+  @mates != corners
+    and rest.mates != corners
+    and every corner in 0..4 { (@mates[corner] == corner) != (rest.mates[corner] == corner) }
+}
+
 // Takes one pair, and makes another of the two who were left out.
 pub fn Pairs.with_the_rest(self) -> Pairs {
   if @mates[0] == 1 or @mates[2] == 3 { return Pairs.facing(:along) }

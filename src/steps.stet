@@ -54,8 +54,36 @@ pub fn Step.facings_after(self, before: [Heading; 4]) -> [Heading; 4] {
   square.by_corner(corner => @closing[corner] else kept[corner])
 }
 
+// Only these pairs move or join hands.
+pub spec fn Step.is_for(self, pairs: Pairs) -> Bool {
+  @path is :in_pairs(moving, _)
+    and moving == pairs
+    and (@grip is :free or (@grip is :in_pairs(holding, _) and holding == pairs))
+}
+
+// The two steps do the same with this corner.
+pub spec fn Step.is_like(self, other: Step, corner: Corner) -> Bool {
+  (left, right) = (Hand { corner, side: :left }, Hand { corner, side: :right })
+  @path.shuffle().to[corner] == other.path.shuffle().to[corner]
+    and @opening[corner] == other.opening[corner]
+    and @closing[corner] == other.closing[corner]
+    and @grip.held_by(left) == other.grip.held_by(left)
+    and @grip.held_by(right) == other.grip.held_by(right)
+    and @pull(corner) == other.pull(corner)
+}
+
 // One `pair` takes this step, while the two who are left out take the other.
 pub fn Step.alongside(self, other: Step, pair: Pairs) -> Step {
+  claim result.is_for(pair.with_the_rest())
+  claim if other.path is :in_pairs(rest, _)
+      and @is_for(pair)
+      and other.is_for(rest)
+      and pair.leaves_out_just(rest) {
+    every a in 0..4 {
+      if pair.mate(a) is none { result.is_like(other, a) } else { result.is_like(self, a) }
+    }
+  }
+
   (:in_pairs(_, own_moves), :in_pairs(_, other_moves)) =
     (@path, other.path) else panic("both steps are for pairs")
 
