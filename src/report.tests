@@ -33,3 +33,15 @@ test "a dance that stops at its first call still has a report" {
   text = report(card, Outcome(card, 4, 2))
   expect text.contains("stopped in time 1") and text.contains("Lark 1 met 0 dancers\nRobin 1")
 }
+
+test "whichever pair is called first, each dancer's encounters name only their own figure" {
+  (call, larks, robins) = each(
+    ("larks balance while robins do-si-do", "balance", "do-si-do"),
+    ("robins balance while larks do-si-do", "do-si-do", "balance"),
+  )
+
+  card = samples.card("4 twos swap; 8 {call}")
+  text = report(card, Outcome(card, 4, 1))
+  expect text.contains("Lark 1 met 1 dancer\n  time 1: Lark 2 ({larks})\n")
+  expect text.contains("Robin 1 met 1 dancer\n  time 1: Robin 2 ({robins})\n")
+}

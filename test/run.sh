@@ -56,6 +56,12 @@ expect_exit 0 "$PROGRAM" titled --out dance.svg
 printf '3 hey\n61 pass through\n' > rushed
 expect_exit 1 "$PROGRAM" rushed --out rushed.svg
 
+# In a hall of 101 couples, the ones and the twos dance different figures at once.
+printf '32 ones swing while twos do-si-do\n32 pass through along\n' > at_once
+expect_exit 0 "$PROGRAM" at_once --couples 101
+expect_text out 'time 50: Robin 1 (swing), Robin 100 (pass through)'
+expect_text out 'time 51: Robin 2 (do-si-do), Robin 3 (pass through)'
+
 # In a mixer for 101 couples, each robin meets every lark before first partners are back.
 printf 'formation: mixer\n48 grand right and left 32 to new partners\n16 partners promenade\n' > mixer
 expect_exit 1 "$PROGRAM" mixer --couples 101
