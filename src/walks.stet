@@ -149,6 +149,8 @@ fn dance_through(
   for index, call in card.calls {
     invariant scenes.size == old scenes.size + index
     invariant is_record(card, start, scenes) and is_ready(dancing, card, start, scenes)
+
+    // No trouble has been missed so far, and the floor knows which hands the next call finds busy.
     invariant notices_snags(card, scenes) and remembers_hands(dancing, card, scenes)
 
     dance_call(edit dancing, card, time, index, edit scenes, start)
