@@ -55,6 +55,22 @@ After the last figure, everyone faces the way that they travel, and starts again
 there. To move on earlier, end a call with `to new neighbors`. Until then, two couples stay together
 as a square, and `neighbors` pairs each lark with the other couple's robin, wherever they stand in it.
 
+### Two figures at once
+Join two figures with `while`, and each pair dances its own:
+
+    8 ones swing while twos do-si-do
+    4 ones swap places
+    8 larks allemande left 1 1/2 while robins do-si-do 1 1/2
+    4 twos balance while ones swap places to new neighbors
+
+Each side is an allemande, a do-si-do, a swap, a balance, a swing or a california twirl. One is for
+the `ones` and the other for the `twos`, or one for the `larks` and the other for the `robins`, in
+either order. Anything else is refused, including `balance and swing`, and so is `while` in a mixer.
+
+The line is one call. Both figures take its beats, which count once, and it needs as many as the
+longer figure does. If either figure can't be danced, neither is, and the flag is for the first that
+can't. Nor can the two pairs both use the diagonals, as the larks and the robins would at the start.
+
 ## Writing a mixer
 Put `formation: mixer` on any line. The default is `formation: sicilian`. Everyone starts in one
 circle facing the center, counterclockwise L1 R1 L2 R2 and so on, and nobody waits. A lark's partner
@@ -119,6 +135,13 @@ The terms that they use are in src/*_rules.stet.
 - Joined hands are in reach as they're taken: nobody holds someone who's behind them, only a
   handshake goes across the body, and only a star crosses two pairs' arms in the center.
 
+**Two figures at once,** to which the other rules here apply too
+- They can be danced if, and only if, each could be alone and they aren't both on diagonals. They're
+  rushed if either would be alone.
+- Each pair ends in the places, and with the facings, that its own figure alone would give it.
+- In either order, the call can be danced from the same places, needs the same beats, and has the
+  same moves, facings and hands.
+
 **The verdict**
 - A dance that passes has been danced every time through, with no figure that has fewer beats than
   the table gives, finds a back turned, or needs a hand that's still turning somebody else. Its first
@@ -154,6 +177,9 @@ The terms that they use are in src/*_rules.stet.
 - In a Sicilian circle: that a good dance isn't stopped, that a stopped one blames the right call,
   that three or more times through have the verdict that two have, and that `to new neighbors` in the
   middle of a dance is flagged if it leaves anybody the same neighbor.
+- With `while`: that a whole dance has the same verdict in either order, and which figure is blamed if
+  it can't be danced. In the picture, that each pair is drawn as it would be alone. Every two kinds of
+  figure also get the picture's checks below, with two amounts for each turn.
 - In a mixer: which of the two dancers beside you a hand holds, and how many times through are shown.
   Places, flags and encounters are also compared with a model that moves each dancer separately.
 - The record of encounters, the report and the exit codes.
