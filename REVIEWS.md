@@ -1,0 +1,46 @@
+# Reviews
+
+## 2027-01-07, at d5ac620
+One bug was found, and none in `while` or in any verdict.
+
+### Bug: a card that's piped in through a filter is saved over
+    cp dances/millrace.txt d.txt
+    sed 's/circle left/circle right/' d.txt | tmp/main - --out d.txt
+
+**The right answer** is to refuse, with exit code 2, and leave d.txt as it was. Rule 10 in NOTES.md is
+"The animation is never saved over the dance", and NOTES.md adds that `--out` may not name the dance's
+own file "even if it's piped in".
+
+**The program** replaces d.txt with the SVG and exits with 0, with no warning. The card is lost. It's
+also lost after `grep -v '^#' d.txt` on a card with a comment, and after `printf %s "$(cat d.txt)"`,
+which drops only the last newline. A plain `cat d.txt` is refused, as it should be.
+
+### For the owner to decide
+- **A half turn between the last figure and the first is never flagged.** `8 circle left`,
+  `4 pass through`, `2 turn alone` passes with `beats: 14`, though everyone ends with their back to the
+  next circle. README.md has everyone face their way of travel then, but that turn needs no beats.
+- **The two open questions in NOTES.md** behave as described there. In the second,
+  `8 larks allemande left while robins do-si-do` gets "Lark 1 and Lark 2 are on a diagonal". The larks
+  can dance that alone, and the flag doesn't say that the robins are in their way.
+- **`circle 4 left` is read as four times round,** though a caller may mean four dancers. With 8 beats
+  it's flagged as needing 24.
+- **A long call's caption is hard to read in a middle-sized ring.** With 9 couples, README.md's
+  `larks allemande left 1 1/2 while robins do-si-do 1 1/2` is 7.5 pixels high, where a short call is 26.
+- **Mistyped beats have no limit in the picture,** as a mistyped amount has. `88888 circle left` with
+  `--times 1` and `--out` takes 10 s and 840 MB, and saves about 380 MB, before its flags are printed.
+
+### What was tried
+- 18,000 random Sicilian cards, with `while` in many of them, in rings of 4 to 9. Each was compared with
+  a separate model, for the kinds and lines of its flags, its encounters, and the places and facings in
+  the SVG after each call. Each was also run with `--times` 1, 2 and 11, and with every `while` turned
+  round. Nothing differed.
+- Those pictures and 7,600 random mixers', measured between frames for collisions and jumps, and a few
+  rushed mixers with 40 couples. Two frames were looked at in Chromium. The mixers' verdicts were
+  checked by reading the code and its claims, and not against a model.
+- The 30 given cases, and the cards in README.md.
+- Odd text: markup and control characters in titles, Unicode spaces, CR and CRLF, a card cut short or
+  given twice, the report piped back in, bad forms of `while`, and the largest amounts. Nothing
+  panicked, and the odd titles left the SVG well-formed.
+- `--out` through symbolic and hard links, redirects and pipes, and into a missing folder. A report to
+  a full disk exits with 3.
+- Size: 101 couples take about 3 s with a picture, and 1,000 take 2 s and 1.2 GB without one.
