@@ -103,9 +103,10 @@ back together. That depends on `--couples`: Lucky Seven takes 17 times with 17 c
 12. In the picture's chart, "partner" is the first one.
 
 ## What's proved
-The proofs start from a card that has been read, and end at the walk that the report and the picture
-are made from. They cover any card, ring and number of times through, in a run that doesn't panic.
-The terms that they use are in src/*_rules.stet.
+The proofs are about where the dancers go and what's flagged, for any card, ring and number of times
+through, in a run that doesn't crash. Reading the card, wording the report and drawing the picture
+are [only tested](#whats-only-tested). The right places, facings and hands for each figure are set
+out in src/*_rules.stet.
 
 ### In either formation
 - The beat count is found wrong if, and only if, the calls don't add up to the tune.
@@ -121,10 +122,10 @@ The terms that they use are in src/*_rules.stet.
   faces another when squares are formed dances with it.
 
 **Figures,** however the two couples stand and face
-- A figure is refused if, and only if, its dancers aren't where it needs them. Facing counts only in
-  a california twirl, which is refused if both of a pair have the robin on the left.
-- Otherwise it leaves each of the four in the right place, facing the right way. Anyone who wasn't
-  called on hasn't moved or turned.
+- A figure can be danced if, and only if, its dancers stand where it needs them. Facing stops only a
+  california twirl, when both of a pair face so that the robin is on the left.
+- A figure that's danced leaves each of the four in the right place, facing the right way. Anyone who
+  wasn't called on hasn't moved or turned.
 - A swing leaves each pair that swung facing the other two, with its robin on its lark's right. So
   does a balance and swing, whose two calls are for the same dancers and share the line's beats.
 - The floor follows the figures: the calls are danced in order, and each starts where the last ended.
@@ -144,14 +145,16 @@ The terms that they use are in src/*_rules.stet.
 
 **The verdict**
 - A dance that passes has been danced every time through, with no figure that has fewer beats than
-  the table gives, finds a back turned, or needs a hand that's still turning somebody else. Its first
-  figure can follow its last, even with `--times 1`.
-- `--times 1` has the very verdict that `--times 2` has.
+  the table gives, finds a back turned, or needs a hand that's still turning somebody else.
+- Its last figure leaves free the hands that its first needs, even with `--times 1`. Backs aren't
+  checked there, or after `to new neighbors`: everyone just turns to face the way that they travel.
+- `--times 1` has the same verdict as `--times 2`.
 - In a dance that passes, each time through leaves everyone beside their partner with the lark on the
-  left. Going by where they stand, nobody has the neighbor that they began it with, or waits twice.
+  left. Nobody ends it facing the neighbor that they began it with, and no couple both begins and
+  ends it waiting out.
 - A call that's danced gets one flag for each kind of trouble that it has, in any square and any time
-  through, and none for a kind that it hasn't. These go by the card, and then in this order: facing
-  away, a busy hand, rushed.
+  through, and none for a kind that it hasn't. Flags are in the card's order, and a call's own are in
+  this order: facing away, a busy hand, rushed.
 
 ### In a mixer
 - There are as many places as dancers, and each dancer has one of their own. Partners and neighbors
@@ -159,7 +162,7 @@ The terms that they use are in src/*_rules.stet.
 - The calls are danced in order, and each starts where the last ended. Each leaves everyone in the
   right place, facing the right way. A swing or a promenade leaves its robin on its lark's right.
 - Each figure uses the hands that it should, and no others. A hand that's held holds back, so none
-  holds two others, and its dancer is in the next place as it's taken.
+  holds two others. Those who join hands are next to each other as they do so.
 - The walk stops if, and only if, a pair isn't next to each other or moving on fails to progress, and
   it stops at the first such call.
 - Unless it stops, every time through leaves each lark with a different robin on their right than it
@@ -167,8 +170,8 @@ The terms that they use are in src/*_rules.stet.
 - A call that's danced gets one flag for each kind of trouble that it has, and none for a kind that
   it hasn't, in the same order as above. That includes the first call coming after the last.
 - `--times` never changes the verdict, and later times through have no trouble that it missed.
-- The number of times that bring first partners back is the fewest that put Robin 1 on Lark 1's right
-  again.
+- The count in "First partners are back together" is the fewest times through that put Robin 1 on
+  Lark 1's right again.
 
 ## What's only tested
 - Reading the card. Every form of every figure is read back from its words, up to twice round.
@@ -180,10 +183,13 @@ The terms that they use are in src/*_rules.stet.
 - With `while`: that a whole dance has the same verdict in either order, and which figure is blamed if
   it can't be danced. In the picture, that each pair is drawn as it would be alone. Every two kinds of
   figure also get the picture's checks below, with two amounts for each turn.
-- In a mixer: which of the two dancers beside you a hand holds, and how many times through are shown.
-  Places, flags and encounters are also compared with a model that moves each dancer separately.
+- In a mixer: which of the two dancers beside you a hand holds, that a grand right and left gives a
+  hand to each dancer passed, and how many times through are shown. Places, flags and encounters are
+  also compared with a model that moves each dancer separately.
 - The record of encounters, the report and the exit codes.
-- That `--out` is recognized as the dance's own file. It's proved only that every save asks first.
+- That `--out` is refused if it names the dance's own file. It's proved only that this is checked
+  before every save. The check misses a card that's changed as it's piped in, as by `sed`, and that
+  card is overwritten (see REVIEWS.md).
 - A Sicilian circle's picture. Every figure is sampled from all 24 ways to stand, to see that nobody
   jumps or collides, that joined hands come to touch, and that each path ends where the check says.
   Each is also checked between the saved frames, with enough beats and with too few, in rings of 4
