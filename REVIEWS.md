@@ -44,3 +44,4 @@ which drops only the last newline. A plain `cat d.txt` is refused, as it should 
 - `--out` through symbolic and hard links, redirects and pipes, and into a missing folder. A report to
   a full disk exits with 3.
 - Size: 101 couples take about 3 s with a picture, and 1,000 take 2 s and 1.2 GB without one.
+- Under a 32nd of a figure's beats, as in `1 hey 20`: dancers overlap, which the owner has allowed.
