@@ -45,3 +45,42 @@ which drops only the last newline. A plain `cat d.txt` is refused, as it should 
   a full disk exits with 3.
 - Size: 101 couples take about 3 s with a picture, and 1,000 take 2 s and 1.2 GB without one.
 - Under a 32nd of a figure's beats, as in `1 hey 20`: dancers overlap, which the owner has allowed.
+
+## 2027-01-07, a second review, at bfc69ec
+This looked where the first didn't. One small bug was found, in the picture's title, and none in any
+verdict or record. The `--out` bug above still happens, and is the worse of the two.
+
+### Bug: a long title in capitals is cut off in the picture
+    printf 'title: MONDAY MORNING ON THE MOUNTAIN\n64 pass through\n' | tmp/main - --out d.svg
+
+**The right answer** is the whole title, set small enough to fit, as it is for "Monday Morning on the
+Mountain". It's the dance's name, and nothing rules out capitals.
+
+**The program** draws it out to x = 1337 in a picture that's 1320 wide. In Chromium, with Liberation
+Sans for Arial and a window of 1100 by 800, it reads "MONDAY MORNING ON THE MOUNTAI". The report's
+title is whole. Of three other titles in capitals, with 26 to 31 characters, one crossed the edge.
+
+### For the owner to decide
+- **`--out` replaces any other card without a word.** `tmp/main a.txt --out b.txt` loses the dance in
+  b.txt and exits with 0. It's deliberate, but is worth settling along with the `--out` bug above.
+- **A comment on the title's line becomes part of the title,** as in `title: Four Corners  # a draft`.
+  That allows "Reel #2", but README.md shows a comment on the next line and doesn't say that they differ.
+- **`--out /dev/stdout > d.svg` makes a file that isn't well-formed,** since the report follows the SVG.
+  It exits with 0.
+
+### What was tried
+- 16,000 random mixers, with 4 to 17 couples, against a separate model that follows the mixer ticket
+  and moves each dancer through every time. About 6,000 passed, 3,800 had other flags and 6,100
+  stopped. The flags' words, the table, the encounters, the count of times until first partners are back
+  and the exit code all matched. So did places, facings and joined hands in 2,000 of their pictures.
+- The tickets' promises that older cards keep their reports and pictures. 3,420 random cards gave the
+  same bytes as the build before `while`, and the 2,620 Sicilian ones as the build before mixers.
+- The picture against the report, for those cards and 580 with `while`: every cell of the chart, the
+  flags' words, and in a Sicilian circle that the hands in Lark 1's row touch. Nothing differed.
+- Seven animations in Chromium, at every beat, with rushed and stopped ones among them. The caption,
+  the highlighted call, the time through and Lark 1 kept in step. No other browser was tried.
+- That the default `--times` has everyone meet all who come the other way, with 4 to 41 couples and
+  one, two or three progressions in a time through.
+- Six dances of familiar kinds, 34 ways to word a call, and options that are out of range, repeated
+  or of the wrong kind. Nothing panicked.
+- Size: Lucky Seven with 101 couples takes 3.5 s and saves 200 MB, which Chromium opens in 22 s.
