@@ -1,13 +1,7 @@
 # Notes
 
 ## Open questions about the spec
-The ticket for `while` doesn't cover these two cases, in which each figure could be danced alone:
-- What if both sides call on the same dancer, as in `ones swing while larks do-si-do`? Dancing it
-  would break rules 1 and 2, wherever they stand. For now the card is refused with its line and exit
-  code 2, unless the sides are `ones` and `twos`, or `larks` and `robins`.
-- What if both pairs are on diagonals, as for `larks allemande left while robins do-si-do` at the
-  start? They'd meet in the center, against rules 7 and 9. For now it can't be danced, just as when
-  two pairs have one figure there, and the flag names the first figure's pair.
+None.
 
 ## Rules that must always hold
 1. Each figure ends with exactly one dancer in every place.
@@ -47,6 +41,9 @@ The owner has settled these:
   `neighbors california twirl` after a pass through.
 - As an exception to rule 7, a figure with under a 32nd of the beats that it needs may overlap in the
   picture of a Sicilian circle. Otherwise a mistyped amount could make an SVG of any size.
+- Sides of a `while` that share a dancer are refused, and two pairs on the diagonals stop the walk.
+- Turning to face the way of travel after the last figure takes no beats, and isn't flagged.
+- A `#` on the title's line is part of the title.
 
 The rest:
 - To progress, partners have to end side by side, past the other couple, with the lark on the left.
