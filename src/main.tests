@@ -11,6 +11,10 @@ fn refusal(message: Str) -> CommandResult {
   CommandResult { exit_code: 2, stderr: "walkthrough: {message}\n" }
 }
 
+fn not_an_svg(name: Str) -> CommandResult {
+  refusal("--out would overwrite \"{name}\", which doesn't begin with <svg")
+}
+
 test "a sound dance passes, for thirty people unless told otherwise" with scenarios {
   with_tool(() => {
     result = run_command("good")
@@ -1179,5 +1183,50 @@ test "figures that can't be called at once are refused with their line" with sce
     expect run_command("-", input: "8 ones swing while larks do-si-do") == refusal(
       "line 1: nobody can dance two figures at once, so \"while\" has to join ones and twos, or larks and robins"
     )
+  })
+}
+
+test "--out keeps a card that was changed as it was piped in, and any other card" with scenarios {
+  with_tool(() => {
+    card = "title: Keep Me\nbeats: 12\n8 circle left\n4 pass through\n"
+    write_file("dance.txt", card)
+    write_file("other.txt", "beats: 4\n4 pass through\n")
+    for dance in ["-", "other.txt"] {
+      command = "{dance} --couples 4 --times 1 --out dance.txt"
+      expect run_command(command, input: card.replace("left", "right")) == not_an_svg("dance.txt")
+      expect read_file("dance.txt") == card
+    }
+
+    stdout = """
+      Keep Me
+      4 couples, 12 beats, 1 time through
+
+      Couple 1's square after each call, the first time through (→ is counterclockwise)
+      Beat  Call          Inside   Outside  L1's left  L1's right
+         1  circle left   L1↘ R2↙  R1↗ L2↖  R2         R1
+         9  pass through  R2← L1→  L2← R1→  -          -
+
+      Encounters
+      Lark 1 met 2 dancers
+        time 1: Robin 2 (circle, pass through), Robin 1 (circle)
+      Robin 1 met 2 dancers
+        time 1: Lark 1 (circle), Lark 2 (circle, pass through)
+      Lark 2 met 2 dancers
+        time 1: Robin 2 (circle), Robin 1 (circle, pass through)
+      Robin 2 met 2 dancers
+        time 1: Lark 1 (circle, pass through), Lark 2 (circle)
+      Lark 3 met 2 dancers
+        time 1: Robin 4 (circle, pass through), Robin 3 (circle)
+      Robin 3 met 2 dancers
+        time 1: Lark 3 (circle), Lark 4 (circle, pass through)
+      Lark 4 met 2 dancers
+        time 1: Robin 4 (circle), Robin 3 (circle, pass through)
+      Robin 4 met 2 dancers
+        time 1: Lark 3 (circle, pass through), Lark 4 (circle)
+
+      The figures connect, the beats add up, and everyone progresses.
+
+      """
+    expect run_command("dance.txt --couples 4 --times 1") == CommandResult { exit_code: 0, stdout }
   })
 }
