@@ -126,3 +126,9 @@ test "a balance and swing can't be on either side of a \"while\", whatever its b
   words = each("ones balance and swing while twos swing", "ones swing while balance and swing twos")
   expect read_card("{each(2, 16)} {words}") fails Error.bad_line(1, :words(:not_for_two))
 }
+
+// That's why --out can replace such a file.
+test "nothing that's empty or begins with <svg is a card" (rest: Text) {
+  expect read_card("") fails Error.no_calls
+  expect read_card("<svg{rest}\n64 pass through") fails Error.bad_line(..)
+}

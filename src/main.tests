@@ -1230,3 +1230,31 @@ test "--out keeps a card that was changed as it was piped in, and any other card
     expect run_command("dance.txt --couples 4 --times 1") == CommandResult { exit_code: 0, stdout }
   })
 }
+
+// Saves over a file that holds `before`, with the dance given in each way.
+fn expect_saving_over(before: [u8]) {
+  name = each("old.svg", "old.txt")
+  with_tool(() => {
+    for dance in ["good", "-"] {
+      write_file(name, before)
+      result = run_command("{dance} -c 4 -t 1 -o {name}", input: samples.millrace)
+      after = scenarios.read_file_bytes(name) else panic("the file is never removed")
+      if before.is_empty() or before.starts_with("<svg") {
+        expect result.exit_code == 0 and after.starts_with("<svg ") and after != before
+      } else {
+        expect result == not_an_svg(name) and after == before
+      }
+    }
+  })
+}
+
+test "--out replaces a file only if it's empty or begins with <svg" (rest: List<u8>)
+    with scenarios {
+  set_time_limit(120s)
+  expect_saving_over(concat([each("", "<svg"), rest]))
+}
+
+test "it goes by the file's very first bytes" with scenarios {
+  near_misses = ["\n", "<sv", " <svg>", "<SVG>", "\u{feff}<svg>", "<?xml?><svg>", "# <svg\n8 hey"]
+  for before in near_misses[..] + ["", "<svg", samples.first_draft] { expect_saving_over(before) }
+}

@@ -43,6 +43,28 @@ for name in card ./card soft hard; do
   done
 done
 
+# So does a card that isn't the one being read, or that's changed on its way in.
+for name in card ./card soft hard '/dev/stdout >> card' '/dev/fd/3 3>> card'; do
+  for reading in '"$0" stuck' '< stuck "$0" -' 'sed s/hey/star\ left/ card | "$0" -'; do
+    expect_exit 2 sh -c "$reading --out $name" "$PROGRAM"
+    expect_text err '--out would overwrite'
+    cmp sound card
+    [ ! -s out ]
+  done
+done
+
+# An empty file or an SVG is replaced through a link, and pipes and devices are written.
+: > drawing
+ln -s drawing to_drawing
+for couples in 4 5; do
+  expect_exit 0 "$PROGRAM" sound --couples $couples --out to_drawing
+  expect_text drawing ">$couples couples"
+done
+[ -L to_drawing ]
+expect_exit 0 "$PROGRAM" sound --couples 4 --out /dev/null
+expect_exit 0 sh -c '"$0" sound --couples 4 --out /dev/stdout | cat' "$PROGRAM"
+expect_text out '<svg '
+
 # Any other file is replaced, even one of the card's size.
 tr 'a-z' 'A-Z' < sound > other
 expect_exit 0 "$PROGRAM" - --out other < sound
