@@ -16,7 +16,7 @@ None.
 8. However the four stood before it, a swing leaves each pair that swung facing the other two, with
    its robin on its lark's right. In a mixer, they face the center with the robin on the right.
 9. A figure joins only hands that its dancers can reach.
-10. The animation is never saved over the dance.
+10. Saving an animation never changes a card, however the dance was given.
 11. The number of times through never changes whether a dance passes, or what it's flagged for.
 12. A call that's danced is flagged for every kind of trouble that it has, once each, and for none
     that it hasn't.
@@ -76,7 +76,8 @@ The rest:
   faster to keep to the music. So is any walking on at its end.
 - In the picture, walking on to new neighbors takes the last beat to beat and a half of the figure.
   If that has only one or two beats, the dancers set off while they're still finishing it.
-- `--out` may not name the dance's own file, even if it's piped in. So it can't name an exact copy either.
+- `--out` is also refused for a file that isn't empty and can't be read, and for a pipe or a device
+  that's named as the dance.
 
 Where two figures are joined by `while`:
 - They're one call, so a kind of trouble that both have gets one flag, which names the same dancers in

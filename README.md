@@ -17,9 +17,14 @@ encounters, and saves an animated SVG that any browser can play.
 | `--tempo N` | The animation's beats a minute | 116 |
 
 `-` in place of the dance reads standard input. The exit code is 0 for a sound dance, 1 for a flagged
-one, 2 if the dance or an option can't be read, and 3 if output was lost. The SVG takes about 20 KB
-for each couple each time through, or more if a figure is rushed, so use `--times` with a very large
-ring.
+one, 2 if the dance or an option can't be read or is refused, and 3 if output was lost. The SVG takes
+about 20 KB for each couple each time through, or more if a figure is rushed, so use `--times` with a
+very large ring.
+
+`--out` replaces an existing ordinary file only if it's empty or begins with `<svg`, whatever its
+name, and also through a link. So it never replaces a card. For any other file, it prints no report,
+leaves the file untouched, says that `--out` would overwrite it, and exits with 2. New files, pipes
+and devices are simply written.
 
 ## Writing a dance
 A dance is a Sicilian circle unless its card says that it's a [mixer](#writing-a-mixer).
@@ -187,9 +192,9 @@ out in src/*_rules.stet.
   hand to each dancer passed, and how many times through are shown. Places, flags and encounters are
   also compared with a model that moves each dancer separately.
 - The record of encounters, the report and the exit codes.
-- That `--out` is refused if it names the dance's own file. It's proved only that this is checked
-  before every save. The check misses a card that's changed as it's piped in, as by `sed`, and that
-  card is overwritten (see REVIEWS.md).
+- Which files `--out` replaces, with generated contents, links and each way to give the dance. It's
+  proved only that nothing is saved unless this check has passed. The check comes before the picture
+  is drawn, so it doesn't see a file that another program puts there in the meantime.
 - A Sicilian circle's picture. Every figure is sampled from all 24 ways to stand, to see that nobody
   jumps or collides, that joined hands come to touch, and that each path ends where the check says.
   Each is also checked between the saved frames, with enough beats and with too few, in rings of 4

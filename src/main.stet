@@ -47,32 +47,37 @@ fn parse_dance(bytes: [u8]) -> Card {
   cards.read_card(text) catch e { fail Failure { exit_code: bad_input, message: e.message() } }
 }
 
-// A pipe doesn't say which file it came from, so the dance is also known by what it holds.
-fn is_the_dance(out: Path, dance: Path?, bytes: [u8]) -> Bool {
-  if dance is some(path) and io.is_same_file(path, out) { return true }
-  stat = io.stat(out) else return false
-  stat.kind is :file and stat.size == bytes.size and io.read(out) == bytes
-}
+// What saving to `out` would destroy, in words. A pipe doesn't say which file it came from, so a
+// file is kept unless it's empty or begins with <svg, as no card does.
+fn at_risk(out: Path, dance: Path?) -> Text? {
+  if dance is some(path) and io.is_same_file(path, out) { return "the dance" }
+  stat = io.stat(out) else return none
+  if stat.kind is not :file or stat.size == 0 { return none }
 
-fn refuse_to_overwrite(out: Path, dance: Path?, bytes: [u8]) {
-  is_same = is_the_dance(out, dance, bytes) catch e {
-    fail Failure { exit_code: bad_input, message: "{e}" }
+  start = io.open(out).read_exact(0, "<svg".size) catch e {
+    return "a file that can't be read: {e}"
   }
 
-  if is_same {
-    fail Failure { exit_code: bad_input, message: "--out would overwrite the dance" }
+  if start == "<svg".bytes { none } else { "\"{out}\", which doesn't begin with <svg" }
+}
+
+fn refuse_to_overwrite(out: Path, dance: Path?) {
+  claim if succeeds { at_risk(out, dance) returned none }
+
+  risk = at_risk(out, dance) catch e { fail Failure { exit_code: bad_input, message: "{e}" } }
+  if risk is some(what) {
+    fail Failure { exit_code: bad_input, message: "--out would overwrite {what}" }
   }
 }
 
 // Returns whether the dance is sound.
 fn run(options: Options) -> Bool {
-  // However the dance was read, nothing is saved until it's known not to replace the dance.
+  // However the dance was read, nothing is saved until it's known not to replace a card.
   claim before io.save_or_print(_, _) { refuse_to_overwrite returned _ }
   claim never uses files except [read_dance, refuse_to_overwrite, io.save_or_print]
 
-  bytes = read_dance(options.dance.path())
-  card = parse_dance(bytes)
-  if options.out is some(out) { refuse_to_overwrite(out.path(), options.dance.path(), bytes) }
+  card = parse_dance(read_dance(options.dance.path()))
+  if options.out is some(out) { refuse_to_overwrite(out.path(), options.dance.path()) }
 
   outcome = Outcome(card, options.couples, options.times)
 

@@ -63,7 +63,7 @@ test "--out saves the animation, even of a flagged dance" with scenarios {
 test "--out doesn't overwrite a dance that's read from standard input" with scenarios {
   with_tool(() => {
     result = run_command("- -c 4 -o good", input: samples.millrace)
-    expect result == refusal("--out would overwrite the dance")
+    expect result == not_an_svg("good")
     expect read_file("good") == samples.millrace
   })
 }

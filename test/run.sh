@@ -38,7 +38,10 @@ for name in card ./card soft hard; do
   for reading in '"$0" card' '"$0" soft' '"$0" hard' '< card "$0" -' 'cat card | "$0" -' \
     '< card "$0" /dev/stdin' 'cat card | "$0" /dev/stdin'; do
     expect_exit 2 sh -c "$reading --out $name" "$PROGRAM"
-    expect_text err 'would overwrite the dance'
+    case $reading in
+      *' -' | cat*) expect_text err "would overwrite \"$name\", which doesn't begin with <svg" ;;
+      *) expect_text err 'would overwrite the dance' ;;
+    esac
     cmp sound "$name"
   done
 done
@@ -64,11 +67,6 @@ done
 expect_exit 0 "$PROGRAM" sound --couples 4 --out /dev/null
 expect_exit 0 sh -c '"$0" sound --couples 4 --out /dev/stdout | cat' "$PROGRAM"
 expect_text out '<svg '
-
-# Any other file is replaced, even one of the card's size.
-tr 'a-z' 'A-Z' < sound > other
-expect_exit 0 "$PROGRAM" - --out other < sound
-expect_text other '<svg '
 
 # A hall of 101 couples dances until everyone has met, and the picture is well-formed XML.
 printf 'title: Tom & Jerry <3\n' | cat - sound > titled
