@@ -1258,3 +1258,52 @@ test "it goes by the file's very first bytes" with scenarios {
   near_misses = ["\n", "<sv", " <svg>", "<SVG>", "\u{feff}<svg>", "<?xml?><svg>", "# <svg\n8 hey"]
   for before in near_misses[..] + ["", "<svg", samples.first_draft] { expect_saving_over(before) }
 }
+
+test "\"circle 4\" is refused with its line, since it may not mean four times round"
+    with scenarios {
+  with_tool(() => {
+    for (words, number) in [("circle 4 left", 4), ("circle left 3", 3)] {
+      expect run_command("-", input: "beats: 12\n8 {words}\n4 pass through\n") == refusal(
+        "line 2: \"{number}\" has to say what it counts, as in \"3 places\" or \"2 times\""
+      )
+    }
+  })
+}
+
+test "a circle or a star can go once round, or a number of times or places" with scenarios {
+  card = "beats: 40; 12 circle left 2 times; 4 star right 2 places; 4 star left 2 places; 8 circle right 1; 8 star left 4 places; 4 pass through along"
+  expect_report(card, "--couples 4 --times 1", 0, """
+    Untitled dance
+    4 couples, 40 beats, 1 time through
+
+    Couple 1's square after each call, the first time through (→ is counterclockwise)
+    Beat  Call                 Inside   Outside  L1's left  L1's right
+       1  circle left 2 times  L1↘ R2↙  R1↗ L2↖  R2         R1
+      13  star right 2 places  L2↘ R1↙  R2↗ L1↖  -          L2
+      17  star left 2 places   L1↘ R2↙  R1↗ L2↖  L2         -
+      21  circle right 1       L1↘ R2↙  R1↗ L2↖  R2         R1
+      29  star left 4 places   L1↘ R2↙  R1↗ L2↖  L2         -
+      37  pass through along   R2← L1→  L2← R1→  -          -
+
+    Encounters
+    Lark 1 met 3 dancers
+      time 1: Robin 2 (circle, pass through), Robin 1 (circle), Lark 2 (star)
+    Robin 1 met 3 dancers
+      time 1: Lark 1 (circle), Lark 2 (circle, pass through), Robin 2 (star)
+    Lark 2 met 3 dancers
+      time 1: Robin 2 (circle), Robin 1 (circle, pass through), Lark 1 (star)
+    Robin 2 met 3 dancers
+      time 1: Lark 1 (circle, pass through), Lark 2 (circle), Robin 1 (star)
+    Lark 3 met 3 dancers
+      time 1: Robin 4 (circle, pass through), Robin 3 (circle), Lark 4 (star)
+    Robin 3 met 3 dancers
+      time 1: Lark 3 (circle), Lark 4 (circle, pass through), Robin 4 (star)
+    Lark 4 met 3 dancers
+      time 1: Robin 4 (circle), Robin 3 (circle, pass through), Lark 3 (star)
+    Robin 4 met 3 dancers
+      time 1: Lark 3 (circle, pass through), Lark 4 (circle), Robin 3 (star)
+
+    The figures connect, the beats add up, and everyone progresses.
+
+    """)
+}
