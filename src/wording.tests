@@ -210,3 +210,59 @@ test "a mixer has no \"while\"" {
   words = each("ones swing while twos swing", "partners swing while neighbors balance", "while")
   expect figure(words, :mixer) fails Error.while_in_mixer
 }
+
+// What the call is read as, or else why it's refused.
+fn reading(call: Str, formation: Formation = :sicilian) -> Text {
+  "{figure(call, formation)}" catch e { e.message() }
+}
+
+fn asks_what_it_counts(call: Str, formation: Formation = :sicilian) -> Bool {
+  answer = reading(call, formation)
+  answer.contains("3 places") and answer.contains("2 times")
+}
+
+test "a circle's or a star's number of 2 or more is read only if the next word says what it counts" {
+  (name, number) = (each("circle", "star"), each("2", "3", "4", "04", "12"))
+  count = number.to_int() else panic("digits")
+  units = Map.of_pairs([
+    ("place", count),
+    ("places", count),
+    ("times", 4 * count),
+    ("1/4", 4 * count + 1),
+    ("½", 4 * count + 2),
+    ("half", 4 * count + 2),
+    ("3/4", 4 * count + 3),
+  ])
+
+  // The number goes at each position among the other words, with each word after it.
+  others = ["", "the places", "a half", "around times", "dancers", "twice", "3 places"]
+  for next in units.keys() + fillers.filter(word => word != "times") + others {
+    for call in ["# {name} left", "{name} # left", "{name} left #", "left hand # {name}"] {
+      words = call.replace("#", "{number} {next}")
+      match units.get(next) {
+        some(places) =>
+          expect figure(words) is :circle(:left, read) | :star(:left, read) and read == places
+        none => expect asks_what_it_counts(words)
+      }
+    }
+  }
+
+  for unit in units.keys() { expect asks_what_it_counts("{number} {name} {unit} left") }
+  expect asks_what_it_counts("{name} left 3 places {number}")
+  expect asks_what_it_counts("{name} left {number}{"0".repeat(30)}")
+}
+
+test "no other amount is asked what it counts" {
+  expect figure(each("circle left 1", "circle 01 left", "circle left 1 around"))
+    == :circle(:left, 4)
+  expect figure("star twice right") == :star(:right, 8)
+  expect figure("larks allemande 2 left") == :allemande(:larks, :left, 4)
+  expect figure("hey 3") == :hey(none, 6)
+  expect figure("circle left 2 2/3") fails Error.unknown_word("2/3")
+  expect figure("circle left 2 times while ones swing") fails Error.not_for_two
+  for name in Name.all {
+    words = "partners {name.words} 3 left"
+    expect asks_what_it_counts(words) == (name is :circle | :star)
+    expect not asks_what_it_counts(words, :mixer)
+  }
+}
