@@ -71,6 +71,8 @@ The rest:
 - Everyone passes by the right shoulder, and the robins lead a hey.
 - WHO may be singular, as in `swing your partner`, except for `ones` and `twos`. The words `one` and
   `two` are refused.
+- What a circle's or a star's number counts has to be the very next word, so `2 around` and `2 a half`
+  are refused. A comma is only a space, here as elsewhere, and `half` is a fraction.
 - Two dancers have met if they join hands, or pass or go round each other.
 - In the picture, a rushed figure is drawn as if it had the fewest beats that it needs, and played
   faster to keep to the music. So is any walking on at its end.

@@ -56,6 +56,10 @@ like, and is once round if it's left out. WAY is `along` the ring or `across` it
 | `petronella` | 3 |
 | `turn alone` | 1 |
 
+In a `circle` or a `star`, a whole number of 2 or more, in digits, must be followed directly by
+`place`, `places`, `times` or a fraction, as in `3 places`, `2 times` or `2 1/2`. Otherwise the card
+is refused, since `circle 4 left` could mean four dancers, four places or four times round.
+
 After the last figure, everyone faces the way that they travel, and starts again with whoever is
 there. To move on earlier, end a call with `to new neighbors`. Until then, two couples stay together
 as a square, and `neighbors` pairs each lark with the other couple's robin, wherever they stand in it.

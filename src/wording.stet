@@ -12,6 +12,7 @@ pub type Error =
   | missing(Detail)
   | unwanted(Detail)
   | between_places
+  | bare_number(Text)  // This could count dancers, places or times round.
   | needs_pairs
   | needs_role
   | needs_hands
@@ -39,6 +40,8 @@ pub fn Error.message(self) -> Text {
     :missing(detail) => "this figure has to say {detail.meaning}"
     :unwanted(detail) => "this figure can't say {detail.meaning}"
     :between_places => "that amount doesn't take the dancers to a place"
+    :bare_number(number) =>
+      "\"{number}\" has to say what it counts, as in \"3 places\" or \"2 times\""
     :needs_pairs => "in a mixer, this figure has to say partners or neighbors"
     :needs_role => "in a mixer, this figure is for everyone, or for larks or robins"
     :needs_hands => "this figure has to say how many hands, from 1 to {figures.most_hands}"
@@ -70,6 +73,9 @@ table Name               | words: Str               | only_in: Formation? {
   swing                  | "swing"                  | none
   turn_alone             | "turn alone"             | :sicilian
 }
+
+// Only a figure that goes round the square can count its amount in places.
+fn Name.has_places(self) -> Bool { self is :circle | :star }
 
 const fillers = ["the", "your", "with", "by", "a", "hand", "times", "around"]
 
@@ -110,9 +116,7 @@ fn settle<T>(edit detail: T?, take value: T, word: Str) {
   detail = value
 }
 
-// Only a figure that goes round the square can count its amount in places.
 fn Details.of(words: [Str], name: Name) -> Details {
-  has_places = name is :circle | :star
   var details = Details {}, at = 0
   while at < words.size {
     word = words[at]
@@ -131,7 +135,7 @@ fn Details.of(words: [Str], name: Name) -> Details {
       settle(edit details.quarters, quarters, word)
     } else if whole_number(word) is some(number) {
       var quarters = 4 * Int(number)
-      if has_places and next is "place" | "places" {
+      if name.has_places() and next is "place" | "places" {
         quarters = number
         at += 1
       } else if fraction_in_quarters(next) is some(fraction) {
@@ -222,33 +226,52 @@ fn Details.leftover(self) -> Detail? {
   if @quarters is not none { :amount } else { none }
 }
 
-// The words that matter, with one space before and after each.
-fn normalized(call: Str) -> Text {
-  spaced = call
+// Puts spaces between all the words, and fractions in digits.
+fn spaced(call: Str) -> Text {
+  call
     .replace("-si-", " si ")
     .replace(",", " ")
     .replace("¼", " 1/4")
     .replace("½", " 1/2")
     .replace("¾", " 3/4")
-  words = spaced.words().filter(word => not fillers.has(word))
+}
+
+// The words that matter, with one space before and after each.
+fn normalized(call: Str) -> Text {
+  words = spaced(call).words().filter(word => not fillers.has(word))
   " {words.join(" ")} ".replace(" swap places ", " swap ")
 }
 
-fn single_figure(call: Str, formation: Formation) -> Figure {
-  text = normalized(call)
-  for name in Name.all {
-    (before, some(after)) = text.cut_text(" {name.words} ") else continue
-    var details = Details.of(before.words().list() + after.words().list(), name)
-    named = match formation {
-      :sicilian => details.take_sicilian_figure(name)
-      :mixer => details.take_mixer_figure(name)
-    }
-
-    if details.leftover() is some(detail) { fail Error.unwanted(detail) }
-    return named
+// The first number of 2 or more that isn't directly followed by what it counts. This goes by the
+// words as they were written, since "times" is a filler.
+fn bare_number(call: Str) -> Text? {
+  words = spaced(call).words().list()
+  for at, word in words {
+    is_several = word.bytes.all(c => c.is_digit()) and word.trim_start_chars("0") is not ("" | "1")
+    next = words.get(at + 1) else ""
+    is_counted = next is "place" | "places" | "times" | "half" or next.has('/')
+    if is_several and not is_counted { return word }
   }
 
-  fail Error.unknown_figure(formation)
+  none
+}
+
+fn name_in(call: Str) -> Name? {
+  text = normalized(call)
+  Name.all.first_where(name => text.contains(" {name.words} "))
+}
+
+fn single_figure(call: Str, formation: Formation) -> Figure {
+  name = name_in(call) else fail Error.unknown_figure(formation)
+  var details =
+    Details.of(normalized(call).replace_first(" {name.words} ", " ").words().list(), name)
+  named = match formation {
+    :sicilian => details.take_sicilian_figure(name)
+    :mixer => details.take_mixer_figure(name)
+  }
+
+  if details.leftover() is some(detail) { fail Error.unwanted(detail) }
+  named
 }
 
 // The call's words, split at each "while".
@@ -268,7 +291,12 @@ fn figure_for_two(side: Str) -> Figure {
 
 // `call` is in lower case.
 pub fn figure(call: Str, formation: Formation = :sicilian) -> Figure {
-  if not has_while(call) { return single_figure(call, formation) }
+  if not has_while(call) {
+    has_places = formation is :sicilian and name_in(call) is some(name) and name.has_places()
+    if has_places and bare_number(call) is some(number) { fail Error.bare_number(number) }
+    return single_figure(call, formation)
+  }
+
   if formation is :mixer { fail Error.while_in_mixer }
 
   [before, after] = sides(call) else fail Error.needs_two_figures
