@@ -1235,9 +1235,11 @@ test "--out keeps a card that was changed as it was piped in, and any other card
 fn expect_saving_over(before: [u8]) {
   name = each("old.svg", "old.txt")
   with_tool(() => {
-    for dance in ["good", "-"] {
+    card = "beats: 2\n2 pass through\n"
+    write_file("short", card)
+    for dance in ["short", "-"] {
       write_file(name, before)
-      result = run_command("{dance} -c 4 -t 1 -o {name}", input: samples.millrace)
+      result = run_command("{dance} -c 4 -t 1 -o {name}", input: card)
       after = scenarios.read_file_bytes(name) else panic("the file is never removed")
       if before.is_empty() or before.starts_with("<svg") {
         expect result.exit_code == 0 and after.starts_with("<svg ") and after != before
