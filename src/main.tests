@@ -1309,3 +1309,62 @@ test "a circle or a star can go once round, or a number of times or places" with
 
     """)
 }
+
+test "two pairs on the diagonals are told that they'd meet in the center" with scenarios {
+  card = "beats: 8; 8 larks allemande left while robins do-si-do"
+  expect_report(card, "--couples 4 --times 1", 1, """
+    Untitled dance
+    4 couples, 8 beats, stopped in time 1
+
+    Couple 1's square after each call, the first time through (→ is counterclockwise)
+    Beat  Call  Inside  Outside  L1's left  L1's right
+
+    Encounters
+    Lark 1 met 0 dancers
+    Robin 1 met 0 dancers
+    Lark 2 met 0 dancers
+    Robin 2 met 0 dancers
+    Lark 3 met 0 dancers
+    Robin 3 met 0 dancers
+    Lark 4 met 0 dancers
+    Robin 4 met 0 dancers
+
+    FLAGGED: Line 2, "larks allemande left while robins do-si-do", can't be danced: both pairs are on diagonals, and would meet in the center.
+
+    """)
+}
+
+test "a swing on a diagonal is flagged as it would be alone, though both pairs are on one"
+    with scenarios {
+  card = "beats: 16; 4 ones swap places; 4 larks swap places; 8 twos do-si-do while ones swing"
+  expect_report(card, "--couples 4 --times 1", 1, """
+    Untitled dance
+    4 couples, 16 beats, stopped in time 1
+
+    Couple 1's square after each call, the first time through (→ is counterclockwise)
+    Beat  Call               Inside   Outside  L1's left  L1's right
+       1  ones swap places   R1↓ R2←  L1↑ L2←  -          -
+       5  larks swap places  R1↓ R2←  L2→ L1←  -          -
+
+    Encounters
+    Lark 1 met 2 dancers
+      time 1: Robin 1 (swap), Lark 2 (swap)
+    Robin 1 met 1 dancer
+      time 1: Lark 1 (swap)
+    Lark 2 met 1 dancer
+      time 1: Lark 1 (swap)
+    Robin 2 met 0 dancers
+      time 1: nobody
+    Lark 3 met 2 dancers
+      time 1: Robin 3 (swap), Lark 4 (swap)
+    Robin 3 met 1 dancer
+      time 1: Lark 3 (swap)
+    Lark 4 met 1 dancer
+      time 1: Lark 3 (swap)
+    Robin 4 met 0 dancers
+      time 1: nobody
+
+    FLAGGED: Line 4, "twos do-si-do while ones swing", can't be danced: Robin 1 and Lark 1 are on a diagonal.
+
+    """)
+}
