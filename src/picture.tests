@@ -283,6 +283,7 @@ test "the picture lists the same flags as the report" {
   (lines, count) = each(
     ("beats: 8; 8 neighbors allemande right 1 1/2", 1),
     ("beats: 14; 4 pass through; 8 robins allemande right; 2 neighbors allemande right", 3),
+    ("beats: 8; 8 larks allemande left while robins do-si-do", 1),
     ("6 partners balance and swing; 4 partners balance; 3 partners swing", 4),
   )
 

@@ -1,4 +1,5 @@
 import ./dancers { Dancer }
+import ./figures
 import ./hands { Side }
 import ./samples { Passage }
 import ./walks { Walk }
@@ -258,4 +259,35 @@ test "a rushed line's flag accounts for the beats that the caller wrote" {
       expect named == if beats < 8 { [4, beats - 4] } else { [] }
     }
   }
+}
+
+// Why the figure can't be danced after the lead-in, in its flag's words.
+fn why_not(lead_in: Str, figure: figures.Figure) -> Text? {
+  card = samples.card_with(lead_in, figure, 8)
+  flags(card, Outcome(card, 4, 1))
+    .filter_map(flag => flag.message.cut_text("can't be danced: ").1.map(why => "{why}"))
+    .first()
+}
+
+test "a flag blames one side of a \"while\" only for what would stop it alone" {
+  set_time_limit(120s)
+  is_reversed = each(false, true)
+  var meetings = 0
+  for lead_in in samples.lead_ins() {
+    for figure in samples.figures_at_once() {
+      :at_once(a, b) = figure else panic("two figures")
+      (first, second) = if is_reversed { (b, a) } else { (a, b) }
+      together = why_not(lead_in, :at_once(first, second))
+      if (why_not(lead_in, first) else why_not(lead_in, second)) is some(alone) {
+        expect together == alone
+      } else if together is some(why) {
+        expect why == "both pairs are on diagonals, and would meet in the center."
+        meetings += 1
+      }
+    }
+  }
+
+  // The ones are on a diagonal in 8 of the 24 ways to stand, and the robins in 8. Of each pair's 8
+  // figures, 6 can use one.
+  expect meetings == (8 + 8) * 6 * 6
 }
