@@ -79,6 +79,7 @@ either order. Anything else is refused, including `balance and swing`, and so is
 The line is one call. Both figures take its beats, which count once, and it needs as many as the
 longer figure does. If either figure can't be danced, neither is, and the flag is for the first that
 can't. Nor can the two pairs both use the diagonals, as the larks and the robins would at the start.
+If each could dance alone there, the flag says that they would meet in the center.
 
 ## Writing a mixer
 Put `formation: mixer` on any line. The default is `formation: sicilian`. Everyone starts in one
@@ -189,9 +190,10 @@ out in src/*_rules.stet.
 - In a Sicilian circle: that a good dance isn't stopped, that a stopped one blames the right call,
   that three or more times through have the verdict that two have, and that `to new neighbors` in the
   middle of a dance is flagged if it leaves anybody the same neighbor.
-- With `while`: that a whole dance has the same verdict in either order, and which figure is blamed if
-  it can't be danced. In the picture, that each pair is drawn as it would be alone. Every two kinds of
-  figure also get the picture's checks below, with two amounts for each turn.
+- With `while`: that a whole dance has the same verdict in either order, and whether one figure or
+  the two diagonals are blamed if it can't be danced. In the picture, that each pair is drawn as it
+  would be alone. Every two kinds of figure also get the picture's checks below, with two amounts for
+  each turn.
 - In a mixer: which of the two dancers beside you a hand holds, that a grand right and left gives a
   hand to each dancer passed, and how many times through are shown. Places, flags and encounters are
   also compared with a model that moves each dancer separately.

@@ -54,6 +54,7 @@ pub fn Foursome.after(self, step: Step) -> Foursome {
 // Why a figure can't be danced from where the dancers stand.
 pub type Misfit =
   | diagonal(Dancer, Dancer)   // These two would have to be next to each other.
+  | both_diagonals             // Two figures at once would each be fine alone, but would collide.
   | same_role(Dancer, Dancer)  // These two would have to be a lark and a robin.
   | robin_on_left(Dancer)      // This robin would have to be on their lark's right.
   | apart(Dancer, Dancer)      // These two would have to be next to each other in a mixer's circle.
@@ -398,7 +399,8 @@ fn Foursome.at_once(self, first: Figure, second: Figure, beats: u32) -> Step {
 
   // If one pair is on a diagonal, so is the other.
   who = first.who() else panic("a figure for two says who dances it")
-  together = one.alongside(other, @adjacent_pairs(who))
+  pairs = @adjacent_pairs(who) catch _ { fail Misfit.both_diagonals }
+  together = one.alongside(other, pairs)
   proof if @is_two_couples() {
     parts_make_the_whole(first, second, self, one, other, together)
   }

@@ -101,8 +101,8 @@ test "two pairs can dance different figures at once" {
 
 test "two figures can't both use the diagonals, though either could alone" {
   (larks, robins) = (Figure.allemande(:larks, :left, 2), Figure.do_si_do(:robins, 2))
-  expect misfit(:at_once(larks, robins), home()) == :diagonal(samples.lark(1), samples.lark(2))
-  expect misfit(:at_once(robins, larks), home()) == :diagonal(samples.robin(2), samples.robin(1))
+  expect misfit(:at_once(larks, robins), home()) == :both_diagonals
+  expect misfit(:at_once(robins, larks), home()) == :both_diagonals
   expect misfit(:at_once(robins, :swing(:larks)), home()) is :same_role(..)
 }
 
@@ -147,7 +147,7 @@ test "from every way to stand, each pair dances or is refused as it would be alo
 
       (one, other) = (first.steps(four, 8)[0], second.steps(four, 8)[0])
       if one.brings_together(0, 2) or other.brings_together(0, 2) {
-        expect misfit(both, four) is :diagonal(..)
+        expect misfit(both, four) == :both_diagonals
         continue
       }
 

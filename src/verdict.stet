@@ -21,6 +21,8 @@ fn describe_snag(call: Call, snag: Snag) -> Text {
 fn describe_fault(fault: Fault) -> Text {
   match fault {
     :misfit(:diagonal(a, b)) => "can't be danced: {a.name()} and {b.name()} are on a diagonal"
+    :misfit(:both_diagonals) =>
+      "can't be danced: both pairs are on diagonals, and would meet in the center"
     :misfit(:same_role(a, b)) =>
       "can't be danced: it needs a lark and a robin together, and has {a.name()} and {b.name()}"
     :misfit(:robin_on_left(robin)) => "can't be danced: {robin.name()} isn't on a lark's right"
