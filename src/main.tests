@@ -1,6 +1,7 @@
 // These tests run the real main on a simulated machine.
 import server/scenarios { CommandResult, read_file, run_command, write_file }
 import ./samples
+import ./typeset
 
 fn with_tool(scene: fn()) {
   files = [("good", samples.millrace), ("draft", samples.first_draft)]
@@ -1367,4 +1368,47 @@ test "a swing on a diagonal is flagged as it would be alone, though both pairs a
     FLAGGED: Line 4, "twos do-si-do while ones swing", can't be danced: Robin 1 and Lark 1 are on a diagonal.
 
     """)
+}
+
+test "an old animation is replaced by one that shows its whole title" with scenarios {
+  with_tool(() => {
+    write_file("dance.txt", "title: MONDAY MORNING ON THE MOUNTAIN\nbeats: 4\n4 pass through\n")
+    write_file("old.svg", "<svg xmlns=\"http://www.w3.org/2000/svg\"></svg>\n")
+    stdout = """
+      MONDAY MORNING ON THE MOUNTAIN
+      4 couples, 4 beats, 1 time through
+
+      Couple 1's square after each call, the first time through (→ is counterclockwise)
+      Beat  Call          Inside   Outside  L1's left  L1's right
+         1  pass through  R2← L1→  L2← R1→  -          -
+
+      Encounters
+      Lark 1 met 1 dancer
+        time 1: Robin 2 (pass through)
+      Robin 1 met 1 dancer
+        time 1: Lark 2 (pass through)
+      Lark 2 met 1 dancer
+        time 1: Robin 1 (pass through)
+      Robin 2 met 1 dancer
+        time 1: Lark 1 (pass through)
+      Lark 3 met 1 dancer
+        time 1: Robin 4 (pass through)
+      Robin 3 met 1 dancer
+        time 1: Lark 4 (pass through)
+      Lark 4 met 1 dancer
+        time 1: Robin 3 (pass through)
+      Robin 4 met 1 dancer
+        time 1: Lark 3 (pass through)
+
+      The figures connect, the beats add up, and everyone progresses.
+
+      """
+    result = run_command("dance.txt --couples 4 --times 1 --out old.svg")
+    expect result == CommandResult { exit_code: 0, stdout }
+
+    svg = read_file("old.svg") else panic("it was saved")
+    title = typeset.card_lines(svg)[0]
+    expect title.words == "MONDAY MORNING ON THE MOUNTAIN"
+    expect title.right <= typeset.picture_width(svg)
+  })
 }
