@@ -24,7 +24,7 @@ const bold_widths = [
 fn advance(letter: Char, is_bold: Bool) -> Int {
   match letter {
     ' '..='~' => (if is_bold { bold_widths } else { regular_widths })[Int(letter) - 32]
-    '\t' => advance(' ', is_bold)
+    '\t' | '\n' | '\r' => advance(' ', is_bold)
     '¼' | '½' | '¾' => 1708
     // Marks come from another font, and the widest is the one for a control character.
     else => 2280
@@ -42,11 +42,11 @@ fn attribute(tag: Str, name: Str) -> F64 { number(after(tag, " {name}=\"").cut('
 
 fn unescaped(xml: Str) -> Text {
   var words: Text = xml
-  for (entity, letter) in [("lt", "<"), ("gt", ">"), ("quot", "\""), ("#39", "'"), ("amp", "&")] {
+  for (entity, letter) in [("lt", "<"), ("gt", ">"), ("quot", "\""), ("#39", "'"), ("#13", "\r")] {
     words = words.replace("&{entity};", letter)
   }
 
-  words
+  words.replace("&amp;", "&")
 }
 
 // The lines in part of a group whose origin is at (x, y).
