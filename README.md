@@ -26,6 +26,9 @@ name, and also through a link. So it never replaces a card. For any other file, 
 leaves the file untouched, says that `--out` would overwrite it, and exits with 2. New files, pipes
 and devices are simply written.
 
+A long title is set smaller, so that any title in ASCII is whole in Arial or Helvetica. Other fonts
+and alphabets may not fit.
+
 ## Writing a dance
 A dance is a Sicilian circle unless its card says that it's a [mixer](#writing-a-mixer).
 Couple faces couple all round the room, each with its lark on the left and its robin on the right.
@@ -208,3 +211,4 @@ out in src/*_rules.stet.
   overlap there.
 - A mixer's picture. Every figure is checked in the same ways with 4, 5 and 40 couples, and for its
   hands with 4 and 40. So are a grand right and left's weave, and a promenade's robin being outside.
+- That titles, calls and flags are inside the picture, by the widths of Arial's letters.

@@ -24,31 +24,70 @@ pub data Style {
   max_width: F64? = none,  // Longer words are set smaller, to fit.
 }
 
-// The viewer chooses the font, so this is a generous guess, as a part of the font's size.
-const letter_width = 0.56
+// Widths are parts of the font's size. The viewer chooses the font, so words get at least this much
+// for each letter, which is generous for most.
+const usual_width = 0.56
+
+// In Arial and Helvetica, whether bold or not, these are no wider than this.
+const letter_widths: List<(F64, Text)> = [
+  (0.28, " ',./I\\ijl|"),
+  (0.333, "!()-:;[]`ft"),
+  (0.389, "*r\{}"),
+  (0.556, "\"#$0123456789J_aceksvxyz"),
+  (0.611, "+<=>?FLTZ^bdghnopqu~"),
+  (0.667, "EPSVXY"),
+  (0.722, "&ABCDHKNRU"),
+  (0.778, "GOQw"),
+  (0.834, "M¼½¾"),
+  (0.889, "%m"),
+  (0.944, "W"),
+  (1.015, "@"),
+]
+
+// A control character is drawn as a mark from another font.
+const control_width = 1.12
+
+fn letter_width(letter: Char) -> F64 {
+  for (width, letters) in letter_widths {
+    if letters.chars.any(each => each == letter) { return width }
+  }
+
+  if Int(letter) < 128 { control_width } else { usual_width * F64(unicode.char_width(letter)) }
+}
+
+fn width_of(words: Str) -> F64 {
+  in_arial = words.char_list().sum(letter => letter_width(letter))
+  max(in_arial, usual_width * F64(unicode.display_width(words)))
+}
 
 // `y` is the baseline.
 pub fn label(x: F64, y: F64, words: Str, style: Style = Style {}) -> Text {
   size = match style.max_width {
-    some(width) => min(style.size, width / (letter_width * F64(unicode.display_width(words))))
+    some(width) => min(style.size, width / width_of(words))
     none => style.size
   }
 
+  // Rounding a tiny size up would make the words much wider.
+  rounded = if size < 1 { size } else { size.round_to(2) }
   weight = if style.is_bold { " font-weight=\"bold\"" } else { "" }
   """
-    <text x="{x.round_to(2)}" y="{y.round_to(2)}" font-size="{size.round_to(2)}" fill="{style.color}" text-anchor="{style.anchor.name}"{weight}>{escaped(words)}</text>
+    <text x="{x.round_to(2)}" y="{y.round_to(2)}" font-size="{rounded.without_exponent()}" fill="{style.color}" text-anchor="{style.anchor.name}"{weight}>{escaped(words)}</text>
 
     """
 }
 
-// Breaks a sentence into lines of at most `columns`. A longer word has a line to itself.
+// Breaks a sentence into lines of at most `columns`, at spaces or after commas, since a card can
+// have either between its words. A longer word has a line to itself.
 pub fn wrapped(sentence: Str, columns: Int) -> List<Text> {
   var lines = List<Text>()
-  for word in sentence.words() {
-    if lines.last() is some(last) and last.size + 1 + word.size <= columns {
-      lines[lines.size - 1].add(" {word}")
-    } else {
-      lines.push(word)
+  for run in sentence.words() {
+    for index, word in run.split_inclusive(',') {
+      more = if index == 0 { " {word}" } else { "{word}" }
+      if lines.last() is some(last) and last.size + more.size <= columns {
+        lines[lines.size - 1].add(more)
+      } else {
+        lines.push(word)
+      }
     }
   }
 
@@ -56,4 +95,5 @@ pub fn wrapped(sentence: Str, columns: Int) -> List<Text> {
 }
 
 expect wrapped("swing your partner round", 10) == ["swing your", "partner", "round"]
+expect wrapped("hey,across, half", 8) == ["hey,", "across,", "half"]
 expect label(0, 0, "x".repeat(100), Style { max_width: 112 }).contains("font-size=\"2\"")
