@@ -53,3 +53,10 @@ test "no call or flag runs off the picture either" {
     expect typeset.card_lines(svg).filter(line => line.right > typeset.picture_width(svg)) == []
   }
 }
+
+test "a long call's caption can be read with 9 couples" {
+  words = "larks allemande left 1 1/2 while robins do-si-do 1 1/2"
+  lines = typeset.captions(drawn(samples.card("4 ones swap; 8 {words}"), 9))[2]
+  expect lines.map(line => line.words).join(" ") == words
+  expect every line in lines { line.size >= 14 }
+}

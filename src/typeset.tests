@@ -74,3 +74,11 @@ pub fn card_lines(svg: Str) -> List<Line> {
   panel = after(svg, "<g transform=\"translate(860 20)\">").cut_text("<g transform=").0
   lines_in(panel, 860, 20)
 }
+
+// The lines of each caption that's shown in turn, and of each count of the times through.
+pub fn captions(svg: Str) -> List<List<Line>> {
+  before_card = svg.cut_text("<g transform=\"translate(860 20)\">").0
+  group = before_card.cut_last_text("<g transform=\"translate(420 ").1 else panic("no captions")
+  y = number(group.cut(')').0)
+  group.split_text("<g display=")[1..].map(shown => lines_in(shown, 420, y))
+}
