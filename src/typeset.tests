@@ -69,6 +69,15 @@ fn lines_in(part: Str, x: F64, y: F64) -> List<Line> {
 
 pub fn picture_width(svg: Str) -> F64 { number(after(svg, "viewBox=\"0 0 ").cut(' ').0) }
 
+// How far the floor's inner and outer edges are from the room's center, which is at (420, 420). The
+// tests of the stages show that the dancers stay between them.
+pub fn floor_edges(svg: Str) -> (F64, F64) {
+  scale = number(after(svg, " scale(").cut(')').0)
+  floor = after(svg, "</defs>").cut('>').0
+  (radius, half) = (attribute(floor, "r"), attribute(floor, "stroke-width") / 2)
+  ((radius - half) * scale, (radius + half) * scale)
+}
+
 // The title, and then the rest of the card and its verdict.
 pub fn card_lines(svg: Str) -> List<Line> {
   panel = after(svg, "<g transform=\"translate(860 20)\">").cut_text("<g transform=").0
