@@ -78,6 +78,8 @@ The rest:
   faster to keep to the music. So is any walking on at its end.
 - In the picture, walking on to new neighbors takes the last beat to beat and a half of the figure.
   If that has only one or two beats, the dancers set off while they're still finishing it.
+- A caption stays on one line if it can at 14 pixels. To stay whole and clear, one of over 80
+  characters may be smaller, and so may a number that's padded with zeros until it's wider than a line.
 - `--out` is also refused for a file that isn't empty and can't be read, and for a pipe or a device
   that's named as the dance.
 

@@ -27,7 +27,8 @@ leaves the file untouched, says that `--out` would overwrite it, and exits with 
 and devices are simply written.
 
 A long title is set smaller, so that any title in ASCII is whole in Arial or Helvetica. Other fonts
-and alphabets may not fit.
+and alphabets may not fit. A call's caption is at least 14 pixels high if it has up to 80 characters,
+and takes several lines if it has to.
 
 ## Writing a dance
 A dance is a Sicilian circle unless its card says that it's a [mixer](#writing-a-mixer).
@@ -212,3 +213,5 @@ out in src/*_rules.stet.
 - A mixer's picture. Every figure is checked in the same ways with 4, 5 and 40 couples, and for its
   hands with 4 and 40. So are a grand right and left's weave, and a promenade's robin being outside.
 - That titles, calls and flags are inside the picture, by the widths of Arial's letters.
+- That captions are whole, large enough, and clear of the floor and the count of times, in both
+  formations and in rings of 4 to 40.

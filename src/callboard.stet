@@ -60,7 +60,7 @@ pub fn card_panel(card: Card, outcome: Outcome, times: Timeline) -> Panel {
   color = if outcome.is_sound() { "#2a7a3b" } else { alarm }
   for message in messages {
     y += 7
-    for line in lettering.wrapped(message, 68) {
+    for line in lettering.wrapped(message, 68, lettering.columns) {
       y += 17
       svg.add(label(0, y, line, Style { size: 13, color }))
     }
@@ -69,13 +69,43 @@ pub fn card_panel(card: Card, outcome: Outcome, times: Timeline) -> Panel {
   Panel { svg, height: y }
 }
 
+// The room for a caption: the width of a single line, and the most lines at `readable_size`.
+pub data Space { width: F64, lines: Int }
+
+const readable_size = 14.0
+const line_spacing = 1.15
+
+// Words that would be too small on one line take several, which stack up from the same baseline.
+// They're smaller than `readable_size` only if they'd overflow the space even so.
+fn caption_lines(words: Str, space: Space, color: Str = lettering.ink) -> Text {
+  style = Style { size: 26, color, anchor: :middle, is_bold: true, max_width: space.width }
+  if readable_size * lettering.width_of(words) <= space.width { return label(0, 8, words, style) }
+
+  max_width = 0.8 * space.width  // The inside of the ring is narrower above its middle.
+  var size = readable_size
+  loop {
+    lines = lettering.wrapped(words, max_width / size, lettering.width_of)
+    if F64(lines.size) * size > F64(space.lines) * readable_size {
+      size *= 0.9
+      continue
+    }
+
+    var svg = ""
+    for index, line in lines {
+      y = 8 - F64(lines.size - 1 - index) * line_spacing * size
+      svg.add(label(0, y, line, Style { ..style, size, max_width }))
+    }
+
+    return svg
+  }
+}
+
 // The current call and the time through, centered on the origin.
-pub fn caption(card: Card, outcome: Outcome, times: Timeline, max_width: F64) -> Text {
-  large = Style { size: 26, anchor: :middle, is_bold: true, max_width }
+pub fn caption(card: Card, outcome: Outcome, times: Timeline, space: Space) -> Text {
   first_word = if card.formation is :mixer { "make one circle" } else { "hands four" }
-  var svg = times.show([timeline.opening], label(0, 8, first_word, large), true)
+  var svg = times.show([timeline.opening], caption_lines(first_word, space), true)
   for index, spans in spans_by_call(card, outcome, times) {
-    svg.add(times.show(spans, label(0, 8, card.calls[index].words, large)))
+    svg.add(times.show(spans, caption_lines(card.calls[index].words, space)))
   }
 
   var by_time = List.filled(outcome.times_begun(), List<Span>())
@@ -87,10 +117,10 @@ pub fn caption(card: Card, outcome: Outcome, times: Timeline, max_width: F64) ->
   }
 
   last_word = match outcome.halt?.fault {
-    none => label(0, 8, "thank your partner", large)
-    :misfit(_) => label(0, 8, "the next figure can't be danced", Style { ..large, color: alarm })
+    none => caption_lines("thank your partner", space)
+    :misfit(_) => caption_lines("the next figure can't be danced", space, alarm)
     :muddle(_) | :stuck(_) | :same_partner(..) | :comes_back(..) =>
-      label(0, 8, "no progression", Style { ..large, color: alarm })
+      caption_lines("no progression", space, alarm)
   }
 
   svg + times.show([times.ending()], last_word)

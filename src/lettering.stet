@@ -55,7 +55,7 @@ fn letter_width(letter: Char) -> F64 {
   if Int(letter) < 128 { control_width } else { usual_width * F64(unicode.char_width(letter)) }
 }
 
-fn width_of(words: Str) -> F64 {
+pub fn width_of(words: Str) -> F64 {
   in_arial = words.char_list().sum(letter => letter_width(letter))
   max(in_arial, usual_width * F64(unicode.display_width(words)))
 }
@@ -76,17 +76,19 @@ pub fn label(x: F64, y: F64, words: Str, style: Style = Style {}) -> Text {
     """
 }
 
-// Breaks a sentence into lines of at most `columns`, at spaces or after commas, since a card can
-// have either between its words. A longer word has a line to itself.
-pub fn wrapped(sentence: Str, columns: Int) -> List<Text> {
-  var lines = List<Text>()
+// Breaks a sentence into lines that measure at most `limit`, at spaces or after commas, since a
+// card can have either between its words. A longer word has a line to itself.
+pub fn wrapped(sentence: Str, limit: F64, measure: fn(Str) -> F64) -> List<Text> {
+  var lines = List<Text>(), used = 0.0
   for run in sentence.words() {
     for index, word in run.split_inclusive(',') {
       more = if index == 0 { " {word}" } else { "{word}" }
-      if lines.last() is some(last) and last.size + more.size <= columns {
+      used += measure(more)
+      if not lines.is_empty() and used <= limit {
         lines[lines.size - 1].add(more)
       } else {
         lines.push(word)
+        used = measure(word)
       }
     }
   }
@@ -94,6 +96,8 @@ pub fn wrapped(sentence: Str, columns: Int) -> List<Text> {
   lines
 }
 
-expect wrapped("swing your partner round", 10) == ["swing your", "partner", "round"]
-expect wrapped("hey,across, half", 8) == ["hey,", "across,", "half"]
+pub fn columns(words: Str) -> F64 { F64(words.size) }
+
+expect wrapped("swing your partner round", 10, columns) == ["swing your", "partner", "round"]
+expect wrapped("hey,across, half", 8, columns) == ["hey,", "across,", "half"]
 expect label(0, 0, "x".repeat(100), Style { max_width: 112 }).contains("font-size=\"2\"")

@@ -1,5 +1,5 @@
 // Lays out the animated SVG.
-import ./callboard
+import ./callboard { Space }
 import ./cards { Card }
 import ./chart
 import ./lettering
@@ -23,9 +23,14 @@ fn placed(x: F64, y: F64, content: Str) -> Text {
 // The call goes in the middle of the ring if there's space, and otherwise below it.
 fn caption(card: Card, outcome: Outcome, times: Timeline) -> Text {
   band = room.band(outcome)
-  space = 2 * (band.radius - band.half_width) * room_scale(band) - 2 * margin
-  (y, width) = if space >= 220 { (room_size / 2, space) } else { (room_size - 44, room_size / 2) }
-  placed(room_size / 2, y, callboard.caption(card, outcome, times, width))
+  inside = 2 * (band.radius - band.half_width) * room_scale(band) - 2 * margin
+  (y, space) = if inside >= 220 {
+    (room_size / 2, Space { width: inside, lines: 6 })
+  } else {
+    (room_size - 44, Space { width: room_size / 2, lines: 3 })
+  }
+
+  placed(room_size / 2, y, callboard.caption(card, outcome, times, space))
 }
 
 pub fn draw(card: Card, outcome: Outcome, tempo: Tempo) -> Text {
