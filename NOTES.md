@@ -80,6 +80,7 @@ The rest:
   If that has only one or two beats, the dancers set off while they're still finishing it.
 - A caption stays on one line if it can at 14 pixels. To stay whole and clear, one of over 80
   characters may be smaller, and so may a number that's padded with zeros until it's wider than a line.
+- A caption or a flag breaks at a space or after a comma, but not before a fraction, as in `1 1/2`.
 - `--out` is also refused for a file that isn't empty and can't be read, and for a pipe or a device
   that's named as the dance.
 

@@ -59,7 +59,7 @@ test "a long call's caption can be read with 9 couples" {
   words = "larks allemande left 1 1/2 while robins do-si-do 1 1/2"
   lines = typeset.captions(drawn(samples.card("4 ones swap; 8 {words}"), 9))[2]
   expect lines.map(line => line.words).join(" ") == words
-  expect every line in lines { line.size >= 14 }
+  expect every line in lines { line.size >= 14 and not line.words.starts_with("1/2") }
 }
 
 // The line is in the room, and either inside the ring or below it.

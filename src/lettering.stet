@@ -76,20 +76,35 @@ pub fn label(x: F64, y: F64, words: Str, style: Style = Style {}) -> Text {
     """
 }
 
-// Breaks a sentence into lines that measure at most `limit`, at spaces or after commas, since a
-// card can have either between its words. A longer word has a line to itself.
-pub fn wrapped(sentence: Str, limit: F64, measure: fn(Str) -> F64) -> List<Text> {
-  var lines = List<Text>(), used = 0.0
+// The parts of a sentence that a line can break between, each with any space that's before it. A
+// card's words may have only commas between them, and "1 1/2" would be misread if it were split.
+fn unbroken_parts(sentence: Str) -> List<Text> {
+  var parts = List<Text>()
   for run in sentence.words() {
     for index, word in run.split_inclusive(',') {
-      more = if index == 0 { " {word}" } else { "{word}" }
-      used += measure(more)
-      if not lines.is_empty() and used <= limit {
-        lines[lines.size - 1].add(more)
+      part = if index == 0 { " {word}" } else { "{word}" }
+      is_fraction = word.chars.any(letter => letter is '/' | '¼' | '½' | '¾')
+      if is_fraction and not parts.is_empty() {
+        parts[parts.size - 1].add(part)
       } else {
-        lines.push(word)
-        used = measure(word)
+        parts.push(part)
       }
+    }
+  }
+
+  parts
+}
+
+// Breaks a sentence into lines that measure at most `limit`. A longer word has a line to itself.
+pub fn wrapped(sentence: Str, limit: F64, measure: fn(Str) -> F64) -> List<Text> {
+  var lines = List<Text>(), used = 0.0
+  for part in unbroken_parts(sentence) {
+    used += measure(part)
+    if not lines.is_empty() and used <= limit {
+      lines[lines.size - 1].add(part)
+    } else {
+      lines.push(part.trim_start())
+      used = measure(part.trim_start())
     }
   }
 
@@ -100,4 +115,5 @@ pub fn columns(words: Str) -> F64 { F64(words.size) }
 
 expect wrapped("swing your partner round", 10, columns) == ["swing your", "partner", "round"]
 expect wrapped("hey,across, half", 8, columns) == ["hey,", "across,", "half"]
+expect wrapped("circle left 1 1/2", 14, columns) == ["circle left", "1 1/2"]
 expect label(0, 0, "x".repeat(100), Style { max_width: 112 }).contains("font-size=\"2\"")
