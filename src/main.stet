@@ -73,7 +73,10 @@ fn refuse_to_overwrite(out: Path, dance: Path?) {
 // Returns whether the dance is sound.
 fn run(options: Options) -> Bool {
   // However the dance was read, nothing is saved until it's known not to replace a card.
-  claim before io.save_or_print(_, _) { refuse_to_overwrite returned _ }
+  claim before io.save_or_print(saved, _) {
+    saved is some(path) and refuse_to_overwrite(out: path) returned _
+  }
+
   claim never uses files except [read_dance, refuse_to_overwrite, io.save_or_print]
 
   card = parse_dance(read_dance(options.dance.path()))
