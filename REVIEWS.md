@@ -1,5 +1,9 @@
 # Reviews
 
+Both bugs below have since been fixed. The owner has also had `--out` over another card, `circle 4`,
+the flag for two diagonals and the small caption changed, and has settled the last half turn, the
+questions about `while` and `#` in a title. Mistyped beats and `--out /dev/stdout` are as described.
+
 ## 2027-01-07, at d5ac620
 One bug was found, and none in `while` or in any verdict.
 
