@@ -556,6 +556,25 @@ pub proof fn each_pair_ends_as_it_would_alone(
   }
 }
 
+proof fn parts_join_in_either_order(
+  first: Figure,
+  second: Figure,
+  four: Foursome,
+  one: Step,
+  other: Step,
+) {
+  require four.is_two_couples(), first.goes_with(second)
+  require first.pairs_off(four, one), second.pairs_off(four, other)
+  claim one.path is :in_pairs(pair, _)
+    and other.path is :in_pairs(rest, _)
+    and one.alongside(other, pair) == other.alongside(one, rest)
+
+  if one.path is :in_pairs(pair, _) and other.path is :in_pairs(rest, _) {
+    prove pair.leaves_out_just(rest)
+    prove pair.with_the_rest() == rest.with_the_rest()
+  }
+}
+
 // In either order, two figures can be danced from the same places, need the same beats and take the
 // very same step.
 pub proof fn either_order_is_danced_alike(
@@ -572,5 +591,11 @@ pub proof fn either_order_is_danced_alike(
   claim one.fits(four) == other.fits(four) and one.has_time(beats) == other.has_time(beats)
   claim if one.steps(four, beats) returns [step] {
     if other.steps(four, beats) returns [same] { step == same }
+  }
+
+  if first.goes_with(second)
+      and first.step_for_pairs(four, beats) returns own
+      and second.step_for_pairs(four, beats) returns others {
+    parts_join_in_either_order(first, second, four, own, others)
   }
 }

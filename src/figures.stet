@@ -395,6 +395,13 @@ fn Foursome.at_once(self, first: Figure, second: Figure, beats: u32) -> Step {
     second.step_for_pairs(self, beats) returns alone and second.ends_alike(self, alone, result)
   }
 
+  claim if succeeds and @is_two_couples() {
+    first.step_for_pairs(self, beats) returns own
+      and second.step_for_pairs(self, beats) returns others
+      and own.path is :in_pairs(pair, _)
+      and result == own.alongside(others, pair)
+  }
+
   (one, other) = (first.step_for_pairs(self, beats), second.step_for_pairs(self, beats))
 
   // If one pair is on a diagonal, so is the other.
