@@ -395,6 +395,7 @@ fn Foursome.at_once(self, first: Figure, second: Figure, beats: u32) -> Step {
     second.step_for_pairs(self, beats) returns alone and second.ends_alike(self, alone, result)
   }
 
+  // It's just the two steps put together, which is why their order doesn't matter.
   claim if succeeds and @is_two_couples() {
     first.step_for_pairs(self, beats) returns own
       and second.step_for_pairs(self, beats) returns others
