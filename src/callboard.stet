@@ -119,7 +119,7 @@ pub fn caption(card: Card, outcome: Outcome, times: Timeline, space: Space) -> T
   last_word = match outcome.halt?.fault {
     none => caption_lines("thank your partner", space)
     :misfit(_) => caption_lines("the next figure can't be danced", space, alarm)
-    :muddle(_) | :stuck(_) | :same_partner(..) | :comes_back(..) =>
+    :muddle(_) | :stuck(..) | :same_partner(..) | :comes_back(..) =>
       caption_lines("no progression", space, alarm)
   }
 

@@ -5,6 +5,7 @@ import ./dancers { Dancer, Role }
 import ./hands { Grip, Hand, Offer, Side }
 import ./square { Axis, Corner, Heading, Pairs, by_corner }
 import ./steps { Move, Pull, Step }
+import ./troubles { Misfit }
 
 // Couple facing couple all round the room, or one circle in which partners change.
 pub type Formation = sicilian | mixer
@@ -50,14 +51,6 @@ pub data Foursome { dancers: [Dancer; 4], facings: [Heading; 4] }
 pub fn Foursome.after(self, step: Step) -> Foursome {
   Foursome { dancers: step.path.shuffle().carry(@dancers), facings: step.facings_after(@facings) }
 }
-
-// Why a figure can't be danced from where the dancers stand.
-pub type Misfit =
-  | diagonal(Dancer, Dancer)   // These two would have to be next to each other.
-  | both_diagonals             // Two figures at once would each be fine alone, but would collide.
-  | same_role(Dancer, Dancer)  // These two would have to be a lark and a robin.
-  | robin_on_left(Dancer)      // This robin would have to be on their lark's right.
-  | apart(Dancer, Dancer)      // These two would have to be next to each other in a mixer's circle.
 
 // What the record of encounters calls this dancer's part in the figure.
 pub fn Figure.short_name(self, dancer: Dancer) -> Str {

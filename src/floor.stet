@@ -8,27 +8,13 @@ import ./hands { Side }
 import ./ring { Couples, Ring }
 import ./square { Corner, Heading }
 import ./steps { Pull, Step }
+import ./troubles { Snag, Trouble }
 
 // A hand that's been turning someone, and who that was.
 pub data Hold { side: Side, other: Dancer }
 
 // What a dancer brings from one figure to the next, apart from their place.
 data Stance { facing: Heading, hold: Hold? = none }
-
-// Why a figure doesn't connect, though the dancers can stumble through it.
-pub type Snag =
-  | rushed(least_beats: Int)
-  | back_turned(Dancer)
-  | busy_hand(Dancer, Side, holding: Dancer, wanted_by: Dancer)
-
-// The kinds of snag, in the order that a call is flagged for them.
-pub type Trouble = back_turned | busy_hand | rushed
-
-pub table Snag.trouble(self) -> Trouble {
-  :back_turned(_) => :back_turned
-  :busy_hand(..)  => :busy_hand
-  :rushed(_)      => :rushed
-}
 
 // What one square did for a call. The foursome is as it stood beforehand.
 pub data Performance { station: Size, four: Foursome, steps: List<Step>, snags: List<Snag> }
@@ -99,11 +85,6 @@ fn Floor.busy_hand(self, four: Foursome, first: Step) -> Snag? {
   none
 }
 
-pub fn rushed(call: Call) -> Snag? {
-  least = call.figure.least_beats()
-  if call.beats < least { :rushed(least) } else { none }
-}
-
 // One snag for each kind of trouble that the call has in this square.
 fn Floor.snags(self, call: Call, four: Foursome, first: Step) -> List<Snag> {
   claim has_kind(result, :back_turned)
@@ -117,7 +98,7 @@ fn Floor.snags(self, call: Call, four: Foursome, first: Step) -> List<Snag> {
   var found = List<Snag>()
   if turned_back(four, first) is some(snag) { found.push(snag) }
   if @busy_hand(four, first) is some(snag) { found.push(snag) }
-  if rushed(call) is some(snag) { found.push(snag) }
+  if troubles.rushed(call) is some(snag) { found.push(snag) }
   found
 }
 

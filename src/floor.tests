@@ -45,7 +45,9 @@ test "a figure needs enough beats" {
 
 test "a figure that can't be danced moves nobody" {
   var floor = Floor(4)
-  expect floor.dance(samples.card("8 chain across").calls[0]) fails figures.Misfit.robin_on_left(..)
+  expect floor.dance(samples.card("8 chain across").calls[0]) fails troubles.Misfit.robin_on_left(
+    ..
+  )
   expect floor.ring.places == Ring(4).places
 }
 

@@ -5,11 +5,10 @@ part mixer_floor_rules
 import ./cards { Call }
 import ./circle { Circle, Pairing }
 import ./dancers { Dancer, Role, first_lark }
-import ./figures { Figure, Misfit, Who }
-import ./floor { Snag }
+import ./figures { Figure, Who }
 import ./hands { Side }
 import ./mixer_steps { Duet, Facings, Hand, Step }
-import ./walks { Fault }
+import ./troubles { Fault, Misfit, Snag }
 
 pub data Floor { circle: Circle, partners: Pairing, neighbors: Pairing, facings: Facings }
 

@@ -4,11 +4,14 @@ import ./cards { Call, Card, Progression }
 import ./dancers { Dancer }
 import ./encounters { Encounter }
 import ./figures { Figure, Who }
-import ./floor { Hold, Snag }
+import ./hands { Side }
 import ./mixer_floor { Floor }
 import ./outcomes { Outcome }
 import ./samples
-import ./walks { Fault, Halt }
+import ./troubles { Fault, Halt, Snag }
+
+// A hand that's been turning someone, and who that was.
+data Hold { side: Side, other: Dancer }
 
 // `facing` is 1 for counterclockwise, -1 for clockwise and 0 for the center.
 data Person {

@@ -87,7 +87,7 @@ spec fn has_listed(
     and every call: Size {
       every trouble: Trouble {
         is_seen = call < next or (call == next and Int(trouble) < kinds)
-        walks.lists(found, call, trouble)
+        lists(found, call, trouble)
           == (is_seen and has_trouble(card, scenes, repeats, call, trouble))
       }
     }

@@ -6,11 +6,11 @@ import ./cards { Call, Card }
 import ./circle { Circle, Pairing }
 import ./dancers { Dancer }
 import ./figures { Figure }
-import ./floor { Snag, Trouble }
 import ./mixer_floor { Floor }
 import ./mixer_steps { Step }
 import ./ring { Couples }
-import ./walks { Halt, Times }
+import ./troubles { Halt, Snag, Trouble, are_in_order, lists }
+import ./walks { Times }
 
 // One call, as the whole circle danced it. The figure ends at `danced`, and `after` adds any turn
 // to move on.
@@ -88,19 +88,19 @@ fn snag_at(card: Card, scenes: [Scene], repeats: Bool, index: Size, trouble: Tro
     } else {
       none
     }
-    :rushed => floor.rushed(card.calls[index])
+    :rushed => troubles.rushed(card.calls[index])
   }
 }
 
 fn snags_in(card: Card, scenes: [Scene], repeats: Bool) -> List<(Size, Snag)> {
   proved require can_be_judged(card, scenes, repeats)
-  claim walks.are_in_order(result)
+  claim are_in_order(result)
   claim has_listed(result, card, scenes, repeats, scenes.size, 0)
 
   var found = List<(Size, Snag)>()
   for index in 0..scenes.size {
     for kinds, trouble in Trouble.all {
-      invariant walks.are_in_order(found) and has_listed(found, card, scenes, repeats, index, kinds)
+      invariant are_in_order(found) and has_listed(found, card, scenes, repeats, index, kinds)
 
       if snag_at(card, scenes, repeats, index, trouble) is some(snag) { found.push((index, snag)) }
     }
@@ -120,10 +120,10 @@ pub fn walk(card: Card, couples: Couples) -> Walk {
   }
 
   // A call is listed once for each kind of trouble that it has, and for no other.
-  claim walks.are_in_order(result.snags)
+  claim are_in_order(result.snags)
   claim every call: Size {
     every trouble: Trouble {
-      walks.lists(result.snags, call, trouble)
+      lists(result.snags, call, trouble)
         == has_trouble(card, result.scenes, result.halt is none, call, trouble)
     }
   }

@@ -2,6 +2,7 @@
 // station has an inner and an outer place. Two stations in a row make a square.
 import ./dancers { Dancer }
 import ./square { Corner, Shuffle }
+import ./troubles { Muddle }
 
 // With fewer than four couples, there's nobody new to progress to.
 pub type Couples = u32 where it >= 4, "a ring needs at least 4 couples"
@@ -91,11 +92,6 @@ pub fn Ring.shuffle(edit self, station: Size, shuffle: Shuffle) {
   @places[places[2]] = after[2]
   @places[places[3]] = after[3]
 }
-
-// Why a station isn't ready to face new neighbors.
-pub type Muddle =
-  | apart(Dancer, Dancer)  // These two stand side by side, and aren't partners.
-  | wrong_sides(Dancer)    // This robin is on the left of their lark.
 
 fn Ring.muddle_at(self, station: Size) -> Muddle? {
   inner = @places[2 * station]

@@ -5,6 +5,7 @@ import ./figures { Figure, Foursome, Who }
 import ./hands { Side }
 import ./ring { Ring }
 import ./square { Axis }
+import ./troubles
 import ./walks
 
 pub const first_night: Str = embed "../dances/first-night.txt"
@@ -158,7 +159,7 @@ fn Choice.call(self) -> Call {
   Call { line: 1, beats: 12 - u32(@beats) % 12, words: "a figure", figure }
 }
 
-fn fault_in(calls: [Call]) -> walks.Fault? {
+fn fault_in(calls: [Call]) -> troubles.Fault? {
   walks.walk(Card { title: "Generated", tune: 64, calls }, 6, 1).halt?.fault
 }
 

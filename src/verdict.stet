@@ -1,9 +1,7 @@
 // Puts what's wrong with a dance into a caller's words.
 import ./cards { Call, Card }
-import ./floor { Snag }
 import ./outcomes { Outcome }
-import ./ring { Meeting }
-import ./walks { Fault, Halt }
+import ./troubles { Fault, Halt, Snag }
 
 // `call` is the call to blame, if there's one.
 pub data Flag { call: Size?, message: Text }
@@ -31,10 +29,9 @@ fn describe_fault(fault: Fault) -> Text {
       "fails to progress: it leaves {a.name()} beside {b.name()}, and not beside their partner"
     :muddle(:wrong_sides(robin)) =>
       "fails to progress: it leaves {robin.name()} on the left of their partner"
-    :stuck(Meeting { dancer, neighbor: some(neighbor) }) =>
+    :stuck(dancer, some(neighbor)) =>
       "fails to progress: {dancer.name()} still has {neighbor.name()} as a neighbor"
-    :stuck(Meeting { dancer, neighbor: none }) =>
-      "fails to progress: {dancer.name()} still has nobody to dance with"
+    :stuck(dancer, none) => "fails to progress: {dancer.name()} still has nobody to dance with"
     :same_partner(a, b) => "fails to progress: {a.name()} still has {b.name()} as a partner"
     :comes_back(a, b) => "fails to progress: {a.name()} comes back to {b.name()}"
   }

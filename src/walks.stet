@@ -2,10 +2,10 @@
 part walk_rules
 
 import ./cards { Call, Card }
-import ./figures { Figure, Foursome, Misfit }
-import ./floor { Floor, Performance, Snag, Trouble }
-import ./ring { Couples, Meeting, Muddle, Ring }
-import ./dancers { Dancer }
+import ./figures { Figure, Foursome }
+import ./floor { Floor, Performance }
+import ./ring { Couples, Meeting, Ring }
+import ./troubles { Halt, Snag, Trouble, are_in_order, lists }
 
 pub type Times = u32 where it >= 1, "must be at least 1"
 
@@ -17,18 +17,6 @@ pub data Scene {
   after: Ring,
   regroups: Bool,  // It ends with everyone forming new squares.
 }
-
-// Why the walk can't go on.
-pub type Fault =
-  | misfit(Misfit)
-  | muddle(Muddle)
-  | stuck(Meeting)
-  // In a mixer, these two were to take new partners.
-  | same_partner(Dancer, Dancer)
-  // In a mixer, these new neighbors are partners or neighbors already.
-  | comes_back(Dancer, Dancer)
-
-pub data Halt { time: u32, call: Size, fault: Fault }
 
 pub data Walk {
   start: Ring,
@@ -158,7 +146,7 @@ fn dance_through(
 
     met = dancing.ring.meetings()
     if ring.repeated(last_met, met) is some(meeting) {
-      fail Halt { time, call: index, fault: :stuck(meeting) }
+      fail Halt { time, call: index, fault: :stuck(meeting.dancer, meeting.neighbor) }
     }
 
     last_met = met
@@ -233,7 +221,12 @@ fn rehearse(card: Card, couples: Couples, times: Times) -> Walk {
 
     lineup = dancing.ring.meetings()
     if ring.repeated(lineups[time], lineup) is some(meeting) {
-      halt = Halt { time, call: card.calls.size - 1, fault: :stuck(meeting) }
+      halt = Halt {
+        time,
+        call: card.calls.size - 1,
+        fault: :stuck(meeting.dancer, meeting.neighbor),
+      }
+
       break
     }
 

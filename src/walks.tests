@@ -1,5 +1,6 @@
 import ./dancers { Dancer }
 import ./samples { card, lark, robin }
+import ./troubles { Fault }
 
 fn fault(lines: Str, couples: Couples = 6) -> Fault? { walk(card(lines), couples, 3).halt?.fault }
 
@@ -32,7 +33,7 @@ test "a dance can progress without saying so" {
 }
 
 test "a dance that doesn't progress is flagged" {
-  expect fault("8 circle left") == :stuck(Meeting { dancer: lark(1), neighbor: robin(2) })
+  expect fault("8 circle left") == :stuck(lark(1), robin(2))
   expect fault("8 circle left 1/4") is :muddle(:apart(..))
   expect fault("8 circle left 1/2") is :muddle(:wrong_sides(..))
 }
