@@ -30,7 +30,7 @@ fn highlight(top: F64, spans: [Span], times: Timeline) -> Text {
 }
 
 pub fn card_panel(card: Card, outcome: Outcome, times: Timeline) -> Panel {
-  flags = verdict.flags(card, outcome)
+  flags = outcome.verdict.flags(card)
   var svg = label(0, 24, card.title, Style { size: 27, is_bold: true, max_width: width })
   svg.add(label(0, 47, outcome.outline(card), Style { color: faint }))
 
@@ -50,14 +50,14 @@ pub fn card_panel(card: Card, outcome: Outcome, times: Timeline) -> Panel {
     y += row_height
   }
 
-  if verdict.reunion(outcome) is some(line) {
+  if outcome.reunion() is some(line) {
     y += 24
     svg.add(label(0, y, line, Style { size: 13 }))
   }
 
   var messages = flags.map(flag => "✗ {flag.message}")
-  if outcome.is_sound() { messages.push("✓ {verdict.all_clear}") }
-  color = if outcome.is_sound() { "#2a7a3b" } else { alarm }
+  if outcome.verdict.is_sound() { messages.push("✓ {verdict.all_clear}") }
+  color = if outcome.verdict.is_sound() { "#2a7a3b" } else { alarm }
   for message in messages {
     y += 7
     for line in lettering.wrapped(message, 68, lettering.columns) {
@@ -116,7 +116,7 @@ pub fn caption(card: Card, outcome: Outcome, times: Timeline, space: Space) -> T
     svg.add(times.show([Span { start: spans[0].start, end: spans[spans.size - 1].end }], count))
   }
 
-  last_word = match outcome.halt?.fault {
+  last_word = match outcome.verdict.halt?.fault {
     none => caption_lines("thank your partner", space)
     :misfit(_) => caption_lines("the next figure can't be danced", space, alarm)
     :muddle(_) | :stuck(..) | :same_partner(..) | :comes_back(..) =>

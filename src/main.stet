@@ -96,7 +96,7 @@ fn run(options: Options) -> Bool {
     fail Failure { exit_code: output_lost, message: "the report is incomplete: {e}" }
   }
 
-  outcome.is_sound()
+  outcome.verdict.is_sound()
 }
 
 fn main() -> u8 {

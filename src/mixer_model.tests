@@ -210,8 +210,8 @@ fn expect_as_modeled(card: Card, couples: u32) -> Bool {
 
   for times in [1, 2, couples + 1] {
     outcome = Outcome(card, couples, times)
-    expect outcome.halt == halt
-    expect outcome.snags == model.snags.sorted_by(each => (each.0, Int(each.1.trouble())))
+    expect outcome.verdict.halt == halt
+    expect outcome.verdict.snags == model.snags.sorted_by(each => (each.0, Int(each.1.trouble())))
   }
 
   whole = Outcome(card, couples, couples + 1)
@@ -266,6 +266,6 @@ test "a generated mixer goes as the model says" (choices: List<(u8, u8)>, more_c
     (card, couples) = (card_of(calls), 4 + u32(more_couples) % 6)
     _ = expect_as_modeled(card, couples)
     padded = card_of(calls + samples.mixer("4 circle left").calls)
-    if Outcome(padded, couples, 1).halt?.call == calls.size - 1 { _ = calls.pop() }
+    if Outcome(padded, couples, 1).verdict.halt?.call == calls.size - 1 { _ = calls.pop() }
   }
 }

@@ -10,6 +10,7 @@ import ./mixer_floor { Floor }
 import ./mixer_steps { Step }
 import ./ring { Couples }
 import ./troubles { Halt, Snag, Trouble, are_in_order, lists }
+import ./verdict { Verdict }
 import ./walks { Times }
 
 // One call, as the whole circle danced it. The figure ends at `danced`, and `after` adds any turn
@@ -18,9 +19,8 @@ pub data Scene { before: Floor, step: Step, danced: Floor, after: Floor }
 
 pub data Walk {
   couples: Couples,
-  scenes: List<Scene>,        // The first time through, as far as it got.
-  snags: List<(Size, Snag)>,  // Each with its call.
-  halt: Halt?,
+  scenes: List<Scene>,  // The first time through, as far as it got.
+  verdict: Verdict,
 }
 
 // Takes new neighbors or partners if the call says to, and new partners at the dance's end.
@@ -111,25 +111,32 @@ fn snags_in(card: Card, scenes: [Scene], repeats: Bool) -> List<(Size, Snag)> {
 
 pub fn walk(card: Card, couples: Couples) -> Walk {
   claim result.couples == couples
+  claim (result.verdict.miscount is none) == (card.calls.sum(call => Int(call.beats)) == card.tune)
 
   // The calls are danced in order, and the walk stops only at the first one where it has to.
-  claim is_record(card, result.start(), result.scenes, result.halt?.call else card.calls.size)
-  claim match result.halt {
+  claim is_record(
+    card,
+    result.start(),
+    result.scenes,
+    result.verdict.halt?.call else card.calls.size,
+  )
+  claim match result.verdict.halt {
     some(halt) => has_to_stop(card, result.start(), result.scenes, halt.call)
     none => result.is_whole(card)
   }
 
   // A call is listed once for each kind of trouble that it has, and for no other.
-  claim are_in_order(result.snags)
+  claim are_in_order(result.verdict.snags)
   claim every call: Size {
     every trouble: Trouble {
-      lists(result.snags, call, trouble)
-        == has_trouble(card, result.scenes, result.halt is none, call, trouble)
+      lists(result.verdict.snags, call, trouble)
+        == has_trouble(card, result.scenes, result.verdict.halt is none, call, trouble)
     }
   }
 
   (scenes, halt) = dance_through(card, Circle { couples })
-  Walk { couples, snags: snags_in(card, scenes, halt is none), scenes, halt }
+  snags = snags_in(card, scenes, halt is none)
+  Walk { couples, scenes, verdict: Verdict { snags, miscount: card.miscount(), halt } }
 }
 
 pub fn Walk.start(self) -> Circle { Circle { couples: @couples } }
@@ -169,12 +176,12 @@ pub fn Walk.scene(self, time: u32, call: Size) -> Scene {
 
 // The fewest times through that bring first partners back together, unless the walk stopped.
 pub fn Walk.reunion(self) -> Times? {
-  claim (result is none) == (@halt is not none)
+  claim (result is none) == (@verdict.halt is not none)
   claim if result is some(times) {
     @robin_after(times) == 0 and every fewer in 1..times { @robin_after(fewer) != 0 }
   }
 
-  if @halt is not none { return none }
+  if @verdict.halt is not none { return none }
   for times in 1..@couples {
     if @circle_after(times).side_of(@start().pairing(:right)) is :right { return times }
   }

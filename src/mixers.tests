@@ -2,14 +2,14 @@ import ./samples { lark, mixer, robin }
 import ./troubles { Fault }
 
 fn stop(lines: Str) -> (Size, Fault)? {
-  halt = try walk(mixer(lines), 5).halt
+  halt = try walk(mixer(lines), 5).verdict.halt
   (halt.call, halt.fault)
 }
 
 test "Lucky Seven gives 17 couples 17 partners, 12 couples two, and 6 couples no new one" {
   (couples, times) = each((17, some(17)), (12, some(2)), (6, none))
   walked = walk(samples.card(samples.lucky_seven), u32(couples))
-  expect walked.snags.is_empty() and walked.reunion().map(count => Int(count)) == times
+  expect walked.verdict.snags.is_empty() and walked.reunion().map(count => Int(count)) == times
 }
 
 test "each time through takes up where the last one ended" {
@@ -35,12 +35,12 @@ test "moving on midway looks at the present partners and neighbors" {
 
 test "a pair that isn't next to each other stops the walk before it dances" {
   walked = walk(mixer("8 neighbors swing; 1 partners promenade"), 5)
-  expect walked.halt?.fault == :misfit(:apart(lark(1), robin(1)))
-  expect walked.scenes.size == 1 and walked.snags.is_empty()
+  expect walked.verdict.halt?.fault == :misfit(:apart(lark(1), robin(1)))
+  expect walked.scenes.size == 1 and walked.verdict.snags.is_empty()
 }
 
 test "the last figure has to connect to the first, unless the walk stops" {
-  expect walk(mixer("8 partners allemande right 1 1/2"), 5).snags
+  expect walk(mixer("8 partners allemande right 1 1/2"), 5).verdict.snags
     == [(0, :busy_hand(lark(1), :right, robin(1), robin(2)))]
-  expect walk(mixer("10 grand right and left 5"), 5).snags == []
+  expect walk(mixer("10 grand right and left 5"), 5).verdict.snags == []
 }

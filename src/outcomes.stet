@@ -2,7 +2,7 @@
 import ./cards { Card }
 import ./mixers
 import ./ring { Couples }
-import ./troubles { Halt, Snag }
+import ./verdict { Verdict }
 import ./walks { Times }
 
 // Which time through a scene is in, from 0, and which call it shows.
@@ -13,31 +13,25 @@ pub type Walk = sicilian(walks.Walk) | mixer(mixers.Walk)
 pub data Outcome {
   couples: Couples,
   scenes: List<Cue>,  // Those to be shown.
-  snags: List<(Size, Snag)>,
-  miscount: Int?,
-  halt: Halt?,
+  verdict: Verdict,
   walk: Walk,
 }
 
 pub fn Outcome.of_sicilian(take walk: walks.Walk) -> Outcome {
-  claim result.snags == walk.snags and result.halt == walk.halt and result.miscount == walk.miscount
-  claim result.is_sound() == walk.is_sound()
+  claim result.verdict == walk.verdict
 
   Outcome {
     couples: walk.start.couples,
     scenes: walk.scenes.map(scene => Cue { time: scene.time, call: scene.call }),
-    snags: walk.snags,
-    miscount: walk.miscount,
-    halt: walk.halt,
+    verdict: walk.verdict,
     walk: :sicilian(walk),
   }
 }
 
 // Unless told otherwise, a mixer goes on until first partners are back together.
-fn Outcome.of_mixer(card: Card, take walk: mixers.Walk, times: Times?) -> Outcome {
+fn Outcome.of_mixer(take walk: mixers.Walk, times: Times?) -> Outcome {
   // The times through play no part in the verdict.
-  claim result.snags == walk.snags and result.halt == walk.halt
-  claim (result.miscount is none) == (card.calls.sum(call => Int(call.beats)) == card.tune)
+  claim result.verdict == walk.verdict
 
   shown: Times = if walk.reunion() is some(reunion) { times else reunion } else { 1 }
   var scenes = List<Cue>()
@@ -45,24 +39,15 @@ fn Outcome.of_mixer(card: Card, take walk: mixers.Walk, times: Times?) -> Outcom
     for call in 0..walk.scenes.size { scenes.push(Cue { time, call }) }
   }
 
-  Outcome {
-    couples: walk.couples,
-    scenes,
-    snags: walk.snags,
-    miscount: card.miscount(),
-    halt: walk.halt,
-    walk: :mixer(walk),
-  }
+  Outcome { couples: walk.couples, scenes, verdict: walk.verdict, walk: :mixer(walk) }
 }
 
 pub fn Outcome.new(card: Card, couples: Couples, times: Times?) -> Outcome {
   match card.formation {
     :sicilian => Outcome.of_sicilian(walks.walk(card, couples, times else couples.ceil_div(2)))
-    :mixer => Outcome.of_mixer(card, mixers.walk(card, couples), times)
+    :mixer => Outcome.of_mixer(mixers.walk(card, couples), times)
   }
 }
-
-pub fn Outcome.is_sound(self) -> Bool { @miscount is none and @halt is none and @snags.is_empty() }
 
 // This includes a time through that was cut short.
 pub fn Outcome.times_begun(self) -> Size {
@@ -71,11 +56,18 @@ pub fn Outcome.times_begun(self) -> Size {
 
 // Such as "15 couples, 64 beats, 8 times through".
 pub fn Outcome.outline(self, card: Card) -> Text {
-  progress = if @halt is some(halt) {
+  progress = if @verdict.halt is some(halt) {
     "stopped in time {Int(halt.time) + 1}"
   } else {
     "{@times_begun().with_noun("time", "times")} through"
   }
 
   "{@couples} couples, {Int(card.tune).with_noun("beat", "beats")}, {progress}"
+}
+
+// What a mixer's caller is told ahead of the verdict. It isn't a flag.
+pub fn Outcome.reunion(self) -> Text? {
+  :mixer(walk) = @walk else return none
+  times = Int(try walk.reunion())
+  "First partners are back together after {times.with_noun("time", "times")} through."
 }

@@ -129,9 +129,9 @@ fn record(card: Card, outcome: Outcome) -> Text {
 
 pub fn report(card: Card, outcome: Outcome) -> Text {
   var ending = List<Text>()
-  if verdict.reunion(outcome) is some(line) { ending.push(line) }
-  ending.append(verdict.flags(card, outcome).map(flag => "FLAGGED: {flag.message}"))
-  if outcome.is_sound() { ending.push(verdict.all_clear) }
+  if outcome.reunion() is some(line) { ending.push(line) }
+  ending.append(outcome.verdict.flags(card).map(flag => "FLAGGED: {flag.message}"))
+  if outcome.verdict.is_sound() { ending.push(verdict.all_clear) }
   """
     {printf.replace_control_chars(card.title)}
     {outcome.outline(card)}

@@ -160,7 +160,7 @@ fn Choice.call(self) -> Call {
 }
 
 fn fault_in(calls: [Call]) -> troubles.Fault? {
-  walks.walk(Card { title: "Generated", tune: 64, calls }, 6, 1).halt?.fault
+  walks.walk(Card { title: "Generated", tune: 64, calls }, 6, 1).verdict.halt?.fault
 }
 
 // Few random figures progress. So this leaves out opening ones that can't be danced, and looks for

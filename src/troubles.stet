@@ -1,4 +1,4 @@
-// What can be wrong with a dance, in either formation. verdict.stet puts it into words.
+// What can be wrong with a dance, in either formation. verdict.stet gathers it up.
 part trouble_rules
 
 import ./cards { Call }

@@ -1,7 +1,15 @@
-// Puts what's wrong with a dance into a caller's words.
+// The verdict on a dance in either formation, and how it's put in a caller's words.
 import ./cards { Call, Card }
-import ./outcomes { Outcome }
 import ./troubles { Fault, Halt, Snag }
+
+pub data Verdict {
+  // Each with its call. One may be from a time through that isn't shown.
+  snags: List<(Size, Snag)>,
+  miscount: Int?,  // The beats that the calls add up to, if that isn't the tune's length.
+  halt: Halt?,
+}
+
+pub fn Verdict.is_sound(self) -> Bool { @miscount is none and @halt is none and @snags.is_empty() }
 
 // `call` is the call to blame, if there's one.
 pub data Flag { call: Size?, message: Text }
@@ -47,22 +55,20 @@ fn blame(card: Card, index: Size, trouble: Str) -> Flag {
   Flag { call: index, message: "Line {call.line}, \"{call.words}\", {trouble}." }
 }
 
-pub fn flags(card: Card, outcome: Outcome) -> List<Flag> {
-  claim result.is_empty() == outcome.is_sound()
+pub fn Verdict.flags(self, card: Card) -> List<Flag> {
+  claim result.is_empty() == @is_sound()
 
   // Each snag has its own flag, ahead of any for a stopped walk or a wrong count.
-  spec others =
-    (if outcome.halt is none { 0 } else { 1 }) + (if outcome.miscount is none { 0 } else { 1 })
-  claim result.size == outcome.snags.size + others
-  claim every i, each in outcome.snags { result[i].call == each.0 }
+  spec others = (if @halt is none { 0 } else { 1 }) + (if @miscount is none { 0 } else { 1 })
+  claim result.size == @snags.size + others
+  claim every i, each in @snags { result[i].call == each.0 }
 
-  var found =
-    outcome.snags.map(((call, snag)) => blame(card, call, describe_snag(card.calls[call], snag)))
-  if outcome.halt is some(halt) {
+  var found = @snags.map(((call, snag)) => blame(card, call, describe_snag(card.calls[call], snag)))
+  if @halt is some(halt) {
     found.push(blame(card, halt.call, describe_fault(halt.fault)))
   }
 
-  if outcome.miscount is some(beats) {
+  if @miscount is some(beats) {
     found.push(Flag { call: none, message: describe_miscount(beats, card.tune) })
   }
 
@@ -70,10 +76,3 @@ pub fn flags(card: Card, outcome: Outcome) -> List<Flag> {
 }
 
 pub const all_clear = "The figures connect, the beats add up, and everyone progresses."
-
-// What a mixer's caller is told ahead of the verdict. It isn't a flag.
-pub fn reunion(outcome: Outcome) -> Text? {
-  :mixer(walk) = outcome.walk else return none
-  times = Int(try walk.reunion())
-  "First partners are back together after {times.with_noun("time", "times")} through."
-}

@@ -1,12 +1,13 @@
 import ./dancers { Dancer }
 import ./figures
 import ./hands { Side }
+import ./outcomes { Outcome }
 import ./samples { Passage }
 import ./walks { Walk }
 
 fn messages(lines: Str) -> List<Text> {
   card = samples.card(lines)
-  flags(card, Outcome(card, 6, 2)).map(flag => flag.message)
+  Outcome(card, 6, 2).verdict.flags(card).map(flag => flag.message)
 }
 
 expect messages(samples.millrace).is_empty()
@@ -42,9 +43,9 @@ fn expect_one_verdict(card: Card, couples: u32) {
   twice = Outcome(card, couples, 2)
   for times in [1, 3, 2 * couples + 1] {
     walk = Outcome(card, couples, times)
-    expect flags(card, walk) == flags(card, twice)
-    expect walk.is_sound() == twice.is_sound()
-    if walk.halt is none { expect walk.scenes.size == times * card.calls.size }
+    expect walk.verdict.flags(card) == twice.verdict.flags(card)
+    expect walk.verdict.is_sound() == twice.verdict.is_sound()
+    if walk.verdict.halt is none { expect walk.scenes.size == times * card.calls.size }
   }
 }
 
@@ -77,7 +78,7 @@ test "nor does it for any first figure, whichever hands the last one leaves turn
       var card = samples.card(lead_in)
       card.calls.insert(0, cards.Call { line: 1, beats: 8, words: "a figure", figure })
       card.calls.append(ending.calls)
-      if walks.walk(card, 6, 1).halt is not none { continue }
+      if walks.walk(card, 6, 1).verdict.halt is not none { continue }
       expect_one_verdict(card, u32(couples))
       repeatable += 1
       break
@@ -153,15 +154,15 @@ fn expect_every_trouble(card: Card, couples: u32) -> Int {
     }
   }
 
-  if walk.halt is some(halt) {
+  if walk.verdict.halt is some(halt) {
     expected.push(blame(card, halt.call, describe_fault(halt.fault)))
   }
 
-  if walk.miscount is some(beats) {
+  if walk.verdict.miscount is some(beats) {
     expected.push(Flag { call: none, message: describe_miscount(beats, card.tune) })
   }
 
-  expect flags(card, Outcome.of_sicilian(walk)) == expected
+  expect Outcome.of_sicilian(walk).verdict.flags(card) == expected
   most
 }
 
@@ -204,9 +205,12 @@ fn expect_either_order(card: Card, couples: u32) -> Bool {
   }
 
   (a, b) = (Outcome(card, couples, 2), Outcome(reversed, couples, 2))
-  expect a.is_sound() == b.is_sound() and a.snags == b.snags and a.scenes == b.scenes
-  expect a.halt == b.halt or (a.halt?.fault is :misfit(_) and b.halt?.fault is :misfit(_))
-  a.is_sound()
+  expect a.verdict.is_sound() == b.verdict.is_sound()
+    and a.verdict.snags == b.verdict.snags
+    and a.scenes == b.scenes
+  expect a.verdict.halt == b.verdict.halt
+    or (a.verdict.halt?.fault is :misfit(_) and b.verdict.halt?.fault is :misfit(_))
+  a.verdict.is_sound()
 }
 
 test "two figures at once have just their own troubles, and one verdict in either order" {
@@ -264,7 +268,8 @@ test "a rushed line's flag accounts for the beats that the caller wrote" {
 // Why the figure can't be danced after the lead-in, in its flag's words.
 fn why_not(lead_in: Str, figure: figures.Figure) -> Text? {
   card = samples.card_with(lead_in, figure, 8)
-  flags(card, Outcome(card, 4, 1))
+  Outcome(card, 4, 1).verdict
+    .flags(card)
     .filter_map(flag => flag.message.cut_text("can't be danced: ").1.map(why => "{why}"))
     .first()
 }

@@ -259,14 +259,10 @@ proof fn the_floor_knows_busy_hands(
     == not follows_freely(card, scenes, call.figure, four)
 }
 
-spec fn Walk.has_verdict_of(self, other: Walk) -> Bool {
-  @snags == other.snags and @halt == other.halt and @miscount == other.miscount
-}
-
 // Once through has the very verdict that twice through has.
 pub proof fn once_is_judged_as_twice(card: Card, couples: Couples) {
   require not card.calls.is_empty()
   claim if walk(card, couples, 1) returns once {
-    if walk(card, couples, 2) returns twice { once.has_verdict_of(twice) }
+    if walk(card, couples, 2) returns twice { once.verdict == twice.verdict }
   }
 }

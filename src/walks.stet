@@ -6,6 +6,7 @@ import ./figures { Figure, Foursome }
 import ./floor { Floor, Performance }
 import ./ring { Couples, Meeting, Ring }
 import ./troubles { Halt, Snag, Trouble, are_in_order, lists }
+import ./verdict { Verdict }
 
 pub type Times = u32 where it >= 1, "must be at least 1"
 
@@ -23,9 +24,7 @@ pub data Walk {
   scenes: List<Scene>,
   // Who faced whom at the start, and after each time through that progressed.
   lineups: List<List<Meeting>>,
-  snags: List<(Size, Snag)>,  // Each with its call. One may be from after the last scene.
-  miscount: Int?,  // The beats that the calls add up to, if that isn't the tune's length.
-  halt: Halt?,
+  verdict: Verdict,
 }
 
 // Each call's first snag of each kind, in the order of the card and then of the kinds.
@@ -63,8 +62,6 @@ fn snags_in(scenes: [Scene]) -> List<(Size, Snag)> {
   found = first.map((key, snag) => (key.0, snag))
   found.sorted_by(((call, snag)) => (call, Int(snag.trouble())))
 }
-
-pub fn Walk.is_sound(self) -> Bool { @miscount is none and @halt is none and @snags.is_empty() }
 
 // Dances one call and adds its scene. Everyone then forms new squares, if it's time to. Only the
 // claims need `start`, which is the ring as the walk began.
@@ -161,10 +158,10 @@ spec fn has_progressed(earlier: [Meeting], later: [Meeting]) -> Bool {
 // Dances the card this many times, unless something stops it.
 fn rehearse(card: Card, couples: Couples, times: Times) -> Walk {
   require not card.calls.is_empty()
-  claim (result.miscount is none) == (card.calls.sum(call => Int(call.beats)) == card.tune)
+  claim (result.verdict.miscount is none) == (card.calls.sum(call => Int(call.beats)) == card.tune)
 
   // A dance isn't passed unless it fits the tune, and has progressed every time through.
-  claim if result.is_sound() {
+  claim if result.verdict.is_sound() {
     card.calls.sum(call => Int(call.beats)) == card.tune and result.lineups.size == times + 1
   }
 
@@ -174,25 +171,25 @@ fn rehearse(card: Card, couples: Couples, times: Times) -> Walk {
 
   // Each scene takes up where the last one left off, and ends as its figure should.
   claim result.start == Ring(couples) and is_record(card, result.start, result.scenes)
-  claim if result.is_sound() { result.scenes.size == times * card.calls.size }
+  claim if result.verdict.is_sound() { result.scenes.size == times * card.calls.size }
 
   // That progress is of where people stand on the floor, after each time through's last figure.
-  claim if result.is_sound() { always_progresses(card, result.start, result.scenes, times) }
+  claim if result.verdict.is_sound() { always_progresses(card, result.start, result.scenes, times) }
 
   // A dance that passes has no rushed figure, turned back or busy hand.
-  claim if result.is_sound() {
+  claim if result.verdict.is_sound() {
     every call in card.calls { call.figure.has_time(call.beats) }
   }
 
-  claim if result.is_sound() {
+  claim if result.verdict.is_sound() {
     every i, scene in result.scenes { connects(card, result.scenes[..i], scene) }
   }
 
   // A call is listed once for each kind of trouble that it ever has, and for no other.
-  claim are_in_order(result.snags)
+  claim are_in_order(result.verdict.snags)
   claim every call: Size {
     every trouble: Trouble {
-      lists(result.snags, call, trouble) == any i, scene in result.scenes {
+      lists(result.verdict.snags, call, trouble) == any i, scene in result.scenes {
         scene.call == call and scene.has_trouble(card, result.scenes[..i], trouble)
       }
     }
@@ -244,7 +241,7 @@ fn rehearse(card: Card, couples: Couples, times: Times) -> Walk {
     }
   }
 
-  Walk { start, snags, scenes, lineups, miscount: card.miscount(), halt }
+  Walk { start, scenes, lineups, verdict: Verdict { snags, miscount: card.miscount(), halt } }
 }
 
 // The last figure has to connect to the first. So even if only one time through is to be seen, a
@@ -254,17 +251,19 @@ pub fn walk(card: Card, couples: Couples, times: Times) -> Walk {
 
   // What's seen is the start of a rehearsal, and the verdict is on all of it.
   spec whole = rehearse(card, couples, max(times, 2))
-  claim result.start == whole.start and result.has_verdict_of(whole)
+  claim result.start == whole.start and result.verdict == whole.verdict
   claim result.scenes.is_prefix_of(whole.scenes) and result.lineups.is_prefix_of(whole.lineups)
-  claim if result.is_sound() {
+  claim if result.verdict.is_sound() {
     result.scenes.size == times * card.calls.size and result.lineups.size == times + 1
   }
 
   // A dance that passes can be danced again, however few times through were asked for.
-  claim if result.is_sound() { can_start_again(card, result.scenes[..card.calls.size]) }
+  claim if result.verdict.is_sound() { can_start_again(card, result.scenes[..card.calls.size]) }
 
   var walked = rehearse(card, couples, max(times, 2))
-  prove if walked.is_sound() { can_start_again(card, walked.scenes[..card.calls.size]) } by {
+  prove if walked.verdict.is_sound() {
+    can_start_again(card, walked.scenes[..card.calls.size])
+  } by {
     second_time_shows_the_join(card, walked.start, walked.scenes)
   }
 

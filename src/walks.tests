@@ -2,7 +2,9 @@ import ./dancers { Dancer }
 import ./samples { card, lark, robin }
 import ./troubles { Fault }
 
-fn fault(lines: Str, couples: Couples = 6) -> Fault? { walk(card(lines), couples, 3).halt?.fault }
+fn fault(lines: Str, couples: Couples = 6) -> Fault? {
+  walk(card(lines), couples, 3).verdict.halt?.fault
+}
 
 fn Walk.neighbors_of(self, dancer: Dancer) -> List<Dancer?> {
   @lineups.flat_map(
@@ -12,7 +14,7 @@ fn Walk.neighbors_of(self, dancer: Dancer) -> List<Dancer?> {
 
 test "the sample dances are sound in rings of any size" {
   dance = card(each(samples.first_night, samples.millrace))
-  expect walk(dance, u32(each(4..18)), 10).is_sound()
+  expect walk(dance, u32(each(4..18)), 10).verdict.is_sound()
 }
 
 test "neighbors come one after another, and an odd couple waits its turn" {
@@ -22,9 +24,9 @@ test "neighbors come one after another, and an odd couple waits its turn" {
 }
 
 test "too few beats or too many are flagged" {
-  expect walk(card("beats: 8; 7 pass through"), 4, 1).miscount == 7
-  expect not walk(card("beats: 8; 9 pass through"), 4, 1).is_sound()
-  expect walk(card("beats: 8; 8 pass through"), 4, 1).is_sound()
+  expect walk(card("beats: 8; 7 pass through"), 4, 1).verdict.miscount == 7
+  expect not walk(card("beats: 8; 9 pass through"), 4, 1).verdict.is_sound()
+  expect walk(card("beats: 8; 8 pass through"), 4, 1).verdict.is_sound()
 }
 
 test "a dance can progress without saying so" {
@@ -51,14 +53,14 @@ test "a double progression skips a couple, which in a ring of four is no progres
 
 test "the walk stops at a figure that can't be danced" {
   walked = walk(card("4 ones swap; 8 neighbors swing; 4 pass through"), 4, 2)
-  expect walked.halt is some(Halt { time: 0, call: 1, fault: :misfit(:diagonal(..)) })
+  expect walked.verdict.halt is some(Halt { time: 0, call: 1, fault: :misfit(:diagonal(..)) })
   expect walked.scenes.size == 1
 }
 
 test "the end of the dance has to connect to its start, and a snag is reported once" {
   walked = walk(card("beats: 8; 8 neighbors allemande right 1 1/2"), 6, 3)
-  expect walked.snags is [(0, :busy_hand(..))]
-  expect not walked.is_sound()
+  expect walked.verdict.snags is [(0, :busy_hand(..))]
+  expect not walked.verdict.is_sound()
 }
 
 // This follows the dancers by the spec's words alone: it looks at nothing but the places.
@@ -69,10 +71,10 @@ test "any dance is flagged unless the couples end up past each other" (
 ) {
   couples: Couples = if is_odd { 7 } else { 6 }
   walked = walk(samples.generated_card(first, rest.first_items(5)), couples, 1)
-  if walked.halt?.fault is :misfit(..) { return }
+  if walked.verdict.halt?.fault is :misfit(..) { return }
   places = walked.scenes[walked.scenes.size - 1].after.places
   has_passed = places[..4] == [robin(2), lark(2), lark(1), robin(1)]
-  expect (walked.halt is none) == has_passed
+  expect (walked.verdict.halt is none) == has_passed
 }
 
 // The claims say that a bad dance is flagged. This is also that a good one isn't stopped.
@@ -92,7 +94,7 @@ test "from every way to stand, a figure progresses just when it leaves the coupl
       walked = walk(dance, couples, 3)
       scene = walked.scenes.get(position) else continue
       has_passed = scene.after.places[..4] == [robin(2), lark(2), lark(1), robin(1)]
-      expect walked.halt?.call == if has_passed { none } else { some(position) }
+      expect walked.verdict.halt?.call == if has_passed { none } else { some(position) }
       if has_passed { progressed += 1 }
     }
   }
@@ -107,5 +109,5 @@ test "a couple who wait out have let go by the time that they come back in" {
 
   // The only busy hand is at the join from the last allemande to the first.
   walked = walk(dance, 7, 1)
-  expect walked.halt is none and walked.snags is [(0, :busy_hand(..))]
+  expect walked.verdict.halt is none and walked.verdict.snags is [(0, :busy_hand(..))]
 }
