@@ -1,6 +1,6 @@
 import vectors { vec2 }
+import ./dancers { Couples }
 import ./picture
-import ./ring { Couples }
 import ./samples
 import ./typeset { Line }
 

@@ -4,6 +4,9 @@ import ./wording
 
 pub type Beats = u32 where it >= 1
 
+// How many times a card is danced through.
+pub type Times = u32 where it >= 1, "must be at least 1"
+
 // Whom a call can move on to, by ending with "to new neighbors" or "to new partners".
 pub type Progression = neighbors | partners
 

@@ -1,9 +1,18 @@
-// Who the dancers are. Where they stand is in ring.stet.
+// Who the dancers are. Each formation keeps track of where they stand.
+
+// With fewer than four couples, there's nobody new to progress to.
+pub type Couples = u32 where it >= 4, "a ring needs at least 4 couples"
 
 // The lark starts on the left of a couple, and the robin on the right.
 pub table Role | title: Str {
   lark         | "Lark"
   robin        | "Robin"
+}
+
+pub type Side = left | right
+
+pub fn Side.opposite(self) -> Side {
+  if self is :left { :right } else { :left }
 }
 
 // Couples are counted from 0 here, and from 1 wherever a person reads them.

@@ -1,16 +1,20 @@
 // The figures that a caller can call, and the steps that each takes from where the dancers stand.
 part figure_rules
 
-import ./dancers { Dancer, Role }
-import ./hands { Grip, Hand, Offer, Side }
-import ./square { Axis, Corner, Heading, Pairs, by_corner }
+import ./dancers { Dancer, Role, Side }
+import ./hands { Grip, Hand, Offer }
+import ./square { Corner, Heading, Pairs, by_corner }
 import ./steps { Move, Pull, Step }
 import ./troubles { Misfit }
+import ./turns { by_hand, swing_halves }
 
 // Couple facing couple all round the room, or one circle in which partners change.
 pub type Formation = sicilian | mixer
 
 pub type Who = partners | neighbors | larks | robins | ones | twos
+
+// Along a Sicilian circle's ring, or across it.
+pub type Axis = along | across
 
 // A number of quarter turns or half turns.
 pub type Count = u32 where it >= 1
@@ -272,18 +276,6 @@ fn inside_hands(pairs: Pairs, facings: [Heading?; 4]) -> Grip {
   :in_pairs(pairs, by_corner(corner => {
     Offer.one_hand(if facings[corner] == mate_on_right[corner] { :right } else { :left })
   }))
-}
-
-// Turning by the right hand or shoulder goes clockwise.
-pub fn by_hand(side: Side, count: Count) -> Int {
-  if side is :right { -Int(count) } else { Int(count) }
-}
-
-// A swing goes round about once in four beats, and opens out with the robin on the right. So a pair
-// that starts with the robin on the left goes an odd number of halves, and trades places.
-pub fn swing_halves(beats: u32, has_robin_on_right: Bool) -> Int {
-  to_stay = -2 * (Int(beats) / 4)
-  if has_robin_on_right { to_stay } else { min(to_stay + 1, -1) }
 }
 
 fn Foursome.swing(self, who: Who, beats: u32) -> Step {

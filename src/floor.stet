@@ -2,10 +2,9 @@
 part floor_rules
 
 import ./cards { Call }
-import ./dancers { Dancer }
+import ./dancers { Couples, Dancer, Side }
 import ./figures { Figure, Foursome }
-import ./hands { Side }
-import ./ring { Couples, Ring }
+import ./ring { Ring }
 import ./square { Corner, Heading }
 import ./steps { Pull, Step }
 import ./troubles { Snag, Trouble }

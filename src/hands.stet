@@ -1,11 +1,6 @@
 // Who holds which hand, within one square.
+import ./dancers { Side }
 import ./square { Corner, Pairs }
-
-pub type Side = left | right
-
-pub fn Side.opposite(self) -> Side {
-  if self is :left { :right } else { :left }
-}
 
 pub data Hand { corner: Corner, side: Side }
 

@@ -2,13 +2,12 @@
 import cli
 import io
 import system
-import ./cards { Card }
+import ./cards { Card, Times }
+import ./dancers { Couples }
 import ./outcomes { Outcome }
 import ./picture
 import ./report
-import ./ring { Couples }
 import ./timeline { Tempo }
-import ./walks { Times }
 
 // Walks a ring of couples through a dance, and checks that it connects and progresses.
 data Options {

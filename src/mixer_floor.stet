@@ -4,11 +4,11 @@ part mixer_floor_rules
 
 import ./cards { Call }
 import ./circle { Circle, Pairing }
-import ./dancers { Dancer, Role, first_lark }
+import ./dancers { Dancer, Role, Side, first_lark }
 import ./figures { Figure, Who }
-import ./hands { Side }
 import ./mixer_steps { Duet, Facings, Hand, Step }
 import ./troubles { Fault, Misfit, Snag }
+import ./turns
 
 pub data Floor { circle: Circle, partners: Pairing, neighbors: Pairing, facings: Facings }
 
@@ -33,10 +33,10 @@ fn Floor.pairing(self, who: Who) -> Pairing {
 // Each lark starts with their robin on `side`.
 fn duet(call: Call, side: Side) -> Duet {
   match call.figure {
-    :allemande(_, hand, halves) => :turn(:allemande, figures.by_hand(hand, halves))
-    :do_si_do(_, halves) => :turn(:pass, figures.by_hand(:right, halves))
+    :allemande(_, hand, halves) => :turn(:allemande, turns.by_hand(hand, halves))
+    :do_si_do(_, halves) => :turn(:pass, turns.by_hand(:right, halves))
     :swap(_) => :turn(:swap, -1)
-    :swing(_) => :turn(:swing, figures.swing_halves(call.beats, side is :right))
+    :swing(_) => :turn(:swing, turns.swing_halves(call.beats, side is :right))
     :balance(_) => :balance
     :promenade(_) => :promenade(places_carried(call))
     :grand_right_and_left(_, count) => :weave(count)

@@ -1,10 +1,9 @@
 // A slow model of a mixer, from its rules as the owner worded them. It moves each dancer separately
 // and dances every time through, where the program relies on them all being alike.
 import ./cards { Call, Card, Progression }
-import ./dancers { Dancer }
+import ./dancers { Dancer, Side }
 import ./encounters { Encounter }
 import ./figures { Figure, Who }
-import ./hands { Side }
 import ./mixer_floor { Floor }
 import ./outcomes { Outcome }
 import ./samples

@@ -3,8 +3,7 @@
 import math { pi }
 import vectors { vec2 }
 import ./circle { Circle }
-import ./dancers { Dancer, Role }
-import ./hands { Side }
+import ./dancers { Dancer, Role, Side }
 import ./mixer_steps { Duet, Hand, Step }
 import ./mixers { Scene }
 import ./motion { Phase, Point, Pose, Track }

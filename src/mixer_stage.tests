@@ -1,7 +1,7 @@
 import ./cards { Call }
+import ./dancers { Couples }
 import ./mixer_floor { Floor }
 import ./mixer_steps { Facings }
-import ./ring { Couples }
 import ./samples
 
 // A dancer is drawn this wide, across the shoulders.

@@ -1,10 +1,9 @@
 // What the dancers do in one of a mixer's figures: where they go, whom they hold and whom they
 // meet.
 import ./circle { Circle }
-import ./dancers { Dancer, Role }
+import ./dancers { Dancer, Role, Side }
 import ./figures { Hands }
-import ./hands { Side }
-import ./steps { Turn }
+import ./turns { Turn }
 
 // Amounts are counterclockwise, or clockwise if they're negative.
 pub type Step =

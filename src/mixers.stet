@@ -2,16 +2,14 @@
 // the next is the same but for where they are and whom they have. So only the first is worked out.
 part mixer_rules
 
-import ./cards { Call, Card }
+import ./cards { Call, Card, Times }
 import ./circle { Circle, Pairing }
-import ./dancers { Dancer }
+import ./dancers { Couples, Dancer }
 import ./figures { Figure }
 import ./mixer_floor { Floor }
 import ./mixer_steps { Step }
-import ./ring { Couples }
 import ./troubles { Halt, Snag, Trouble, are_in_order, lists }
 import ./verdict { Verdict }
-import ./walks { Times }
 
 // One call, as the whole circle danced it. The figure ends at `danced`, and `after` adds any turn
 // to move on.

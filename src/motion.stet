@@ -2,9 +2,12 @@
 // the origin, with x running along the ring. Angles are in radians, counterclockwise.
 import math { pi, tau }
 import vectors { Vec2, vec2 }
-import ./hands { Grip, Hand, Side }
-import ./square { Axis, Corner, Heading, Pairs }
-import ./steps { Orbit, Step, Turn }
+import ./dancers { Side }
+import ./figures { Axis }
+import ./hands { Grip, Hand }
+import ./square { Corner, Heading, Pairs }
+import ./steps { Orbit, Step }
+import ./turns { Turn }
 
 pub type Point = Vec2<F64>
 

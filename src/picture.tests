@@ -1,13 +1,13 @@
 import vectors { vec2 }
+import ./dancers { Couples }
 import ./figures { Figure }
 import ./motion { Point }
 import ./report
 import ./samples
-import ./ring
 import ./steps { Step }
 import ./walks
 
-fn drawn(lines: Str, couples: ring.Couples = 4) -> Text {
+fn drawn(lines: Str, couples: Couples = 4) -> Text {
   card = samples.card(lines)
   draw(card, Outcome(card, couples, 2), 120)
 }
@@ -181,7 +181,7 @@ fn room_needed(figure: Figure) -> F64 {
 // Draws each figure from all 24 ways to stand, with `spare` more beats than the fewest that it
 // needs, and at least one. Ways to stand that lead to the same steps and the same new squares are
 // drawn only once.
-fn for_each_drawing(couples: ring.Couples, spare: Int, after: Str, look: fn(Figure, Str)) {
+fn for_each_drawing(couples: Couples, spare: Int, after: Str, look: fn(Figure, Str)) {
   var seen = List<(Int, List<Step>, List<Size>?)>()
   for lead_in in samples.lead_ins() {
     position = samples.card(lead_in).calls.size

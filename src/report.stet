@@ -2,11 +2,11 @@
 import printf
 import unicode
 import ./cards { Card }
-import ./dancers { Dancer }
+import ./dancers { Dancer, Side }
 import ./encounters { Encounter }
 import ./figures { Foursome }
 import ./floor { Performance }
-import ./hands { Hand, Side }
+import ./hands { Hand }
 import ./mixer_steps
 import ./mixers
 import ./outcomes { Outcome }

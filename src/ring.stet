@@ -1,11 +1,8 @@
 // Where everyone stands. The ring is a row of stations, counterclockwise round the room, and each
 // station has an inner and an outer place. Two stations in a row make a square.
-import ./dancers { Dancer }
+import ./dancers { Couples, Dancer }
 import ./square { Corner, Shuffle }
 import ./troubles { Muddle }
-
-// With fewer than four couples, there's nobody new to progress to.
-pub type Couples = u32 where it >= 4, "a ring needs at least 4 couples"
 
 // Station s has the inner place 2s and the outer place 2s + 1.
 pub type Ring { pub readonly couples: Couples, pub readonly places: List<Dancer> }

@@ -1,10 +1,9 @@
 // Dances for the tests to share.
 import ./cards { Call, Card }
-import ./dancers { Dancer }
-import ./figures { Figure, Foursome, Who }
-import ./hands { Side }
+import ./dancers { Dancer, Side }
+import ./figures { Axis, Figure, Foursome, Who }
 import ./ring { Ring }
-import ./square { Axis }
+import ./square
 import ./troubles
 import ./walks
 

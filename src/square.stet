@@ -5,14 +5,12 @@
 //                      --> counterclockwise round the ring
 //          2     3
 //           wall
+import ./figures { Axis }
 
 pub type Corner = Int where 0 <= it < 4
 
 // Eighths of a turn, counterclockwise from the arrow above.
 pub type Heading = Int where 0 <= it < 8
-
-// Along the ring, or across it.
-pub type Axis = along | across
 
 pub const corners: [Corner; 4] = [0, 1, 2, 3]
 

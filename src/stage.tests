@@ -1,5 +1,5 @@
 import ./cards { Card }
-import ./ring { Couples }
+import ./dancers { Couples }
 import ./samples
 
 fn is_same(a: [Pose], b: [Pose]) -> Bool {

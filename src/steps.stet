@@ -1,18 +1,12 @@
 // Every figure is made of a few kinds of step, each of which starts and ends on the corners.
-import ./hands { Grip, Hand, Side }
-import ./square { Axis, Corner, Heading, Pairs, Shuffle }
+import ./dancers { Side }
+import ./figures { Axis }
+import ./hands { Grip, Hand }
+import ./square { Corner, Heading, Pairs, Shuffle }
+import ./turns { Turn }
 
 // How all four go round the center.
 pub type Orbit = circle | star | spin
-
-// How two mates go round each other.
-pub type Turn =
-  | allemande  // Joined by one hand, each walks forward.
-  | swing      // Close and face to face.
-  | swap       // Face to face, without hands.
-  | pass       // Facing the same way throughout, as in a do-si-do.
-  | wheel      // Side by side, with one of them backing up.
-  | twirl      // Side by side, each turning toward the other.
 
 // What two mates do together.
 pub type Move = balance | turn(Turn, halves: Int)

@@ -2,8 +2,7 @@
 part trouble_rules
 
 import ./cards { Call }
-import ./dancers { Dancer }
-import ./hands { Side }
+import ./dancers { Dancer, Side }
 
 // Why a figure doesn't connect, though the dancers can stumble through it.
 pub type Snag =

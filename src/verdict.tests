@@ -1,6 +1,5 @@
-import ./dancers { Dancer }
+import ./dancers { Dancer, Side }
 import ./figures
-import ./hands { Side }
 import ./outcomes { Outcome }
 import ./samples { Passage }
 import ./walks { Walk }

@@ -1,14 +1,13 @@
 // Walks the whole ring through a dance, several times over, and keeps what happened.
 part walk_rules
 
-import ./cards { Call, Card }
+import ./cards { Call, Card, Times }
+import ./dancers { Couples }
 import ./figures { Figure, Foursome }
 import ./floor { Floor, Performance }
-import ./ring { Couples, Meeting, Ring }
+import ./ring { Meeting, Ring }
 import ./troubles { Halt, Snag, Trouble, are_in_order, lists }
 import ./verdict { Verdict }
-
-pub type Times = u32 where it >= 1, "must be at least 1"
 
 // One call, as the whole ring danced it.
 pub data Scene {

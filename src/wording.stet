@@ -1,8 +1,7 @@
 // Reads a figure from a caller's words, such as "neighbors allemande right 1 1/2". The words around
 // the figure's name can come in any order.
-import ./figures { Count, Figure, Formation, Hands, Who }
-import ./hands { Side }
-import ./square { Axis }
+import ./dancers { Side }
+import ./figures { Axis, Count, Figure, Formation, Hands, Who }
 
 pub type Error =
   | unknown_figure(Formation)
