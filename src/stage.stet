@@ -2,6 +2,7 @@
 // centered on the origin, in the units of motion.stet.
 import math { tau }
 import vectors { vec2 }
+import ./curves
 import ./dancers { Dancer }
 import ./floor { Performance }
 import ./motion { Pose }
@@ -39,7 +40,7 @@ fn standing_at(ring: Ring, place: Size, lean: F64, facing: F64) -> Pose {
   in_room(motion.standing(position, facing), F64(place / 2) + lean, ring.couples)
 }
 
-fn travel_angle(dancer: Dancer) -> F64 { motion.angle_of(floor.travel_heading(dancer)) }
+fn travel_angle(dancer: Dancer) -> F64 { curves.angle_of(floor.travel_heading(dancer)) }
 
 fn blank_poses(ring: Ring) -> List<Pose> {
   List.filled(ring.places.size, motion.standing(vec2(0.0, 0.0), 0))
@@ -64,7 +65,7 @@ fn regrouping(scene: Scene, part: F64) -> List<Pose> {
     var four = performance.four
     for step in performance.steps { four = four.after(step) }
     for corner, dancer in four.dancers {
-      facings[dancer.index()] = motion.angle_of(four.facings[corner])
+      facings[dancer.index()] = curves.angle_of(four.facings[corner])
     }
   }
 
@@ -86,7 +87,7 @@ fn perform(performance: Performance, couples: u32, beat: F64, beats: F64, edit p
   var four = performance.four, into_step = beat
   for index, step in performance.steps {
     if into_step <= step_beats or index + 1 == performance.steps.size {
-      for corner, pose in motion.poses(step, four.facings, into_step, step_beats) {
+      for corner, pose in curves.poses(step, four.facings, into_step, step_beats) {
         poses[four.dancers[corner].index()] = in_room(pose, F64(performance.station) + 0.5, couples)
       }
 

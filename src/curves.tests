@@ -1,4 +1,6 @@
+import ./dancers { Side }
 import ./figures { Figure, Foursome }
+import ./motion { resting_hand, shortest, shoulder }
 import ./ring { Ring }
 import ./samples
 
