@@ -1,4 +1,5 @@
-// Every figure is made of a few kinds of step, each of which starts and ends on the corners.
+// A Sicilian circle's figures are made of a few kinds of step, each of which starts and ends on the
+// corners of a square.
 import ./dancers { Side }
 import ./figures { Axis }
 import ./hands { Grip, Hand }
