@@ -1,8 +1,8 @@
 // Works out who met whom. Two dancers meet when they join hands, or pass or go round each other.
 import ./dancers { Dancer }
-import ./floor { Performance }
 import ./outcomes { Outcome }
-import ./square
+import ./sicilian/floor { Performance }
+import ./sicilian/square
 
 // `scene` is a position in the outcome's scenes.
 pub data Encounter { scene: Size, other: Dancer }

@@ -1,7 +1,7 @@
 // The figures that a caller can call in either formation, whom each is for, and the beats it needs.
 // A type's methods have to be in its own module, so a Sicilian circle's steps are a part of this
 // one.
-part figure_rules, foursomes, foursome_rules
+part figure_rules, sicilian/foursomes, sicilian/foursome_rules
 
 import ./dancers { Dancer, Role, Side }
 

@@ -1,9 +1,9 @@
 // A dance that's been walked through, as the report and the picture need it in any formation.
 import ./cards { Card, Times }
 import ./dancers { Couples }
-import ./mixers
 import ./verdict { Verdict }
-import ./walks
+import ./mixer/mixers
+import ./sicilian/walks
 
 // Which time through a scene is in, from 0, and which call it shows.
 pub data Cue { time: u32, call: Size }

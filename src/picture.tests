@@ -4,8 +4,8 @@ import ./figures { Figure }
 import ./motion { Point }
 import ./report
 import ./samples
-import ./steps { Step }
-import ./walks
+import ./sicilian/steps { Step }
+import ./sicilian/walks
 
 fn drawn(lines: Str, couples: Couples = 4) -> Text {
   card = samples.card(lines)

@@ -5,14 +5,14 @@ import ./cards { Card }
 import ./dancers { Dancer, Side }
 import ./encounters { Encounter }
 import ./figures { Foursome }
-import ./floor { Performance }
-import ./hands { Hand }
-import ./mixer_steps
-import ./mixers
 import ./outcomes { Outcome }
-import ./square { Corner }
 import ./verdict
-import ./walks
+import ./mixer/mixer_steps
+import ./mixer/mixers
+import ./sicilian/floor { Performance }
+import ./sicilian/hands { Hand }
+import ./sicilian/square { Corner }
+import ./sicilian/walks
 
 const arrows = ["→", "↗", "↑", "↖", "←", "↙", "↓", "↘"]
 const followed = dancers.first_lark

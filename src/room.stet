@@ -1,11 +1,11 @@
 // Draws the room from above, with the dancers moving in it. Lengths are in hundredths of a square,
 // and y points down, as SVG has it.
 import ./dancers { Dancer }
-import ./mixer_stage
 import ./motion { Point, Pose }
 import ./outcomes { Outcome }
-import ./stage
 import ./timeline { Span, Timeline }
+import ./mixer/mixer_stage
+import ./sicilian/stage
 
 // The viewer draws straight lines between frames. At this rate a swing still looks round.
 const frames_per_beat = 4

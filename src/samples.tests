@@ -2,10 +2,10 @@
 import ./cards { Call, Card }
 import ./dancers { Dancer, Side }
 import ./figures { Axis, Figure, Foursome, Who }
-import ./ring { Ring }
-import ./square
 import ./troubles
-import ./walks
+import ./sicilian/ring { Ring }
+import ./sicilian/square
+import ./sicilian/walks
 
 pub const first_night: Str = embed "../dances/first-night.txt"
 pub const millrace: Str = embed "../dances/millrace.txt"

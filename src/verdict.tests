@@ -2,7 +2,7 @@ import ./dancers { Dancer, Side }
 import ./figures
 import ./outcomes { Outcome }
 import ./samples { Passage }
-import ./walks { Walk }
+import ./sicilian/walks { Walk }
 
 fn messages(lines: Str) -> List<Text> {
   card = samples.card(lines)

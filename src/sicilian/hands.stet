@@ -1,5 +1,5 @@
 // Who holds which hand, within one square.
-import ./dancers { Side }
+import ../dancers { Side }
 import ./square { Corner, Pairs }
 
 pub data Hand { corner: Corner, side: Side }

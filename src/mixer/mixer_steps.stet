@@ -1,9 +1,9 @@
 // What the dancers do in one of a mixer's figures: where they go, whom they hold and whom they
 // meet.
+import ../dancers { Dancer, Role, Side }
+import ../figures { Hands }
+import ../turns { Turn }
 import ./circle { Circle }
-import ./dancers { Dancer, Role, Side }
-import ./figures { Hands }
-import ./turns { Turn }
 
 // Amounts are counterclockwise, or clockwise if they're negative.
 pub type Step =

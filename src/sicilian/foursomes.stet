@@ -1,11 +1,11 @@
 // The steps that each figure takes in a Sicilian circle, from where two couples stand.
 part of figures
 
+import ../troubles { Misfit }
+import ../turns { by_hand, swing_halves }
 import ./hands { Grip, Hand, Offer }
 import ./square { Corner, Heading, Pairs, by_corner }
 import ./steps { Move, Pull, Step }
-import ./troubles { Misfit }
-import ./turns { by_hand, swing_halves }
 
 // Two couples as they stand, by corner.
 pub data Foursome { dancers: [Dancer; 4], facings: [Heading; 4] }

@@ -1,6 +1,6 @@
+import ../samples
 import ./hands { Hand }
 import ./ring { Ring }
-import ./samples
 
 fn home() -> Foursome {
   Foursome { dancers: Ring(4).foursome(0), facings: [4, 0, 0, 4] }

@@ -1,4 +1,4 @@
-import ./samples { lark, robin }
+import ../samples { lark, robin }
 
 const start = Floor(Circle { couples: 5 })
 

@@ -1,8 +1,8 @@
-import ./dancers { Side }
-import ./figures { Figure, Foursome }
-import ./motion { resting_hand, shortest, shoulder }
+import ../dancers { Side }
+import ../figures { Figure, Foursome }
+import ../motion { resting_hand, shortest, shoulder }
+import ../samples
 import ./ring { Ring }
-import ./samples
 
 // A dancer is drawn this wide, across the shoulders.
 const body_width = 0.36

@@ -1,5 +1,5 @@
+import ../samples { lark, robin }
 import ./square { Pairs }
-import ./samples { lark, robin }
 
 fn Ring.shuffled(self, shuffle: Shuffle) -> Ring {
   var after = self

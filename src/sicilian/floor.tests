@@ -1,4 +1,4 @@
-import ./samples { lark, robin }
+import ../samples { lark, robin }
 
 // Dances the calls, which are separated by semicolons, and returns the first square's last snags.
 fn last_snags(calls: Str) -> List<Snag> {

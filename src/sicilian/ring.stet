@@ -1,8 +1,8 @@
 // Where everyone stands. The ring is a row of stations, counterclockwise round the room, and each
 // station has an inner and an outer place. Two stations in a row make a square.
-import ./dancers { Couples, Dancer }
+import ../dancers { Couples, Dancer }
+import ../troubles { Muddle }
 import ./square { Corner, Shuffle }
-import ./troubles { Muddle }
 
 // Station s has the inner place 2s and the outer place 2s + 1.
 pub type Ring { pub readonly couples: Couples, pub readonly places: List<Dancer> }

@@ -2,11 +2,11 @@
 // room is centered on the origin, and each place is one unit of motion.stet from the next.
 import math { pi }
 import vectors { vec2 }
+import ../dancers { Dancer, Role, Side }
+import ../motion { Phase, Point, Pose, Track }
 import ./circle { Circle }
-import ./dancers { Dancer, Role, Side }
 import ./mixer_steps { Duet, Hand, Step }
 import ./mixers { Scene }
-import ./motion { Phase, Point, Pose, Track }
 
 // How far any dancer gets from the line through the places.
 pub const half_band = 0.75

@@ -2,14 +2,14 @@
 // the next is the same but for where they are and whom they have. So only the first is worked out.
 part mixer_rules
 
-import ./cards { Call, Card, Times }
+import ../cards { Call, Card, Times }
+import ../dancers { Couples, Dancer }
+import ../figures { Figure }
+import ../troubles { Halt, Snag, Trouble, are_in_order, lists }
+import ../verdict { Verdict }
 import ./circle { Circle, Pairing }
-import ./dancers { Couples, Dancer }
-import ./figures { Figure }
 import ./mixer_floor { Floor }
 import ./mixer_steps { Step }
-import ./troubles { Halt, Snag, Trouble, are_in_order, lists }
-import ./verdict { Verdict }
 
 // One call, as the whole circle danced it. The figure ends at `danced`, and `after` adds any turn
 // to move on.

@@ -1,13 +1,13 @@
 // A slow model of a mixer, from its rules as the owner worded them. It moves each dancer separately
 // and dances every time through, where the program relies on them all being alike.
-import ./cards { Call, Card, Progression }
-import ./dancers { Dancer, Side }
-import ./encounters { Encounter }
-import ./figures { Figure, Who }
+import ../cards { Call, Card, Progression }
+import ../dancers { Dancer, Side }
+import ../encounters { Encounter }
+import ../figures { Figure, Who }
+import ../outcomes { Outcome }
+import ../samples
+import ../troubles { Fault, Halt, Snag }
 import ./mixer_floor { Floor }
-import ./outcomes { Outcome }
-import ./samples
-import ./troubles { Fault, Halt, Snag }
 
 // A hand that's been turning someone, and who that was.
 data Hold { side: Side, other: Dancer }

@@ -2,9 +2,9 @@
 // and centered on the origin, with x running along the ring.
 import math { pi, tau }
 import vectors { vec2 }
-import ./figures { Axis }
+import ../figures { Axis }
+import ../motion { Phase, Point, Pose, Track, direction, mix, passing_radius }
 import ./hands { Grip, Hand }
-import ./motion { Phase, Point, Pose, Track, direction, mix, passing_radius }
 import ./square { Corner, Heading }
 import ./steps { Orbit, Step }
 

@@ -1,6 +1,6 @@
-import ./dancers { Dancer }
-import ./samples { card, lark, robin }
-import ./troubles { Fault }
+import ../dancers { Dancer }
+import ../samples { card, lark, robin }
+import ../troubles { Fault }
 
 fn fault(lines: Str, couples: Couples = 6) -> Fault? {
   walk(card(lines), couples, 3).verdict.halt?.fault

@@ -2,13 +2,13 @@
 // "neighbors" mean.
 part mixer_floor_rules
 
-import ./cards { Call }
+import ../cards { Call }
+import ../dancers { Dancer, Role, Side, first_lark }
+import ../figures { Figure, Who }
+import ../troubles { Fault, Misfit, Snag }
+import ../turns
 import ./circle { Circle, Pairing }
-import ./dancers { Dancer, Role, Side, first_lark }
-import ./figures { Figure, Who }
 import ./mixer_steps { Duet, Facings, Hand, Step }
-import ./troubles { Fault, Misfit, Snag }
-import ./turns
 
 pub data Floor { circle: Circle, partners: Pairing, neighbors: Pairing, facings: Facings }
 

@@ -1,8 +1,8 @@
-import ./cards { Call }
-import ./dancers { Couples }
+import ../cards { Call }
+import ../dancers { Couples }
+import ../samples
 import ./mixer_floor { Floor }
 import ./mixer_steps { Facings }
-import ./samples
 
 // A dancer is drawn this wide, across the shoulders.
 const body_width = 0.36

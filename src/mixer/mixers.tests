@@ -1,5 +1,5 @@
-import ./samples { lark, mixer, robin }
-import ./troubles { Fault }
+import ../samples { lark, mixer, robin }
+import ../troubles { Fault }
 
 fn stop(lines: Str) -> (Size, Fault)? {
   halt = try walk(mixer(lines), 5).verdict.halt

@@ -1,6 +1,6 @@
 // Where everyone stands in a mixer. The places are numbered counterclockwise round one circle, and
 // a Side is as seen by someone who faces the center, so right is counterclockwise.
-import ./dancers { Couples, Dancer, Role, Side }
+import ../dancers { Couples, Dancer, Role, Side }
 
 // In every figure, all the larks do the same, and so do all the robins. So two numbers say where
 // everyone is. Both count counterclockwise, and keep counting past a full turn.

@@ -1,13 +1,13 @@
 // Walks the whole ring through a dance, several times over, and keeps what happened.
 part walk_rules
 
-import ./cards { Call, Card, Times }
-import ./dancers { Couples }
-import ./figures { Figure, Foursome }
+import ../cards { Call, Card, Times }
+import ../dancers { Couples }
+import ../figures { Figure, Foursome }
+import ../troubles { Halt, Snag, Trouble, are_in_order, lists }
+import ../verdict { Verdict }
 import ./floor { Floor, Performance }
 import ./ring { Meeting, Ring }
-import ./troubles { Halt, Snag, Trouble, are_in_order, lists }
-import ./verdict { Verdict }
 
 // One call, as the whole ring danced it.
 pub data Scene {

@@ -2,10 +2,10 @@
 // centered on the origin, in the units of motion.stet.
 import math { tau }
 import vectors { vec2 }
+import ../dancers { Dancer }
+import ../motion { Pose }
 import ./curves
-import ./dancers { Dancer }
 import ./floor { Performance }
-import ./motion { Pose }
 import ./ring { Ring }
 import ./walks { Scene }
 

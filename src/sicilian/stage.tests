@@ -1,6 +1,6 @@
-import ./cards { Card }
-import ./dancers { Couples }
-import ./samples
+import ../cards { Card }
+import ../dancers { Couples }
+import ../samples
 
 fn is_same(a: [Pose], b: [Pose]) -> Bool {
   every index, pose in a {

@@ -1,10 +1,10 @@
 // A Sicilian circle's figures are made of a few kinds of step, each of which starts and ends on the
 // corners of a square.
-import ./dancers { Side }
-import ./figures { Axis }
+import ../dancers { Side }
+import ../figures { Axis }
+import ../turns { Turn }
 import ./hands { Grip, Hand }
 import ./square { Corner, Heading, Pairs, Shuffle }
-import ./turns { Turn }
 
 // How all four go round the center.
 pub type Orbit = circle | star | spin

@@ -1,13 +1,13 @@
 // The dancers on the floor, who dance one call at a time and notice when it doesn't connect.
 part floor_rules
 
-import ./cards { Call }
-import ./dancers { Couples, Dancer, Side }
-import ./figures { Figure, Foursome }
+import ../cards { Call }
+import ../dancers { Couples, Dancer, Side }
+import ../figures { Figure, Foursome }
+import ../troubles { Snag, Trouble }
 import ./ring { Ring }
 import ./square { Corner, Heading }
 import ./steps { Pull, Step }
-import ./troubles { Snag, Trouble }
 
 // A hand that's been turning someone, and who that was.
 pub data Hold { side: Side, other: Dancer }

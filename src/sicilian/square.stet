@@ -5,7 +5,7 @@
 //                      --> counterclockwise round the ring
 //          2     3
 //           wall
-import ./figures { Axis }
+import ../figures { Axis }
 
 pub type Corner = Int where 0 <= it < 4
 
