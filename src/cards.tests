@@ -59,6 +59,23 @@ test "a mistake names its line" {
   )
 }
 
+test "a card with several mistakes is refused for an unknown formation, or else for the first" {
+  card = "8 moonwalk\nbeats: lots\nFormation: Becket  # not yet\n"
+  expect read_card(card) fails Error.bad_line(3, :bad_formation)
+  expect read_card(card.replace("Becket", "Mixer")) fails Error.bad_line(1, :words(..))
+  expect read_card("beats: 8\nbeats: lots") fails Error.bad_line(2, :twice("beats"))
+  expect read_card("formation: mixer\nformation: becket") fails Error.bad_line(
+    2,
+    :twice("formation"),
+  )
+  expect read_card("4 balance and swing sideways") fails Error.bad_line(1, :no_time_to_swing)
+}
+
+test "a heading's name comes directly before its colon" {
+  line = "{each("title", "beats", "formation")}{each("", " : 8", "#: 8")}"
+  expect read_card(line) fails Error.bad_line(1, :no_beats)
+}
+
 test "a damaged card is read or refused, and never panics" (position: u8, insert: Text) {
   var text = "title: A\nbeats: 16\n8 larks allemande left 1 1/2\n8 balance and swing partner\n"
   text.insert(Int(position) % text.size, insert)

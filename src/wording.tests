@@ -266,3 +266,33 @@ test "no other amount is asked what it counts" {
     expect not asks_what_it_counts(words, :mixer)
   }
 }
+
+test "a call with several mistakes is refused for a bare number first, and then from left to right" {
+  expect figure("circle sideways 4 left") fails Error.bare_number("4")
+  expect figure("star left right 3") fails Error.bare_number("3")
+  expect figure("circle sideways left right") fails Error.unknown_word("sideways")
+  expect figure("circle left right sideways") fails Error.repeated("right")
+  expect figure("moonwalk 4") fails Error.unknown_figure(:sicilian)
+}
+
+test "beside a \"while\", a bare number isn't asked about, and the first side is judged first" {
+  expect figure("circle 4 left while ones swing") fails Error.not_for_two
+  expect figure("circle 4 while ones swing") fails Error.missing(:side)
+  expect figure("moonwalk while ones balance and swing") fails Error.unknown_figure(:sicilian)
+  expect figure("ones balance and the swing while moonwalk") fails Error.not_for_two
+}
+
+test "a number that's too large is an unknown word, even with what it counts" {
+  number = each("4294967296", "9".repeat(30))
+  expect figure("circle left {number} places") fails Error.unknown_word(number)
+  expect figure("grand right and left 4294967296", :mixer) fails Error.needs_hands
+}
+
+test "\"swap\" can be followed by \"places\" once, or twice beside a \"while\"" {
+  expect figure("ones swap your places") == :swap(:ones)
+  expect figure("ones swap places places") fails Error.unknown_word("places")
+  expect figure("ones swap places places while twos swing") == :at_once(:swap(:ones), :swing(:twos))
+  expect figure("ones swap places places places while twos swing") fails Error.unknown_word(
+    "places"
+  )
+}
