@@ -76,7 +76,101 @@ table Name               | words: Str               | only_in: Formation? {
 // Only a figure that goes round the square can count its amount in places.
 fn Name.has_places(self) -> Bool { self is :circle | :star }
 
+// Puts spaces between all the words, and fractions in digits.
+fn spaced(call: Str) -> Text {
+  call
+    .replace("-si-", " si ")
+    .replace(",", " ")
+    .replace("¼", " 1/4")
+    .replace("½", " 1/2")
+    .replace("¾", " 3/4")
+}
+
+// What a word says by itself, whichever figure it's in.
+type Meaning =
+  | who(Who)
+  | side(Side)
+  | axis(Axis)
+  | digits(Int?)  // This has none if it's too large for an Int.
+  | spelled_number(Int)
+  | fraction(quarters: Int?)  // This has none if it isn't one that a figure can go, such as 2/3.
+  | places
+  | times
+  | other
+
+fn meaning_of(word: Str) -> Meaning {
+  if word.bytes.all(c => c.is_digit()) { return :digits(word.parse_digits(10)) }
+  if Side.from_name(word) is some(side) { return :side(side) }
+  if Axis.from_name(word) is some(axis) { return :axis(axis) }
+  if who_named(word) is some(who) { return :who(who) }
+  match word {
+    "once" | "full" => :spelled_number(1)
+    "twice" => :spelled_number(2)
+    "1/4" => :fraction(1)
+    "1/2" | "half" => :fraction(2)
+    "3/4" => :fraction(3)
+    "place" | "places" => :places
+    "times" => :times
+    else => if word.has('/') { :fraction(none) } else { :other }
+  }
+}
+
+// "Partner" means the partners, but "one" and "two" are numbers, as in "two times".
+fn who_named(word: Str) -> Who? {
+  if word is "one" | "two" { return none }
+  Who.from_name(word) else Who.from_name("{word}s")
+}
+
+// `written_next` is the meaning of the very next word in the call, even if that's a filler.
+type Word { text: Str, meaning: Meaning, written_next: Meaning }
+
+// It's a number of 2 or more that isn't directly followed by what it counts.
+fn Word.is_bare_number(self) -> Bool {
+  is_several = @meaning is :digits(number) and number is not (some(0) | some(1))
+  is_several and @written_next is not (:places | :times | :fraction(_))
+}
+
 const fillers = ["the", "your", "with", "by", "a", "hand", "times", "around"]
+
+// The words that matter, from a call that's been `spaced`.
+fn read_words(call: Str) -> List<Word> {
+  written = call.words().list()
+  meanings = written.map(text => meaning_of(text))
+  var words = List<Word>()
+  for at, text in written {
+    if fillers.has(text) { continue }
+    words.push(Word { text, meaning: meanings[at], written_next: meanings.get(at + 1) else :other })
+  }
+
+  shorten_swaps(words)
+}
+
+// "Swap places" is the figure that's named "swap".
+fn shorten_swaps(words: [Word]) -> List<Word> {
+  var kept = List<Word>()
+  for at, word in words {
+    if not (word.text == "places" and words.get(at - 1)?.text == "swap") { kept.push(word) }
+  }
+
+  kept
+}
+
+// A figure's name, and the other words that go with it.
+type Phrase { name: Name, others: List<Word> }
+
+fn Phrase.of(words: [Word], formation: Formation) -> Phrase {
+  texts = words.map(word => word.text)
+  for name in Name.all {
+    parts = name.words.words().list()
+    for at in 0..texts.size {
+      if texts[at..].first_items(parts.size) == parts {
+        return Phrase { name, others: words[..at] + words[at + parts.size..] }
+      }
+    }
+  }
+
+  fail Error.unknown_figure(formation)
+}
 
 // A figure takes the details that it uses, so any that are left over were a mistake.
 type Details {
@@ -87,64 +181,35 @@ type Details {
   hands: Hands? = none,
 }
 
-// "Partner" means the partners, but "one" and "two" are numbers, as in "two times".
-fn who_named(word: Str) -> Who? {
-  if word is "one" | "two" { return none }
-  Who.from_name(word) else Who.from_name("{word}s")
-}
-
-fn fraction_in_quarters(word: Str) -> Int? {
-  match word {
-    "1/4" => 1
-    "1/2" | "half" => 2
-    "3/4" => 3
-    else => none
-  }
-}
-
-fn whole_number(word: Str) -> u32? {
-  match word {
-    "once" | "full" => 1
-    "twice" => 2
-    else => u32.of(try word.parse_digits(10))
-  }
-}
-
-fn settle<T>(edit detail: T?, take value: T, word: Str) {
-  if detail is not none { fail Error.repeated(word) }
+fn settle<T>(edit detail: T?, take value: T, word: Word) {
+  if detail is not none { fail Error.repeated(word.text) }
   detail = value
 }
 
-fn Details.of(words: [Str], name: Name) -> Details {
+fn Details.of(phrase: Phrase) -> Details {
   var details = Details {}, at = 0
-  while at < words.size {
-    word = words[at]
+  while phrase.others.get(at) is some(word) {
     at += 1
-    next = words.get(at) else ""
-    if who_named(word) is some(who) {
-      settle(edit details.who, who, word)
-    } else if Side.from_name(word) is some(side) {
-      settle(edit details.side, side, word)
-    } else if Axis.from_name(word) is some(axis) {
-      settle(edit details.axis, axis, word)
-    } else if name is :grand_right_and_left and word.parse_digits(10) is some(number) {
-      count = Hands.of(number) else fail Error.needs_hands
-      settle(edit details.hands, count, word)
-    } else if fraction_in_quarters(word) is some(quarters) {
-      settle(edit details.quarters, quarters, word)
-    } else if whole_number(word) is some(number) {
-      var quarters = 4 * Int(number)
-      if name.has_places() and next is "place" | "places" {
-        quarters = number
-        at += 1
-      } else if fraction_in_quarters(next) is some(fraction) {
-        quarters += fraction
-        at += 1
+    match word.meaning {
+      :who(who) => settle(edit details.who, who, word)
+      :side(side) => settle(edit details.side, side, word)
+      :axis(axis) => settle(edit details.axis, axis, word)
+      :fraction(some(quarters)) => settle(edit details.quarters, quarters, word)
+      :digits(some(number)) if phrase.name is :grand_right_and_left => {
+        count = Hands.of(number) else fail Error.needs_hands
+        settle(edit details.hands, count, word)
       }
+      :digits(some(number)) | :spelled_number(number) if u32.of(number) is not none => {
+        (quarters, more_words) = match phrase.others.get(at)?.meaning {
+          :places if phrase.name.has_places() => (number, 1)
+          :fraction(some(fraction)) => (4 * number + fraction, 1)
+          else => (4 * number, 0)
+        }
 
-      settle(edit details.quarters, quarters, word)
-    } else {
-      fail Error.unknown_word(word)
+        at += more_words
+        settle(edit details.quarters, quarters, word)
+      }
+      else => fail Error.unknown_word(word.text)
     }
   }
 
@@ -225,80 +290,53 @@ fn Details.leftover(self) -> Detail? {
   if @quarters is not none { :amount } else { none }
 }
 
-// Puts spaces between all the words, and fractions in digits.
-fn spaced(call: Str) -> Text {
-  call
-    .replace("-si-", " si ")
-    .replace(",", " ")
-    .replace("¼", " 1/4")
-    .replace("½", " 1/2")
-    .replace("¾", " 3/4")
-}
-
-// The words that matter, with one space before and after each.
-fn normalized(call: Str) -> Text {
-  words = spaced(call).words().filter(word => not fillers.has(word))
-  " {words.join(" ")} ".replace(" swap places ", " swap ")
-}
-
-// The first number of 2 or more that isn't directly followed by what it counts. This goes by the
-// words as they were written, since "times" is a filler.
-fn bare_number(call: Str) -> Text? {
-  words = spaced(call).words().list()
-  for at, word in words {
-    is_several = word.bytes.all(c => c.is_digit()) and word.trim_start_chars("0") is not ("" | "1")
-    next = words.get(at + 1) else ""
-    is_counted = next is "place" | "places" | "times" | "half" or next.has('/')
-    if is_several and not is_counted { return word }
-  }
-
-  none
-}
-
-fn name_in(call: Str) -> Name? {
-  text = normalized(call)
-  Name.all.first_where(name => text.contains(" {name.words} "))
-}
-
-fn single_figure(call: Str, formation: Formation) -> Figure {
-  name = name_in(call) else fail Error.unknown_figure(formation)
-  var details =
-    Details.of(normalized(call).replace_first(" {name.words} ", " ").words().list(), name)
+fn Phrase.figure(self, formation: Formation) -> Figure {
+  var details = Details.of(self)
   named = match formation {
-    :sicilian => details.take_sicilian_figure(name)
-    :mixer => details.take_mixer_figure(name)
+    :sicilian => details.take_sicilian_figure(@name)
+    :mixer => details.take_mixer_figure(@name)
   }
 
   if details.leftover() is some(detail) { fail Error.unwanted(detail) }
   named
 }
 
-// The call's words, split at each "while".
-fn sides(call: Str) -> List<Text> {
-  normalized(call).words().list().split_where(word => word == "while").map(side => side.join(" "))
+fn Word.is_while(self) -> Bool { @text == "while" }
+
+pub fn has_while(call: Str) -> Bool { read_words(spaced(call)).any(word => word.is_while()) }
+
+fn single_figure(words: [Word], formation: Formation) -> Figure {
+  phrase = Phrase.of(words, formation)
+
+  // A number that might count places is asked about ahead of any other mistake in the details.
+  if formation is :sicilian and phrase.name.has_places() {
+    if phrase.others.first_where(word => word.is_bare_number()) is some(number) {
+      fail Error.bare_number(number.text)
+    }
+  }
+
+  phrase.figure(formation)
 }
 
-pub fn has_while(call: Str) -> Bool { normalized(call).contains(" while ") }
-
-fn figure_for_two(side: Str) -> Figure {
+// Reads one side of a "while".
+fn figure_for_two(side: [Word]) -> Figure {
   if side.is_empty() { fail Error.needs_two_figures }
-  if side.contains("balance and swing") { fail Error.not_for_two }
-  named = single_figure(side, :sicilian)
+  if side.map(word => word.text).join(" ").contains("balance and swing") { fail Error.not_for_two }
+
+  // Shortening it again lets a side say "swap places places", which a whole call can't.
+  named = Phrase.of(shorten_swaps(side), :sicilian).figure(:sicilian)
   if not named.is_for_two() { fail Error.not_for_two }
   named
 }
 
 // `call` is in lower case.
 pub fn figure(call: Str, formation: Formation = :sicilian) -> Figure {
-  if not has_while(call) {
-    has_places = formation is :sicilian and name_in(call) is some(name) and name.has_places()
-    if has_places and bare_number(call) is some(number) { fail Error.bare_number(number) }
-    return single_figure(call, formation)
-  }
-
+  text = spaced(call)
+  words = read_words(text)
+  if not words.any(word => word.is_while()) { return single_figure(words, formation) }
   if formation is :mixer { fail Error.while_in_mixer }
 
-  [before, after] = sides(call) else fail Error.needs_two_figures
+  [before, after] = words.split_where(word => word.is_while()) else fail Error.needs_two_figures
   (first, second) = (figure_for_two(before), figure_for_two(after))
   if not first.goes_with(second) { fail Error.shares_dancers }
   :at_once(first, second)
