@@ -1,6 +1,6 @@
 // A caller's card: a title, the formation, the length of the tune, and one call on each line.
 import ./figures { Figure, Formation }
-import ./wording
+import ./wording { BalanceAndSwing }
 
 pub type Beats = u32 where it >= 1
 
@@ -92,7 +92,12 @@ fn read_call(line: Int, beats: Beats, words: Str, formation: Formation) -> Call 
 }
 
 // The balance takes the first four beats, and the same dancers swing for the rest.
-fn read_balance_and_swing(line: Int, beats: Beats, words: Str, formation: Formation) -> List<Call> {
+fn read_balance_and_swing(
+  line: Int,
+  beats: Beats,
+  words: BalanceAndSwing,
+  formation: Formation,
+) -> List<Call> {
   claim if succeeds {
     result is [first, second]
       and first.figure is :balance(who)
@@ -104,14 +109,13 @@ fn read_balance_and_swing(line: Int, beats: Beats, words: Str, formation: Format
   }
 
   rest = Beats.of(Int(beats) - balance_beats) else fail Mistake.no_time_to_swing
-  swing = read_call(line, rest, words.replace("balance and swing", "swing"), formation)
+  swing = read_call(line, rest, words.swing, formation)
   :swing(who) = swing.figure else panic("no other figure has the word \"swing\"")
-  balance = words.replace("balance and swing", "balance")
   [
     Call {
       line,
       beats: balance_beats,
-      words: balance.cut_text(" to new ").0,
+      words: words.balance.cut_text(" to new ").0,
       figure: :balance(who),
     },
     Call { ..swing, shares_beats: true },
@@ -123,8 +127,8 @@ fn read_calls(line: Int, text: Str, formation: Formation) -> List<Call> {
   parts = text.words().list()
   beats = read_beats(parts[0]) else fail Mistake.no_beats
   words = parts[1..].join(" ").lower_ascii()
-  if words.contains("balance and swing") and not wording.has_while(words) {
-    return read_balance_and_swing(line, beats, words, formation)
+  if BalanceAndSwing.of(words) is some(both) {
+    return read_balance_and_swing(line, beats, both, formation)
   }
 
   [read_call(line, beats, words, formation)]

@@ -303,7 +303,18 @@ fn Phrase.figure(self, formation: Formation) -> Figure {
 
 fn Word.is_while(self) -> Bool { @text == "while" }
 
-pub fn has_while(call: Str) -> Bool { read_words(spaced(call)).any(word => word.is_while()) }
+// The words of the two calls that a "balance and swing" stands for.
+pub data BalanceAndSwing { balance: Text, swing: Text }
+
+// A call with a "while" is never one, since its sides are read separately.
+pub fn BalanceAndSwing.of(call: Str) -> BalanceAndSwing? {
+  both = "balance and swing"
+  if not call.contains(both) or read_words(spaced(call)).any(word => word.is_while()) {
+    return none
+  }
+
+  BalanceAndSwing { balance: call.replace(both, "balance"), swing: call.replace(both, "swing") }
+}
 
 fn single_figure(words: [Word], formation: Formation) -> Figure {
   phrase = Phrase.of(words, formation)
@@ -321,7 +332,8 @@ fn single_figure(words: [Word], formation: Formation) -> Figure {
 // Reads one side of a "while".
 fn figure_for_two(side: [Word]) -> Figure {
   if side.is_empty() { fail Error.needs_two_figures }
-  if side.map(word => word.text).join(" ").contains("balance and swing") { fail Error.not_for_two }
+  call = side.map(word => word.text).join(" ")
+  if BalanceAndSwing.of(call) is not none { fail Error.not_for_two }
 
   // Shortening it again lets a side say "swap places places", which a whole call can't.
   named = Phrase.of(shorten_swaps(side), :sicilian).figure(:sicilian)
