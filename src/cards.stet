@@ -134,12 +134,31 @@ fn read_calls(line: Int, text: Str, formation: Formation) -> List<Call> {
   [read_call(line, beats, words, formation)]
 }
 
-// The formation can be on any line, and the calls can't be read without it.
-fn find_formation(lines: [Str]) -> Formation {
+// What a line of the card says, without its heading, its comment or any spaces at the ends.
+type Line = blank | title(Str) | tune(Str) | formation(Str) | calls(Str)
+
+fn without_comment(text: Str) -> Str { text.cut('#').0.trim() }
+
+fn Line.of(text: Str) -> Line {
+  if text.trim().cut(':') is (heading, some(value)) {
+    match heading.lower_ascii() {
+      "title" => return :title(value.trim())  // A title can have a # in it, as in "Reel #2".
+      "beats" => return :tune(without_comment(value))
+      "formation" => return :formation(without_comment(value))
+      else => {}
+    }
+  }
+
+  content = without_comment(text)
+  if content.is_empty() { :blank } else { :calls(content) }
+}
+
+// The formation can be on any line, and the calls can't be read without it. So one that isn't known
+// is refused ahead of any other mistake.
+fn find_formation(lines: [Line]) -> Formation {
   for index, line in lines {
-    (heading, some(name)) = line.cut('#').0.trim().cut(':') else continue
-    if heading.lower_ascii() != "formation" { continue }
-    return Formation.from_name(name.trim().lower_ascii())
+    :formation(name) = line else continue
+    return Formation.from_name(name.lower_ascii())
       else fail Error.bad_line(index + 1, :bad_formation)
   }
 
@@ -155,31 +174,30 @@ type Draft {
   calls: List<Call> = [],
 }
 
-fn Draft.add_line(edit self, line: Int, text: Str) {
-  heading = text.cut(':').0.lower_ascii()
-  if heading == "title" and text.cut(':').1 is some(title) {
-    if @title is not none { fail Mistake.twice(heading) }
-    @title = title.trim()
-    return
-  }
-
-  content = text.cut('#').0.trim()
-  if heading == "beats" and content.cut(':').1 is some(digits) {
-    if @tune is not none { fail Mistake.twice(heading) }
-    @tune = read_beats(digits.trim()) else fail Mistake.bad_tune
-  } else if heading == "formation" and content.has(':') {
-    if @has_formation_line { fail Mistake.twice(heading) }
-    @has_formation_line = true
-  } else if not content.is_empty() {
-    @calls.append(read_calls(line, content, @formation))
+fn Draft.add_line(edit self, number: Int, line: Line) {
+  match line {
+    :blank => {}
+    :title(title) => {
+      if @title is not none { fail Mistake.twice("title") }
+      @title = title
+    }
+    :tune(digits) => {
+      if @tune is not none { fail Mistake.twice("beats") }
+      @tune = read_beats(digits) else fail Mistake.bad_tune
+    }
+    :formation(_) => {
+      if @has_formation_line { fail Mistake.twice("formation") }
+      @has_formation_line = true
+    }
+    :calls(text) => @calls.append(read_calls(number, text, @formation))
   }
 }
 
 pub fn read_card(text: Str) -> Card {
-  lines = text.trim_prefix("\u{feff}").lines()
+  lines = text.trim_prefix("\u{feff}").lines().map(line => Line.of(line))
   var draft = Draft { formation: find_formation(lines) }
   for index, line in lines {
-    draft.add_line(index + 1, line.trim()) catch e { fail Error.bad_line(index + 1, e) }
+    draft.add_line(index + 1, line) catch e { fail Error.bad_line(index + 1, e) }
   }
 
   if draft.calls.is_empty() { fail Error.no_calls }
