@@ -146,25 +146,28 @@ fn read_words(call: Str) -> List<Word> {
 }
 
 // "Swap places" is the figure that's named "swap".
-fn shorten_swaps(words: [Word]) -> List<Word> {
-  var kept = List<Word>()
-  for at, word in words {
-    if not (word.text == "places" and words.get(at - 1)?.text == "swap") { kept.push(word) }
-  }
+fn shorten_swaps(take words: List<Word>) -> List<Word> {
+  var follows_swap = false
+  words.retain(word => {
+    is_spare = follows_swap and word.text == "places"
+    follows_swap = word.text == "swap"
+    not is_spare
+  })
 
-  kept
+  words
 }
 
 // A figure's name, and the other words that go with it.
 type Phrase { name: Name, others: List<Word> }
 
-fn Phrase.of(words: [Word], formation: Formation) -> Phrase {
+fn Phrase.of(take words: List<Word>, formation: Formation) -> Phrase {
   texts = words.map(word => word.text)
   for name in Name.all {
     parts = name.words.words().list()
-    for at in 0..texts.size {
-      if texts[at..].first_items(parts.size) == parts {
-        return Phrase { name, others: words[..at] + words[at + parts.size..] }
+    for at, text in texts {
+      if text == parts[0] and texts[at..].first_items(parts.size) == parts {
+        words.remove_range(at, at + parts.size)
+        return Phrase { name, others: words }
       }
     }
   }
@@ -316,7 +319,7 @@ pub fn BalanceAndSwing.of(call: Str) -> BalanceAndSwing? {
   BalanceAndSwing { balance: call.replace(both, "balance"), swing: call.replace(both, "swing") }
 }
 
-fn single_figure(words: [Word], formation: Formation) -> Figure {
+fn single_figure(take words: List<Word>, formation: Formation) -> Figure {
   phrase = Phrase.of(words, formation)
 
   // A number that might count places is asked about ahead of any other mistake in the details.
