@@ -13,6 +13,20 @@ fn expect_report(card: Str, options: Str, exit_code: u8, report_name: Str) {
   })
 }
 
+// Cards
+
+test "a card can have a byte order mark, CR LF, comments and a # in its title" with scenarios {
+  input = "\u{feff}# From an old notebook\r\nTitle: Reel #2\r\n\r\n60  Circle  Left  # all the way\r\n4 pass through\r\n"
+  stdout = saved_report("cards/from_a_notebook")
+  with_tool(() => {
+    expect run_command("-", input: input) == CommandResult { exit_code: 0, stdout }
+  })
+}
+
+test "The Millrace goes on until five couples have met all who come the other way" with scenarios {
+  expect_report(samples.millrace, "-c 5", 0, "cards/millrace")
+}
+
 // Figures
 
 test "a circle and a pass through make a sound dance" with scenarios {
@@ -23,6 +37,11 @@ test "a circle and a pass through make a sound dance" with scenarios {
 test "a circle or a star can go once round, or a number of times or places" with scenarios {
   card = "beats: 40; 12 circle left 2 times; 4 star right 2 places; 4 star left 2 places; 8 circle right 1; 8 star left 4 places; 4 pass through along"
   expect_report(card, "--couples 4 --times 1", 0, "figures/circles_and_stars")
+}
+
+test "a petronella, a hey, right and left throughs and turns alone connect" with scenarios {
+  card = "beats: 52; 4 petronella; 4 circle left 1 place; 8 right and left through; 12 full hey; 8 right and left through along; 4 turn alone; 4 turn alone; 8 allemande your neighbor by the right hand, 1½"
+  expect_report(card, "-c 4 -t 1", 0, "figures/eight_figures")
 }
 
 // Swings
@@ -84,7 +103,7 @@ test "a walk that has stopped isn't flagged for the join" with scenarios {
   expect_report(card, "--couples 4 --times 1", 1, "joins/stopped")
 }
 
-// Flags on calls that are danced
+// Flags in a Sicilian circle
 
 test "a call is flagged for a turned back, a busy hand and too few beats at once" with scenarios {
   card = "beats: 14; 4 pass through; 8 robins allemande right; 2 neighbors allemande right"
@@ -101,6 +120,16 @@ test "a rushed balance and swing is told what the balance leaves, and a swing al
   card =
     "beats: 17; 6 partners balance and swing; 4 partners balance; 3 partners swing; 4 pass through"
   expect_report(card, "--couples 4 --times 2", 1, "flags/rushed_balance_and_swing")
+}
+
+test "moving on three times in a ring of five comes back to an old neighbor" with scenarios {
+  card = "beats: 20; 4 pass through to new neighbors; 4 pass through to new neighbors; 8 star left; 4 pass through"
+  expect_report(card, "-c 5 -t 1", 1, "flags/stuck_in_a_small_ring")
+}
+
+test "a walk that stops at a figure is also flagged for its beat count" with scenarios {
+  card = "beats: 16; 4 forward and back; 8 robins chain across"
+  expect_report(card, "-c 4", 1, "flags/stopped_and_miscounted")
 }
 
 // Two figures at once
