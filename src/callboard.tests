@@ -1,15 +1,10 @@
 import vectors { vec2 }
 import ./dancers { Couples }
-import ./picture
-import ./samples
+import ./samples { picture_of }
 import ./typeset { Line }
 
-fn drawn(card: Card, couples: Couples = 4) -> Text {
-  picture.draw(card, Outcome(card, couples, 1), 120)
-}
-
 fn expect_whole_title(title: Str) {
-  svg = drawn(Card { ..samples.card("beats: 2; 2 pass through"), title })
+  svg = picture_of(Card { ..samples.card("beats: 2; 2 pass through"), title }, times: 1)
   line = typeset.card_lines(svg)[0]
   expect line.words.char_count() == title.char_count() and line.size > 0
   expect line.right <= typeset.picture_width(svg)
@@ -50,14 +45,14 @@ fn wordy_cards(filler: Str) -> List<Card> {
 test "no call or flag runs off the picture either" {
   set_time_limit(120s)
   for card in wordy_cards(each("around ", "a ", "hand, ", "around,")) {
-    svg = drawn(card)
+    svg = picture_of(card, times: 1)
     expect typeset.card_lines(svg).filter(line => line.right > typeset.picture_width(svg)) == []
   }
 }
 
 test "a long call's caption can be read with 9 couples" {
   words = "larks allemande left 1 1/2 while robins do-si-do 1 1/2"
-  lines = typeset.captions(drawn(samples.card("4 ones swap; 8 {words}"), 9))[2]
+  lines = typeset.captions(picture_of(samples.card("4 ones swap; 8 {words}"), 9, times: 1))[2]
   expect lines.map(line => line.words).join(" ") == words
   expect every line in lines { line.size >= 14 and not line.words.starts_with("1/2") }
 }
@@ -74,7 +69,7 @@ fn rejoined(lines: [Text]) -> Text { lines.join(" ").replace(", ", ",") }
 
 // Checks the opening words, the one call, the count and the closing words. Returns the last.
 fn expect_readable_captions(card: Card, couples: Couples) -> Text {
-  svg = drawn(card, couples)
+  svg = picture_of(card, couples, times: 1)
   (shown, edges) = (typeset.captions(svg), typeset.floor_edges(svg))
   (counts, captions) = (shown.filter(is_count), shown.filter(lines => not is_count(lines)))
   [_, call, ending] = captions else panic("three captions")

@@ -1,16 +1,14 @@
 import vectors { vec2 }
 import ./dancers { Couples }
 import ./figures { Figure }
+import ./measures
 import ./motion { Point }
 import ./report
-import ./samples
+import ./samples { picture_of }
 import ./sicilian/steps { Step }
 import ./sicilian/walks
 
-fn drawn(lines: Str, couples: Couples = 4) -> Text {
-  card = samples.card(lines)
-  draw(card, Outcome(card, couples, 2), 120)
-}
+fn drawn(lines: Str, couples: Couples = 4) -> Text { picture_of(samples.card(lines), couples) }
 
 // The values of each animation whose tag contains `marker`.
 fn animations(svg: Str, marker: Str) -> List<List<Text>> {
@@ -166,15 +164,15 @@ test "a rushed swing that ends the dance is kept clear from every way to stand" 
   }
 }
 
-// Two skirts touch at this distance, and so do two dancers' shoulders.
-const body_width = 36.0
+// The saved frames are in hundredths of a unit.
+const saved_body_width = 100 * measures.body_width
 
-// Only a swing brings two dancers closer than that.
+// Only a swing brings two dancers closer than a body's width.
 fn room_needed(figure: Figure) -> F64 {
   match figure {
     :swing(_) => touching
     :at_once(first, second) => min(room_needed(first), room_needed(second))
-    else => body_width
+    else => saved_body_width
   }
 }
 
@@ -212,7 +210,7 @@ test "given enough beats, no figure is drawn with its dancers overlapping betwee
 }
 
 test "a rushed hey isn't drawn with its dancers going through each other" {
-  expect least_gap(drawn(each("2 hey; 4 pass through", "4 hey"))) >= body_width
+  expect least_gap(drawn(each("2 hey; 4 pass through", "4 hey"))) >= saved_body_width
 }
 
 test "the sample dances are drawn without overlapping between frames, in rings of any size" {
@@ -296,7 +294,7 @@ test "the picture lists the same flags as the report" {
 
 test "once through is drawn once, though a second time is danced for the verdict" {
   card = samples.card("beats: 8; 8 neighbors allemande right 1 1/2")
-  svg = draw(card, Outcome(card, 4, 1), 120)
+  svg = picture_of(card, times: 1)
   expect animations(svg, "type=\"translate\"")[0].size == 4 * (2 + 8 + 6) + 1
   expect svg.contains("1 time through")
     and svg.contains("time 1 of 1")
@@ -342,7 +340,7 @@ test "no figure in a mixer is drawn overlapping or leaping, with enough beats or
     var card = samples.mixer("4 circle left; 4 forward and back")
     card.calls[0].figure = figure
     card.calls[0].beats = u32(max(1, figure.least_beats() + spare))
-    svg = draw(card, Outcome(card, u32(couples), 2), 120)
+    svg = picture_of(card, u32(couples))
     expect least_gap(svg) >= room_needed(figure)
     expect longest_stride(svg) < leap / 2
   }
@@ -351,5 +349,5 @@ test "no figure in a mixer is drawn overlapping or leaping, with enough beats or
 test "nor is a mistyped amount in a mixer" {
   turn = each("allemande left 9 1/2", "allemande right 500 1/2", "do-si-do 1000001")
   svg = drawn("formation: mixer; 1 partners {turn}; 4 circle left")
-  expect least_gap(svg) >= body_width and longest_stride(svg) < leap / 2
+  expect least_gap(svg) >= saved_body_width and longest_stride(svg) < leap / 2
 }

@@ -1,7 +1,9 @@
 // Dances for the tests to share.
-import ./cards { Call, Card }
-import ./dancers { Dancer, Side }
+import ./cards { Call, Card, Times }
+import ./dancers { Couples, Dancer, Side }
 import ./figures { Axis, Figure, Foursome, Who }
+import ./outcomes { Outcome }
+import ./picture
 import ./troubles
 import ./sicilian/ring { Ring }
 import ./sicilian/square
@@ -99,15 +101,20 @@ pub fn mixer_figures() -> List<Figure> {
   all
 }
 
+// Two couples as they stand before the first call.
+pub fn home() -> Foursome {
+  Foursome { dancers: Ring(4).foursome(0), facings: [4, 0, 0, 4] }
+}
+
 // All 24 ways to stand, with a mix of facings.
 pub fn all_foursomes() -> List<Foursome> {
-  home = Ring(4).foursome(0)
+  four = home().dancers
   var all = List<Foursome>()
   for code in 0..256 {
     order = [code % 4, code / 4 % 4, code / 16 % 4, code / 64]
     if Set.of(order).size < 4 { continue }
     facings = square.by_corner(corner => square.turned(0, order[corner] + all.size))
-    all.push(Foursome { dancers: square.by_corner(corner => home[order[corner]]), facings })
+    all.push(Foursome { dancers: square.by_corner(corner => four[order[corner]]), facings })
   }
 
   all
@@ -191,4 +198,9 @@ pub fn card_of_passages(first: Passage, rest: [Passage]) -> Card {
 
   for index in 0..calls.size { calls[index].line = index + 1 }
   Card { title: "Generated", tune: u32(calls.sum(call => call.beats)), calls }
+}
+
+// The card's picture, at 120 beats a minute.
+pub fn picture_of(dance: Card, couples: Couples = 4, times: Times = 2) -> Text {
+  picture.draw(dance, Outcome(dance, couples, times), 120)
 }

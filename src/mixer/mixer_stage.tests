@@ -1,14 +1,9 @@
 import ../cards { Call }
 import ../dancers { Couples }
+import ../measures { body_width, hand_in_room, is_near, top_speed }
 import ../samples
 import ./mixer_floor { Floor }
 import ./mixer_steps { Facings }
-
-// A dancer is drawn this wide, across the shoulders.
-const body_width = 0.36
-
-// In places a beat. It's the same limit as in a square.
-const top_speed = 1.86
 
 // Tries every figure both hurried and at leisure, from and to each way to face.
 fn for_each_scene(couples: Couples, look: fn(Scene, Int)) {
@@ -33,8 +28,6 @@ fn for_each_scene(couples: Couples, look: fn(Scene, Int)) {
     }
   }
 }
-
-fn is_near(a: Point, b: Point) -> Bool { (a - b).length() < 1e-6 }
 
 fn spot(place: Int, couples: u32) -> Point {
   motion.direction(pi * (F64(place) / F64(couples) - 0.5)) * radius(couples)
@@ -84,17 +77,13 @@ test "nobody jumps, leaves the floor or walks through anybody" {
   })
 }
 
-fn Pose.hand_in_room(self, side: Side) -> Point {
-  @position + (if side is :left { @left } else { @right }).rotate(motion.direction(@facing))
-}
-
 fn are_all_touching(scene: Scene, leg: Int, all: [Pose]) -> Bool {
   before = scene.before.circle
   dancers.everyone(before.couples).all(dancer => Side.all.all(side => {
     other = scene.step.held_by(before, leg, Hand { dancer, side }) else return true
     is_near(
-      all[dancer.index()].hand_in_room(side),
-      all[other.dancer.index()].hand_in_room(other.side),
+      hand_in_room(all[dancer.index()], side),
+      hand_in_room(all[other.dancer.index()], other.side),
     )
   }))
 }

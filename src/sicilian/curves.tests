@@ -1,17 +1,11 @@
 import ../dancers { Side }
-import ../figures { Figure, Foursome }
+import ../figures { Figure }
+import ../measures { body_width, hand_in_room, hand_of, is_near, top_speed }
 import ../motion { resting_hand, shortest, shoulder }
-import ../samples
-import ./ring { Ring }
-
-// A dancer is drawn this wide, across the shoulders.
-const body_width = 0.36
+import ../samples { home }
 
 // No hand is drawn further than this from its shoulder.
 const arm_length = 0.45
-
-// In squares a beat. The fastest thing is to cross a diagonal in two beats, which peaks at 1.85.
-const top_speed = 1.86
 
 // Tries each step of every figure, wherever it can be danced, both hurried and at leisure.
 fn for_each_step(try_step: fn(Step, [Heading; 4], F64)) {
@@ -30,10 +24,10 @@ fn for_each_step(try_step: fn(Step, [Heading; 4], F64)) {
 }
 
 fn is_standing(pose: Pose, corner: Corner, facing: Heading) -> Bool {
-  (pose.position - corner_position(corner)).length() < 1e-6
+  is_near(pose.position, corner_position(corner))
     and shortest(pose.facing - angle_of(facing)).abs() < 1e-6
-    and (pose.left - resting_hand(:left)).length() < 1e-6
-    and (pose.right - resting_hand(:right)).length() < 1e-6
+    and is_near(pose.left, resting_hand(:left))
+    and is_near(pose.right, resting_hand(:right))
 }
 
 test "every curve starts where the dancer stood, and ends where the check puts them" {
@@ -66,15 +60,9 @@ test "nobody walks through anybody, or jumps" {
   })
 }
 
-fn home() -> Foursome {
-  Foursome { dancers: Ring(4).foursome(0), facings: [4, 0, 0, 4] }
-}
-
 fn partway(figure: Figure, part: F64) -> [Pose; 4] {
   poses(figure.steps(home(), 8)[0], home().facings, 8 * part, 8)
 }
-
-fn Pose.place(self, point: Point) -> Point { @position + point.rotate(direction(@facing)) }
 
 test "dancers pass by the right shoulder" {
   for (figure, part) in [
@@ -99,15 +87,9 @@ test "held hands touch" {
     (now, grip) = (partway(figure, 0.4), figure.steps(home(), 8)[0].grip)
     for corner in square.corners {
       other = grip.held_by(Hand { corner, side: :right }) else continue
-      held = now[other.corner]
-      theirs = held.place(if other.side is :left { held.left } else { held.right })
-      expect (now[corner].place(now[corner].right) - theirs).length() < 1e-6
+      expect is_near(hand_in_room(now[corner], :right), hand_in_room(now[other.corner], other.side))
     }
   }
-}
-
-fn Pose.hand(self, side: Side) -> Point {
-  if side is :left { @left } else { @right }
 }
 
 test "in every figure, hands that are joined come to touch, and no arm is overstretched" {
@@ -122,9 +104,9 @@ test "in every figure, hands that are joined come to touch, and no arm is overst
       for corner, pose in now {
         for side in Side.all {
           other = step.grip.held_by(Hand { corner, side }) else continue
-          theirs = now[other.corner].place(now[other.corner].hand(other.side))
-          if (pose.place(pose.hand(side)) - theirs).length() > 1e-6 { are_all_touching = false }
-          expect (pose.hand(side) - shoulder(side)).length() < arm_length
+          theirs = hand_in_room(now[other.corner], other.side)
+          if not is_near(hand_in_room(pose, side), theirs) { are_all_touching = false }
+          expect (hand_of(pose, side) - shoulder(side)).length() < arm_length
         }
       }
 

@@ -1,10 +1,5 @@
-import ../samples
+import ../samples { home }
 import ./hands { Hand }
-import ./ring { Ring }
-
-fn home() -> Foursome {
-  Foursome { dancers: Ring(4).foursome(0), facings: [4, 0, 0, 4] }
-}
 
 fn after(figures: [Figure]) -> Foursome {
   var four = home()

@@ -1,10 +1,11 @@
 import ../cards { Card }
 import ../dancers { Couples }
+import ../measures { body_width, is_near }
 import ../samples
 
 fn is_same(a: [Pose], b: [Pose]) -> Bool {
   every index, pose in a {
-    (pose.position - b[index].position).length() < 1e-6
+    is_near(pose.position, b[index].position)
       and motion.shortest(pose.facing - b[index].facing).abs() < 1e-6
   }
 }
@@ -21,7 +22,7 @@ fn check_walk(card: Card, couples: Couples) {
       for index, pose in now {
         expect (pose.position - last[index].position).length() < 0.5
         expect (pose.position.length() - radius(couples)).abs() <= half_band - motion.half_shoulders
-        expect now[..index].all(other => (other.position - pose.position).length() >= 0.36)
+        expect now[..index].all(other => (other.position - pose.position).length() >= body_width)
       }
 
       last = now
@@ -60,8 +61,8 @@ test "any dance flows" (first: u8, rest: List<u8>, is_odd: Bool) {
 test "neighbors are drawn a step apart, facing each other" {
   all = lined_up(Ring(u32(each(4..10))))
   (lark, robin) = (all[samples.lark(1).index()], all[samples.robin(2).index()])
-  expect (lark.position + motion.direction(lark.facing) - robin.position).length() < 1e-6
-  expect (robin.position + motion.direction(robin.facing) - lark.position).length() < 1e-6
+  expect is_near(lark.position + motion.direction(lark.facing), robin.position)
+  expect is_near(robin.position + motion.direction(robin.facing), lark.position)
 }
 
 test "the lead-ins reach every way to stand" {
@@ -77,8 +78,6 @@ test "the lead-ins reach every way to stand" {
 fn seen_from(pose: Pose, other: Pose) -> motion.Point {
   (other.position - pose.position).rotate(motion.direction(-pose.facing))
 }
-
-fn is_near(a: motion.Point, b: motion.Point) -> Bool { (a - b).length() < 1e-6 }
 
 test "however the four stood, a swing is drawn ending with each robin on the right, facing in" {
   (who, pairs) = each(
