@@ -12,13 +12,13 @@ fn expect_whole_title(title: Str) {
 
 test "a title in capitals isn't cut off" { expect_whole_title("MONDAY MORNING ON THE MOUNTAIN") }
 
-test "nor is a title of any one ASCII character, however long" {
+test "a title of any one ASCII character isn't cut off, however long it is" {
   set_time_limit(120s)
   length = each(1, 16, 30, 31, 100, 1000, 29_000)
   for code in 0..128 { expect_whole_title("{Char(u8(code))}".repeat(length)) }
 }
 
-test "nor is any other title in ASCII" (codes: List<u8>, copies: u8) {
+test "a generated title in ASCII isn't cut off" (codes: List<u8>, copies: u8) {
   title = codes.map(code => "{Char(code % 128)}").join("")
   expect_whole_title(title.repeat(1 + copies % 8))
 }
@@ -42,7 +42,7 @@ fn wordy_cards(filler: Str) -> List<Card> {
   })
 }
 
-test "no call or flag runs off the picture either" {
+test "no call or flag runs off the picture" {
   set_time_limit(120s)
   for card in wordy_cards(each("around ", "a ", "hand, ", "around,")) {
     svg = picture_of(card, times: 1)
@@ -105,7 +105,7 @@ test "every caption is whole and clear, and at least 14 pixels if it has up to 8
 
 type Filler = the | your | by | a | hand | times | around | comma
 
-test "so is one whose call is filled out to 80 characters in any way" (
+test "a call that's filled out to 80 characters in any way has a whole, clear, readable caption" (
   call: u8,
   additions: List<(u8, Filler)>,
 ) {

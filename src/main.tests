@@ -101,7 +101,7 @@ test "--out saves the animation, even of a flagged dance" with scenarios {
   })
 }
 
-test "an old animation is replaced by one that shows its whole title" with scenarios {
+test "--out replaces an old animation with one that shows its whole title" with scenarios {
   with_tool(() => {
     write_file("dance.txt", "title: MONDAY MORNING ON THE MOUNTAIN\nbeats: 4\n4 pass through\n")
     write_file("old.svg", "<svg xmlns=\"http://www.w3.org/2000/svg\"></svg>\n")
@@ -162,7 +162,7 @@ test "--out replaces a file only if it's empty or begins with <svg" (rest: List<
   expect_saving_over(concat([each("", "<svg"), rest]))
 }
 
-test "it goes by the file's very first bytes" with scenarios {
+test "--out judges a file by its very first bytes" with scenarios {
   near_misses = ["\n", "<sv", " <svg>", "<SVG>", "\u{feff}<svg>", "<?xml?><svg>", "# <svg\n8 hey"]
   for before in near_misses[..] + ["", "<svg", samples.first_draft] { expect_saving_over(before) }
 }

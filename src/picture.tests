@@ -346,7 +346,7 @@ test "no figure in a mixer is drawn overlapping or leaping, with enough beats or
   }
 }
 
-test "nor is a mistyped amount in a mixer" {
+test "a mistyped amount in a mixer isn't drawn overlapping or leaping" {
   turn = each("allemande left 9 1/2", "allemande right 500 1/2", "do-si-do 1000001")
   svg = drawn("formation: mixer; 1 partners {turn}; 4 circle left")
   expect least_gap(svg) >= saved_body_width and longest_stride(svg) < leap / 2

@@ -57,7 +57,7 @@ test "the number of times through never changes a generated dance's verdict" (
   for couples in 4..=9 { expect_one_verdict(card, u32(couples)) }
 }
 
-test "nor does it for any first figure, whichever hands the last one leaves turning" {
+test "the number of times through never changes the verdict on any first figure after a last turn" {
   set_time_limit(120s)
   (couples, side) = (each(4, 5), each("left", "right"))
   ending = samples.card(
@@ -174,7 +174,7 @@ test "each call of a generated dance is flagged for just the kinds of trouble th
   for couples in 4..=7 { _ = expect_every_trouble(card, u32(couples)) }
 }
 
-test "so is every figure, from every way to stand, after a turn that ties up some hands" {
+test "after a turn that ties up hands, each figure has just its own troubles from every way to stand" {
   set_time_limit(120s)
   turn = each(
     "4 pass through; 8 robins allemande right",

@@ -88,7 +88,8 @@ test "once through is flagged if the last figure doesn't connect to the first" w
   expect_report(card, "--couples 4 --times 1", 1, "joins/busy_hand")
 }
 
-test "once through is flagged for that join when a couple waits out, too" with scenarios {
+test "once through is flagged for the join to the first figure when a couple waits out"
+    with scenarios {
   card = "beats: 64; 8 star right; 8 star left; 16 partners balance and swing; 8 circle left; 8 circle right; 8 neighbors do-si-do; 8 neighbors allemande right 1 1/2"
   expect_report(card, "--couples 5 --times 1", 1, "joins/couple_waiting")
 }
@@ -98,7 +99,7 @@ test "once through passes if the first figure takes the other hand" with scenari
   expect_report(card, "--couples 4 --times 1", 0, "joins/other_hand")
 }
 
-test "a walk that has stopped isn't flagged for the join" with scenarios {
+test "a walk that has stopped isn't flagged for the join to the first figure" with scenarios {
   card = "beats: 24; 8 neighbors allemande right; 8 star left; 8 partners allemande right"
   expect_report(card, "--couples 4 --times 1", 1, "joins/stopped")
 }

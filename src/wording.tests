@@ -15,7 +15,7 @@ test "amounts are in turns or in places" {
   expect figure("half a hey across") == :hey(:across, 1)
 }
 
-test "names of several words" {
+test "a figure's name can have several words" {
   expect figure("balance the ring") == :balance_ring
   expect figure("right and left through") == :right_and_left_through(none)
   expect figure("swap places with your partner") == :swap(:partners)
@@ -252,7 +252,7 @@ test "a circle's or a star's number of 2 or more is read only if the next word s
   expect asks_what_it_counts("{name} left {number}{"0".repeat(30)}")
 }
 
-test "no other amount is asked what it counts" {
+test "only a circle of four or a star is asked what its number counts" {
   expect figure(each("circle left 1", "circle 01 left", "circle left 1 around"))
     == :circle(:left, 4)
   expect figure("star twice right") == :star(:right, 8)
