@@ -1,5 +1,6 @@
 // Lays out the animated SVG.
-import ./callboard { Space }
+import ./callboard
+import ./caption
 import ./cards { Card }
 import ./chart
 import ./lettering
@@ -16,26 +17,20 @@ fn room_scale(band: Band) -> F64 {
   min(92.0, (room_size / 2 - margin) / (band.radius + band.half_width))
 }
 
+// The pixels across the empty middle of the ring, leaving a margin on each side.
+fn width_inside(band: Band) -> F64 {
+  2 * (band.radius - band.half_width) * room_scale(band) - 2 * margin
+}
+
 fn placed(x: F64, y: F64, content: Str) -> Text {
   "<g transform=\"translate({x} {y})\">\n{content}</g>"
 }
 
-// The call goes in the middle of the ring if there's space, and otherwise below it.
-fn caption(card: Card, outcome: Outcome, times: Timeline) -> Text {
-  band = room.band(outcome)
-  inside = 2 * (band.radius - band.half_width) * room_scale(band) - 2 * margin
-  (y, space) = if inside >= 220 {
-    (room_size / 2, Space { width: inside, lines: 6 })
-  } else {
-    (room_size - 44, Space { width: room_size / 2, lines: 3 })
-  }
-
-  placed(room_size / 2, y, callboard.caption(card, outcome, times, space))
-}
-
 pub fn draw(card: Card, outcome: Outcome, tempo: Tempo) -> Text {
   times = Timeline(card, outcome, tempo)
-  scale = room_scale(room.band(outcome)) / 100
+  band = room.band(outcome)
+  scale = room_scale(band) / 100
+  space = caption.Space.in_room(room_size, width_inside(band))
   calls = callboard.card_panel(card, outcome, times)
   record = chart.panel(outcome, times)
   width = room_size + callboard.width + 3 * margin
@@ -51,7 +46,7 @@ pub fn draw(card: Card, outcome: Outcome, tempo: Tempo) -> Text {
     <g transform="translate({room_size / 2} {room_size / 2}) scale({scale.to_fixed(6)})">
     {room.draw(outcome, times)}
     </g>
-    {caption(card, outcome, times)}
+    {placed(room_size / 2, space.y, caption.draw(card, outcome, times, space))}
     {placed(room_size + margin, margin, calls.svg)}
     {placed(room_size + margin, height - margin - record.height, record.svg)}
     </svg>

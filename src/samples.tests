@@ -204,3 +204,22 @@ pub fn card_of_passages(first: Passage, rest: [Passage]) -> Card {
 pub fn picture_of(dance: Card, couples: Couples = 4, times: Times = 2) -> Text {
   picture.draw(dance, Outcome(dance, couples, times), 120)
 }
+
+// Calls with the widest words that a card can have, in each formation.
+pub const wordy_calls = [
+  ("sicilian", "larks allemande left 1 1/2 while robins do-si-do 1 1/2"),
+  ("sicilian", "robins california twirl while larks allemande right 1½ to new neighbors"),
+  ("sicilian", "neighbors allemande right 2000000001 ½ to new neighbors"),
+  ("sicilian", "hey"),
+  ("mixer", "neighbors promenade to new neighbors"),
+  ("mixer", "neighbors grand right and left 32 to new partners"),
+]
+
+// Cards of one call, which is made longer and longer by starting it with words that don't matter.
+pub fn wordy_cards(filler: Str) -> List<Card> {
+  wordy_calls.flat_map(((formation, words)) => {
+    [0, 1, 2, 3, 4, 6, 8, 11, 25].map(count => {
+      card("formation: {formation}; 1 {filler.repeat(count)}{words}")
+    })
+  })
+}

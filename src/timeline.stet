@@ -37,6 +37,13 @@ pub fn Timeline.new(card: Card, outcome: Outcome, tempo: Tempo) -> Timeline {
   Timeline { scenes, drawn_beats, length: start + lead_out, tempo }
 }
 
+// When each call is being danced, by its position on the card.
+pub fn Timeline.spans_by_call(self, card: Card, outcome: Outcome) -> List<List<Span>> {
+  var spans = List.filled(card.calls.size, List<Span>())
+  for index, scene in outcome.scenes { spans[scene.call].push(@scenes[index]) }
+  spans
+}
+
 // The loop's length, as an animation's `dur`.
 pub fn Timeline.duration(self) -> Text { "{(F64(@length) * 60 / F64(@tempo)).to_fixed(3)}s" }
 
