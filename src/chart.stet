@@ -3,7 +3,7 @@
 import ./callboard { Panel }
 import ./dancers { Dancer }
 import ./encounters
-import ./lettering { Style, faint, label }
+import ./lettering { Style, faint, ink, label }
 import ./outcomes { Outcome }
 import ./room
 import ./timeline { Span, Timeline }
@@ -13,7 +13,7 @@ const grid_left = 30.0
 const grid_top = 66.0
 
 table Relation | words: Str  | color: Str {
-  partner      | "partner"   | "#2e2622"
+  partner      | "partner"   | ink
   neighbor     | "neighbor"  | "#c8502a"
   same_role    | "same role" | "#e6b458"
 }

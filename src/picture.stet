@@ -36,7 +36,7 @@ pub fn draw(card: Card, outcome: Outcome, tempo: Tempo) -> Text {
   width = room_size + callboard.width + 3 * margin
   height = max(room_size, calls.height + record.height + 3 * margin)
   """
-    <svg xmlns="http://www.w3.org/2000/svg" viewBox="0 0 {width} {height}" font-family="Helvetica, Arial, sans-serif" fill="#2e2622">
+    <svg xmlns="http://www.w3.org/2000/svg" viewBox="0 0 {width} {height}" font-family="Helvetica, Arial, sans-serif" fill="{lettering.ink}">
     <title>{lettering.escaped(card.title)}</title>
     <style>
     .arms \{ fill: none; stroke-width: 7; stroke-linecap: round; stroke-linejoin: round; marker-start: url(#hand); marker-end: url(#hand) }

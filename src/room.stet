@@ -1,6 +1,7 @@
 // Draws the room from above, with the dancers moving in it. Lengths are in hundredths of a square,
 // and y points down, as SVG has it.
 import ./dancers { Dancer }
+import ./lettering { ink }
 import ./motion { Point, Pose }
 import ./outcomes { Outcome }
 import ./timeline { Span, Timeline }
@@ -126,13 +127,14 @@ pub fn torso(dancer: Dancer) -> Text {
       """
   }
 
-  "{body}<path d=\"M8-6L19 0L8 6z\" fill=\"#2e2622\"/>"
+  "{body}<path d=\"M8-6L19 0L8 6z\" fill=\"{ink}\"/>"
 }
 
 pub fn head(dancer: Dancer) -> Text {
-  (fill, ink) = if dancer.role is :lark { ("#fffaf0", "#2e2622") } else { ("#2e2622", "#fffaf0") }
+  pale = "#fffaf0"
+  (fill, number_color) = if dancer.role is :lark { (pale, ink) } else { (ink, pale) }
   """
-    <circle r="10.5" fill="{fill}"/><text y="4.5" font-size="13" font-weight="bold" text-anchor="middle" fill="{ink}">{Int(dancer.couple) + 1}</text>
+    <circle r="10.5" fill="{fill}"/><text y="4.5" font-size="13" font-weight="bold" text-anchor="middle" fill="{number_color}">{Int(dancer.couple) + 1}</text>
     """
 }
 
@@ -180,7 +182,7 @@ pub fn draw(outcome: Outcome, times: Timeline) -> Text {
   }
 
   """
-    <defs><marker id="hand" overflow="visible" markerUnits="userSpaceOnUse"><circle r="4" fill="#2e2622"/></marker></defs>
+    <defs><marker id="hand" overflow="visible" markerUnits="userSpaceOnUse"><circle r="4" fill="{ink}"/></marker></defs>
     <circle r="{radius}" fill="none" stroke="#e2c79b" stroke-width="{width + 6}"/>
     <circle r="{radius}" fill="none" stroke="#f2e0bf" stroke-width="{width}"/>
     {parts.join("")}
