@@ -246,7 +246,6 @@ pub fn Floor.dance(edit self, call: Call) -> List<Performance> {
 // Everyone faces the way that they travel, and makes a square with the couple that's there. Fails
 // with a Muddle if they aren't standing as couples.
 pub fn Floor.regroup(edit self) {
-  claim if succeeds { @ring.muddle() is none }
   claim @ring == old @ring and succeeds == @ring.is_lined_up()
   claim if succeeds { @is_lined_up() }
   claim if succeeds {

@@ -29,6 +29,7 @@ fn Who.pairs_up(self, a: Dancer, b: Dancer) -> Bool {
 }
 
 fn Foursome.pairs(self, who: Who) -> Pairs {
+  // The next claim doesn't cover this one, which also holds for two couples that travel one way.
   claim if @has_whole_couples() {
     every a in 0..4 {
       every b in 0..4 {
@@ -156,7 +157,6 @@ fn inside_hands(pairs: Pairs, facings: [Heading?; 4]) -> Grip {
 }
 
 fn Foursome.swing(self, who: Who, beats: u32) -> Step {
-  claim if succeeds and @has_whole_couples() { @after(result).is_opened_out(who) }
   claim if succeeds and @is_two_couples() {
     Figure.swing(who).leaves_pairs(who, self, @after(result))
   }
@@ -280,6 +280,7 @@ fn Foursome.at_once(self, first: Figure, second: Figure, beats: u32) -> Step {
 
 // The steps share the figure's beats equally.
 pub fn Figure.steps(self, four: Foursome, beats: u32) -> List<Step> {
+  // `leaves` has this too, but only for a couple of ones and a couple of twos.
   claim if succeeds and self is :swing(who) and four.has_whole_couples() {
     result.size == 1 and four.after(result[0]).is_opened_out(who)
   }

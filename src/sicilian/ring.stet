@@ -176,16 +176,13 @@ proof fn somebody_dances(ring: Ring) {
 
 // The first station of each square in which two couples face each other.
 pub fn Ring.squares(self) -> List<Size> {
-  claim every station in 0..@couples {
-    result.has(station) == (@places[2 * station].is_one() and @neighbor(2 * station) is not none)
-  }
+  claim every station in 0..@couples { result.has(station) == @has_square_at(station) }
 
   // No couple is wanted in two squares at once.
   claim every station in result {
     station < @couples and not result.has(@next_station(station))
   }
 
-  claim every station in 0..@couples { result.has(station) == @has_square_at(station) }
   claim every i, station in result {
     every j in 0..i { result[j] < station }
   }

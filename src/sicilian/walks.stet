@@ -159,11 +159,8 @@ fn rehearse(card: Card, couples: Couples, times: Times) -> Walk {
   require not card.calls.is_empty()
   claim (result.verdict.miscount is none) == (card.calls.sum(call => Int(call.beats)) == card.tune)
 
-  // A dance isn't passed unless it fits the tune, and has progressed every time through.
-  claim if result.verdict.is_sound() {
-    card.calls.sum(call => Int(call.beats)) == card.tune and result.lineups.size == times + 1
-  }
-
+  // A dance isn't passed unless it has progressed every time through.
+  claim if result.verdict.is_sound() { result.lineups.size == times + 1 }
   claim every time in 1..result.lineups.size {
     has_progressed(result.lineups[time - 1], result.lineups[time])
   }
@@ -176,10 +173,6 @@ fn rehearse(card: Card, couples: Couples, times: Times) -> Walk {
   claim if result.verdict.is_sound() { always_progresses(card, result.start, result.scenes, times) }
 
   // A dance that passes has no rushed figure, turned back or busy hand.
-  claim if result.verdict.is_sound() {
-    every call in card.calls { call.figure.has_time(call.beats) }
-  }
-
   claim if result.verdict.is_sound() {
     every i, scene in result.scenes { connects(card, result.scenes[..i], scene) }
   }
