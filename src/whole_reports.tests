@@ -27,6 +27,16 @@ test "The Millrace goes on until five couples have met all who come the other wa
   expect_report(samples.millrace, "-c 5", 0, "cards/millrace")
 }
 
+const readme: Str = embed "../README.md"
+
+test "README.md's example prints the report that it shows" with scenarios {
+  card = "title: First Try; beats: 16; 8 circle left; 4 neighbors balance; 4 pass through"
+  options = "--couples 4 --times 1"
+  expect_report(card, options, 0, "cards/readme_example")
+  expect readme.contains(card.replace("; ", "\n")) and readme.contains(options)
+  expect readme.contains(saved_report("cards/readme_example"))
+}
+
 // Figures
 
 test "a circle and a pass through make a sound dance" with scenarios {
