@@ -54,8 +54,8 @@
 - With no WAY, a pass through or a forward and back goes the way that most dancers face, and along the
   ring on a tie. A chain, a hey or a right and left through goes the way in which each robin is on a
   lark's right.
-- A swing can't be danced on a diagonal, or by two larks or two robins. No figure can have two pairs
-  use the diagonals at once.
+- A swing can't be danced on a diagonal, or by two larks or two robins. In any figure for pairs, two
+  pairs can't both use the diagonals at once.
 - A california twirl can't be danced if both of a pair face so that the robin is on the left. If only
   one of them does, that's at worst a turned back.
 
